@@ -1,0 +1,34 @@
+# Notes
+
+## Open questions
+The brief is silent on these. Each says what the app does today.
+- **Do preparation minutes add up?** They do: one cook makes one dish after another, and a dish takes as long for six tins as for one.
+- **May the cook confirm a menu other than the suggested one?** Yes, any menu that fits the minutes.
+- **Can the cook take a confirmation back?** No. Reopening a day would let later ticks change it, so the page shows every tin and asks first.
+- **What goes in the tin of someone who is uncovered?** The app puts nothing in it. They're named, and can still leave the cook a note.
+- **Can there be two cooks?** Yes. A cook can make someone else a cook too, and either can then demote or remove the other.
+
+## Rules that must always hold
+One server holds one household.
+
+Who may see and do what:
+- A visitor sees nothing of the household, and gets in only by the cook's invitation.
+- Everyone in the household sees the dishes, who ticked what, the suggested menu and the tins.
+- Only the cook offers dishes, says how much time there is, confirms a menu and marks a tin as packed.
+- Only the cook adds people, removes them and sees their email addresses.
+- Nobody ticks for someone who has an account, not even the cook. Someone without one, such as a small child, has a helper, and only that helper or the cook ticks for them.
+- A note about someone's tin is written only by those who may tick for them, and read only by those and the cook.
+
+Menus:
+- A day offers at most eight dishes, each with its preparation minutes.
+- A menu has one to three of that day's dishes.
+- The suggested menu fits the cook's minutes, and no menu that fits covers more people. A person is covered if they ticked one of its dishes.
+- Of the menus that cover equally many, the quicker one is suggested.
+- Everyone who wants a tiffin and isn't covered is named.
+- A confirmed menu fits the cook's minutes.
+- Everyone who wants a tiffin gets a tin, which holds just the menu's dishes that they ticked.
+- A confirmed menu and its tins never change, and nor do that day's dishes, minutes or ticks.
+- Nothing about a day changes once it has passed.
+
+## Other rules that you'd notice
+- Days follow Mumbai's clock, wherever the server or the phone is. The cook can plan today and the six days after it.
