@@ -1,0 +1,4 @@
+// What the server and the page both know about a lunch. A form shows the message after a `where`.
+
+// Nothing that's cooked for one day can take longer than the day.
+pub type Minutes = Int where 1 <= it <= 1_440, "Enter a number of minutes from 1 to 1,440."

@@ -1,0 +1,17 @@
+// The household's days, which follow Mumbai's clock.
+import time
+import time { Date }
+
+// India has one time zone and no daylight saving.
+const ahead_of_utc = 330m
+
+// The cook can plan today and this many days after it.
+pub const days_ahead = 6
+
+pub fn today(now: Moment) -> Date { time.date(now + ahead_of_utc) }
+
+pub fn has_passed(date: Date, now: Moment) -> Bool { date < today(now) }
+
+pub fn is_too_far_ahead(date: Date, now: Moment) -> Bool {
+  time.days_between(today(now), date) > days_ahead
+}
