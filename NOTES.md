@@ -32,3 +32,6 @@ Menus:
 
 ## Other rules that you'd notice
 - Days follow Mumbai's clock, wherever the server or the phone is. The cook can plan today and the six days after it.
+- The first screen shows today until noon if today has an offer, and otherwise tomorrow.
+- Minutes are whole numbers from 1 to 1,440. A dish may take longer than the cook has: it stays on offer, marked, and is in no menu.
+- No two of a day's dishes share a name. A dish's minutes can be changed, but not its name, since people have ticked that.

@@ -8,6 +8,7 @@
   --font-size: 16px;
   --font-heading: "Iowan Old Style", Georgia, "Liberation Serif", serif;
   --background: light-dark(#fffaf0, #1a1512);
+  --leaf: light-dark(#3f7d33, #7fbf6d);
   --turmeric: #f0ad1c;
   --turmeric-wash: light-dark(#fff1cc, #382b10);
 }
@@ -19,7 +20,22 @@ main { overflow-wrap: break-word }
 .brand { font-family: var(--font-heading); font-size: 1.15rem }
 .brand img { height: 1.9rem }
 .account-link { --gap: .5rem; color: inherit; text-decoration: none }
+h2 small { margin-inline-start: .25rem; font: .9rem var(--font-sans) }
 .short-form { max-width: 28rem }
+
+.two-columns { display: grid; grid-template-columns: minmax(0, 1fr); gap: 1.75rem; align-items: start }
+@media (min-width: 56rem) { .two-columns { grid-template-columns: minmax(0, 1fr) 26rem } }
+
+.dish-picture {
+  display: grid;
+  flex: none;
+  place-items: center;
+  width: 2.75rem;
+  height: 2.75rem;
+  border-radius: 50%;
+  background: var(--muted);
+  font-size: 1.5rem;
+}
 
 .sign-in { width: 100%; max-width: 24rem; margin-inline: auto }
 .signed-out { visibility: hidden }

@@ -15,3 +15,9 @@ pub fn has_passed(date: Date, now: Moment) -> Bool { date < today(now) }
 pub fn is_too_far_ahead(date: Date, now: Moment) -> Bool {
   time.days_between(today(now), date) > days_ahead
 }
+
+pub fn tomorrow(now: Moment) -> Date { today(now + 24h) }
+
+pub fn is_morning(now: Moment) -> Bool { time.time_of_day(now + ahead_of_utc).hour < 12 }
+
+pub fn coming_week(now: Moment) -> List<Date> { today(now).through(today(now + 24h * days_ahead)) }

@@ -1,15 +1,17 @@
 // The cook says how much time there is on a day, and which dishes could be made in it.
-import calls
+import calls { Edit, Seen }
 import time { Date }
+import unicode
 import server/backend { Tx, User }
-import ../share/lunch { Minutes }
+import ../share/lunch { Dish, DishName, Minutes, max_offered }
 import ./access
 import ./calendar
+import ./days
 import ./state { Offer, State }
 
 export mutation start(user: User, edit db: State, edit tx: Tx, date: Date, minutes: Minutes) {
   access.permit(user, :offer)
-  if calendar.has_passed(date, tx.now) { fail calls.invalid("That day has already passed.") }
+  days.check_is_open(date, tx.now)
   if calendar.is_too_far_ahead(date, tx.now) {
     fail calls.invalid("You can only plan the coming week.")
   }
@@ -19,4 +21,72 @@ export mutation start(user: User, edit db: State, edit tx: Tx, date: Date, minut
   }
 
   db.offers.insert(date, Offer { minutes })
+}
+
+export mutation set_minutes(
+  user: User,
+  edit db: State,
+  edit tx: Tx,
+  date: Date,
+  minutes: Edit<Minutes>,
+) -> Minutes {
+  var offer = offer_to_change(db, user, date, tx.now)
+  offer.minutes = minutes.over(offer.minutes)
+  db.offers.put(date, offer)
+  offer.minutes
+}
+
+export mutation add_dish(
+  user: User,
+  edit db: State,
+  edit tx: Tx,
+  date: Date,
+  name: DishName,
+  minutes: Minutes,
+) {
+  offer = offer_to_change(db, user, date, tx.now)
+  trimmed = DishName.of(unicode.trim(name)) else fail calls.invalid("Name the dish.", field: "name")
+  if offer.dishes.first_where(dish => is_same_name(dish.name, trimmed)) is some(twin) {
+    fail calls.invalid("{twin.name} is already on offer.", field: "name")
+  }
+
+  if offer.dishes.size >= max_offered {
+    fail calls.invalid("You can offer up to eight dishes. Remove one first.")
+  }
+
+  var dishes = copy offer.dishes
+  dishes.push(Dish { id: tx.new_id(), name: trimmed, minutes })
+  db.offers.put(date, Offer { ..offer, dishes })
+}
+
+// A dish can't be renamed, since that would change what people have ticked.
+export mutation set_dish_minutes(
+  user: User,
+  edit db: State,
+  edit tx: Tx,
+  date: Date,
+  id: Text,
+  minutes: Edit<Minutes>,
+) -> Minutes {
+  var offer = offer_to_change(db, user, date, tx.now)
+  at = offer.dishes.find_where(dish => dish.id == id) else fail no_such_dish()
+  offer.dishes[at].minutes = minutes.over(offer.dishes[at].minutes)
+  db.offers.put(date, offer)
+  offer.dishes[at].minutes
+}
+
+export mutation remove_dish(user: User, edit db: State, edit tx: Tx, date: Date, seen: Seen<Dish>) {
+  offer = offer_to_change(db, user, date, tx.now)
+  saved = offer.dishes.first_where(dish => dish.id == seen.value.id) else return
+  seen.check_unchanged(saved)
+  db.offers.put(date, Offer { ..offer, dishes: offer.dishes.filter(dish => dish.id != saved.id) })
+}
+
+pub fn no_such_dish() -> calls.CallError { calls.invalid("That dish is no longer on offer.") }
+
+pub fn is_same_name(a: Str, b: Str) -> Bool { unicode.name_key(a) == unicode.name_key(b) }
+
+fn offer_to_change(db: State, user: User, date: Date, now: Moment) -> Offer {
+  access.permit(user, :offer)
+  days.open_offer(db, date, now)
 }

@@ -1,10 +1,33 @@
-import server/scenarios { anonymous }
+import tasks
+import test_tabs { css }
+import server/scenarios { TestClient, anonymous, wait }
 import ./account { signed_in }
 import ./calendar { march, tuesday }
+import ./days { Vote }
 import ./main { play }
 import ./people { invited }
 
 with scenarios
+
+// Offers four dishes with 45 minutes to cook, and returns the cook.
+pub fn offer_dishes(date: Date = tuesday) -> TestClient {
+  cook = signed_in("cook")
+  cook.send(Server.offers.start(date, 45))
+  for (name, minutes) in [("Poha", 15), ("Thepla", 25), ("Pulao", 30), ("Sandwich", 10)] {
+    cook.send(Server.offers.add_dish(date, name, minutes))
+  }
+
+  cook
+}
+
+pub fn vote(client: TestClient, date: Date = tuesday) -> Vote {
+  :voting(found) = client.send(Server.days.day(date)).stage else panic("that day isn't open")
+  found
+}
+
+pub fn dish_named(client: TestClient, name: Str, date: Date = tuesday) -> Dish {
+  copy (vote(client, date).dishes.first_where(dish => dish.name == name) else panic("not offered"))
+}
 
 test "only the cook starts an offer, once, for a day in the coming week" {
   play(() => {
@@ -18,5 +41,89 @@ test "only the cook starts an offer, once, for a day in the coming week" {
       and e.message == "That day has already passed."
     expect cook.send(Server.offers.start(march(8), 45)) fails e
       and e.message == "You can only plan the coming week."
+  })
+}
+
+fn expect_changes_refused(client: TestClient, reason: Str, poha: Dish) {
+  expect client.send(Server.offers.add_dish(tuesday, "Upma", 15)) fails e and e.message == reason
+  expect client.send(Server.offers.set_minutes(tuesday, Edit.of(45, 5))) fails e
+    and e.message == reason
+  expect client.send(Server.offers.set_dish_minutes(tuesday, poha.id, Edit.of(15, 5))) fails e
+    and e.message == reason
+  expect client.send(Server.offers.remove_dish(tuesday, Seen.of(poha))) fails e
+    and e.message == reason
+}
+
+test "the family can't change an offer, and nor can the cook once its day has passed" {
+  play(() => {
+    cook = offer_dishes()
+    poha = dish_named(cook, "Poha")
+    not_the_cook = "Only the cook can change the dishes or the minutes."
+    expect_changes_refused(invited("Rohan").0, not_the_cook, poha)
+    wait(34h)
+    expect_changes_refused(cook, "That day has already passed.", poha)
+  })
+}
+
+test "of six dishes that are added at once to four, just four get in" {
+  play(() => {
+    cook = offer_dishes()
+    replies = tasks.map_index(6, i => cook.post_call(Server.offers.add_dish(tuesday, "Dal {i}", 9)))
+    expect replies.count(reply => reply.contains("You can offer up to eight dishes.")) == 2
+    expect vote(cook).dishes.size == 8
+  })
+}
+
+test "minutes that were changed on another device aren't overwritten" {
+  play(() => {
+    cook = offer_dishes()
+    poha = dish_named(cook, "Poha")
+    _ = cook.send(Server.offers.set_minutes(tuesday, Edit.of(45, 60)))
+    _ = cook.send(Server.offers.set_dish_minutes(tuesday, poha.id, Edit.of(15, 20)))
+    expect cook.send(Server.offers.set_minutes(tuesday, Edit.of(45, 30))) fails _
+    expect cook.send(Server.offers.set_dish_minutes(tuesday, poha.id, Edit.of(15, 5))) fails _
+    expect cook.send(Server.offers.remove_dish(tuesday, Seen.of(poha))) fails _
+    expect vote(cook).minutes == 60 and dish_named(cook, "Poha").minutes == 20
+  })
+}
+
+// ## Through the page
+
+test "the cook starts an offer, and mistakes are explained" with test_tabs {
+  play(() => {
+    tab = signed_in("cook").open_tab("/")
+    tab.click("Offer dishes")
+    tab.type("Minutes to cook", "40")
+    tab.click("Choose dishes")
+    tab.type("Dish", " Poha ")
+    tab.type("Minutes", "0")
+    tab.click("Add dish")
+    expect tab.is_visible("Enter a number of minutes from 1 to 1,440.")
+    tab.type("Minutes", "15")
+    tab.click("Add dish")
+    tab.type("Dish", "POHA")
+    tab.type("Minutes", "20")
+    tab.click("Add dish")
+    expect tab.is_visible("Poha is already on offer.")
+    expect tab.texts(css(".offered b")) == ["Poha"] and tab.is_visible("1 of 8")
+    expect tab.texts(css("button.minutes")) == ["40 min", "15 min"]
+  })
+}
+
+test "the cook changes minutes and removes a dish" with test_tabs {
+  play(() => {
+    tab = offer_dishes().open_tab("/days/2027-03-02/offer")
+    tab.click("Change the 45 min for cooking")
+    tab.type("Minutes for cooking", "25")
+    tab.click("Save")
+    expect tab.count(css(".offered .warning")) == 1
+    tab.click("Change the 30 min for Pulao")
+    tab.type("Minutes for Pulao", "20")
+    tab.click("Save")
+    tab.click("Remove Thepla")
+    tab.click("Remove")
+    expect tab.texts(css(".offered b")) == ["Poha", "Pulao", "Sandwich"]
+    expect tab.texts(css("button.minutes")) == ["25 min", "15 min", "20 min", "10 min"]
+    expect tab.count(css(".offered .warning")) == 0
   })
 }

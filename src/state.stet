@@ -4,9 +4,8 @@ import time { Date }
 import server/members
 import server/saved_state
 import server/store
-import ../share/lunch { Minutes }
+import ../share/lunch { Dish, Minutes, max_offered }
 import ./calendar
-import ./roles
 import ./roles { Role }
 
 // A form shows the message that follows each `where`.
@@ -14,7 +13,7 @@ pub type UserName = Text
   where not it.is_blank() and it.char_count() <= 100, "Enter a name of up to 100 characters."
 
 // What the cook can make for one day. `minutes` is all the time that there is.
-pub data Offer { minutes: Minutes }
+pub data Offer { minutes: Minutes, dishes: List<Dish> = [] } where dishes.size <= max_offered
 
 pub type State {
   // By user id. Show these to others, and not email addresses.

@@ -1,9 +1,10 @@
 // The page. Each screen is a view with an address, in a file that's imported here.
 import calls { CallError }
 import site
-import ./layout { Layout }
 import ./account_screen
 import ./day_screen
+import ./layout { Layout }
+import ./offer_screen
 import ./people_screen
 import ./reset_screens
 import ./sign_in { SignInForm }

@@ -2,6 +2,8 @@
 import avatar { Avatar }
 import icons { Icon }
 import router
+import widgets/dialog
+import widgets/toasts
 import ../../src/account
 import ./sign_in { SignInAgain }
 
@@ -43,6 +45,8 @@ pub view Shell(children: view()) in Layout {
       </a>
     </header>
     <main class="flow">children()</main>
+    <dialog.ConfirmDialog/>
+    <toasts.ToastList/>
   </div>
 }
 

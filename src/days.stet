@@ -1,0 +1,58 @@
+// What the household sees of a day, and whether that day can still be changed.
+import calls
+import time { Date }
+import server/backend { Now, User }
+import ../share/lunch { Dish, Minutes }
+import ./access
+import ./calendar
+import ./state { Offer, State }
+
+pub data Vote { minutes: Minutes, dishes: List<Dish> }
+
+pub type Stage = unplanned | voting(Vote)
+
+pub data Day { date: Date, today: Date, stage: Stage, may_cook: Bool }
+
+// With no date, this gives the day that the household is thinking about now.
+export query day(user: User, db: State, now: Now, date: Date?) -> Day {
+  shown = date else current_date(db, now)
+  is_in_reach = not calendar.has_passed(shown, now) and not calendar.is_too_far_ahead(shown, now)
+  Day {
+    date: shown,
+    today: calendar.today(now),
+    stage: stage_of(db, shown),
+    may_cook: access.is_cook(user) and is_in_reach,
+  }
+}
+
+fn current_date(db: State, now: Moment) -> Date {
+  today = calendar.today(now)
+  if calendar.is_morning(now) and db.offers.has(today) { today } else { calendar.tomorrow(now) }
+}
+
+fn stage_of(db: State, date: Date) -> Stage {
+  offer = db.offers.get(date) else return :unplanned
+  :voting(Vote { minutes: offer.minutes, dishes: offer.dishes })
+}
+
+pub type Progress = unplanned | voting
+pub data WeekDay { key date: Date, progress: Progress }
+
+export query week(_user: User, db: State, now: Now) -> List<WeekDay> {
+  calendar.coming_week(now).map(date => WeekDay { date, progress: progress_of(db, date) })
+}
+
+fn progress_of(db: State, date: Date) -> Progress {
+  has_dishes = db.offers.get(date) is some(offer) and not offer.dishes.is_empty()
+  if has_dishes { :voting } else { :unplanned }
+}
+
+pub fn check_is_open(date: Date, now: Moment) {
+  if calendar.has_passed(date, now) { fail calls.invalid("That day has already passed.") }
+}
+
+// Returns the day's offer if it's still being voted on. Otherwise the page shows why it isn't.
+pub fn open_offer(db: State, date: Date, now: Moment) -> Offer {
+  check_is_open(date, now)
+  db.offers.get(date) else fail calls.invalid("The cook hasn't offered anything for that day.")
+}
