@@ -35,3 +35,5 @@ Menus:
 - The first screen shows today until noon if today has an offer, and otherwise tomorrow.
 - Minutes are whole numbers from 1 to 1,440. A dish may take longer than the cook has: it stays on offer, marked, and is in no menu.
 - No two of a day's dishes share a name. A dish's minutes can be changed, but not its name, since people have ticked that.
+- No two people share a name. A person's name, and whether they usually take a tiffin, can be changed by them, their helper or the cook.
+- The first cook is called "Cook" and takes no tiffin, until they change that.

@@ -2,14 +2,65 @@
 // themselves. Every account belongs to the household, since only the cook's invitation makes one.
 import calls
 import server/backend { User }
+import server/members
 import ./roles
+import ./state { Person, State }
 
 pub table CooksJob | refusal: Str {
   offer            | "Only the cook can change the dishes or the minutes."
+  household        | "Only the cook can change who is in the household."
 }
 
 pub fn is_cook(user: User) -> Bool { roles.is_cook(user.role) }
 
 pub fn permit(user: User, job: CooksJob) {
   if not is_cook(user) { fail calls.forbidden(job.refusal) }
+}
+
+// ## People
+
+// Whether the user answers for this person's tin.
+pub fn speaks_for(user: User, id: Str, person: Person) -> Bool {
+  // Nobody else speaks for someone who has an account.
+  claim if person.helper_id is none { result == (id == user.id) }
+
+  if person.helper_id is none {
+    id == user.id
+  } else {
+    person.helper_id == user.id or is_cook(user)
+  }
+}
+
+pub fn may_edit(user: User, id: Str, person: Person) -> Bool {
+  is_cook(user) or speaks_for(user, id, person)
+}
+
+pub fn person_to_edit(db: State, user: User, id: Str) -> Person {
+  person = find_person(db, id)
+  if not may_edit(user, id, person) {
+    fail calls.forbidden("You can't change {person.name}'s details.")
+  }
+
+  person
+}
+
+pub fn dependant_to_change(db: State, user: User, id: Str) -> Person {
+  permit(user, :household)
+  person = find_person(db, id)
+  if person.helper_id is none {
+    fail calls.invalid("{person.name} has an account of their own.")
+  }
+
+  person
+}
+
+fn find_person(db: State, id: Str) -> Person {
+  db.people.get(id) else fail calls.not_found("That person is no longer in the household.")
+}
+
+pub data Account { email: Text, is_invited: Bool }
+
+pub fn account(user: User, login: members.Member?) -> Account? {
+  if not is_cook(user) { return none }
+  login.map(found => Account { email: found.name, is_invited: found.invited })
 }

@@ -3,14 +3,11 @@ import server/backend { Password, Session, User }
 import ./access
 import ./state { database, State }
 
-pub type UserName = state.UserName
-
-pub fn name_of(db: State, user_id: Str) -> Text { db.names.get(user_id) else "" }
-
 pub data Me { name: Text, is_cook: Bool }
 
 export query me(user: User, db: State) -> Me {
-  Me { name: name_of(db, user.id), is_cook: access.is_cook(user) }
+  person = db.people.get(user.id) else panic("every account has a person")
+  Me { name: person.name, is_cook: access.is_cook(user) }
 }
 
 export mutation sign_in(edit session: Session, email: Text, password: Password) by anyone {

@@ -6,12 +6,10 @@
 import server/backend { After, Staff, Tx }
 import server/members
 import server/password_reset
-import ./account
-import ./account { UserName }
 import ./account_mail
-import ./roles
+import ./household
 import ./roles { Role }
-import ./state { database, State }
+import ./state { PersonName, State, database }
 
 // If the role went to whoever joined first, a stranger could take over a new server. If no cook
 // can sign in, a new ADMIN_EMAIL adds another, who can then disable the old ones.
@@ -21,7 +19,9 @@ pub fn add_first_cook() {
     "ADMIN_PASSWORD",
     database,
     Role.cook.rank(),
-    (draft, cook) => { draft.state.names.insert(cook.id, "Cook") },
+    (draft, cook) => {
+      draft.state.people.insert(cook.id, state.Person { name: "Cook", takes_tiffin: false })
+    },
   )
 }
 
@@ -38,7 +38,7 @@ pub data Person {
 export query list(staff: Staff) -> List<Person> {
   database.members().list().items.map(member => Person {
     id: member.id,
-    name: account.name_of(database.state(), member.id),
+    name: database.state().people.get(member.id)?.name else "Nobody",
     email: member.name,
     role: roles.with_rank(member.role),
     is_invited: member.invited,
@@ -50,24 +50,26 @@ export query list(staff: Staff) -> List<Person> {
 // Adds a member, and mails them a link. Until they've used it, inviting them again sends a new one.
 // Checking the mail settings needs a port, which a transaction can't use. So this returns `After`,
 // and Invitation's `save` is the transaction.
-export mutation invite(_: Staff, name: UserName, email: Text) -> After<Invitation, ()> {
+export mutation invite(_: Staff, name: PersonName, email: Text) -> After<Invitation, ()> {
   account_mail.check_can_send()
   After(Invitation { name, email })
 }
 
-data Invitation { name: UserName, email: Text }
+data Invitation { name: PersonName, email: Text }
 
 Invitation is backend.Change {
   fn save(self, staff: Staff, edit db: State, edit tx: Tx) {
     member = password_reset.invite(edit tx, @email, members.as_staff(staff), database)
-    db.names.put(member.id, @name)
+    name = household.unused_name(db, member.id, @name)
+    person = db.people.get(member.id) else state.Person { name }
+    db.people.put(member.id, state.Person { ..person, name })
   }
 }
 
 // Removes someone who hasn't accepted, which ends their link and frees their address.
 export mutation withdraw(staff: Staff, edit db: State, edit tx: Tx, id: Text) {
   members.withdraw_invitation(edit tx, id, members.as_staff(staff), database)
-  db.names.remove(id)
+  db.people.remove(id)
 }
 
 export mutation set_role(staff: Staff, edit _db: State, edit tx: Tx, id: Text, role: Role) {
@@ -77,7 +79,7 @@ export mutation set_role(staff: Staff, edit _db: State, edit tx: Tx, id: Text, r
 // For someone who has left. They're signed out and can't sign in, and their rows stay.
 export mutation set_disabled(
   staff: Staff,
-  edit _db: State,
+  edit db: State,
   edit tx: Tx,
   id: Text,
   is_disabled: Bool,
@@ -87,4 +89,7 @@ export mutation set_disabled(
   } else {
     members.enable(edit tx, id, members.as_staff(staff), database)
   }
+
+  person = db.people.get(id) else panic("every account has a person")
+  db.people.put(id, state.Person { ..person, has_left: is_disabled })
 }

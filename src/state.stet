@@ -1,6 +1,7 @@
 // What the server saves. Rows are held in memory, and each change is synced to a log on disk before
 // the reply is sent.
 import time { Date }
+import unicode
 import server/members
 import server/saved_state
 import server/store
@@ -9,19 +10,29 @@ import ./calendar
 import ./roles { Role }
 
 // A form shows the message that follows each `where`.
-pub type UserName = Text
-  where not it.is_blank() and it.char_count() <= 100, "Enter a name of up to 100 characters."
+pub type PersonName = Text
+  where not it.is_blank() and it.char_count() <= 40, "Enter a name of up to 40 characters."
+
+pub data Person {
+  name: PersonName,
+  helper_id: Text? = none,    // This is who ticks for someone who has no account.
+  takes_tiffin: Bool = true,  // This is their habit, which they can depart from on any day.
+  has_left: Bool = false,
+}
 
 // What the cook can make for one day. `minutes` is all the time that there is.
 pub data Offer { minutes: Minutes, dishes: List<Dish> = [] } where dishes.size <= max_offered
 
 pub type State {
-  // By user id. Show these to others, and not email addresses.
-  pub names: store.Table<Text, UserName> = store.Table(),
+  pub people: store.Table<Text, Person> = store.Table(),  // by account id, if they have one
   pub offers: store.Table<Date, Offer> = store.Table(),
 }
 
 pub State is store.Tables
+
+pub fn State.people_by_name(self) -> List<(Text, Person)> {
+  @people.all().to_list().sorted_by(((_, person)) => unicode.name_key(person.name))
+}
 
 pub const database = saved_state.Database<State>.new()
 
@@ -42,11 +53,29 @@ pub State is saved_state.Stored {
   // This runs after every change, whichever mutation made it. If a rule is broken, nothing is
   // saved. Each `proved require` has `stet prove` show that no mutation can break that rule.
   fn rules(before: State, after: State, edit tx: saved_state.Tx) {
-    State { names, offers } = after
+    State { people, offers } = after
     is_cook = roles.is_cook(tx.role)
 
-    only_own_name = names.all_changes(before.names, (member_id, _, _) => member_id == tx.user_id)
-    tx.guard_rule("only the cook can set someone else's name", only_own_name or is_cook)
+    cook_keeps_house = people.all_changes(before.people, (id, old_person, new_person) => {
+      is_cook
+        or (before.speaks_for(tx, id)
+          and old_person is some(was)
+          and new_person is some(now)
+          and (now.helper_id, now.has_left) == (was.helper_id, was.has_left))
+    })
+
+    kept_household =
+      tx.keeps_rule("only the cook changes who is in the household", cook_keeps_house)
+    proved require kept_household
+
+    no_takeovers = people.all_changes(before.people, (_, old_person, new_person) => {
+      was = old_person else return true
+      now = new_person else return true
+      was.helper_id is not none or now.helper_id is none
+    })
+
+    kept_voices = tx.keeps_rule("nobody who has an account is given a helper", no_takeovers)
+    proved require kept_voices
 
     cook_offers = offers.all_changes(before.offers, (date, _, _) => {
       is_cook and not calendar.has_passed(date, tx.now)
@@ -55,5 +84,15 @@ pub State is saved_state.Stored {
     kept_offers =
       tx.keeps_rule("only the cook changes an offer, while its day is open", cook_offers)
     proved require kept_offers
+  }
+}
+
+// Whether the user who makes a change may answer for this person. access.stet decides that for the
+// mutations, and the rules keep their own copy so that they can catch a slip there.
+fn State.speaks_for(self, tx: saved_state.Tx, person_id: Str) -> Bool {
+  person = @people.get(person_id) else return false
+  match person.helper_id {
+    some(helper_id) => tx.user_id == helper_id or roles.is_cook(tx.role)
+    none => tx.user_id == person_id
   }
 }

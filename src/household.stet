@@ -1,0 +1,98 @@
+// Everyone who may take a tiffin, including those who have no account, such as small children.
+import calls { Edit, Seen }
+import unicode
+import server/backend { Tx, User }
+import ./access
+import ./access { Account }
+import ./roles
+import ./state { Person, PersonName, State, database }
+
+pub data Details { name: PersonName, takes_tiffin: Bool }
+
+// `account` is none unless it's the cook who asks.
+pub data Member {
+  key id: Text,
+  details: Details,
+  helper_id: Text?,
+  has_left: Bool,
+  is_cook: Bool,
+  is_me: Bool,
+  may_edit: Bool,
+  account: Account?,
+}
+
+export query everyone(user: User) -> List<Member> {
+  database.state().people_by_name().map(((id, person)) => {
+    login = database.members().get(id)
+    Member {
+      id,
+      details: details_of(person),
+      helper_id: person.helper_id,
+      has_left: person.has_left,
+      is_cook: login is some(found) and roles.is_cook(found.role),
+      is_me: id == user.id,
+      may_edit: access.may_edit(user, id, person),
+      account: access.account(user, login),
+    }
+  })
+}
+
+fn details_of(person: Person) -> Details {
+  Details { name: person.name, takes_tiffin: person.takes_tiffin }
+}
+
+export mutation update(user: User, edit db: State, id: Text, change: Edit<Details>) -> Details {
+  var person = access.person_to_edit(db, user, id)
+  typed = change.over(details_of(person))
+  person.name = unused_name(db, id, typed.name)
+  person.takes_tiffin = typed.takes_tiffin
+  db.people.put(id, person)
+  details_of(person)
+}
+
+// Tins are told apart by their names, so no two people may share one.
+pub fn unused_name(db: State, id: Str, name: Str) -> PersonName {
+  for (other_id, other) in db.people_by_name() {
+    if other_id != id and unicode.name_key(other.name) == unicode.name_key(name) {
+      fail calls.invalid("Someone here is already called {other.name}.", field: "name")
+    }
+  }
+
+  PersonName.of(unicode.trim(name)) else fail calls.invalid("Enter a name.", field: "name")
+}
+
+// ## People who have no account
+
+export mutation add_dependant(
+  user: User,
+  edit db: State,
+  edit tx: Tx,
+  name: PersonName,
+  helper_id: Text,
+) -> Text {
+  access.permit(user, :household)
+  check_can_help(db, helper_id)
+  id = tx.new_id()
+  person = Person { name: unused_name(db, id, name), helper_id }
+  db.people.insert(id, person)
+  id
+}
+
+export mutation set_helper(user: User, edit db: State, id: Text, helper_id: Text) {
+  person = access.dependant_to_change(db, user, id)
+  check_can_help(db, helper_id)
+  db.people.put(id, Person { ..person, helper_id })
+}
+
+export mutation remove_dependant(user: User, edit db: State, id: Text, seen: Seen<Details>) {
+  seen.check_unchanged(details_of(access.dependant_to_change(db, user, id)))
+  db.people.remove(id)
+}
+
+fn check_can_help(db: State, id: Str) {
+  if db.people.get(id) is some(person) and person.helper_id is none and not person.has_left {
+    return
+  }
+
+  fail calls.invalid("Choose someone who can sign in to tick for them.")
+}

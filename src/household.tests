@@ -1,0 +1,65 @@
+import server/scenarios { TestClient }
+import ./account { signed_in }
+import ./main { play }
+import ./people { invited }
+
+with scenarios
+
+pub fn member_named(client: TestClient, name: Str) -> Member {
+  members = client.send(Server.household.everyone())
+  copy (members.first_where(member => member.details.name == name) else panic("not listed"))
+}
+
+pub fn rename(client: TestClient, from: Str, to: PersonName, takes_tiffin: Bool = true) {
+  member = member_named(client, from)
+  change = Edit.of(member.details, Details { name: to, takes_tiffin })
+  _ = client.send(Server.household.update(member.id, change))
+}
+
+test "a person's details are changed by them, their helper or the cook" {
+  play(() => {
+    (cook, (rohan, rohan_id), (isha, _)) = (signed_in("cook"), invited("Rohan"), invited("Isha"))
+    _ = cook.send(Server.household.add_dependant("Kabir", rohan_id))
+    rename(rohan, "Rohan", "Ro")
+    rename(rohan, "Kabir", "Kabu")
+    rename(cook, "Kabu", "Kabir")
+    expect rename(isha, "Kabir", "Monkey") fails e
+      and e.message == "You can't change Kabir's details."
+    expect rename(isha, "Ro", "Monkey") fails e and e.kind is :forbidden
+    names = isha.send(Server.household.everyone()).map(member => "{member.details.name}")
+    expect names == ["Cook", "Isha", "Kabir", "Ro"]
+  })
+}
+
+test "no two people share a name" {
+  play(() => {
+    (cook, (_, rohan_id)) = (signed_in("cook"), invited("Rohan"))
+    taken = "Someone here is already called Rohan."
+    expect rename(cook, "Cook", " rohan ") fails e and e.message == taken
+    expect cook.send(Server.household.add_dependant("ROHAN", rohan_id)) fails e
+      and e.message == taken
+    expect cook.send(Server.people.invite("Rohan", "other@example.com")) fails e
+      and e.message == taken
+  })
+}
+
+test "only the cook chooses helpers, and only for those who have no account" {
+  play(() => {
+    (cook, (rohan, rohan_id), (_, isha_id)) = (signed_in("cook"), invited("Rohan"), invited("Isha"))
+    kabir_id = cook.send(Server.household.add_dependant("Kabir", isha_id))
+    kabir = Seen.of(member_named(cook, "Kabir").details)
+    not_the_cook = "Only the cook can change who is in the household."
+    expect rohan.send(Server.household.add_dependant("Tommy", rohan_id)) fails e
+      and e.message == not_the_cook
+    expect rohan.send(Server.household.set_helper(kabir_id, rohan_id)) fails e
+      and e.message == not_the_cook
+    expect rohan.send(Server.household.remove_dependant(kabir_id, kabir)) fails e
+      and e.message == not_the_cook
+
+    expect cook.send(Server.household.set_helper(rohan_id, isha_id)) fails e
+      and e.message == "Rohan has an account of their own."
+    cook.send(Server.people.set_disabled(rohan_id, true))
+    expect cook.send(Server.household.set_helper(kabir_id, each(copy kabir_id, rohan_id))) fails e
+      and e.message == "Choose someone who can sign in to tick for them."
+  })
+}
