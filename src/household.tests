@@ -1,3 +1,4 @@
+import test_tabs { css }
 import server/scenarios { TestClient }
 import ./account { signed_in }
 import ./main { play }
@@ -61,5 +62,40 @@ test "only the cook chooses helpers, and only for those who have no account" {
     cook.send(Server.people.set_disabled(rohan_id, true))
     expect cook.send(Server.household.set_helper(kabir_id, each(copy kabir_id, rohan_id))) fails e
       and e.message == "Choose someone who can sign in to tick for them."
+  })
+}
+
+// ## Through the page
+
+test "the cook adds someone who has no phone, changes their helper and removes them"
+    with test_tabs {
+  play(() => {
+    _ = invited("Rohan")
+    tab = signed_in("cook").open_tab("/household")
+    tab.type("Name on the tin", "Dadi")
+    tab.type("Who ticks for them", "Rohan")
+    tab.click("Add to the household")
+    expect tab.is_visible("Takes a tiffin · Rohan ticks for them")
+    tab.click("Options for Dadi")
+    tab.click("Have Cook tick for them")
+    expect tab.is_visible("Takes a tiffin · Cook ticks for them")
+    tab.click("Options for Dadi")
+    tab.click("Remove from the household")
+    tab.click("Remove")
+    expect tab.texts(css(".members b")) == ["Cook", "Rohan"]
+  })
+}
+
+test "someone in the family edits just their own details, and sees no addresses" with test_tabs {
+  play(() => {
+    tab = invited("Rohan").0.open_tab("/household")
+    expect not tab.is_visible(each("Options for Cook", "Invite", "cook@example.com"))
+    tab.click("Options for Rohan")
+    tab.click("Edit details")
+    tab.type("Name", "Ro")
+    tab.click("Usually takes a tiffin")
+    tab.click("Save")
+    expect tab.texts(css(".members b")) == ["Cook", "Ro"]
+    expect tab.count(css("small", text: "Usually takes no tiffin")) == 2
   })
 }

@@ -9,7 +9,7 @@ import server/password_reset
 import ./account_mail
 import ./household
 import ./roles { Role }
-import ./state { PersonName, State, database }
+import ./state { Person, PersonName, State, database }
 
 // If the role went to whoever joined first, a stranger could take over a new server. If no cook
 // can sign in, a new ADMIN_EMAIL adds another, who can then disable the old ones.
@@ -20,31 +20,9 @@ pub fn add_first_cook() {
     database,
     Role.cook.rank(),
     (draft, cook) => {
-      draft.state.people.insert(cook.id, state.Person { name: "Cook", takes_tiffin: false })
+      draft.state.people.insert(cook.id, Person { name: "Cook", takes_tiffin: false })
     },
   )
-}
-
-pub data Person {
-  key id: Text,
-  name: Text,
-  email: Text,
-  role: Role,
-  is_invited: Bool,
-  is_disabled: Bool,
-  may_change: Bool,
-}
-
-export query list(staff: Staff) -> List<Person> {
-  database.members().list().items.map(member => Person {
-    id: member.id,
-    name: database.state().people.get(member.id)?.name else "Nobody",
-    email: member.name,
-    role: roles.with_rank(member.role),
-    is_invited: member.invited,
-    is_disabled: member.disabled,
-    may_change: member.id != staff.id,
-  })
 }
 
 // Adds a member, and mails them a link. Until they've used it, inviting them again sends a new one.
@@ -61,8 +39,8 @@ Invitation is backend.Change {
   fn save(self, staff: Staff, edit db: State, edit tx: Tx) {
     member = password_reset.invite(edit tx, @email, members.as_staff(staff), database)
     name = household.unused_name(db, member.id, @name)
-    person = db.people.get(member.id) else state.Person { name }
-    db.people.put(member.id, state.Person { ..person, name })
+    person = db.people.get(member.id) else Person { name }
+    db.people.put(member.id, Person { ..person, name })
   }
 }
 
@@ -91,5 +69,5 @@ export mutation set_disabled(
   }
 
   person = db.people.get(id) else panic("every account has a person")
-  db.people.put(id, state.Person { ..person, has_left: is_disabled })
+  db.people.put(id, Person { ..person, has_left: is_disabled })
 }

@@ -1,6 +1,7 @@
-import test_tabs { open_tab }
+import test_tabs { css, open_tab }
 import server/scenarios { TestClient, anonymous, checkpoint, wait }
 import ./account { mailed_code, signed_in }
+import ./household { member_named }
 import ./main { play }
 import ./people
 import ./reset
@@ -10,32 +11,43 @@ pub fn invited(name: Str) -> (TestClient, Text) {
   (cook, since) = (signed_in("cook"), checkpoint())
   cook.send(Server.people.invite(name, "{name.lower_ascii()}@example.com"))
   anonymous().send(Server.reset.set_password(mailed_code(name, since), "a-password"))
-  (signed_in(name), id_of(cook, name))
+  (signed_in(name), member_named(cook, name).id)
 }
 
-pub fn id_of(cook: TestClient, name: Str) -> Text {
-  everyone = cook.send(Server.people.list())
-  email = "{name.lower_ascii()}@example.com"
-  copy (everyone.first_where(it => it.email == email) else panic("not listed")).id
-}
-
-test "the cook invites someone, makes them a cook, demotes them and disables them"
-    with scenarios, test_tabs {
+test "the cook invites someone, who cooks for a while and then leaves" with scenarios, test_tabs {
   play(() => {
-    (kitchen, since) = (signed_in("cook").open_tab("/people"), checkpoint())
-    kitchen.type("Their name", "ann")
+    (kitchen, since) = (signed_in("cook").open_tab("/household"), checkpoint())
+    kitchen.type("Their name", "Ann")
     kitchen.type("Their email", "ann@example.com")
     kitchen.click("Invite")
+    expect kitchen.is_visible("Invited")
     anonymous().send(Server.reset.set_password(mailed_code("ann", since), "a-password"))
+    wait(5s)
 
-    kitchen.click("Make ann@example.com cook")
+    kitchen.click("Options for Ann")
+    kitchen.click("Make them a cook too")
+    kitchen.click("Make a cook")
     ann = signed_in("ann")
-    expect ann.send(Server.people.list()).size == 2
-    wait(1s)
-    kitchen.click("Make ann@example.com family")
-    expect ann.send(Server.people.list()) fails e and e.kind is :forbidden
-    kitchen.click("Disable ann@example.com")
-    expect ann.send(Server.people.list()) fails e and e.kind is :signed_out
+    expect ann.send(Server.account.me()).is_cook
+    kitchen.click("Options for Ann")
+    kitchen.click("Stop them being a cook")
+    expect not ann.send(Server.account.me()).is_cook
+    kitchen.click("Options for Ann")
+    kitchen.click("Mark them as having left")
+    expect ann.send(Server.account.me()) fails e and e.kind is :signed_out
+    expect kitchen.is_visible("Has left")
+  })
+}
+
+test "a withdrawn invitation lets nobody in" with scenarios, test_tabs {
+  play(() => {
+    (cook, since) = (signed_in("cook"), checkpoint())
+    cook.send(Server.people.invite("Ann", "ann@example.com"))
+    (code, kitchen) = (mailed_code("ann", since), cook.open_tab("/household"))
+    kitchen.click("Options for Ann")
+    kitchen.click("Withdraw the invitation")
+    expect kitchen.texts(css(".members b")) == ["Cook"]
+    expect anonymous().send(Server.reset.set_password(code, "a-password")) fails _
   })
 }
 
@@ -52,8 +64,8 @@ test "a cook can disable another, even the first, but not themselves" with scena
   play(() => {
     ((ann, ann_id), first) = (invited("ann"), signed_in("cook"))
     first.send(Server.people.set_role(ann_id, :cook))
-    ann.send(Server.people.set_disabled(id_of(ann, "cook"), true))
-    expect first.send(Server.people.list()) fails e and e.kind is :signed_out
+    ann.send(Server.people.set_disabled(member_named(ann, "Cook").id, true))
+    expect first.send(Server.account.me()) fails e and e.kind is :signed_out
     expect ann.send(Server.people.set_disabled(ann_id, true)) fails e and e.kind is :forbidden
   })
 }

@@ -3,9 +3,9 @@ import calls { CallError }
 import site
 import ./account_screen
 import ./day_screen
+import ./household_screen
 import ./layout { Layout }
 import ./offer_screen
-import ./people_screen
 import ./reset_screens
 import ./sign_in { SignInForm }
 

@@ -34,11 +34,9 @@ pub view Shell(children: view()) in Layout {
         <a href="/" aria-current={if @section == "days" { "page" }}>
           <Icon name={icons.cooking_pot}/>"Tiffins"
         </a>
-        if @me.is_cook {
-          <a href="/people" aria-current={if @section == "people" { "page" }}>
-            <Icon name={icons.users}/>"Household"
-          </a>
-        }
+        <a href="/household" aria-current={if @section == "household" { "page" }}>
+          <Icon name={icons.users}/>"Household"
+        </a>
       </nav>
       <a class="row account-link" href="/account" aria-label="Your account">
         <Avatar name={@me.name}/><span class="wide-only">{@me.name}</span>

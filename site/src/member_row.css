@@ -1,0 +1,1 @@
+.about { flex: 1 1 6rem; min-width: 0; overflow-wrap: anywhere }
