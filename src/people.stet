@@ -20,6 +20,7 @@ pub fn add_first_cook() {
     database,
     Role.cook.rank(),
     (draft, cook) => {
+      if not roles.is_cook(draft.tx.role) { panic("this change is made as the new cook") }
       draft.state.people.insert(cook.id, Person { name: "Cook", takes_tiffin: false })
     },
   )
