@@ -37,3 +37,5 @@ Menus:
 - No two of a day's dishes share a name. A dish's minutes can be changed, but not its name, since people have ticked that.
 - No two people share a name. A person's name, and whether they usually take a tiffin, can be changed by them, their helper or the cook.
 - The first cook is called "Cook" and takes no tiffin, until they change that.
+- If menus tie on people and on minutes, the one with fewer dishes wins, and then the one whose dishes were offered first.
+- Nothing is suggested until a menu that fits would cover someone.

@@ -1,0 +1,93 @@
+// Choosing a menu. Eight dishes make only 92 menus, so every one of them is compared.
+import ../share/lunch { Dish, Eater, covered_count, total_minutes }
+
+pub type Menu = List<Dish>
+
+// A menu is one, two or three of the dishes, in the order that they were offered.
+spec fn is_menu(menu: [Dish], dishes: [Dish]) -> Bool {
+  any i in 0..dishes.size {
+    menu == [dishes[i]]
+      or (any j in i + 1..dishes.size {
+        menu == [dishes[i], dishes[j]]
+          or (any k in j + 1..dishes.size { menu == [dishes[i], dishes[j], dishes[k]] })
+      })
+  }
+}
+
+fn all_menus(dishes: [Dish]) -> List<Menu> {
+  claim every menu: Menu { result.has(menu) == is_menu(menu, dishes) }
+
+  var menus = List<Menu>()
+  for i in 0..dishes.size {
+    invariant every menu in menus { is_menu(menu, dishes) }
+    invariant every a in 0..i { has_all_from(menus, dishes, a) }
+
+    menus.push([dishes[i]])
+    for j in i + 1..dishes.size {
+      invariant every menu in menus { is_menu(menu, dishes) }
+      invariant every a in 0..i { has_all_from(menus, dishes, a) }
+      invariant menus.has([dishes[i]])
+      invariant every b in i + 1..j { has_all_from_pair(menus, dishes, i, b) }
+
+      menus.push([dishes[i], dishes[j]])
+      for k in j + 1..dishes.size { menus.push([dishes[i], dishes[j], dishes[k]]) }
+    }
+  }
+
+  menus
+}
+
+spec fn has_all_from(menus: [Menu], dishes: [Dish], i: Int) -> Bool {
+  menus.has([dishes[i]])
+    and (every j in i + 1..dishes.size { has_all_from_pair(menus, dishes, i, j) })
+}
+
+spec fn has_all_from_pair(menus: [Menu], dishes: [Dish], i: Int, j: Int) -> Bool {
+  menus.has([dishes[i], dishes[j]])
+    and (every k in j + 1..dishes.size { menus.has([dishes[i], dishes[j], dishes[k]]) })
+}
+
+pub fn that_fit(dishes: [Dish], minutes: Int) -> List<Menu> {
+  claim every menu: Menu {
+    result.has(menu) == (is_menu(menu, dishes) and total_minutes(menu) <= minutes)
+  }
+
+  all_menus(dishes).filter(menu => total_minutes(menu) <= minutes)
+}
+
+// The lower a menu's rank, the better it is.
+fn rank(menu: [Dish], eaters: [Eater]) -> (Int, Int, Int) {
+  (-covered_count(menu, eaters), total_minutes(menu), menu.size)
+}
+
+// Returns none if no menu that fits would cover anyone.
+pub fn suggest(dishes: [Dish], minutes: Int, eaters: [Eater]) -> Menu? {
+  // The suggestion is a menu that fits, and somebody would eat it.
+  claim if result is some(best) {
+    is_menu(best, dishes)
+      and best.sum(dish => dish.minutes) <= minutes
+      and covered_count(best, eaters) > 0
+  }
+
+  // No menu that fits covers more people, or covers as many and is quicker.
+  claim every other: Menu {
+    if is_menu(other, dishes) and total_minutes(other) <= minutes {
+      match result {
+        some(best) => is_at_least_as_good(best, other, eaters)
+        none => covered_count(other, eaters) == 0
+      }
+    }
+  }
+
+  found = try that_fit(dishes, minutes).min_by(menu => rank(menu, eaters))
+  if covered_count(found, eaters) > 0 { found } else { none }
+}
+
+spec fn is_at_least_as_good(menu: [Dish], other: [Dish], eaters: [Eater]) -> Bool {
+  (ours, theirs) = (people_pleased(menu, eaters), people_pleased(other, eaters))
+  ours > theirs or (ours == theirs and total_minutes(menu) <= total_minutes(other))
+}
+
+spec fn people_pleased(menu: [Dish], eaters: [Eater]) -> Int {
+  eaters.count(eater => eater.is_covered(menu))
+}
