@@ -39,3 +39,5 @@ Menus:
 - The first cook is called "Cook" and takes no tiffin, until they change that.
 - If menus tie on people and on minutes, the one with fewer dishes wins, and then the one whose dishes were offered first.
 - Nothing is suggested until a menu that fits would cover someone.
+- Each day, a person wants a tiffin if that's their habit, unless they say otherwise. Ticking a dish asks for one. The ticks of someone who skips a day or has left don't count.
+- A removed dish loses its ticks, even if a dish of that name is offered again.

@@ -31,6 +31,15 @@ pub fn speaks_for(user: User, id: Str, person: Person) -> Bool {
   }
 }
 
+pub fn person_to_speak_for(db: State, user: User, id: Str) -> Person {
+  person = find_person(db, id)
+  if not speaks_for(user, id, person) {
+    fail calls.forbidden("You can't answer for {person.name}.")
+  }
+
+  person
+}
+
 pub fn may_edit(user: User, id: Str, person: Person) -> Bool {
   is_cook(user) or speaks_for(user, id, person)
 }

@@ -2,16 +2,19 @@
 import calls
 import time { Date }
 import server/backend { Now, User }
-import ../share/lunch { Dish, Minutes }
+import ../share/lunch { Dish, Eater, Minutes }
 import ./access
 import ./calendar
 import ./state { Offer, State }
 
-pub data Vote { minutes: Minutes, dishes: List<Dish> }
+pub data Vote { minutes: Minutes, dishes: List<Dish>, eaters: List<Eater> }
 
 pub type Stage = unplanned | voting(Vote)
 
-pub data Day { date: Date, today: Date, stage: Stage, may_cook: Bool }
+// Someone whom the user may answer for.
+pub data Voice { key id: Text, name: Text, is_me: Bool }
+
+pub data Day { date: Date, today: Date, stage: Stage, voices: List<Voice>, may_cook: Bool }
 
 // With no date, this gives the day that the household is thinking about now.
 export query day(user: User, db: State, now: Now, date: Date?) -> Day {
@@ -21,6 +24,7 @@ export query day(user: User, db: State, now: Now, date: Date?) -> Day {
     date: shown,
     today: calendar.today(now),
     stage: stage_of(db, shown),
+    voices: voices_of(db, user),
     may_cook: access.is_cook(user) and is_in_reach,
   }
 }
@@ -30,9 +34,16 @@ fn current_date(db: State, now: Moment) -> Date {
   if calendar.is_morning(now) and db.offers.has(today) { today } else { calendar.tomorrow(now) }
 }
 
+fn voices_of(db: State, user: User) -> List<Voice> {
+  db.people_by_name()
+    .filter(((id, person)) => access.speaks_for(user, id, person))
+    .map(((id, person)) => Voice { id, name: person.name, is_me: id == user.id })
+    .sorted_by(voice => not voice.is_me)
+}
+
 fn stage_of(db: State, date: Date) -> Stage {
   offer = db.offers.get(date) else return :unplanned
-  :voting(Vote { minutes: offer.minutes, dishes: offer.dishes })
+  :voting(Vote { minutes: offer.minutes, dishes: offer.dishes, eaters: db.eaters(date, offer) })
 }
 
 pub type Progress = unplanned | voting

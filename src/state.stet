@@ -5,7 +5,7 @@ import unicode
 import server/members
 import server/saved_state
 import server/store
-import ../share/lunch { Dish, Minutes, max_offered }
+import ../share/lunch { Dish, Eater, Minutes, max_offered }
 import ./calendar
 import ./roles { Role }
 
@@ -23,15 +23,36 @@ pub data Person {
 // What the cook can make for one day. `minutes` is all the time that there is.
 pub data Offer { minutes: Minutes, dishes: List<Dish> = [] } where dishes.size <= max_offered
 
+pub fn Offer.has_dish(self, id: Str) -> Bool { @dishes.any(dish => dish.id == id) }
+
+// One person's answer for one day. `likes` has the ids of dishes, some of which may have been
+// removed since.
+pub data Ballot { wants_tiffin: Bool, likes: List<Text> = [] }
+
 pub type State {
   pub people: store.Table<Text, Person> = store.Table(),  // by account id, if they have one
   pub offers: store.Table<Date, Offer> = store.Table(),
+  pub ballots: store.Table<(Date, Text), Ballot> = store.Table(),  // by day and person
 }
 
 pub State is store.Tables
 
 pub fn State.people_by_name(self) -> List<(Text, Person)> {
   @people.all().to_list().sorted_by(((_, person)) => unicode.name_key(person.name))
+}
+
+// Someone who hasn't answered keeps to their habit.
+pub fn State.ballot(self, date: Date, id: Str, person: Person) -> Ballot {
+  @ballots.get((date, id)) else Ballot { wants_tiffin: person.takes_tiffin }
+}
+
+// Everyone who wants a tiffin on this day, in the order of their names.
+pub fn State.eaters(self, date: Date, offer: Offer) -> List<Eater> {
+  @people_by_name().filter_map(((id, person)) => {
+    ballot = @ballot(date, id, person)
+    if person.has_left or not ballot.wants_tiffin { return none }
+    some(Eater { id, name: person.name, likes: ballot.likes.filter(it => offer.has_dish(it)) })
+  })
 }
 
 pub const database = saved_state.Database<State>.new()
@@ -53,7 +74,7 @@ pub State is saved_state.Stored {
   // This runs after every change, whichever mutation made it. If a rule is broken, nothing is
   // saved. Each `proved require` has `stet prove` show that no mutation can break that rule.
   fn rules(before: State, after: State, edit tx: saved_state.Tx) {
-    State { people, offers } = after
+    State { people, offers, ballots } = after
     is_cook = roles.is_cook(tx.role)
 
     cook_keeps_house = people.all_changes(before.people, (id, old_person, new_person) => {
@@ -84,6 +105,14 @@ pub State is saved_state.Stored {
     kept_offers =
       tx.keeps_rule("only the cook changes an offer, while its day is open", cook_offers)
     proved require kept_offers
+
+    own_ticks = ballots.all_changes(before.ballots, ((date, person_id), _, _) => {
+      before.speaks_for(tx, person_id) and not calendar.has_passed(date, tx.now)
+    })
+
+    kept_ticks =
+      tx.keeps_rule("people change only their own ticks, while the day is open", own_ticks)
+    proved require kept_ticks
   }
 }
 

@@ -3,6 +3,7 @@ import icons { Icon }
 import time { Date }
 import ../../src/days { Day, Progress, WeekDay }
 import ./layout { Shell }
+import ./voting { Voting }
 import ./words
 
 view Home() at "/" in Shell {
@@ -28,9 +29,10 @@ view DayPage(day: Day, week: List<WeekDay>) {
     <WeekStrip week={week} shown={day.date}/>
   </header>
   match day.stage {
-    :voting(vote) if not vote.dishes.is_empty() => <ul class="list">
-      for dish in vote.dishes { <li>"{dish.name}, {dish.minutes} min"</li> }
-    </ul>
+    :voting(vote) if day.date >= day.today and not vote.dishes.is_empty() => <Voting
+      day={day}
+      vote={vote}
+    />
     else => <NothingOffered day={day}/>
   }
 }
@@ -68,7 +70,7 @@ view NothingOffered(day: Day) {
         <Icon name={icons.chef_hat}/>"Offer dishes"
       </a>
     } else if day.date < day.today {
-      <h2>"No dishes were offered for this day"</h2>
+      <h2>"No menu was confirmed for this day"</h2>
     } else {
       <h2>"No dishes on offer yet"</h2>
       <p class="muted">"They'll appear here as soon as the cook adds them."</p>

@@ -1,0 +1,101 @@
+// The dishes that someone ticks, for themselves or for a person whom they help.
+import time { Date }
+import widgets/tabs
+import ../../share/lunch { Dish }
+import ../../src/days { Voice, Vote }
+import ../../src/ticks { TickBox }
+import ./dish_picture { DishPicture }
+
+pub view Ballots(date: Date, vote: Vote, voices: List<Voice>) {
+  var chosen_id: Text =
+    voices.first_where(voice => vote.eaters.any(eater => eater.id == voice.id))?.id else ""
+  live chosen = voices.first_where(voice => voice.id == @chosen_id) else voices.first()
+
+  voice = @chosen else return
+
+  if voices.size == 1 {
+    <Ballot date={date} vote={vote} voice={voice}/>
+  } else {
+    <tabs.Tabs
+      id="voices"
+      aria-label="Ticking for"
+      items={voices}
+      selected={voice}
+      on.select={@chosen_id = value.id}
+    >
+      view label(tab) {
+        if tab.is_me { "For me" } else { "For {tab.name}" }
+      }
+    </tabs.Tabs>
+    <tabs.Panel id="voices">
+      <Ballot key={voice.id} date={date} vote={vote} voice={voice}/>
+    </tabs.Panel>
+  }
+}
+
+view Ballot(date: Date, vote: Vote, voice: Voice) {
+  live is_eater = vote.eaters.any(eater => eater.id == voice.id)
+  live wants_tiffin =
+    Server.ticks.set_wants_tiffin.pending_for(voice.id)?.wants_tiffin else @is_eater
+
+  <div class="stack">
+    <div class="row">
+      <h2>
+        if voice.is_me { "What would you enjoy?" } else { "What would {voice.name} enjoy?" }
+      </h2>
+      <label class="end">
+        <input
+          type="checkbox"
+          role="switch"
+          checked={@wants_tiffin}
+          on.change={Server.ticks.set_wants_tiffin(voice.id, date, checked)}
+        />
+        "Taking a tiffin"
+      </label>
+    </div>
+    <ul class="dishes" class.skipping={not @wants_tiffin}>
+      for dish in vote.dishes {
+        <DishCard
+          dish={dish}
+          vote={vote}
+          box={TickBox { date, person_id: voice.id, dish_id: dish.id }}
+        />
+      }
+    </ul>
+    <p class="muted">
+      if @wants_tiffin {
+        "Tick every dish that would do. The more ticks, the easier it is to please everyone."
+      } else {
+        "No tiffin on this day. Ticking a dish asks for one."
+      }
+    </p>
+  </div>
+}
+
+view DishCard(dish: Dish, vote: Vote, box: TickBox) {
+  live fans = vote.eaters.filter(eater => eater.likes.has(dish.id))
+  live is_ticked =
+    Server.ticks.set.pending_for(box)?.is_ticked else @fans.any(fan => fan.id == box.person_id)
+
+  <li>
+    <label class="dish" class.ticked={@is_ticked}>
+      <DishPicture name={dish.name}/>
+      <span class="title">
+        <b>{dish.name}</b>
+        <small class.warning={dish.minutes > vote.minutes}>
+          "{dish.minutes} min"
+          if dish.minutes > vote.minutes { ", longer than the cook has" }
+        </small>
+      </span>
+      <input
+        type="checkbox"
+        aria-label={dish.name}
+        checked={@is_ticked}
+        on.change={Server.ticks.set(box, checked)}
+      />
+      <small class="fans">
+        if @fans.is_empty() { "No ticks yet" } else { {@fans.map(fan => fan.name).join(", ")} }
+      </small>
+    </label>
+  </li>
+}

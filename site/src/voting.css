@@ -1,0 +1,2 @@
+.cooks-bar { padding: .7rem 1rem }
+.cooks-bar p { flex: 1 1 12rem }

@@ -1,0 +1,21 @@
+// A day that's open for ticks.
+import icons { Icon }
+import ../../src/days { Day, Vote }
+import ./ballot { Ballots }
+
+pub view Voting(day: Day, vote: Vote) {
+  <div class="two-columns">
+    <div class="stack">
+      if day.may_cook {
+        <div class="row card cooks-bar">
+          <Icon name={icons.chef_hat}/>
+          <p>
+            "You're offering {vote.dishes.size.with_noun("dish", "dishes")}, with {vote.minutes} min to cook."
+          </p>
+          <a class="button small" href="/days/{day.date}/offer">"Change the offer"</a>
+        </div>
+      }
+      <Ballots date={day.date} vote={vote} voices={day.voices}/>
+    </div>
+  </div>
+}

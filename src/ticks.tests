@@ -1,0 +1,132 @@
+import calls { Seen }
+import tasks
+import test_tabs { css }
+import server/scenarios { TestClient, becomes_true, wait }
+import ./calendar { march, tuesday }
+import ./household { member_named }
+import ./main { play }
+import ./offers { dish_named, offer_dishes, vote }
+import ./people { invited }
+
+with scenarios
+
+pub data Family { cook: TestClient, rohan: TestClient, isha: TestClient }
+
+// Tuesday's dishes are on offer. Dadi and Kabir have no accounts, and Rohan ticks for them.
+pub fn family() -> Family {
+  (cook, (rohan, rohan_id), (isha, _)) = (offer_dishes(), invited("Rohan"), invited("Isha"))
+  _ = cook.send(Server.household.add_dependant("Dadi", rohan_id))
+  _ = cook.send(Server.household.add_dependant("Kabir", rohan_id))
+  Family { cook, rohan, isha }
+}
+
+pub fn box_for(client: TestClient, person: Str, dish: Str, date: Date = tuesday) -> TickBox {
+  person_id = member_named(client, person).id
+  TickBox { date, person_id, dish_id: dish_named(client, dish, date).id }
+}
+
+pub fn tick(client: TestClient, person: Str, dishes: [Str], date: Date = tuesday) {
+  for dish in dishes {
+    client.send(Server.ticks.set(box_for(client, person, dish, date), true))
+  }
+}
+
+fn eater_names(client: TestClient, date: Date = tuesday) -> List<Text> {
+  vote(client, date).eaters.map(eater => eater.name)
+}
+
+test "nobody answers for someone else, but a helper and the cook do for a child" {
+  play(() => {
+    Family { cook, rohan, isha } = family()
+    tick(rohan, "Kabir", ["Poha"])
+    tick(cook, "Kabir", ["Pulao"])
+    expect tick(isha, "Kabir", ["Thepla"]) fails e and e.message == "You can't answer for Kabir."
+    expect tick(cook, "Isha", ["Thepla"]) fails e and e.message == "You can't answer for Isha."
+    skipping = Server.ticks.set_wants_tiffin(member_named(cook, "Isha").id, tuesday, false)
+    expect rohan.send(skipping) fails e and e.kind is :forbidden
+    expect vote(cook).eaters.map(eater => eater.likes.size) == [0, 0, 2, 0]
+  })
+}
+
+test "two people who tick for a child at once lose none of the ticks" {
+  play(() => {
+    Family { cook, rohan, .. } = family()
+    boxes = ["Poha", "Thepla", "Pulao", "Poha"].map(dish => box_for(cook, "Kabir", dish))
+    helpers = [copy cook, rohan]
+    simulate(only: [], () => {
+      _ = tasks.map_index(4, i => helpers[i % 2].post_call(Server.ticks.set(boxes[i], true)))
+    })
+
+    expect vote(cook).eaters.map(eater => eater.likes.size) == [0, 0, 3, 0]
+  })
+}
+
+test "a removed dish can't be ticked, and its ticks don't come back with its name" {
+  play(() => {
+    Family { cook, isha, .. } = family()
+    ticking = Server.ticks.set(box_for(isha, "Isha", "Poha"), true)
+    isha.send(ticking)
+    cook.send(Server.offers.remove_dish(tuesday, Seen.of(dish_named(cook, "Poha"))))
+    cook.send(Server.offers.add_dish(tuesday, "Poha", 15))
+    expect isha.send(ticking) fails e and e.message == "That dish is no longer on offer."
+    expect vote(cook).eaters.all(eater => eater.likes.is_empty())
+  })
+}
+
+test "a day that has passed, or has no offer, takes no ticks" {
+  play(() => {
+    isha = family().isha
+    box = box_for(isha, "Isha", "Poha")
+    expect isha.send(Server.ticks.set(TickBox { ..box, date: march(3) }, true)) fails e
+      and e.message == "The cook hasn't offered anything for that day."
+    wait(34h)
+    expect isha.send(Server.ticks.set(box, true)) fails e
+      and e.message == "That day has already passed."
+  })
+}
+
+test "who wants a tiffin follows their habit, that day's answer, and whether they've left" {
+  play(() => {
+    Family { cook, isha, .. } = family()
+    _ = offer_dishes(march(3))
+    tick(cook, "Cook", ["Poha"])
+    isha.send(Server.ticks.set_wants_tiffin(member_named(isha, "Isha").id, tuesday, false))
+    cook.send(Server.people.set_disabled(member_named(cook, "Rohan").id, true))
+    expect eater_names(cook) == ["Cook", "Dadi", "Kabir"]
+    expect eater_names(cook, march(3)) == ["Dadi", "Isha", "Kabir"]
+  })
+}
+
+// ## Through the page
+
+test "each dish names who has ticked it, on everyone's screen" with test_tabs {
+  play(() => {
+    home = family()
+    (rohan, isha) = (home.rohan.open_tab("/"), home.isha.open_tab("/"))
+    rohan.click("Poha")
+    rohan.click("Pulao")
+    rohan.click("For Kabir")
+    expect not rohan.is_checked("Poha")
+    rohan.click("Poha")
+    fans: List<Text> = ["Kabir, Rohan", "No ticks yet", "Rohan", "No ticks yet"]
+    expect becomes_true(3s, () => isha.texts(css(".fans")) == fans)
+    expect isha.texts(css(".dish .title small")) == ["15 min", "25 min", "30 min", "10 min"]
+    expect not isha.is_checked("Poha") and not isha.is_visible("For Kabir")
+
+    rohan.click("Taking a tiffin")
+    rohan.click("For me")
+    rohan.click("Pulao")
+    expect rohan.texts(css(".fans")) == ["Rohan", "No ticks yet", "No ticks yet", "No ticks yet"]
+  })
+}
+
+test "a tick shows at once, and goes back if it can't be saved" with test_tabs {
+  play(() => {
+    tab = family().isha.open_tab("/")
+    tab.set_network(:offline)
+    tab.click("Poha")
+    expect tab.is_checked("Poha") and not tab.is_checked("Thepla")
+    wait(1m)
+    expect not tab.is_checked("Poha")
+  })
+}
