@@ -5,9 +5,23 @@ import server/backend { Now, User }
 import ../share/lunch { Dish, Eater, Minutes }
 import ./access
 import ./calendar
+import ./menus { Choice }
 import ./state { Offer, State }
 
-pub data Vote { minutes: Minutes, dishes: List<Dish>, eaters: List<Eater> }
+pub data Vote {
+  minutes: Minutes,
+  dishes: List<Dish>,
+  eaters: List<Eater>,
+  suggestion: Choice,  // This has no dishes until someone can be covered.
+  with_more_time: Choice?,
+}
+
+fn Vote.new(offer: Offer, eaters: List<Eater>) -> Vote {
+  Offer { minutes, dishes } = offer
+  suggestion = Choice(menus.suggest(dishes, minutes, eaters) else [], eaters)
+  slower = menus.quickest_that_covers_more(dishes, eaters, suggestion.covered)
+  Vote { minutes, dishes, eaters, suggestion, with_more_time: slower.map(it => Choice(it, eaters)) }
+}
 
 pub type Stage = unplanned | voting(Vote)
 
@@ -43,7 +57,7 @@ fn voices_of(db: State, user: User) -> List<Voice> {
 
 fn stage_of(db: State, date: Date) -> Stage {
   offer = db.offers.get(date) else return :unplanned
-  :voting(Vote { minutes: offer.minutes, dishes: offer.dishes, eaters: db.eaters(date, offer) })
+  :voting(Vote(offer, db.eaters(date, offer)))
 }
 
 pub type Progress = unplanned | voting

@@ -91,3 +91,26 @@ spec fn is_at_least_as_good(menu: [Dish], other: [Dish], eaters: [Eater]) -> Boo
 spec fn people_pleased(menu: [Dish], eaters: [Eater]) -> Int {
   eaters.count(eater => eater.is_covered(menu))
 }
+
+// Returns the quickest menu that covers more than this many people, however long it takes.
+pub fn quickest_that_covers_more(dishes: [Dish], eaters: [Eater], covered: Int) -> Menu? {
+  all_menus(dishes)
+    .filter(menu => covered_count(menu, eaters) > covered)
+    .min_by(menu => (total_minutes(menu), -covered_count(menu, eaters)))
+}
+
+// A menu, and how it would work out.
+pub data Choice { dishes: List<Dish>, minutes: Int, covered: Int, uncovered: List<Eater> }
+
+pub fn Choice.new(menu: [Dish], eaters: [Eater]) -> Choice {
+  // Just those who have nothing to eat are named, and everyone is either counted or named.
+  claim every eater in eaters { result.uncovered.has(eater) != eater.is_covered(menu) }
+  claim result.covered + result.uncovered.size == eaters.size
+
+  Choice {
+    dishes: menu,
+    minutes: total_minutes(menu),
+    covered: covered_count(menu, eaters),
+    uncovered: eaters.filter(eater => not eater.is_covered(menu)),
+  }
+}

@@ -20,6 +20,16 @@ pub fn family() -> Family {
   Family { cook, rohan, isha }
 }
 
+// Within 45 minutes, Poha and Sandwich cover everyone but Dadi. Adding her Thepla would take 50.
+pub fn family_that_ticked() -> Family {
+  home = family()
+  tick(home.rohan, "Dadi", ["Thepla"])
+  tick(home.isha, "Isha", ["Poha", "Sandwich"])
+  tick(home.rohan, "Kabir", ["Sandwich"])
+  tick(home.rohan, "Rohan", ["Poha", "Pulao"])
+  home
+}
+
 pub fn box_for(client: TestClient, person: Str, dish: Str, date: Date = tuesday) -> TickBox {
   person_id = member_named(client, person).id
   TickBox { date, person_id, dish_id: dish_named(client, dish, date).id }

@@ -2,6 +2,7 @@
 import icons { Icon }
 import ../../src/days { Day, Vote }
 import ./ballot { Ballots }
+import ./suggestion { Suggestion }
 
 pub view Voting(day: Day, vote: Vote) {
   <div class="two-columns">
@@ -17,5 +18,6 @@ pub view Voting(day: Day, vote: Vote) {
       }
       <Ballots date={day.date} vote={vote} voices={day.voices}/>
     </div>
+    <Suggestion day={day} vote={vote}/>
   </div>
 }

@@ -1,6 +1,7 @@
 // How the screens put things into words.
 import locale
 import time { Date }
+import ../../share/lunch { Dish }
 
 pub fn weekday(date: Date, short: Bool = false) -> Text {
   locale.weekday_name(date.weekday(), short: short)
@@ -19,3 +20,11 @@ pub fn day_name(date: Date, today: Date) -> Text {
     else => weekday(date)
   }
 }
+
+// Gives "Poha, Thepla and Pulao".
+pub fn list(items: [Text]) -> Text {
+  if items.size <= 1 { return items.join("") }
+  "{items[..items.size - 1].join(", ")} and {items[items.size - 1]}"
+}
+
+pub fn menu(dishes: [Dish]) -> Text { list(dishes.map(dish => "{dish.name}")) }
