@@ -42,3 +42,4 @@ Menus:
 - Each day, a person wants a tiffin if that's their habit, unless they say otherwise. Ticking a dish asks for one. The ticks of someone who skips a day or has left don't count.
 - A removed dish loses its ticks, even if a dish of that name is offered again.
 - Someone who wants a tiffin and has ticked nothing counts as uncovered.
+- A confirmation is refused if the tins have changed since the cook saw them. A tick that comes after it is refused too, and each is told why.

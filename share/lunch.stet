@@ -1,4 +1,5 @@
 // What the server and the page both know about a lunch. A form shows the message after a `where`.
+import json { Json }
 
 // Nothing that's cooked for one day can take longer than the day.
 pub type Minutes = Int where 1 <= it <= 1_440, "Enter a number of minutes from 1 to 1,440."
@@ -29,4 +30,36 @@ pub fn Eater.is_covered(self, menu: [Dish]) -> Bool {
 
 pub fn covered_count(menu: [Dish], eaters: [Eater]) -> Int {
   eaters.count(eater => eater.is_covered(menu))
+}
+
+// One person's tiffin. It has no dishes if they're uncovered.
+pub data Tin { key person_id: Text, name: Text, dishes: List<Dish> }
+
+// A menu, and what goes in each tin. It holds its own copy of every name and dish.
+pub data Lunch { menu: List<Dish>, tins: List<Tin> }
+
+// The whole household may see all of a saved Lunch.
+pub Lunch is Json
+
+pub fn Lunch.new(menu: [Dish], eaters: [Eater]) -> Lunch {
+  // Everyone gets one tin, which holds just the menu's dishes that they ticked.
+  claim result.menu == menu and result.tins.size == eaters.size
+  claim every i in 0..eaters.size {
+    (tin, eater) = (result.tins[i], eaters[i])
+    (tin.person_id, tin.name) == (eater.id, eater.name)
+      and (every dish: Dish {
+        tin.dishes.has(dish) == (menu.has(dish) and eater.likes.has(dish.id))
+      })
+  }
+
+  // Nobody who was counted as covered opens an empty tin.
+  claim every i in 0..eaters.size {
+    result.tins[i].dishes.is_empty() != eaters[i].is_covered(menu)
+  }
+
+  Lunch { menu, tins: eaters.map(eater => eater.tin(menu)) }
+}
+
+fn Eater.tin(self, menu: [Dish]) -> Tin {
+  Tin { person_id: @id, name: @name, dishes: menu.filter(dish => @likes.has(dish.id)) }
 }

@@ -14,9 +14,10 @@
 }
 
 h1 { font-size: clamp(1.75rem, 5vw, 2.4rem) }
-h2 { font-size: 1.35rem }
+h2 { font-family: var(--font-heading); font-size: 1.45rem }
 main { overflow-wrap: break-word }
-.shell > main { max-width: 70rem }
+.list > li { column-gap: .8rem }
+form.card > p { margin-block: 0 }
 .brand { font-family: var(--font-heading); font-size: 1.15rem }
 .brand img { height: 1.9rem }
 .account-link { --gap: .5rem; color: inherit; text-decoration: none }

@@ -8,6 +8,7 @@ import ./state { Person, State }
 
 pub table CooksJob | refusal: Str {
   offer            | "Only the cook can change the dishes or the minutes."
+  confirm          | "Only the cook can confirm a menu."
   household        | "Only the cook can change who is in the household."
 }
 

@@ -41,7 +41,7 @@ fn set_up_users(name: Str) -> Customer {
   Customer {
     people: [copy member],
     staff: [cook],
-    staff_only: ["/_calls/people/*", "/_calls/offers/*"],
+    staff_only: ["/_calls/people/*", "/_calls/offers/*", "/_calls/kitchen/*"],
     refused: [
       (signed_out, "/_calls/account/me"),
       (leaver, "/_calls/account/me"),

@@ -2,7 +2,7 @@
 import calls
 import time { Date }
 import server/backend { Now, User }
-import ../share/lunch { Dish, Eater, Minutes }
+import ../share/lunch { Dish, Eater, Lunch, Minutes }
 import ./access
 import ./calendar
 import ./menus { Choice }
@@ -23,7 +23,7 @@ fn Vote.new(offer: Offer, eaters: List<Eater>) -> Vote {
   Vote { minutes, dishes, eaters, suggestion, with_more_time: slower.map(it => Choice(it, eaters)) }
 }
 
-pub type Stage = unplanned | voting(Vote)
+pub type Stage = unplanned | voting(Vote) | confirmed(Lunch)
 
 // Someone whom the user may answer for.
 pub data Voice { key id: Text, name: Text, is_me: Bool }
@@ -56,11 +56,12 @@ fn voices_of(db: State, user: User) -> List<Voice> {
 }
 
 fn stage_of(db: State, date: Date) -> Stage {
+  if db.lunches.get(date) is some(confirmed) { return :confirmed(confirmed) }
   offer = db.offers.get(date) else return :unplanned
   :voting(Vote(offer, db.eaters(date, offer)))
 }
 
-pub type Progress = unplanned | voting
+pub type Progress = unplanned | voting | confirmed
 pub data WeekDay { key date: Date, progress: Progress }
 
 export query week(_user: User, db: State, now: Now) -> List<WeekDay> {
@@ -68,16 +69,20 @@ export query week(_user: User, db: State, now: Now) -> List<WeekDay> {
 }
 
 fn progress_of(db: State, date: Date) -> Progress {
+  if db.lunches.has(date) { return :confirmed }
   has_dishes = db.offers.get(date) is some(offer) and not offer.dishes.is_empty()
   if has_dishes { :voting } else { :unplanned }
 }
 
-pub fn check_is_open(date: Date, now: Moment) {
+pub fn check_is_open(db: State, date: Date, now: Moment) {
   if calendar.has_passed(date, now) { fail calls.invalid("That day has already passed.") }
+  if db.lunches.has(date) {
+    fail calls.invalid("The cook has already confirmed that day's menu, so it can't change.")
+  }
 }
 
 // Returns the day's offer if it's still being voted on. Otherwise the page shows why it isn't.
 pub fn open_offer(db: State, date: Date, now: Moment) -> Offer {
-  check_is_open(date, now)
+  check_is_open(db, date, now)
   db.offers.get(date) else fail calls.invalid("The cook hasn't offered anything for that day.")
 }

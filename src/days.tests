@@ -65,6 +65,6 @@ test "when no menu can be suggested, the page says why" with test_tabs {
     cook.send(Server.offers.add_dish(tuesday, "Biryani", 90))
     tick(cook, "Cook", ["Biryani"])
     expect becomes_true(3s, () => tab.is_visible("None of the ticked dishes fits in 45 min."))
-    expect tab.is_visible("90 min, longer than the cook has")
+    expect tab.is_visible("90 min, too long to fit")
   })
 }

@@ -44,7 +44,7 @@ test "only the cook starts an offer, once, for a day in the coming week" {
   })
 }
 
-fn expect_changes_refused(client: TestClient, reason: Str, poha: Dish) {
+pub fn expect_changes_refused(client: TestClient, reason: Str, poha: Dish) {
   expect client.send(Server.offers.add_dish(tuesday, "Upma", 15)) fails e and e.message == reason
   expect client.send(Server.offers.set_minutes(tuesday, Edit.of(45, 5))) fails e
     and e.message == reason

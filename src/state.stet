@@ -5,8 +5,9 @@ import unicode
 import server/members
 import server/saved_state
 import server/store
-import ../share/lunch { Dish, Eater, Minutes, max_offered }
+import ../share/lunch { Dish, Eater, Lunch, Minutes, max_offered }
 import ./calendar
+import ./house_rules
 import ./roles { Role }
 
 // A form shows the message that follows each `where`.
@@ -33,6 +34,7 @@ pub type State {
   pub people: store.Table<Text, Person> = store.Table(),  // by account id, if they have one
   pub offers: store.Table<Date, Offer> = store.Table(),
   pub ballots: store.Table<(Date, Text), Ballot> = store.Table(),  // by day and person
+  pub lunches: store.Table<Date, Lunch> = store.Table(),           // those that are confirmed
 }
 
 pub State is store.Tables
@@ -74,54 +76,51 @@ pub State is saved_state.Stored {
   // This runs after every change, whichever mutation made it. If a rule is broken, nothing is
   // saved. Each `proved require` has `stet prove` show that no mutation can break that rule.
   fn rules(before: State, after: State, edit tx: saved_state.Tx) {
-    State { people, offers, ballots } = after
-    is_cook = roles.is_cook(tx.role)
+    // A new table won't compile until it's listed here, as a reminder to give it a rule.
+    State { people: _, offers: _, ballots: _, lunches: _ } = after
 
-    cook_keeps_house = people.all_changes(before.people, (id, old_person, new_person) => {
-      is_cook
-        or (before.speaks_for(tx, id)
-          and old_person is some(was)
-          and new_person is some(now)
-          and (now.helper_id, now.has_left) == (was.helper_id, was.has_left))
-    })
-
-    kept_household =
-      tx.keeps_rule("only the cook changes who is in the household", cook_keeps_house)
+    kept_household = tx.keeps_rule(
+      "only the cook changes who is in the household",
+      house_rules.cook_keeps_house(before, after, tx),
+    )
     proved require kept_household
 
-    no_takeovers = people.all_changes(before.people, (_, old_person, new_person) => {
-      was = old_person else return true
-      now = new_person else return true
-      was.helper_id is not none or now.helper_id is none
-    })
-
-    kept_voices = tx.keeps_rule("nobody who has an account is given a helper", no_takeovers)
+    kept_voices = tx.keeps_rule(
+      "nobody who has an account is given a helper",
+      house_rules.no_takeovers(before, after),
+    )
     proved require kept_voices
 
-    cook_offers = offers.all_changes(before.offers, (date, _, _) => {
-      is_cook and not calendar.has_passed(date, tx.now)
-    })
-
-    kept_offers =
-      tx.keeps_rule("only the cook changes an offer, while its day is open", cook_offers)
+    kept_offers = tx.keeps_rule(
+      "only the cook changes an offer, while its day is open",
+      house_rules.cook_offers(before, after, tx),
+    )
     proved require kept_offers
 
-    own_ticks = ballots.all_changes(before.ballots, ((date, person_id), _, _) => {
-      before.speaks_for(tx, person_id) and not calendar.has_passed(date, tx.now)
-    })
-
-    kept_ticks =
-      tx.keeps_rule("people change only their own ticks, while the day is open", own_ticks)
+    kept_ticks = tx.keeps_rule(
+      "people change only their own ticks, while the day is open",
+      house_rules.own_ticks(before, after, tx),
+    )
     proved require kept_ticks
-  }
-}
 
-// Whether the user who makes a change may answer for this person. access.stet decides that for the
-// mutations, and the rules keep their own copy so that they can catch a slip there.
-fn State.speaks_for(self, tx: saved_state.Tx, person_id: Str) -> Bool {
-  person = @people.get(person_id) else return false
-  match person.helper_id {
-    some(helper_id) => tx.user_id == helper_id or roles.is_cook(tx.role)
-    none => tx.user_id == person_id
+    kept_confirmer = tx.keeps_rule(
+      "only the cook confirms a menu, while its day is open",
+      house_rules.cook_confirms(before, after, tx),
+    )
+    proved require kept_confirmer
+
+    kept_lunches =
+      tx.keeps_rule("a confirmed lunch never changes", house_rules.lunches_are_final(before, after))
+    proved require kept_lunches
+
+    kept_menus = tx.keeps_rule(
+      "a confirmed menu is one to three offered dishes that fit the minutes",
+      house_rules.menus_fit(before, after),
+    )
+    proved require kept_menus
+
+    kept_tins =
+      tx.keeps_rule("confirmed tins follow the ticks", house_rules.tins_follow_ticks(before, after))
+    proved require kept_tins
   }
 }

@@ -2,12 +2,34 @@
 // would notice if a rule were weakened or removed.
 import ./calendar { march, moment, monday, tuesday }
 
-// Kabir has no account, and Rohan is his helper.
+// Kabir has no account, and Rohan is his helper. Monday to Wednesday offer the same five dishes,
+// and Wednesday is confirmed. Isha has ticked the first dish for Tuesday.
 fn sample_state() -> State {
   var db = State {}
   for id in ["meera", "rohan", "isha"] { put_person(edit db, id) }
   put_person(edit db, "kabir", helper_id: "rohan")
+  for day in 1..=3 {
+    db.offers.put(march(day), Offer { minutes: 30, dishes: dishes([1, 2, 3, 4, 30]) })
+  }
+
+  tick(edit db, tuesday, "isha")
+  confirm(edit db, march(3), [1])
   db
+}
+
+// Each dish is known by its minutes.
+fn dishes(times: [Int]) -> List<Dish> {
+  times.map(minutes => Dish { id: "{minutes}", name: "Dal", minutes })
+}
+
+fn tick(edit db: State, date: Date, person_id: Str) {
+  db.ballots.put((date, person_id), Ballot { wants_tiffin: true, likes: ["1"] })
+}
+
+fn confirm(edit db: State, date: Date, menu: [Int]) {
+  offer = db.offers.get(date) else Offer { minutes: 30 }
+  confirmed = Lunch(dishes(menu), db.eaters(date, offer))
+  db.lunches.put(date, confirmed)
 }
 
 fn put_person(edit db: State, id: Str, name: PersonName = "Someone", helper_id: Text? = none) {
@@ -45,5 +67,42 @@ test "nobody who has an account is given a helper" {
 test "only the cook changes an offer, while its day is open" {
   expect is_allowed("meera", db => db.offers.put(tuesday, Offer { minutes: 5 }))
   expect not is_allowed("rohan", db => db.offers.put(tuesday, Offer { minutes: 5 }))
-  expect not is_allowed("meera", db => db.offers.put(monday, Offer { minutes: 5 }))
+  expect not is_allowed("meera", db => db.offers.put(each(monday, march(3)), Offer { minutes: 5 }))
+}
+
+test "people change only their own ticks, while the day is open" {
+  expect is_allowed("rohan", db => tick(edit db, tuesday, each("rohan", "kabir")))
+  expect is_allowed("meera", db => tick(edit db, tuesday, "kabir"))
+  expect not is_allowed("isha", db => tick(edit db, tuesday, "kabir"))
+  expect not is_allowed(each("meera", "rohan"), db => db.ballots.remove((tuesday, "isha")))
+  expect not is_allowed("rohan", db => tick(edit db, each(monday, march(3)), "rohan"))
+}
+
+test "only the cook confirms a menu, while its day is open" {
+  expect is_allowed("meera", db => confirm(edit db, tuesday, [1, 2, 3]))
+  expect not is_allowed("rohan", db => confirm(edit db, tuesday, [1, 2, 3]))
+  expect not is_allowed("meera", db => confirm(edit db, monday, [1, 2, 3]))
+}
+
+test "a confirmed lunch never changes" {
+  expect not is_allowed("meera", db => confirm(edit db, march(3), [2]))
+  expect not is_allowed("meera", db => db.lunches.remove(march(3)))
+}
+
+test "a confirmed menu is one to three offered dishes that fit the minutes" {
+  expect is_allowed("meera", db => confirm(edit db, tuesday, [30]))
+  bad_menus: List<List<Int>> = [[], [1, 2, 3, 4], [1, 30], [5]]
+  for menu in bad_menus {
+    expect not is_allowed("meera", db => confirm(edit db, tuesday, menu))
+  }
+
+  expect not is_allowed("meera", db => confirm(edit db, march(4), [1]))
+}
+
+test "confirmed tins follow the ticks" {
+  expect not is_allowed("meera", db => db.lunches.put(tuesday, Lunch(dishes([1]), [])))
+  expect not is_allowed("meera", db => {
+    confirm(edit db, tuesday, [1, 2])
+    _ = db.lunches.update(tuesday, saved => { saved.tins[0].dishes = dishes([2]) })
+  })
 }

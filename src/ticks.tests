@@ -120,7 +120,7 @@ test "each dish names who has ticked it, on everyone's screen" with test_tabs {
     rohan.click("Poha")
     fans: List<Text> = ["Kabir, Rohan", "No ticks yet", "Rohan", "No ticks yet"]
     expect becomes_true(3s, () => isha.texts(css(".fans")) == fans)
-    expect isha.texts(css(".dish .title small")) == ["15 min", "25 min", "30 min", "10 min"]
+    expect isha.texts(css(".dish b + small")) == ["15 min", "25 min", "30 min", "10 min"]
     expect not isha.is_checked("Poha") and not isha.is_visible("For Kabir")
 
     rohan.click("Taking a tiffin")

@@ -1,3 +1,5 @@
+.question { justify-content: space-between }
+
 .dishes {
   display: grid;
   grid-template-columns: repeat(auto-fill, minmax(15rem, 1fr));
@@ -9,13 +11,12 @@
 .dishes.skipping { opacity: .7 }
 
 .dish {
-  display: grid;
-  grid-template-columns: auto minmax(0, 1fr) auto;
-  gap: 0 .8rem;
+  display: flex;
+  gap: .8rem;
   align-items: center;
   width: 100%;
   height: 100%;
-  padding: .75rem .9rem;
+  padding: .6rem .9rem;
   border: 1px solid var(--border);
   border-radius: var(--radius);
   background: var(--card);
@@ -24,8 +25,7 @@
 }
 .dish:hover { border-color: var(--turmeric) }
 .dish.ticked { border-color: var(--turmeric); background: var(--turmeric-wash) }
-.dish :global(.dish-picture), .dish input { grid-row: span 2 }
-.dish input { width: 1.4rem; height: 1.4rem; margin: 0 }
-.title { display: flex; flex-wrap: wrap; gap: 0 .5rem; align-items: baseline; align-self: end }
-.title b { font-size: 1.05rem }
-.fans { grid-column: 2; align-self: start }
+.dish input { flex: none; width: 1.4rem; height: 1.4rem; margin: 0 }
+.dish.ticked :global(.dish-picture) { background: var(--card) }
+.title { display: grid; flex: 1; line-height: 1.3; overflow-wrap: anywhere }
+.title small { font-size: .85rem }

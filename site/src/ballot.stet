@@ -39,11 +39,11 @@ view Ballot(date: Date, vote: Vote, voice: Voice) {
     Server.ticks.set_wants_tiffin.pending_for(voice.id)?.wants_tiffin else @is_eater
 
   <div class="stack">
-    <div class="row">
+    <div class="row question">
       <h2>
         if voice.is_me { "What would you enjoy?" } else { "What would {voice.name} enjoy?" }
       </h2>
-      <label class="end">
+      <label>
         <input
           type="checkbox"
           role="switch"
@@ -84,7 +84,10 @@ view DishCard(dish: Dish, vote: Vote, box: TickBox) {
         <b>{dish.name}</b>
         <small class.warning={dish.minutes > vote.minutes}>
           "{dish.minutes} min"
-          if dish.minutes > vote.minutes { ", longer than the cook has" }
+          if dish.minutes > vote.minutes { ", too long to fit" }
+        </small>
+        <small class="fans muted">
+          if @fans.is_empty() { "No ticks yet" } else { {@fans.map(fan => fan.name).join(", ")} }
         </small>
       </span>
       <input
@@ -93,9 +96,6 @@ view DishCard(dish: Dish, vote: Vote, box: TickBox) {
         checked={@is_ticked}
         on.change={Server.ticks.set(box, checked)}
       />
-      <small class="fans">
-        if @fans.is_empty() { "No ticks yet" } else { {@fans.map(fan => fan.name).join(", ")} }
-      </small>
     </label>
   </li>
 }

@@ -40,6 +40,7 @@ view DayPage(day: Day, week: List<WeekDay>) {
 table progress_label(progress: Progress) -> Str {
   :unplanned => "nothing offered"
   :voting    => "open for ticks"
+  :confirmed => "menu confirmed"
 }
 
 view WeekStrip(week: List<WeekDay>, shown: Date) {

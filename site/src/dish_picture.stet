@@ -17,7 +17,7 @@ table Picture | emoji: Str | words: Str {
   steamed     | "🥟"       | "idli dhokla momos appe"
   potato      | "🥔"       | "aloo batata"
   greens      | "🥗"       | "salad sprouts usal bhindi palak koshimbir"
-  bowl        | "🥣"       | "poha pohe upma sheera"
+  pan         | "🥘"       | "poha pohe upma sheera"
 }
 
 fn emoji_for(name: Str) -> Text {

@@ -1,0 +1,79 @@
+// What each rule in `State.rules` means. Each compares the State before a change with the one after
+// it. They don't ask access.stet or days.stet, so that they can catch a slip there.
+import time { Date }
+import server/saved_state { Tx }
+import ../share/lunch { Lunch }
+import ./calendar
+import ./roles { is_cook }
+import ./state { State }
+
+// Anyone else can only change the name and the habit of someone whom they speak for.
+pub fn cook_keeps_house(before: State, after: State, tx: Tx) -> Bool {
+  after.people.all_changes(before.people, (id, old_person, new_person) => {
+    is_cook(tx.role)
+      or (speaks_for(before, tx, id)
+        and old_person is some(was)
+        and new_person is some(now)
+        and (now.helper_id, now.has_left) == (was.helper_id, was.has_left))
+  })
+}
+
+pub fn no_takeovers(before: State, after: State) -> Bool {
+  after.people.all_changes(before.people, (_, old_person, new_person) => {
+    was = old_person else return true
+    now = new_person else return true
+    was.helper_id is not none or now.helper_id is none
+  })
+}
+
+pub fn cook_offers(before: State, after: State, tx: Tx) -> Bool {
+  after.offers.all_changes(before.offers, (date, _, _) => {
+    is_cook(tx.role) and is_open(before, tx, date)
+  })
+}
+
+pub fn own_ticks(before: State, after: State, tx: Tx) -> Bool {
+  after.ballots.all_changes(before.ballots, ((date, person_id), _, _) => {
+    speaks_for(before, tx, person_id) and is_open(before, tx, date)
+  })
+}
+
+pub fn cook_confirms(before: State, after: State, tx: Tx) -> Bool {
+  after.lunches.all_changes(before.lunches, (date, _, _) => {
+    is_cook(tx.role) and is_open(before, tx, date)
+  })
+}
+
+pub fn lunches_are_final(before: State, after: State) -> Bool {
+  after.lunches.all_old_rows(before.lunches, _ => false)
+}
+
+pub fn menus_fit(before: State, after: State) -> Bool {
+  after.lunches.all_changes(before.lunches, (date, _, confirmed) => {
+    menu = confirmed?.menu else return true
+    offer = after.offers.get(date) else return false
+    1 <= menu.size <= 3
+      and menu.all(dish => offer.dishes.has(dish))
+      and menu.sum(dish => dish.minutes) <= offer.minutes
+  })
+}
+
+pub fn tins_follow_ticks(before: State, after: State) -> Bool {
+  after.lunches.all_changes(before.lunches, (date, _, new_lunch) => {
+    confirmed = new_lunch else return true
+    offer = before.offers.get(date) else return false
+    confirmed == Lunch(confirmed.menu, before.eaters(date, offer))
+  })
+}
+
+fn is_open(db: State, tx: Tx, date: Date) -> Bool {
+  not db.lunches.has(date) and not calendar.has_passed(date, tx.now)
+}
+
+fn speaks_for(db: State, tx: Tx, person_id: Str) -> Bool {
+  person = db.people.get(person_id) else return false
+  match person.helper_id {
+    some(helper_id) => tx.user_id == helper_id or is_cook(tx.role)
+    none => tx.user_id == person_id
+  }
+}

@@ -1,0 +1,38 @@
+// The cook confirms a day's menu.
+import calls { Seen }
+import time { Date }
+import server/backend { Tx, User }
+import ../share/lunch { Dish, Lunch, tiers, total_minutes }
+import ./access
+import ./days
+import ./state { Offer, State }
+
+// The browser's lunch only says which dishes were chosen. The tins are worked out again here, and
+// have to be the ones that the cook was looking at.
+// allow(mass-assignment): the Lunch that's sent is only compared, and never saved.
+export mutation confirm(user: User, edit db: State, edit tx: Tx, date: Date, seen: Seen<Lunch>) {
+  access.permit(user, :confirm)
+  offer = days.open_offer(db, date, tx.now)
+  menu = chosen_menu(offer, seen.value.menu.map(dish => dish.id))
+  confirmed = Lunch(menu, db.eaters(date, offer))
+  seen.check_unchanged(
+    confirmed,
+    "The tins have changed since you looked. Check them, and confirm again.",
+  )
+  db.lunches.insert(date, confirmed)
+}
+
+fn chosen_menu(offer: Offer, dish_ids: [Text]) -> List<Dish> {
+  if not dish_ids.all(id => offer.has_dish(id)) {
+    fail calls.invalid("One of those dishes is no longer on offer.")
+  }
+
+  menu = offer.dishes.filter(dish => dish_ids.has(dish.id))
+  if menu.is_empty() or menu.size > tiers { fail calls.invalid("Choose one to three dishes.") }
+  needed = total_minutes(menu)
+  if needed > offer.minutes {
+    fail calls.invalid("That menu takes {needed} min, and you have only {offer.minutes}.")
+  }
+
+  menu
+}
