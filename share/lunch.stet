@@ -63,3 +63,7 @@ pub fn Lunch.new(menu: [Dish], eaters: [Eater]) -> Lunch {
 fn Eater.tin(self, menu: [Dish]) -> Tin {
   Tin { person_id: @id, name: @name, dishes: menu.filter(dish => @likes.has(dish.id)) }
 }
+
+pub fn Lunch.uncovered_names(self) -> List<Text> {
+  @tins.filter(tin => tin.dishes.is_empty()).map(tin => tin.name)
+}

@@ -1,12 +1,13 @@
 import calls { Edit, ExportCall }
 import tasks
-import server/scenarios { TestClient, anonymous, kill, start, wait }
+import test_tabs { BrowserTab, css }
+import server/scenarios { TestClient, anonymous, becomes_true, kill, start, wait }
 import ./calendar { tuesday }
 import ./household { member_named, rename }
 import ./main { play }
 import ./offers { dish_named, expect_changes_refused, vote }
-import ./ticks { Family, box_for, family_that_ticked, tick }
 import ./people
+import ./ticks { Family, box_for, family_that_ticked, tick }
 
 with scenarios
 
@@ -110,5 +111,69 @@ test "a confirmation that's sent again after a crash or a lost reply is saved on
     _ = simulate(() => same_call.post_call(confirmation))
     same_call.send(confirmation)
     expect confirmed_lunch(cook) == expected
+  })
+}
+
+// ## Through the page
+
+// Reads back each drawn tin, as its owner's name and then its tiers.
+fn drawn_tins(tab: BrowserTab) -> List<Text> {
+  List.filled_by(tab.count(css(".tin")), i => {
+    tab.texts(css(".tin:nth-child({i + 1}) h3, .tin:nth-child({i + 1}) .tier b")).join(" ")
+  })
+}
+
+test "the cook reviews the tins and confirms, and everyone sees what goes in each" with test_tabs {
+  play(() => {
+    home = family_that_ticked()
+    tick(home.rohan, "Rohan", ["Sandwich"])
+    tick(home.cook, "Cook", ["Poha"])
+    tick(home.rohan, "Kabir", ["Pulao"])
+    (cook, rohan) = (home.cook.open_tab("/"), home.rohan.open_tab("/"))
+    expect not rohan.is_visible("Review and confirm")
+    cook.click("Review and confirm")
+    expect cook.is_visible("25 of your 45 min, for Tuesday, 2 March")
+    expect cook.texts(css(".preview b")) == ["Cook", "Dadi", "Isha", "Kabir", "Rohan"]
+    expect cook.texts(css(".preview span"))
+      == ["Poha", "Not covered", "Poha and Sandwich", "Sandwich", "Poha and Sandwich"]
+    cook.click("Confirm the menu")
+
+    expect becomes_true(3s, () => rohan.is_visible("25 min in all"))
+    expect drawn_tins(rohan)
+      == ["Rohan Poha Sandwich", "Cook Poha", "Dadi", "Isha Poha Sandwich", "Kabir Sandwich"]
+    expect rohan.is_visible("Not covered: Dadi ticked nothing on this menu.")
+    expect rohan.is_visible("Tuesday, 2 March: menu confirmed")
+  })
+}
+
+test "a tick that comes during the cook's review stops the first press" with test_tabs {
+  play(() => {
+    home = family_that_ticked()
+    cook = home.cook.open_tab("/")
+    cook.click("Review and confirm")
+    tick(home.rohan, "Dadi", ["Poha"])
+    wait(2s)
+    cook.click("Confirm the menu")
+    expect confirmed_lunch(home.cook) is none and cook.has_text(css("body"), "changed since")
+    wait(1s)
+    cook.set_network(each(:ok, :lost_reply(1)))
+    cook.click("Confirm the menu")
+    wait(45s)
+    expect drawn_tins(cook) == ["Dadi Poha", "Isha Poha Sandwich", "Kabir Sandwich", "Rohan Poha"]
+    expect cook.texts(css(".menu small")) == ["15 min · for 3 tins", "10 min · for 2 tins"]
+    expect not cook.has_text(css("body"), each("Not covered", "already confirmed"))
+  })
+}
+
+test "a tick that's overtaken by the confirmation is explained" with test_tabs {
+  play(() => {
+    home = family_that_ticked()
+    isha = home.isha.open_tab("/")
+    isha.set_network(:late_request(2s))
+    isha.click("Pulao")
+    home.cook.send(confirming(home.cook, ["Pulao"]))
+    expect becomes_true(10s, () => isha.has_text(css("body"), is_final))
+    wait(10s)
+    expect drawn_tins(isha) == ["Isha", "Dadi", "Kabir", "Rohan Pulao"]
   })
 }

@@ -2,6 +2,7 @@
 import icons { Icon }
 import time { Date }
 import ../../src/days { Day, Progress, WeekDay }
+import ./confirmed { Confirmed }
 import ./layout { Shell }
 import ./voting { Voting }
 import ./words
@@ -33,6 +34,7 @@ view DayPage(day: Day, week: List<WeekDay>) {
       day={day}
       vote={vote}
     />
+    :confirmed(lunch) => <Confirmed day={day} confirmed={lunch}/>
     else => <NothingOffered day={day}/>
   }
 }

@@ -9,3 +9,5 @@
 
 .hint { padding: .7rem .9rem; border-radius: var(--radius); background: var(--turmeric-wash) }
 .hint p { flex: 1 1 11rem; font-size: .9rem }
+
+.review { width: 100%; min-height: 2.75rem; font-weight: 600 }

@@ -9,7 +9,7 @@ import ../../src/offers
 import ./tiffin { Tiffin }
 import ./words
 
-pub view Suggestion(day: Day, vote: Vote) {
+pub view Suggestion(day: Day, vote: Vote, on.choose: Choice) {
   live best = vote.suggestion
 
   <section class="card stack suggestion" aria-label="Suggested menu">
@@ -30,6 +30,11 @@ pub view Suggestion(day: Day, vote: Vote) {
       <Uncovered eaters={@best.uncovered} dishes={vote.dishes}/>
     }
     if vote.with_more_time is some(slower) { <MoreTimeHint day={day} vote={vote} slower={slower}/> }
+    if day.may_cook and not @best.dishes.is_empty() {
+      <button class="primary review" on.click={on.choose(@best)}>"Review and confirm"</button>
+    } else if not @best.dishes.is_empty() {
+      <small class="muted">"This follows everyone's ticks until the cook confirms a menu."</small>
+    }
   </section>
 }
 

@@ -1,10 +1,19 @@
 // A day that's open for ticks.
 import icons { Icon }
 import ../../src/days { Day, Vote }
+import ../../src/menus { Choice }
 import ./ballot { Ballots }
+import ./confirm_dialog { ConfirmMenuDialog }
 import ./suggestion { Suggestion }
 
 pub view Voting(day: Day, vote: Vote) {
+  var chosen_ids: List<Text>? = none
+
+  fn review(choice: Choice) { @chosen_ids = choice.dishes.map(dish => dish.id) }
+
+  if @chosen_ids is some(ids) {
+    <ConfirmMenuDialog date={day.date} vote={vote} dish_ids={ids} on.close={@chosen_ids = none}/>
+  }
   <div class="two-columns">
     <div class="stack">
       if day.may_cook {
@@ -18,6 +27,6 @@ pub view Voting(day: Day, vote: Vote) {
       }
       <Ballots date={day.date} vote={vote} voices={day.voices}/>
     </div>
-    <Suggestion day={day} vote={vote}/>
+    <Suggestion day={day} vote={vote} on.choose={review(value)}/>
   </div>
 }

@@ -1,7 +1,7 @@
 // How the screens put things into words.
 import locale
 import time { Date }
-import ../../share/lunch { Dish }
+import ../../share/lunch { Dish, Tin }
 
 pub fn weekday(date: Date, short: Bool = false) -> Text {
   locale.weekday_name(date.weekday(), short: short)
@@ -28,3 +28,7 @@ pub fn list(items: [Text]) -> Text {
 }
 
 pub fn menu(dishes: [Dish]) -> Text { list(dishes.map(dish => "{dish.name}")) }
+
+pub fn tin_contents(tin: Tin) -> Text {
+  if tin.dishes.is_empty() { "Not covered" } else { menu(tin.dishes) }
+}

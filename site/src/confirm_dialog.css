@@ -1,0 +1,2 @@
+.preview li { display: grid; grid-template-columns: 6.5rem minmax(0, 1fr); min-height: 0; padding-block: .4rem }
+form > * { margin-block: 0 }

@@ -1,0 +1,61 @@
+// A day whose menu is confirmed: what to cook, and what goes in each tin.
+import icons { Icon }
+import ../../share/lunch { Lunch, Tin, total_minutes }
+import ../../src/days { Day }
+import ./dish_picture { DishPicture }
+import ./tiffin { Tiffin }
+import ./words
+
+pub view Confirmed(day: Day, confirmed: Lunch) {
+  live uncovered = confirmed.uncovered_names()
+  live my_id = day.voices.first_where(voice => voice.is_me)?.id
+
+  <CookingList confirmed={confirmed}/>
+  if not @uncovered.is_empty() {
+    <p class="alert warning">
+      <Icon name={icons.triangle_alert}/>
+      "Not covered: {words.list(@uncovered)} ticked nothing on this menu."
+    </p>
+  }
+  <h2>"What goes in each tin"</h2>
+  if confirmed.tins.is_empty() {
+    <p class="empty">"Nobody is taking a tiffin on this day."</p>
+  }
+  <ul class="tins">
+    for tin in confirmed.tins.sorted_by(it => it.person_id != @my_id) {
+      <TinCard tin={tin} is_mine={tin.person_id == @my_id}/>
+    }
+  </ul>
+}
+
+view CookingList(confirmed: Lunch) {
+  <section class="card stack menu" aria-label="Confirmed menu">
+    <div class="row">
+      <h2>"The menu is confirmed"</h2>
+      <span class="badge success">"{total_minutes(confirmed.menu)} min in all"</span>
+    </div>
+    <ul>
+      for dish in confirmed.menu {
+        portions = confirmed.tins.count(tin => tin.dishes.has(dish))
+        <li>
+          <DishPicture name={dish.name}/>
+          <div>
+            <b>{dish.name}</b>
+            <small>"{dish.minutes} min · for {portions.with_noun("tin", "tins")}"</small>
+          </div>
+        </li>
+      }
+    </ul>
+  </section>
+}
+
+view TinCard(tin: Tin, is_mine: Bool) {
+  <li class="card tin">
+    <div class="row">
+      <h3>{tin.name}</h3>
+      if is_mine { <span class="badge">"Yours"</span> }
+      if tin.dishes.is_empty() { <span class="badge warning">"Not covered"</span> }
+    </div>
+    <Tiffin dishes={tin.dishes}/>
+  </li>
+}
