@@ -22,6 +22,7 @@ form.card > p { margin-block: 0 }
 .brand img { height: 1.9rem }
 .account-link { --gap: .5rem; color: inherit; text-decoration: none }
 h2 small { margin-inline-start: .25rem; font: .9rem var(--font-sans) }
+.spread { justify-content: space-between }
 .short-form { max-width: 28rem }
 
 .two-columns { display: grid; grid-template-columns: minmax(0, 1fr); gap: 1.75rem; align-items: start }

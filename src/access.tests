@@ -29,6 +29,7 @@ test "only the cook can tell what someone's email address is" with scenarios {
 // What the family may use comes after `except`, so that a route that's added later is refused too.
 const only_for_the_cook = """
   /_calls/* except /_calls/session /_calls/sign_out /_calls/account/* /_calls/reset/*
+  /_calls/comparison/*
   /_calls/days/* /_calls/ticks/* /_calls/household/everyone /_calls/household/update
   """
 

@@ -47,7 +47,7 @@ spec fn has_all_from_pair(menus: [Menu], dishes: [Dish], i: Int, j: Int) -> Bool
     and (every k in j + 1..dishes.size { menus.has([dishes[i], dishes[j], dishes[k]]) })
 }
 
-pub fn that_fit(dishes: [Dish], minutes: Int) -> List<Menu> {
+fn that_fit(dishes: [Dish], minutes: Int) -> List<Menu> {
   claim every menu: Menu {
     result.has(menu) == (is_menu(menu, dishes) and total_minutes(menu) <= minutes)
   }
@@ -58,6 +58,10 @@ pub fn that_fit(dishes: [Dish], minutes: Int) -> List<Menu> {
 // The lower a menu's rank, the better it is.
 fn rank(menu: [Dish], eaters: [Eater]) -> (Int, Int, Int) {
   (-covered_count(menu, eaters), total_minutes(menu), menu.size)
+}
+
+pub fn best_first(dishes: [Dish], minutes: Int, eaters: [Eater]) -> List<Menu> {
+  that_fit(dishes, minutes).sorted_by(menu => rank(menu, eaters))
 }
 
 // Returns none if no menu that fits would cover anyone.

@@ -3,6 +3,7 @@ import server/backend
 import server/http
 import ./account
 import ./account_mail
+import ./comparison
 import ./days
 import ./household
 import ./kitchen
@@ -21,6 +22,7 @@ pub fn config() -> http.Config {
 // A file's add_routes serves its queries and mutations.
 pub fn add(edit router: backend.Router) {
   account.add_routes(edit router)
+  comparison.add_routes(edit router)
   days.add_routes(edit router)
   household.add_routes(edit router)
   kitchen.add_routes(edit router)

@@ -1,5 +1,3 @@
-.question { justify-content: space-between }
-
 .dishes {
   display: grid;
   grid-template-columns: repeat(auto-fill, minmax(15rem, 1fr));

@@ -39,7 +39,7 @@ view Ballot(date: Date, vote: Vote, voice: Voice) {
     Server.ticks.set_wants_tiffin.pending_for(voice.id)?.wants_tiffin else @is_eater
 
   <div class="stack">
-    <div class="row question">
+    <div class="row spread">
       <h2>
         if voice.is_me { "What would you enjoy?" } else { "What would {voice.name} enjoy?" }
       </h2>

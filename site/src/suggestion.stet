@@ -9,7 +9,7 @@ import ../../src/offers
 import ./tiffin { Tiffin }
 import ./words
 
-pub view Suggestion(day: Day, vote: Vote, on.choose: Choice) {
+pub view Suggestion(day: Day, vote: Vote, on.choose: List<Text>) {
   live best = vote.suggestion
 
   <section class="card stack suggestion" aria-label="Suggested menu">
@@ -31,7 +31,9 @@ pub view Suggestion(day: Day, vote: Vote, on.choose: Choice) {
     }
     if vote.with_more_time is some(slower) { <MoreTimeHint day={day} vote={vote} slower={slower}/> }
     if day.may_cook and not @best.dishes.is_empty() {
-      <button class="primary review" on.click={on.choose(@best)}>"Review and confirm"</button>
+      <button class="primary review" on.click={on.choose(@best.dishes.map(dish => dish.id))}>
+        "Review and confirm"
+      </button>
     } else if not @best.dishes.is_empty() {
       <small class="muted">"This follows everyone's ticks until the cook confirms a menu."</small>
     }

@@ -1,15 +1,13 @@
 // A day that's open for ticks.
 import icons { Icon }
 import ../../src/days { Day, Vote }
-import ../../src/menus { Choice }
 import ./ballot { Ballots }
 import ./confirm_dialog { ConfirmMenuDialog }
+import ./menu_table { MenuTable }
 import ./suggestion { Suggestion }
 
 pub view Voting(day: Day, vote: Vote) {
   var chosen_ids: List<Text>? = none
-
-  fn review(choice: Choice) { @chosen_ids = choice.dishes.map(dish => dish.id) }
 
   if @chosen_ids is some(ids) {
     <ConfirmMenuDialog date={day.date} vote={vote} dish_ids={ids} on.close={@chosen_ids = none}/>
@@ -27,6 +25,7 @@ pub view Voting(day: Day, vote: Vote) {
       }
       <Ballots date={day.date} vote={vote} voices={day.voices}/>
     </div>
-    <Suggestion day={day} vote={vote} on.choose={review(value)}/>
+    <Suggestion day={day} vote={vote} on.choose={@chosen_ids = value}/>
   </div>
+  <MenuTable day={day} vote={vote} on.choose={@chosen_ids = value}/>
 }

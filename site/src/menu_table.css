@@ -1,0 +1,1 @@
+.dish-names { margin-inline-end: .5rem; font-weight: 600 }
