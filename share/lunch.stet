@@ -67,3 +67,5 @@ fn Eater.tin(self, menu: [Dish]) -> Tin {
 pub fn Lunch.uncovered_names(self) -> List<Text> {
   @tins.filter(tin => tin.dishes.is_empty()).map(tin => tin.name)
 }
+
+pub fn Lunch.has_tin(self, person_id: Str) -> Bool { @tins.any(tin => tin.person_id == person_id) }

@@ -9,6 +9,7 @@ import ./state { Person, State }
 pub table CooksJob | refusal: Str {
   offer            | "Only the cook can change the dishes or the minutes."
   confirm          | "Only the cook can confirm a menu."
+  pack             | "Only the cook can mark a tin as packed."
   household        | "Only the cook can change who is in the household."
 }
 

@@ -23,7 +23,14 @@ fn Vote.new(offer: Offer, eaters: List<Eater>) -> Vote {
   Vote { minutes, dishes, eaters, suggestion, with_more_time: slower.map(it => Choice(it, eaters)) }
 }
 
-pub type Stage = unplanned | voting(Vote) | confirmed(Lunch)
+pub data Packing { lunch: Lunch, packed_ids: List<Text> }
+
+fn Packing.new(db: State, date: Date, confirmed: Lunch) -> Packing {
+  ids = confirmed.tins.map(tin => tin.person_id)
+  Packing { lunch: confirmed, packed_ids: ids.filter(id => db.packed.get((date, id)) == true) }
+}
+
+pub type Stage = unplanned | voting(Vote) | confirmed(Packing)
 
 // Someone whom the user may answer for.
 pub data Voice { key id: Text, name: Text, is_me: Bool }
@@ -56,7 +63,7 @@ fn voices_of(db: State, user: User) -> List<Voice> {
 }
 
 fn stage_of(db: State, date: Date) -> Stage {
-  if db.lunches.get(date) is some(confirmed) { return :confirmed(confirmed) }
+  if db.lunches.get(date) is some(confirmed) { return :confirmed(Packing(db, date, confirmed)) }
   offer = db.offers.get(date) else return :unplanned
   :voting(Vote(offer, db.eaters(date, offer)))
 }
@@ -74,8 +81,12 @@ fn progress_of(db: State, date: Date) -> Progress {
   if has_dishes { :voting } else { :unplanned }
 }
 
-pub fn check_is_open(db: State, date: Date, now: Moment) {
+pub fn check_has_not_passed(date: Date, now: Moment) {
   if calendar.has_passed(date, now) { fail calls.invalid("That day has already passed.") }
+}
+
+pub fn check_is_open(db: State, date: Date, now: Moment) {
+  check_has_not_passed(date, now)
   if db.lunches.has(date) {
     fail calls.invalid("The cook has already confirmed that day's menu, so it can't change.")
   }

@@ -66,6 +66,15 @@ pub fn tins_follow_ticks(before: State, after: State) -> Bool {
   })
 }
 
+pub fn cook_packs(before: State, after: State, tx: Tx) -> Bool {
+  after.packed.all_changes(before.packed, ((date, person_id), _, _) => {
+    is_cook(tx.role)
+      and not calendar.has_passed(date, tx.now)
+      and before.lunches.get(date) is some(confirmed)
+      and confirmed.tins.any(tin => tin.person_id == person_id)
+  })
+}
+
 fn is_open(db: State, tx: Tx, date: Date) -> Bool {
   not db.lunches.has(date) and not calendar.has_passed(date, tx.now)
 }

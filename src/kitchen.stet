@@ -1,4 +1,4 @@
-// The cook confirms a day's menu.
+// The cook confirms a day's menu, and then packs its tins.
 import calls { Seen }
 import time { Date }
 import server/backend { Tx, User }
@@ -35,4 +35,19 @@ fn chosen_menu(offer: Offer, dish_ids: [Text]) -> List<Dish> {
   }
 
   menu
+}
+
+export mutation set_packed(
+  user: User,
+  edit db: State,
+  edit tx: Tx,
+  person_id: Text,
+  date: Date,
+  is_packed: Bool,
+) {
+  access.permit(user, :pack)
+  days.check_has_not_passed(date, tx.now)
+  confirmed = db.lunches.get(date) else fail calls.invalid("Confirm a menu first.")
+  if not confirmed.has_tin(person_id) { fail calls.invalid("They have no tin on that day.") }
+  db.packed.put((date, person_id), is_packed)
 }

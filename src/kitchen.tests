@@ -21,7 +21,7 @@ pub fn confirming(client: TestClient, menu: [Str], date: Date = tuesday) -> Expo
 }
 
 fn confirmed_lunch(client: TestClient) -> Lunch? {
-  if client.send(Server.days.day(tuesday)).stage is :confirmed(found) { found } else { none }
+  if client.send(Server.days.day(tuesday)).stage is :confirmed(found) { found.lunch } else { none }
 }
 
 const is_final = "The cook has already confirmed that day's menu, so it can't change."
@@ -114,6 +114,21 @@ test "a confirmation that's sent again after a crash or a lost reply is saved on
   })
 }
 
+test "only the cook packs, and only a confirmed tin whose day hasn't passed" {
+  play(() => {
+    Family { cook, isha, .. } = family_that_ticked()
+    packing = Server.kitchen.set_packed(member_named(cook, "Isha").id, tuesday, true)
+    expect cook.send(packing) fails e and e.message == "Confirm a menu first."
+    cook.send(confirming(cook, ["Poha"]))
+    expect isha.send(packing) fails e and e.message == "Only the cook can mark a tin as packed."
+    expect cook.send(
+      Server.kitchen.set_packed(member_named(cook, "Cook").id, tuesday, true)
+    ) fails e and e.message == "They have no tin on that day."
+    wait(34h)
+    expect cook.send(packing) fails e and e.message == "That day has already passed."
+  })
+}
+
 // ## Through the page
 
 // Reads back each drawn tin, as its owner's name and then its tiers.
@@ -175,5 +190,19 @@ test "a tick that's overtaken by the confirmation is explained" with test_tabs {
     expect becomes_true(10s, () => isha.has_text(css("body"), is_final))
     wait(10s)
     expect drawn_tins(isha) == ["Isha", "Dadi", "Kabir", "Rohan Pulao"]
+  })
+}
+
+test "in the morning the cook ticks off the tins, and the family sees which are ready"
+    with test_tabs {
+  play(() => {
+    home = family_that_ticked()
+    home.cook.send(confirming(home.cook, ["Poha"]))
+    wait(16h)
+    (cook, isha) = (home.cook.open_tab("/"), home.isha.open_tab("/"))
+    for name in ["Dadi", "Isha", "Rohan", "Dadi"] { cook.click("Packed for {name}") }
+    expect cook.is_visible("Today's tiffins") and cook.is_visible("2 of 4 packed")
+    expect becomes_true(3s, () => isha.texts(css(".packed h3")) == ["Isha", "Rohan"])
+    expect not isha.is_visible("Packed for Isha")
   })
 }

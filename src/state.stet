@@ -35,6 +35,7 @@ pub type State {
   pub offers: store.Table<Date, Offer> = store.Table(),
   pub ballots: store.Table<(Date, Text), Ballot> = store.Table(),  // by day and person
   pub lunches: store.Table<Date, Lunch> = store.Table(),           // those that are confirmed
+  pub packed: store.Table<(Date, Text), Bool> = store.Table(),     // by day and person
 }
 
 pub State is store.Tables
@@ -77,7 +78,7 @@ pub State is saved_state.Stored {
   // saved. Each `proved require` has `stet prove` show that no mutation can break that rule.
   fn rules(before: State, after: State, edit tx: saved_state.Tx) {
     // A new table won't compile until it's listed here, as a reminder to give it a rule.
-    State { people: _, offers: _, ballots: _, lunches: _ } = after
+    State { people: _, offers: _, ballots: _, lunches: _, packed: _ } = after
 
     kept_household = tx.keeps_rule(
       "only the cook changes who is in the household",
@@ -122,5 +123,11 @@ pub State is saved_state.Stored {
     kept_tins =
       tx.keeps_rule("confirmed tins follow the ticks", house_rules.tins_follow_ticks(before, after))
     proved require kept_tins
+
+    kept_packing = tx.keeps_rule(
+      "only the cook packs a confirmed tin",
+      house_rules.cook_packs(before, after, tx),
+    )
+    proved require kept_packing
   }
 }

@@ -106,3 +106,10 @@ test "confirmed tins follow the ticks" {
     _ = db.lunches.update(tuesday, saved => { saved.tins[0].dishes = dishes([2]) })
   })
 }
+
+test "only the cook packs a confirmed tin" {
+  expect is_allowed("meera", db => db.packed.put((march(3), "isha"), true))
+  expect not is_allowed("isha", db => db.packed.put((march(3), "isha"), true))
+  expect not is_allowed("meera", db => db.packed.put((march(3), "nobody"), true))
+  expect not is_allowed("meera", db => db.packed.put((tuesday, "isha"), true))
+}

@@ -2,11 +2,12 @@
 import icons { Icon }
 import ../../share/lunch { Lunch, Tin, total_minutes }
 import ../../src/days { Day }
+import ../../src/kitchen
 import ./dish_picture { DishPicture }
 import ./tiffin { Tiffin }
 import ./words
 
-pub view Confirmed(day: Day, confirmed: Lunch) {
+pub view Confirmed(day: Day, confirmed: Lunch, packed_ids: List<Text>) {
   live uncovered = confirmed.uncovered_names()
   live my_id = day.voices.first_where(voice => voice.is_me)?.id
 
@@ -17,13 +18,20 @@ pub view Confirmed(day: Day, confirmed: Lunch) {
       "Not covered: {words.list(@uncovered)} ticked nothing on this menu."
     </p>
   }
-  <h2>"What goes in each tin"</h2>
+  <h2>
+    "What goes in each tin " <small>"{packed_ids.size} of {confirmed.tins.size} packed"</small>
+  </h2>
   if confirmed.tins.is_empty() {
     <p class="empty">"Nobody is taking a tiffin on this day."</p>
   }
   <ul class="tins">
     for tin in confirmed.tins.sorted_by(it => it.person_id != @my_id) {
-      <TinCard tin={tin} is_mine={tin.person_id == @my_id}/>
+      <TinCard
+        day={day}
+        tin={tin}
+        is_packed={packed_ids.has(tin.person_id)}
+        is_mine={tin.person_id == @my_id}
+      />
     }
   </ul>
 }
@@ -49,13 +57,28 @@ view CookingList(confirmed: Lunch) {
   </section>
 }
 
-view TinCard(tin: Tin, is_mine: Bool) {
-  <li class="card tin">
+view TinCard(day: Day, tin: Tin, is_packed: Bool, is_mine: Bool) {
+  live shows_packed = Server.kitchen.set_packed.pending_for(tin.person_id)?.is_packed else is_packed
+
+  <li class="card tin" class.packed={@shows_packed}>
     <div class="row">
       <h3>{tin.name}</h3>
       if is_mine { <span class="badge">"Yours"</span> }
-      if tin.dishes.is_empty() { <span class="badge warning">"Not covered"</span> }
+      if day.may_cook {
+        <label class="end">
+          <input
+            type="checkbox"
+            aria-label="Packed for {tin.name}"
+            checked={@shows_packed}
+            on.change={Server.kitchen.set_packed(tin.person_id, day.date, checked)}
+          />
+          "Packed"
+        </label>
+      } else if is_packed {
+        <span class="badge success end">"Packed"</span>
+      }
     </div>
     <Tiffin dishes={tin.dishes}/>
+    if tin.dishes.is_empty() { <p class="warning">"Not covered by this menu"</p> }
   </li>
 }

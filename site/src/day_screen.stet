@@ -34,7 +34,11 @@ view DayPage(day: Day, week: List<WeekDay>) {
       day={day}
       vote={vote}
     />
-    :confirmed(lunch) => <Confirmed day={day} confirmed={lunch}/>
+    :confirmed(packing) => <Confirmed
+      day={day}
+      confirmed={packing.lunch}
+      packed_ids={packing.packed_ids}
+    />
     else => <NothingOffered day={day}/>
   }
 }
