@@ -1,10 +1,12 @@
 // Who may see and do what. Queries and mutations ask these functions, and don't test the user
 // themselves. Every account belongs to the household, since only the cook's invitation makes one.
 import calls
+import time { Date }
 import server/backend { User }
 import server/members
+import server/private_rows
 import ./roles
-import ./state { Person, State }
+import ./state { NoteText, Person, State }
 
 pub table CooksJob | refusal: Str {
   offer            | "Only the cook can change the dishes or the minutes."
@@ -74,4 +76,18 @@ pub data Account { email: Text, is_invited: Bool }
 pub fn account(user: User, login: members.Member?) -> Account? {
   if not is_cook(user) { return none }
   login.map(found => Account { email: found.name, is_invited: found.invited })
+}
+
+// ## Notes
+
+// Returns none if there's no note, and also if the user may not read it.
+pub fn note(db: State, user: User, date: Date, person_id: Str) -> NoteText? {
+  claim if result is not none {
+    is_cook(user) or user.id == person_id or db.people.get(person_id)?.helper_id == user.id
+  }
+
+  person = try db.people.get(person_id)
+  if not (is_cook(user) or speaks_for(user, person_id, person)) { return none }
+  stored = try db.notes.get((date, person_id))
+  stored.read(private_rows.read_as(person_id))
 }

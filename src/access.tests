@@ -1,9 +1,15 @@
+import calls { Edit }
 import server/access_test { Customer }
-import server/scenarios { anonymous }
+import server/scenarios { TestClient, anonymous }
 import server/two_worlds
 import ./account { signed_in }
+import ./calendar { tuesday }
+import ./kitchen { confirming }
 import ./main { play }
+import ./notes
+import ./offers { dish_named, offer_dishes }
 import ./people { invited }
+import ./days
 
 // The household shares its lunches, so this tests the roles. It finds each export by itself.
 test "each route refuses those who may not use it" with scenarios {
@@ -16,21 +22,44 @@ test "each route refuses those who may not use it" with scenarios {
 test "only the cook can tell what someone's email address is" with scenarios {
   set_time_limit(5m)
   two_worlds.run(play, worlds => {
-    (cook, (bo, _)) = (signed_in("cook"), invited("bo"))
+    (cook, (bo, bo_id)) = (offer_dishes(), invited("bo"))
     _ = worlds.secretly_either(
       owner: cook,
       outsiders: [bo, anonymous()],
       () => cook.post_call(Server.people.invite("Ann", "ann@example.com")),
       () => cook.post_call(Server.people.invite("Ann", "amy@example.com")),
     )
+    send_intricate_calls(bo, bo_id)
   })
+}
+
+test "the rest of the family can't tell that someone has left a note" with scenarios {
+  set_time_limit(5m)
+  two_worlds.run(play, worlds => {
+    (_, (ann, ann_id), (bo, _)) = (offer_dishes(), invited("ann"), invited("bo"))
+    _ = worlds.secretly(owner: ann, outsiders: [bo, anonymous()], () => {
+      ann.post_call(Server.notes.write(tuesday, ann_id, Edit.of("", "Upset stomach")))
+    })
+
+    _ = bo.post_call(Server.days.day(tuesday))
+    send_intricate_calls(bo, ann_id)
+  })
+}
+
+// two_worlds can't make up the arguments of these calls by itself.
+fn send_intricate_calls(client: TestClient, person_id: Str) {
+  poha = dish_named(client, "Poha")
+  _ = client.post_call(Server.offers.set_dish_minutes(tuesday, poha.id, Edit.of(15, 20)))
+  _ = client.post_call(confirming(client, ["Poha"]))
+  _ = client.post_call(Server.kitchen.set_packed(person_id, tuesday, true))
+  _ = client.post_call(Server.notes.write(tuesday, person_id, Edit.of("", "Hello")))
 }
 
 // What the family may use comes after `except`, so that a route that's added later is refused too.
 const only_for_the_cook = """
   /_calls/* except /_calls/session /_calls/sign_out /_calls/account/* /_calls/reset/*
   /_calls/comparison/*
-  /_calls/days/* /_calls/ticks/* /_calls/household/everyone /_calls/household/update
+  /_calls/days/* /_calls/notes/* /_calls/ticks/* /_calls/household/everyone /_calls/household/update
   """
 
 // This is called for each of two users, on one server.

@@ -6,6 +6,7 @@ import ../share/lunch { Dish, Eater, Lunch, Minutes }
 import ./access
 import ./calendar
 import ./menus { Choice }
+import ./notes { Note }
 import ./state { Offer, State }
 
 pub data Vote {
@@ -35,7 +36,14 @@ pub type Stage = unplanned | voting(Vote) | confirmed(Packing)
 // Someone whom the user may answer for.
 pub data Voice { key id: Text, name: Text, is_me: Bool }
 
-pub data Day { date: Date, today: Date, stage: Stage, voices: List<Voice>, may_cook: Bool }
+pub data Day {
+  date: Date,
+  today: Date,
+  stage: Stage,
+  voices: List<Voice>,
+  notes: List<Note>,
+  may_cook: Bool,
+}
 
 // With no date, this gives the day that the household is thinking about now.
 export query day(user: User, db: State, now: Now, date: Date?) -> Day {
@@ -46,6 +54,7 @@ export query day(user: User, db: State, now: Now, date: Date?) -> Day {
     today: calendar.today(now),
     stage: stage_of(db, shown),
     voices: voices_of(db, user),
+    notes: notes.readable_by(user, db, shown),
     may_cook: access.is_cook(user) and is_in_reach,
   }
 }
@@ -95,5 +104,9 @@ pub fn check_is_open(db: State, date: Date, now: Moment) {
 // Returns the day's offer if it's still being voted on. Otherwise the page shows why it isn't.
 pub fn open_offer(db: State, date: Date, now: Moment) -> Offer {
   check_is_open(db, date, now)
+  offer_for(db, date)
+}
+
+pub fn offer_for(db: State, date: Date) -> Offer {
   db.offers.get(date) else fail calls.invalid("The cook hasn't offered anything for that day.")
 }

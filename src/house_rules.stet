@@ -75,6 +75,12 @@ pub fn cook_packs(before: State, after: State, tx: Tx) -> Bool {
   })
 }
 
+pub fn own_notes(before: State, after: State, tx: Tx) -> Bool {
+  after.notes.all_changes(before.notes, ((date, person_id), _, _) => {
+    speaks_for(before, tx, person_id) and not calendar.has_passed(date, tx.now)
+  })
+}
+
 fn is_open(db: State, tx: Tx, date: Date) -> Bool {
   not db.lunches.has(date) and not calendar.has_passed(date, tx.now)
 }

@@ -7,6 +7,7 @@ import ./comparison
 import ./days
 import ./household
 import ./kitchen
+import ./notes
 import ./offers
 import ./people
 import ./reset
@@ -26,6 +27,7 @@ pub fn add(edit router: backend.Router) {
   days.add_routes(edit router)
   household.add_routes(edit router)
   kitchen.add_routes(edit router)
+  notes.add_routes(edit router)
   offers.add_routes(edit router)
   people.add_routes(edit router)
   reset.add_routes(edit router)

@@ -3,6 +3,7 @@
 import time { Date }
 import unicode
 import server/members
+import server/private_rows { Private }
 import server/saved_state
 import server/store
 import ../share/lunch { Dish, Eater, Lunch, Minutes, max_offered }
@@ -13,6 +14,8 @@ import ./roles { Role }
 // A form shows the message that follows each `where`.
 pub type PersonName = Text
   where not it.is_blank() and it.char_count() <= 40, "Enter a name of up to 40 characters."
+
+pub type NoteText = Text where it.char_count() <= 200, "Keep the note to 200 characters."
 
 pub data Person {
   name: PersonName,
@@ -30,12 +33,14 @@ pub fn Offer.has_dish(self, id: Str) -> Bool { @dishes.any(dish => dish.id == id
 // removed since.
 pub data Ballot { wants_tiffin: Bool, likes: List<Text> = [] }
 
+// A person's id is their account's, if they have one. A key that's a pair has a day and such an id.
 pub type State {
-  pub people: store.Table<Text, Person> = store.Table(),  // by account id, if they have one
+  pub people: store.Table<Text, Person> = store.Table(),
   pub offers: store.Table<Date, Offer> = store.Table(),
-  pub ballots: store.Table<(Date, Text), Ballot> = store.Table(),  // by day and person
-  pub lunches: store.Table<Date, Lunch> = store.Table(),           // those that are confirmed
-  pub packed: store.Table<(Date, Text), Bool> = store.Table(),     // by day and person
+  pub ballots: store.Table<(Date, Text), Ballot> = store.Table(),
+  pub lunches: store.Table<Date, Lunch> = store.Table(),  // A day is here once it's confirmed.
+  pub packed: store.Table<(Date, Text), Bool> = store.Table(),
+  pub notes: store.Table<(Date, Text), Private<NoteText>> = store.Table(),
 }
 
 pub State is store.Tables
@@ -78,7 +83,7 @@ pub State is saved_state.Stored {
   // saved. Each `proved require` has `stet prove` show that no mutation can break that rule.
   fn rules(before: State, after: State, edit tx: saved_state.Tx) {
     // A new table won't compile until it's listed here, as a reminder to give it a rule.
-    State { people: _, offers: _, ballots: _, lunches: _, packed: _ } = after
+    State { people: _, offers: _, ballots: _, lunches: _, packed: _, notes: _ } = after
 
     kept_household = tx.keeps_rule(
       "only the cook changes who is in the household",
@@ -129,5 +134,11 @@ pub State is saved_state.Stored {
       house_rules.cook_packs(before, after, tx),
     )
     proved require kept_packing
+
+    kept_notes = tx.keeps_rule(
+      "people change only their own notes, until the day has passed",
+      house_rules.own_notes(before, after, tx),
+    )
+    proved require kept_notes
   }
 }

@@ -113,3 +113,10 @@ test "only the cook packs a confirmed tin" {
   expect not is_allowed("meera", db => db.packed.put((march(3), "nobody"), true))
   expect not is_allowed("meera", db => db.packed.put((tuesday, "isha"), true))
 }
+
+test "people change only their own notes, until the day has passed" {
+  note = Private<NoteText>("isha", "Less chilli")
+  expect is_allowed("isha", db => db.notes.put((each(tuesday, march(3)), "isha"), note))
+  expect not is_allowed("isha", db => db.notes.put((monday, "isha"), note))
+  expect not is_allowed(each("meera", "rohan"), db => db.notes.put((tuesday, "isha"), note))
+}

@@ -1,25 +1,25 @@
 // The dishes that someone ticks, for themselves or for a person whom they help.
-import time { Date }
 import widgets/tabs
 import ../../share/lunch { Dish }
-import ../../src/days { Voice, Vote }
+import ../../src/days { Day, Voice, Vote }
 import ../../src/ticks { TickBox }
 import ./dish_picture { DishPicture }
+import ./note_views { TinNote }
 
-pub view Ballots(date: Date, vote: Vote, voices: List<Voice>) {
+pub view Ballots(day: Day, vote: Vote) {
   var chosen_id: Text =
-    voices.first_where(voice => vote.eaters.any(eater => eater.id == voice.id))?.id else ""
-  live chosen = voices.first_where(voice => voice.id == @chosen_id) else voices.first()
+    day.voices.first_where(voice => vote.eaters.any(eater => eater.id == voice.id))?.id else ""
+  live chosen = day.voices.first_where(voice => voice.id == @chosen_id) else day.voices.first()
 
   voice = @chosen else return
 
-  if voices.size == 1 {
-    <Ballot date={date} vote={vote} voice={voice}/>
+  if day.voices.size == 1 {
+    <Ballot day={day} vote={vote} voice={voice}/>
   } else {
     <tabs.Tabs
       id="voices"
       aria-label="Ticking for"
-      items={voices}
+      items={day.voices}
       selected={voice}
       on.select={@chosen_id = value.id}
     >
@@ -28,12 +28,12 @@ pub view Ballots(date: Date, vote: Vote, voices: List<Voice>) {
       }
     </tabs.Tabs>
     <tabs.Panel id="voices">
-      <Ballot key={voice.id} date={date} vote={vote} voice={voice}/>
+      <Ballot key={voice.id} day={day} vote={vote} voice={voice}/>
     </tabs.Panel>
   }
 }
 
-view Ballot(date: Date, vote: Vote, voice: Voice) {
+view Ballot(day: Day, vote: Vote, voice: Voice) {
   live is_eater = vote.eaters.any(eater => eater.id == voice.id)
   live wants_tiffin =
     Server.ticks.set_wants_tiffin.pending_for(voice.id)?.wants_tiffin else @is_eater
@@ -48,7 +48,7 @@ view Ballot(date: Date, vote: Vote, voice: Voice) {
           type="checkbox"
           role="switch"
           checked={@wants_tiffin}
-          on.change={Server.ticks.set_wants_tiffin(voice.id, date, checked)}
+          on.change={Server.ticks.set_wants_tiffin(voice.id, day.date, checked)}
         />
         "Taking a tiffin"
       </label>
@@ -58,7 +58,7 @@ view Ballot(date: Date, vote: Vote, voice: Voice) {
         <DishCard
           dish={dish}
           vote={vote}
-          box={TickBox { date, person_id: voice.id, dish_id: dish.id }}
+          box={TickBox { date: day.date, person_id: voice.id, dish_id: dish.id }}
         />
       }
     </ul>
@@ -69,6 +69,7 @@ view Ballot(date: Date, vote: Vote, voice: Voice) {
         "No tiffin on this day. Ticking a dish asks for one."
       }
     </p>
+    <TinNote day={day} person_id={voice.id}/>
   </div>
 }
 

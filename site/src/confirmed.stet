@@ -4,6 +4,7 @@ import ../../share/lunch { Lunch, Tin, total_minutes }
 import ../../src/days { Day }
 import ../../src/kitchen
 import ./dish_picture { DishPicture }
+import ./note_views { NoteList, TinNote }
 import ./tiffin { Tiffin }
 import ./words
 
@@ -34,6 +35,9 @@ pub view Confirmed(day: Day, confirmed: Lunch, packed_ids: List<Text>) {
       />
     }
   </ul>
+  <div class="stack">
+    <NoteList notes={day.notes.filter(note => not confirmed.has_tin(note.person_id))}/>
+  </div>
 }
 
 view CookingList(confirmed: Lunch) {
@@ -80,5 +84,6 @@ view TinCard(day: Day, tin: Tin, is_packed: Bool, is_mine: Bool) {
     </div>
     <Tiffin dishes={tin.dishes}/>
     if tin.dishes.is_empty() { <p class="warning">"Not covered by this menu"</p> }
+    <TinNote day={day} person_id={tin.person_id}/>
   </li>
 }

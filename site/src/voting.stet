@@ -4,6 +4,7 @@ import ../../src/days { Day, Vote }
 import ./ballot { Ballots }
 import ./confirm_dialog { ConfirmMenuDialog }
 import ./menu_table { MenuTable }
+import ./note_views { NoteList }
 import ./suggestion { Suggestion }
 
 pub view Voting(day: Day, vote: Vote) {
@@ -22,8 +23,9 @@ pub view Voting(day: Day, vote: Vote) {
           </p>
           <a class="button small" href="/days/{day.date}/offer">"Change the offer"</a>
         </div>
+        <NoteList notes={day.notes}/>
       }
-      <Ballots date={day.date} vote={vote} voices={day.voices}/>
+      <Ballots day={day} vote={vote}/>
     </div>
     <Suggestion day={day} vote={vote} on.choose={@chosen_ids = value}/>
   </div>

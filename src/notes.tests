@@ -1,0 +1,61 @@
+import test_tabs { css }
+import server/scenarios { TestClient, becomes_true, wait }
+import ./calendar { march, tuesday }
+import ./household { member_named }
+import ./kitchen { confirming }
+import ./main { play }
+import ./ticks { Family, family, family_that_ticked }
+
+with scenarios
+
+fn write_note(client: TestClient, person: Str, text: NoteText, date: Date = tuesday) {
+  _ = client.send(Server.notes.write(date, member_named(client, person).id, Edit.of("", text)))
+}
+
+fn notes_shown_to(client: TestClient) -> List<Text> {
+  client.send(Server.days.day(tuesday)).notes.map(note => "{note.name}: {note.text}")
+}
+
+test "a note is read by the cook and by whoever speaks for that person" {
+  play(() => {
+    Family { cook, rohan, isha } = family()
+    write_note(isha, "Isha", "Upset stomach")
+    write_note(rohan, "Dadi", "No sugar")
+    expect notes_shown_to(cook) == ["Dadi: No sugar", "Isha: Upset stomach"]
+    expect notes_shown_to(rohan) == ["Dadi: No sugar"]
+    expect notes_shown_to(isha) == ["Isha: Upset stomach"]
+  })
+}
+
+test "a note isn't written for someone else, over an unseen one, or on the wrong day" {
+  play(() => {
+    Family { cook, rohan, isha } = family()
+    expect write_note(cook, "Isha", "Hi") fails e and e.message == "You can't answer for Isha."
+    write_note(rohan, "Dadi", "No sugar")
+    expect write_note(cook, "Dadi", "Extra sugar") fails e and e.code == "changed_elsewhere"
+    expect write_note(isha, "Isha", "Hi", march(3)) fails e
+      and e.message == "The cook hasn't offered anything for that day."
+    wait(34h)
+    expect write_note(isha, "Isha", "Hi") fails e and e.message == "That day has already passed."
+  })
+}
+
+test "a note reaches the cook, goes on the tin, and can be cleared" with test_tabs {
+  play(() => {
+    home = family_that_ticked()
+    (cook, isha) = (home.cook.open_tab("/"), home.isha.open_tab("/"))
+    isha.click("Add a note on Isha's tin")
+    isha.type("Note for the cook", "Less chilli")
+    isha.click("Save note")
+    expect becomes_true(3s, () => cook.texts(css(".note")) == ["Isha: Less chilli"])
+
+    home.cook.send(confirming(home.cook, ["Poha"]))
+    wait(3s)
+    expect cook.texts(css(".tin:nth-child(2) h3, .tin:nth-child(2) .note"))
+      == ["Isha", "Less chilli"]
+    isha.click("Edit the note on Isha's tin")
+    isha.type("Note for the cook", " ")
+    isha.click("Save note")
+    expect becomes_true(3s, () => cook.count(css(".note")) == 0)
+  })
+}
