@@ -5,6 +5,7 @@ import ./account
 import ./account_mail
 import ./comparison
 import ./days
+import ./favourites
 import ./household
 import ./kitchen
 import ./notes
@@ -25,6 +26,7 @@ pub fn add(edit router: backend.Router) {
   account.add_routes(edit router)
   comparison.add_routes(edit router)
   days.add_routes(edit router)
+  favourites.add_routes(edit router)
   household.add_routes(edit router)
   kitchen.add_routes(edit router)
   notes.add_routes(edit router)

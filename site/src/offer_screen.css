@@ -3,5 +3,3 @@
 .minutes > div { flex: 0 1 auto }
 .minutes input { width: 5rem }
 .offered li > div { flex: 1 1 5rem }
-.new-dish { display: grid; grid-template-columns: 1fr 6.5rem; align-items: start }
-.new-dish > :nth-child(n + 3) { grid-column: 1 / -1 }

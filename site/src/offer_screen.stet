@@ -6,13 +6,16 @@ import time { Date }
 import widgets/dialog
 import ../../share/lunch { Dish, Minutes, max_offered }
 import ../../src/days { Vote }
+import ../../src/favourites { Favourite }
 import ../../src/offers
+import ./dish_picker { DishPicker }
 import ./dish_picture { DishPicture }
 import ./layout { Field, Shell }
 import ./words
 
 view OfferScreen(date: Date) at "/days/{date}/offer" in Shell {
   live day = await Server.days.day(date)
+  live usual = await Server.favourites.for_day(date)
 
   <title>"Offer dishes"</title>
   <header>
@@ -20,24 +23,34 @@ view OfferScreen(date: Date) at "/days/{date}/offer" in Shell {
     <a class="button" href="/days/{date}">"See the ticks"<Icon name={icons.arrow_right}/></a>
   </header>
   match @day.stage {
-    :unplanned if @day.may_cook => <StartForm date={date}/>
-    :voting(vote) if @day.may_cook => <OfferEditor date={date} vote={vote}/>
+    :unplanned if @day.may_cook => <StartForm date={date} usual_minutes={@usual.minutes}/>
+    :voting(vote) if @day.may_cook => <OfferEditor
+      date={date}
+      vote={vote}
+      favourites={@usual.dishes}
+    />
     else => <p class="empty">
       "Only the cook can offer dishes, for a day in the coming week that isn't confirmed yet."
     </p>
   }
 }
 
-view StartForm(date: Date) {
+view StartForm(date: Date, usual_minutes: Minutes) {
   <form class="card short-form" on.submit={await Server.offers.start(date, form)}>
     <h2>"How much time will you have?"</h2>
     <p class="muted">"A menu's dishes have to fit in this, one after another."</p>
-    <Field label="Minutes to cook" name="minutes" inputmode="numeric" value="45" required/>
+    <Field
+      label="Minutes to cook"
+      name="minutes"
+      inputmode="numeric"
+      value={usual_minutes}
+      required
+    />
     <button class="primary">"Choose dishes"</button>
   </form>
 }
 
-view OfferEditor(date: Date, vote: Vote) {
+view OfferEditor(date: Date, vote: Vote, favourites: List<Favourite>) {
   <div class="two-columns">
     <div class="card stack">
       <h2>"On offer " <small>"{vote.dishes.size} of {max_offered}"</small></h2>
@@ -56,7 +69,7 @@ view OfferEditor(date: Date, vote: Vote) {
     <div class="card stack">
       <h2>"Add a dish"</h2>
       if vote.dishes.size < max_offered {
-        <NewDishForm date={date}/>
+        <DishPicker date={date} favourites={favourites}/>
       } else {
         <p class="muted">"That's all eight. Remove one to offer another."</p>
       }
@@ -133,19 +146,4 @@ view MinutesEditor(subject: Str, minutes: Minutes, date: Date, dish_id: Text?) {
       "{minutes} min"<Icon name={icons.pencil}/>
     </button>
   }
-}
-
-view NewDishForm(date: Date) {
-  <form
-    class="new-dish"
-    on.submit={
-      await Server.offers.add_dish(date, form)
-      form.reset()
-      Window.focus("new-dish")
-    }
-  >
-    <Field label="Dish" id="new-dish" name="name" required autocomplete="off"/>
-    <Field label="Minutes" name="minutes" inputmode="numeric" required autocomplete="off"/>
-    <button class="primary">"Add dish"</button>
-  </form>
 }

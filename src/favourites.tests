@@ -1,0 +1,27 @@
+import calls { Edit }
+import test_tabs { css }
+import server/scenarios
+import ./calendar { march }
+import ./main { play }
+import ./offers { dish_named, offer_dishes }
+
+test "a new offer starts from the latest one's minutes and dishes" with scenarios, test_tabs {
+  play(() => {
+    (_, cook) = (offer_dishes(), offer_dishes(march(3)))
+    poha = dish_named(cook, "Poha", march(3))
+    _ = cook.send(Server.offers.set_dish_minutes(march(3), poha.id, Edit.of(15, 12)))
+    _ = cook.send(Server.offers.set_minutes(march(3), Edit.of(45, 50)))
+
+    tab = cook.open_tab("/days/2027-03-04/offer")
+    expect tab.value("Minutes to cook") == "50"
+    tab.click("Choose dishes")
+    tab.click("Offer Poha")
+    expect not tab.is_visible("Offer Poha")
+    tab.type("Dish", "rajma")
+    tab.click("Rajma chawal, 45 min")
+    tab.click("Add dish")
+    expect tab.texts(css(".offered b")) == ["Poha", "Rajma chawal"]
+    expect tab.texts(css("button.minutes")) == ["50 min", "12 min", "45 min"]
+    expect tab.value("Dish") == "" and tab.value("Minutes") == ""
+  })
+}
