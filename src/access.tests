@@ -59,7 +59,7 @@ fn send_intricate_calls(client: TestClient, person_id: Str) {
 const only_for_the_cook = """
   /_calls/* except /_calls/session /_calls/sign_out /_calls/account/* /_calls/reset/*
   /_calls/comparison/* /_calls/favourites/*
-  /_calls/days/* /_calls/notes/* /_calls/ticks/* /_calls/household/everyone /_calls/household/update
+  /_calls/days/* /_calls/history/* /_calls/notes/* /_calls/ticks/* /_calls/household/everyone /_calls/household/update
   """
 
 // This is called for each of two users, on one server.

@@ -25,7 +25,7 @@ export query for_day(_user: User, db: State, date: Date) -> List<ComparedMenu> {
 fn ComparedMenu.new(choice: Choice) -> ComparedMenu {
   ComparedMenu {
     dish_ids: choice.dishes.map(dish => dish.id),
-    dishes: choice.dishes.map(dish => "{dish.name}").join(" + "),
+    dishes: menus.title(choice.dishes),
     covered: choice.covered,
     minutes: choice.minutes,
     uncovered: choice.uncovered.map(eater => eater.name).join(", "),

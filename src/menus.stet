@@ -118,3 +118,6 @@ pub fn Choice.new(menu: [Dish], eaters: [Eater]) -> Choice {
     uncovered: eaters.filter(eater => not eater.is_covered(menu)),
   }
 }
+
+// Gives "Poha + Thepla", as a table shows a menu.
+pub fn title(menu: [Dish]) -> Text { menu.map(dish => "{dish.name}").join(" + ") }

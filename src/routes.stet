@@ -6,6 +6,7 @@ import ./account_mail
 import ./comparison
 import ./days
 import ./favourites
+import ./history
 import ./household
 import ./kitchen
 import ./notes
@@ -27,6 +28,7 @@ pub fn add(edit router: backend.Router) {
   comparison.add_routes(edit router)
   days.add_routes(edit router)
   favourites.add_routes(edit router)
+  history.add_routes(edit router)
   household.add_routes(edit router)
   kitchen.add_routes(edit router)
   notes.add_routes(edit router)

@@ -3,6 +3,7 @@ import calls { CallError }
 import site
 import ./account_screen
 import ./day_screen
+import ./history_screen
 import ./household_screen
 import ./layout { Layout }
 import ./offer_screen

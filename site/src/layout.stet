@@ -34,6 +34,9 @@ pub view Shell(children: view()) in Layout {
         <a href="/" aria-current={if @section == "days" { "page" }}>
           <Icon name={icons.cooking_pot}/>"Tiffins"
         </a>
+        <a href="/history" aria-current={if @section == "history" { "page" }}>
+          <Icon name={icons.calendar_check}/>"Past lunches"
+        </a>
         <a href="/household" aria-current={if @section == "household" { "page" }}>
           <Icon name={icons.users}/>"Household"
         </a>

@@ -1,0 +1,39 @@
+import test_tabs { css }
+import server/scenarios { wait }
+import ./account { signed_in }
+import ./calendar { march }
+import ./kitchen { confirming }
+import ./main { play }
+import ./offers { offer_dishes }
+import ./ticks { family_that_ticked, tick }
+
+test "the history counts the days up to today, for thirty days" with scenarios, test_tabs {
+  play(() => {
+    home = family_that_ticked()
+    home.cook.send(confirming(home.cook, ["Poha", "Sandwich"]))
+    for date in [march(3), march(4)] {
+      _ = offer_dishes(date)
+      tick(home.isha, "Isha", ["Pulao"], date)
+      home.cook.send(confirming(home.cook, ["Pulao"], date))
+    }
+
+    tab = home.isha.open_tab("/history")
+    expect tab.is_visible("Each confirmed lunch is listed here once its day comes.")
+    tab.hide()
+    wait(48h)
+    tab.show()
+    expect tab.texts(css(".tallies b")) == ["Dadi", "Kabir", "Rohan", "Isha"]
+    expect tab.texts(css(".tallies small")) == [0, 1, 1, 2].map(n => "Covered on {n} of 2 days")
+    expect tab.texts(css("tbody tr > *")).chunks(5).map(row => row.join(" | ")) == [
+      "Wednesday, 3 March | Pulao | 30 | 4 | Dadi, Kabir, Rohan",
+      "Tuesday, 2 March | Poha + Sandwich | 25 | 4 | Dadi",
+    ]
+    tab.click("Tuesday, 2 March")
+    expect tab.is_visible("Yesterday's tiffins") and not tab.is_visible("Add a note on Isha's tin")
+    tab.close()
+
+    wait(24h * 29)
+    shown = signed_in("Isha").send(Server.history.past_month()).lunches
+    expect shown.map(past => past.date) == [march(4), march(3)]
+  })
+}
