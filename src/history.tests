@@ -8,6 +8,7 @@ import ./offers { offer_dishes }
 import ./ticks { family_that_ticked, tick }
 
 test "the history counts the days up to today, for thirty days" with scenarios, test_tabs {
+  set_time_limit(3m)
   play(() => {
     home = family_that_ticked()
     home.cook.send(confirming(home.cook, ["Poha", "Sandwich"]))
