@@ -7,7 +7,7 @@ import ./household { member_named, rename }
 import ./main { play }
 import ./offers { dish_named, expect_changes_refused, vote }
 import ./people
-import ./ticks { Family, box_for, family_that_ticked, tick }
+import ./ticks { Family, box_for, family, family_that_ticked, tick }
 
 with scenarios
 
@@ -204,5 +204,30 @@ test "in the morning the cook ticks off the tins, and the family sees which are 
     expect cook.is_visible("Today's tiffins") and cook.is_visible("2 of 4 packed")
     expect becomes_true(3s, () => isha.texts(css(".packed h3")) == ["Isha", "Rohan"])
     expect not isha.is_visible("Packed for Isha")
+  })
+}
+
+test "the cook copies a reminder, and later the tins, for the family's chat" with test_tabs {
+  play(() => {
+    home = family()
+    tick(home.isha, "Isha", ["Poha"])
+    tick(home.rohan, "Rohan", ["Poha", "Pulao"])
+    tab = home.cook.open_tab("/")
+    tab.click("Copy for the family chat")
+    expect tab.copied() == """
+      On offer for Tuesday, 2 March: Poha, Thepla, Pulao and Sandwich.
+      Still to tick: Dadi and Kabir.
+      """
+
+    home.cook.send(confirming(home.cook, ["Poha", "Pulao"]))
+    wait(3s)
+    tab.click("Copy for the family chat")
+    expect tab.copied() == """
+      Tiffins for Tuesday, 2 March
+      Dadi: Not covered
+      Isha: Poha
+      Kabir: Not covered
+      Rohan: Poha and Pulao
+      """
   })
 }

@@ -1,6 +1,7 @@
 ul { padding: 0; list-style: none }
 
 .menu { border-color: var(--turmeric); background: var(--turmeric-wash) }
+.menu .badge { margin-inline-end: auto }
 .menu ul { display: flex; flex-wrap: wrap; gap: .75rem 3rem; margin: 0 }
 .menu li { display: flex; gap: .8rem; align-items: center }
 .menu b { display: block; font-size: 1.1rem; line-height: 1.2; overflow-wrap: anywhere }

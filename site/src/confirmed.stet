@@ -3,6 +3,7 @@ import icons { Icon }
 import ../../share/lunch { Lunch, Tin, total_minutes }
 import ../../src/days { Day }
 import ../../src/kitchen
+import ./chat_message
 import ./dish_picture { DishPicture }
 import ./note_views { NoteList, TinNote }
 import ./tiffin { Tiffin }
@@ -12,7 +13,7 @@ pub view Confirmed(day: Day, confirmed: Lunch, packed_ids: List<Text>) {
   live uncovered = confirmed.uncovered_names()
   live my_id = day.voices.first_where(voice => voice.is_me)?.id
 
-  <CookingList confirmed={confirmed}/>
+  <CookingList day={day} confirmed={confirmed}/>
   if not @uncovered.is_empty() {
     <p class="alert warning">
       <Icon name={icons.triangle_alert}/>
@@ -40,11 +41,12 @@ pub view Confirmed(day: Day, confirmed: Lunch, packed_ids: List<Text>) {
   </div>
 }
 
-view CookingList(confirmed: Lunch) {
+view CookingList(day: Day, confirmed: Lunch) {
   <section class="card stack menu" aria-label="Confirmed menu">
     <div class="row">
       <h2>"The menu is confirmed"</h2>
       <span class="badge success">"{total_minutes(confirmed.menu)} min in all"</span>
+      <chat_message.CopyButton message={chat_message.listing_tins(day, confirmed)}/>
     </div>
     <ul>
       for dish in confirmed.menu {

@@ -2,6 +2,7 @@
 import icons { Icon }
 import ../../src/days { Day, Vote }
 import ./ballot { Ballots }
+import ./chat_message
 import ./confirm_dialog { ConfirmMenuDialog }
 import ./menu_table { MenuTable }
 import ./note_views { NoteList }
@@ -22,6 +23,7 @@ pub view Voting(day: Day, vote: Vote) {
             "You're offering {vote.dishes.size.with_noun("dish", "dishes")}, with {vote.minutes} min to cook."
           </p>
           <a class="button small" href="/days/{day.date}/offer">"Change the offer"</a>
+          <chat_message.CopyButton message={chat_message.asking_for_ticks(day, vote)}/>
         </div>
         <NoteList notes={day.notes}/>
       }
