@@ -10,6 +10,9 @@ export query me(user: User, db: State) -> Me {
   Me { name: person.name, is_cook: access.is_cook(user) }
 }
 
+// A server that was started with no settings has no accounts, and its page says how to add one.
+export query has_cook() -> Bool by anyone { not database.members().list(limit: 1).items.is_empty() }
+
 export mutation sign_in(edit session: Session, email: Text, password: Password) by anyone {
   safe to repeat
 

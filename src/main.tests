@@ -1,4 +1,5 @@
 // Scenes run the real main on a simulated network, disk and clock.
+import test_tabs { css, open_tab }
 import server/scenarios
 import ./account { signed_in }  // so that stet eval has it
 
@@ -13,4 +14,10 @@ pub fn play(scene: fn()) {
   ]
 
   scenarios.run(main, settings: settings, scene)
+}
+
+test "with no settings the server starts, and says how to add a cook" with scenarios, test_tabs {
+  scenarios.run(main, () => {
+    expect open_tab("/").has_text(css("body"), "This household has no cook yet.")
+  })
 }
