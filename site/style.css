@@ -17,11 +17,15 @@ h1 { font-size: clamp(1.75rem, 5vw, 2.4rem) }
 h2 { font-family: var(--font-heading); font-size: 1.45rem }
 main { overflow-wrap: break-word }
 .list > li { column-gap: .8rem }
+.list small { white-space: normal }
 form.card > p { margin-block: 0 }
 .brand { font-family: var(--font-heading); font-size: 1.15rem }
 .brand img { height: 1.9rem }
 .account-link { --gap: .5rem; color: inherit; text-decoration: none }
 h2 small { margin-inline-start: .25rem; font: .9rem var(--font-sans) }
+main .alert { max-width: none }
+progress::-webkit-progress-value { background: var(--leaf) }
+progress::-moz-progress-bar { background: var(--leaf) }
 .spread { justify-content: space-between }
 .short-form { max-width: 28rem }
 

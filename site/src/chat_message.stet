@@ -18,7 +18,7 @@ pub fn listing_tins(day: Day, confirmed: Lunch) -> Text {
 
 pub view CopyButton(message: Text) {
   <button
-    class="ghost small"
+    class="small"
     on.click={
       if await Clipboard.write(message) {
         toasts.show("Copied. Paste it in the family chat.", kind: :success)

@@ -134,8 +134,8 @@ view MinutesEditor(subject: Str, minutes: Minutes, date: Date, dish_id: Text?) {
           autofocus
         />
       </div>
-      <button class="primary small">"Save"</button>
-      <button type="button" class="ghost small" on.click={@is_editing = false}>"Cancel"</button>
+      <button class="primary">"Save"</button>
+      <button type="button" class="ghost" on.click={@is_editing = false}>"Cancel"</button>
     </form>
   } else {
     <button

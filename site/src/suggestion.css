@@ -1,7 +1,7 @@
 .gauges { display: grid; grid-template-columns: 1fr 1fr; gap: 1.25rem }
 .gauge p { margin: 0; color: var(--muted-foreground) }
 .gauge b { color: var(--foreground); font-size: 1.15rem }
-.gauge progress { display: block; width: 100%; height: .5rem; margin: .3rem 0 0 }
+.gauge progress { display: block; width: 100%; margin: .3rem 0 0 }
 
 .uncovered h3 { font: 600 .9rem var(--font-sans); color: var(--primary-text) }
 .uncovered ul { display: grid; gap: .4rem; margin: .5rem 0 0; padding: 0 }

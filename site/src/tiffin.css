@@ -2,7 +2,9 @@
   --steel: linear-gradient(90deg, #a9afb6, #f7f8f9 18%, #e4e7ea 55%, #f1f3f4 76%, #9aa1a9);
   --rim: #8b929a;
   position: relative;
-  display: grid;
+  display: flex;
+  flex-direction: column;
+  min-height: 9rem;
   gap: 2px;
   width: min(100%, 15rem);
   margin-inline: auto;
@@ -31,6 +33,7 @@
 
 .tier {
   display: flex;
+  flex: auto;
   gap: .4rem;
   align-items: center;
   justify-content: center;
@@ -43,6 +46,7 @@
   overflow-wrap: anywhere;
 }
 .tier:last-child { border-radius: 2px 2px 1rem 1rem; box-shadow: 0 .5rem .5rem -.4rem #0006 }
-.tier.spare { opacity: .4 }
+.tier.spare { min-height: 1.1rem; opacity: .55 }
+.tier.spare:has(~ :not(.spare)) { flex: none; opacity: 1 }
 .tier b { font-size: .95rem }
 .tier :global(.dish-picture) { width: auto; height: auto; background: none; font-size: 1.3rem }

@@ -12,10 +12,10 @@ pub view Voting(day: Day, vote: Vote) {
   var chosen_ids: List<Text>? = none
 
   if @chosen_ids is some(ids) {
-    <ConfirmMenuDialog date={day.date} vote={vote} dish_ids={ids} on.close={@chosen_ids = none}/>
+    <ConfirmMenuDialog day={day} vote={vote} dish_ids={ids} on.close={@chosen_ids = none}/>
   }
   <div class="two-columns">
-    <div class="stack">
+    <div class="stack" class.cooks-side={day.may_cook}>
       if day.may_cook {
         <div class="row card cooks-bar">
           <Icon name={icons.chef_hat}/>

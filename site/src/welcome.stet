@@ -18,7 +18,7 @@ pub view Welcome() {
       <Tiffin dishes={pictured}/>
       <h1>"Something in Every Tiffin"</h1>
       <p class="muted">
-        "Tick what you'd enjoy tonight. By morning, the cook knows the few dishes that please the most of you."
+        "Tick what you'd enjoy for tomorrow's lunch, and the cook gets the few dishes that please the most of you."
       </p>
     </div>
     <div class="stack">
