@@ -3,13 +3,13 @@ import server/access_test { Customer }
 import server/scenarios { TestClient, anonymous }
 import server/two_worlds
 import ./account { signed_in }
-import ./calendar { tuesday }
+import ./calendar { march, tuesday }
+import ./days
 import ./kitchen { confirming }
 import ./main { play }
 import ./notes
 import ./offers { dish_named, offer_dishes }
 import ./people { invited }
-import ./days
 
 // The household shares its lunches, so this tests the roles. It finds each export by itself.
 test "each route refuses those who may not use it" with scenarios {
@@ -62,6 +62,11 @@ const only_for_the_cook = """
   /_calls/days/* /_calls/history/* /_calls/notes/* /_calls/ticks/* /_calls/household/everyone /_calls/household/update
   """
 
+const only_for_the_household = """
+  /_calls/* except /_calls/session /_calls/sign_out /_calls/account/sign_in
+  /_calls/account/has_cook /_calls/reset/*
+  """
+
 // This is called for each of two users, on one server.
 fn set_up_users(name: Str) -> Customer {
   ((member, _), (signed_out, _), cook) = (invited(name), invited("old-{name}"), signed_in("cook"))
@@ -73,8 +78,8 @@ fn set_up_users(name: Str) -> Customer {
     staff: [cook],
     staff_only: ["/_calls/people/*", "/_calls/offers/*", "/_calls/kitchen/*"],
     refused: [
-      (signed_out, "/_calls/account/me"),
-      (leaver, "/_calls/account/me"),
+      (signed_out, only_for_the_household),
+      (leaver, only_for_the_household),
       (member, only_for_the_cook),
     ],
   }

@@ -37,6 +37,7 @@ fn all_menus(dishes: [Dish]) -> List<Menu> {
   menus
 }
 
+// These two say that `menus` has every menu that begins with this dish, or with this pair.
 spec fn has_all_from(menus: [Menu], dishes: [Dish], i: Int) -> Bool {
   menus.has([dishes[i]])
     and (every j in i + 1..dishes.size { has_all_from_pair(menus, dishes, i, j) })
@@ -68,17 +69,15 @@ pub fn best_first(dishes: [Dish], minutes: Int, eaters: [Eater]) -> List<Menu> {
 pub fn suggest(dishes: [Dish], minutes: Int, eaters: [Eater]) -> Menu? {
   // The suggestion is a menu that fits, and somebody would eat it.
   claim if result is some(best) {
-    is_menu(best, dishes)
-      and best.sum(dish => dish.minutes) <= minutes
-      and covered_count(best, eaters) > 0
+    is_menu(best, dishes) and time_taken(best) <= minutes and people_pleased(best, eaters) > 0
   }
 
   // No menu that fits covers more people, or covers as many and is quicker.
   claim every other: Menu {
-    if is_menu(other, dishes) and total_minutes(other) <= minutes {
+    if is_menu(other, dishes) and time_taken(other) <= minutes {
       match result {
         some(best) => is_at_least_as_good(best, other, eaters)
-        none => covered_count(other, eaters) == 0
+        none => people_pleased(other, eaters) == 0
       }
     }
   }
@@ -89,8 +88,11 @@ pub fn suggest(dishes: [Dish], minutes: Int, eaters: [Eater]) -> Menu? {
 
 spec fn is_at_least_as_good(menu: [Dish], other: [Dish], eaters: [Eater]) -> Bool {
   (ours, theirs) = (people_pleased(menu, eaters), people_pleased(other, eaters))
-  ours > theirs or (ours == theirs and total_minutes(menu) <= total_minutes(other))
+  ours > theirs or (ours == theirs and time_taken(menu) <= time_taken(other))
 }
+
+// The claims do their own counting, so that they'd catch a slip in the code's.
+spec fn time_taken(menu: [Dish]) -> Int { menu.sum(dish => dish.minutes) }
 
 spec fn people_pleased(menu: [Dish], eaters: [Eater]) -> Int {
   eaters.count(eater => eater.is_covered(menu))
