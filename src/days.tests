@@ -68,3 +68,13 @@ test "when no menu can be suggested, the page says why" with test_tabs {
     expect tab.is_visible("90 min, too long to fit")
   })
 }
+
+test "a day that passed with no menu offers nothing to press" with test_tabs {
+  play(() => {
+    cook = offer_dishes()
+    wait(34h)
+    tab = cook.open_tab("/days/2027-03-02")
+    expect tab.is_visible("No menu was confirmed for this day")
+    expect not tab.is_visible("Offer dishes") and not tab.is_visible("Poha")
+  })
+}

@@ -25,6 +25,7 @@ test "the history counts the days up to today, for thirty days" with scenarios, 
     tab.show()
     expect tab.texts(css(".tallies b")) == ["Dadi", "Kabir", "Rohan", "Isha"]
     expect tab.texts(css(".tallies small")) == [0, 1, 1, 2].map(n => "Covered on {n} of 2 days")
+    expect tab.count(css("progress[value='1'][max='2']")) == 2
     expect tab.texts(css("tbody tr > *")).chunks(5).map(row => row.join(" | ")) == [
       "Wednesday, 3 March | Pulao | 30 | 4 | Dadi, Kabir, Rohan",
       "Tuesday, 2 March | Poha + Sandwich | 25 | 4 | Dadi",

@@ -40,6 +40,12 @@ test "nothing is suggested if nobody would be covered" {
   expect suggested([("poha", 15), ("biryani", 90)], 45, ["", "biryani"]) is none
 }
 
+test "the hint asks for the least time that would cover someone more" {
+  dishes = offer([("poha", 15), ("pulao", 30), ("idli", 20)])
+  slower = quickest_that_covers_more(dishes, ticks(["poha", "pulao", "idli"]), 1)
+  expect title(slower else []) == "poha + idli"
+}
+
 type Quick = Int where 1 <= it <= 6
 
 // The model numbers the dishes, and takes each byte for a set of them.

@@ -59,3 +59,17 @@ test "a note reaches the cook, goes on the tin, and can be cleared" with test_ta
     expect becomes_true(3s, () => cook.count(css(".note")) == 0)
   })
 }
+
+test "the cook sees a note from someone with no tin, before confirming and after" with test_tabs {
+  play(() => {
+    Family { cook, isha, .. } = family_that_ticked()
+    isha.send(Server.ticks.set_wants_tiffin(member_named(isha, "Isha").id, tuesday, false))
+    write_note(isha, "Isha", "Just a banana")
+    tab = cook.open_tab("/")
+    tab.click("Review and confirm")
+    expect tab.texts(css("dialog .note")) == ["Isha: Just a banana"]
+    tab.click("Confirm the menu")
+    expect tab.texts(css(".tin h3")) == ["Dadi", "Kabir", "Rohan"]
+    expect tab.texts(css(".note")) == ["Isha: Just a banana"]
+  })
+}

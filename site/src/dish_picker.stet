@@ -34,6 +34,7 @@ view NewDishForm(date: Date, favourites: List<Favourite>) {
   <form
     class="new-dish"
     on.submit={
+      // allow(unchecked-edit): this adds a dish, and a favourite only suggests its fields.
       await Server.offers.add_dish(date, form)
       (@name, @minutes) = ("", none)
       Window.focus("new-dish")

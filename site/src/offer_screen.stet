@@ -36,6 +36,7 @@ view OfferScreen(date: Date) at "/days/{date}/offer" in Shell {
 }
 
 view StartForm(date: Date, usual_minutes: Minutes) {
+  // allow(unchecked-edit): the minutes are only a suggestion, and `start` never replaces an offer.
   <form class="card short-form" on.submit={await Server.offers.start(date, form)}>
     <h2>"How much time will you have?"</h2>
     <p class="muted">"A menu's dishes have to fit in this, one after another."</p>
