@@ -16,7 +16,7 @@ fn read_settings() -> (Mailer, Href) { (mail_settings.mailer(), mail_settings.si
 // Sends the links to choose a password until the server stops.
 pub fn send_links<D: members.Database>(database: D) {
   (mailer, site_url) = read_settings() catch e {
-    logging.warn("nobody can join, be invited or reset a password, since mail can't be sent: {e}")
+    logging.warn("nobody can be invited or reset a password, since mail can't be sent: {e}")
     return
   }
 
