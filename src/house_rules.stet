@@ -54,15 +54,17 @@ pub fn menus_fit(before: State, after: State) -> Bool {
     offer = after.offers.get(date) else return false
     1 <= menu.size <= 3
       and menu.all(dish => offer.dishes.has(dish))
+      and menu.all(dish => menu.count(it => it == dish) <= offer.dishes.count(it => it == dish))
       and menu.sum(dish => dish.minutes) <= offer.minutes
   })
 }
 
+// This reads the ticks that are saved along with the lunch, since one change could edit both.
 pub fn tins_follow_ticks(before: State, after: State) -> Bool {
   after.lunches.all_changes(before.lunches, (date, _, new_lunch) => {
     confirmed = new_lunch else return true
-    offer = before.offers.get(date) else return false
-    confirmed == Lunch(confirmed.menu, before.eaters(date, offer))
+    offer = after.offers.get(date) else return false
+    confirmed == Lunch(confirmed.menu, after.eaters(date, offer))
   })
 }
 

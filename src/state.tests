@@ -91,7 +91,7 @@ test "a confirmed lunch never changes" {
 
 test "a confirmed menu is one to three offered dishes that fit the minutes" {
   expect is_allowed("meera", db => confirm(edit db, tuesday, [30]))
-  bad_menus: List<List<Int>> = [[], [1, 2, 3, 4], [1, 30], [5]]
+  bad_menus: List<List<Int>> = [[], [1, 2, 3, 4], [1, 30], [5], [1, 1, 1], [1, 2, 1]]
   for menu in bad_menus {
     expect not is_allowed("meera", db => confirm(edit db, tuesday, menu))
   }
@@ -104,6 +104,23 @@ test "confirmed tins follow the ticks" {
   expect not is_allowed("meera", db => {
     confirm(edit db, tuesday, [1, 2])
     _ = db.lunches.update(tuesday, saved => { saved.tins[0].dishes = dishes([2]) })
+  })
+}
+
+test "the change that confirms a day can't go on to leave its tins behind" {
+  expect not is_allowed("meera", db => {
+    confirm(edit db, tuesday, [1])
+    tick(edit db, tuesday, "kabir")
+  })
+
+  expect not is_allowed("meera", db => {
+    confirm(edit db, tuesday, [1])
+    put_person(edit db, "dadi", name: "Dadi")
+  })
+
+  expect is_allowed("meera", db => {
+    tick(edit db, tuesday, "kabir")
+    confirm(edit db, tuesday, [1])
   })
 }
 
