@@ -1,8 +1,9 @@
 // What each rule in `State.rules` means. Each compares the State before a change with the one after
 // it. They don't ask access.stet or days.stet, so that they can catch a slip there.
 import time { Date }
+import unicode
 import server/saved_state { Tx }
-import ../share/lunch { Lunch }
+import ../share/lunch { Dish, Lunch }
 import ./calendar
 import ./roles { is_cook }
 import ./state { State }
@@ -29,6 +30,30 @@ pub fn no_takeovers(before: State, after: State) -> Bool {
 pub fn cook_offers(before: State, after: State, tx: Tx) -> Bool {
   after.offers.all_changes(before.offers, (date, _, _) => {
     is_cook(tx.role) and is_open(before, tx, date)
+  })
+}
+
+// A proof starts from any rows at all, so this only blames the change that brings in a twin.
+pub fn no_twin_dishes(before: State, after: State) -> Bool {
+  after.offers.all_changes(before.offers, (_, old_offer, new_offer) => {
+    now = new_offer else return true
+    has_no_twins(now.dishes) or (old_offer is some(was) and not has_no_twins(was.dishes))
+  })
+}
+
+fn has_no_twins(dishes: [Dish]) -> Bool {
+  every i in 0..dishes.size {
+    every j in 0..i {
+      unicode.name_key(dishes[i].name) != unicode.name_key(dishes[j].name)
+    }
+  }
+}
+
+// A tick holds only an id, so that id has to stand for the same dish for as long as it's offered.
+pub fn ticks_keep_their_meaning(before: State, after: State) -> Bool {
+  after.offers.all_changes(before.offers, (_, old_offer, new_offer) => {
+    dishes = (old_offer?.dishes else []) + (new_offer?.dishes else [])
+    dishes.all(dish => dishes.all(other => other.id != dish.id or other.name == dish.name))
   })
 }
 

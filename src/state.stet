@@ -103,6 +103,18 @@ pub State is saved_state.Stored {
     )
     proved require kept_offers
 
+    kept_dishes = tx.keeps_rule(
+      "no two of a day's dishes share a name",
+      house_rules.no_twin_dishes(before, after),
+    )
+    proved require kept_dishes
+
+    // This one isn't proved, since a proof doesn't know that a new id has never been used.
+    tx.guard_rule(
+      "a tick always stands for the same dish",
+      house_rules.ticks_keep_their_meaning(before, after),
+    )
+
     kept_ticks = tx.keeps_rule(
       "people change only their own ticks, while the day is open",
       house_rules.own_ticks(before, after, tx),

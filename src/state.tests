@@ -19,7 +19,12 @@ fn sample_state() -> State {
 
 // Each dish is known by its minutes.
 fn dishes(times: [Int]) -> List<Dish> {
-  times.map(minutes => Dish { id: "{minutes}", name: "Dal", minutes })
+  times.map(minutes => Dish { id: "{minutes}", name: "Dal {minutes}", minutes })
+}
+
+fn offer_on_tuesday(edit db: State, offered: [(Str, Str)]) {
+  named = offered.map(((id, name)) => Dish { id, name, minutes: 9 })
+  db.offers.put(tuesday, Offer { minutes: 30, dishes: named })
 }
 
 fn tick(edit db: State, date: Date, person_id: Str) {
@@ -68,6 +73,17 @@ test "only the cook changes an offer, while its day is open" {
   expect is_allowed("meera", db => db.offers.put(tuesday, Offer { minutes: 5 }))
   expect not is_allowed("rohan", db => db.offers.put(tuesday, Offer { minutes: 5 }))
   expect not is_allowed("meera", db => db.offers.put(each(monday, march(3)), Offer { minutes: 5 }))
+}
+
+test "no two of a day's dishes share a name" {
+  expect is_allowed("meera", db => offer_on_tuesday(edit db, [("a", "Poha"), ("b", "Upma")]))
+  expect not is_allowed("meera", db => offer_on_tuesday(edit db, [("a", "Poha"), ("b", "POHA")]))
+}
+
+test "a tick always stands for the same dish" {
+  expect is_allowed("meera", db => offer_on_tuesday(edit db, [("1", "Dal 1")]))
+  expect not is_allowed("meera", db => offer_on_tuesday(edit db, [("1", "Karela")]))
+  expect not is_allowed("meera", db => offer_on_tuesday(edit db, [("a", "Poha"), ("a", "Upma")]))
 }
 
 test "people change only their own ticks, while the day is open" {
