@@ -27,6 +27,24 @@ pub fn no_takeovers(before: State, after: State) -> Bool {
   })
 }
 
+pub fn no_namesakes(before: State, after: State) -> Bool {
+  after.people.all_changes(before.people, (id, old_person, new_person) => {
+    name = new_person?.name else return true
+    old_person?.name == name or not has_namesake(after, id, name)
+  })
+}
+
+fn has_namesake(db: State, id: Str, name: Str) -> Bool {
+  claim if db.is_name_free(id, name) { not result }
+
+  for (other_id, other) in db.people.all().to_list() {
+    prove db.people.row(other_id) is some(saved) and identical(saved, other)
+    if other_id != id and unicode.name_key(other.name) == unicode.name_key(name) { return true }
+  }
+
+  false
+}
+
 pub fn cook_offers(before: State, after: State, tx: Tx) -> Bool {
   after.offers.all_changes(before.offers, (date, _, _) => {
     is_cook(tx.role) and is_open(before, tx, date)

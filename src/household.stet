@@ -52,13 +52,36 @@ export mutation update(user: User, edit db: State, id: Text, change: Edit<Detail
 
 // Tins are told apart by their names, so no two people may share one.
 pub fn unused_name(db: State, id: Str, name: Str) -> PersonName {
-  for (other_id, other) in db.people_by_name() {
-    if other_id != id and unicode.name_key(other.name) == unicode.name_key(name) {
-      fail calls.invalid("Someone here is already called {other.name}.", field: "name")
-    }
+  trimmed =
+    PersonName.of(unicode.trim(name)) else fail calls.invalid("Enter a name.", field: "name")
+  if namesake(db, id, trimmed) is some(other) {
+    fail calls.invalid("Someone here is already called {other.name}.", field: "name")
   }
 
-  PersonName.of(unicode.trim(name)) else fail calls.invalid("Enter a name.", field: "name")
+  trimmed
+}
+
+// Gives "Cook", or if that's taken, "Cook 2" and so on.
+pub fn name_for_new_cook(db: State, id: Str) -> PersonName {
+  claim db.is_name_free(id, result)
+
+  var name: PersonName = "Cook", number = 1
+  while namesake(db, id, name) is not none {
+    number += 1
+    name = "Cook {number}"
+  }
+
+  name
+}
+
+fn namesake(db: State, id: Str, name: Str) -> Person? {
+  claim if result is none { db.is_name_free(id, name) }
+
+  for (other_id, other) in db.people.all().to_list() {
+    if other_id != id and unicode.name_key(other.name) == unicode.name_key(name) { return other }
+  }
+
+  none
 }
 
 // ## People who have no account

@@ -21,7 +21,8 @@ pub fn add_first_cook() {
     Role.cook.rank(),
     (draft, cook) => {
       if not roles.is_cook(draft.tx.role) { panic("this change is made as the new cook") }
-      draft.state.people.insert(cook.id, Person { name: "Cook", takes_tiffin: false })
+      name = household.name_for_new_cook(draft.state, cook.id)
+      draft.state.people.insert(cook.id, Person { name, takes_tiffin: false })
     },
   )
 }

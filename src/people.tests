@@ -1,5 +1,5 @@
 import test_tabs { css, open_tab }
-import server/scenarios { TestClient, anonymous, checkpoint, wait }
+import server/scenarios { TestClient, anonymous, checkpoint, kill, start, wait }
 import ./account { mailed_code, signed_in }
 import ./household { member_named }
 import ./main { play }
@@ -67,5 +67,17 @@ test "a cook can disable another, even the first, but not themselves" with scena
     ann.send(Server.people.set_disabled(member_named(ann, "Cook").id, true))
     expect first.send(Server.account.me()) fails e and e.kind is :signed_out
     expect ann.send(Server.people.set_disabled(ann_id, true)) fails e and e.kind is :forbidden
+  })
+}
+
+test "each cook whom a new ADMIN_EMAIL adds gets a name of their own" with scenarios {
+  play(() => {
+    for name in ["second", "third"] {
+      kill()
+      start(["ADMIN_EMAIL={name}@example.com"])
+    }
+
+    cooks = signed_in("third").send(Server.household.everyone()).filter(member => member.is_cook)
+    expect cooks.map(cook => "{cook.details.name}") == ["Cook", "Cook 2", "Cook 3"]
   })
 }

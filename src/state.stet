@@ -49,6 +49,15 @@ pub fn State.people_by_name(self) -> List<(Text, Person)> {
   @people.all().to_list().sorted_by(((_, person)) => unicode.name_key(person.name))
 }
 
+// Whether nobody has this name, apart from the person with this id.
+pub spec fn State.is_name_free(self, id: Str, name: Str) -> Bool {
+  every other_id: Text {
+    if other_id != id and @people.row(other_id) is some(other) {
+      unicode.name_key(other.name) != unicode.name_key(name)
+    }
+  }
+}
+
 // Someone who hasn't answered keeps to their habit.
 pub fn State.ballot(self, date: Date, id: Str, person: Person) -> Ballot {
   @ballots.get((date, id)) else Ballot { wants_tiffin: person.takes_tiffin }
@@ -96,6 +105,10 @@ pub State is saved_state.Stored {
       house_rules.no_takeovers(before, after),
     )
     proved require kept_voices
+
+    kept_names =
+      tx.keeps_rule("no two people share a name", house_rules.no_namesakes(before, after))
+    proved require kept_names
 
     kept_offers = tx.keeps_rule(
       "only the cook changes an offer, while its day is open",

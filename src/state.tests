@@ -37,8 +37,8 @@ fn confirm(edit db: State, date: Date, menu: [Int]) {
   db.lunches.put(date, confirmed)
 }
 
-fn put_person(edit db: State, id: Str, name: PersonName = "Someone", helper_id: Text? = none) {
-  db.people.put(id, Person { name, helper_id })
+fn put_person(edit db: State, id: Str, name: Text? = none, helper_id: Text? = none) {
+  db.people.put(id, Person { name: name else id, helper_id })
 }
 
 // Returns whether the rules let this user make this edit on Tuesday morning. Meera is the cook.
@@ -67,6 +67,11 @@ test "only the cook changes who is in the household" {
 test "nobody who has an account is given a helper" {
   expect is_allowed("meera", db => put_person(edit db, "kabir", helper_id: "isha"))
   expect not is_allowed("meera", db => put_person(edit db, "rohan", helper_id: "isha"))
+}
+
+test "no two people share a name" {
+  expect is_allowed("rohan", db => put_person(edit db, "rohan", name: "ROHAN"))
+  expect not is_allowed("meera", db => put_person(edit db, each("rohan", "dadi"), name: "ISHA"))
 }
 
 test "only the cook changes an offer, while its day is open" {
