@@ -46,6 +46,14 @@ pub type State {
 pub State is store.Tables
 
 pub fn State.people_by_name(self) -> List<(Text, Person)> {
+  // Each saved person is listed once, just as they were saved.
+  claim every id: Text {
+    if @people.row(id) is some(person) { result.has((id, person)) }
+  }
+
+  claim every (id, person) in result { @people.row(id) == person }
+  claim result.all_distinct(((id, _)) => id)
+
   @people.all().to_list().sorted_by(((_, person)) => unicode.name_key(person.name))
 }
 
@@ -65,11 +73,40 @@ pub fn State.ballot(self, date: Date, id: Str, person: Person) -> Ballot {
 
 // Everyone who wants a tiffin on this day, in the order of their names.
 pub fn State.eaters(self, date: Date, offer: Offer) -> List<Eater> {
+  // Everyone who wants a tiffin is listed once, and nobody else is.
+  claim every id: Text {
+    if @wants_tiffin(date, id) {
+      any eater in result { eater.id == id }
+    }
+  }
+
+  claim every eater in result { @wants_tiffin(date, eater.id) }
+  claim result.all_distinct(eater => eater.id)
+
+  // Each has their own name, and just their own ticks of the dishes that are still on offer.
+  claim every eater in result { @people.row(eater.id)?.name == eater.name }
+  claim every eater in result {
+    every id: Text {
+      eater.likes.has(id)
+        == (@has_ticked(date, eater.id, id) and (any dish in offer.dishes { dish.id == id }))
+    }
+  }
+
   @people_by_name().filter_map(((id, person)) => {
     ballot = @ballot(date, id, person)
     if person.has_left or not ballot.wants_tiffin { return none }
     some(Eater { id, name: person.name, likes: ballot.likes.filter(it => offer.has_dish(it)) })
   })
+}
+
+// The claims read the tables for themselves, so that they'd catch a slip in the code above.
+pub spec fn State.wants_tiffin(self, date: Date, id: Str) -> Bool {
+  person = @people.row(id) else return false
+  not person.has_left and (@ballots.row((date, id))?.wants_tiffin else person.takes_tiffin)
+}
+
+pub spec fn State.has_ticked(self, date: Date, person_id: Str, dish_id: Str) -> Bool {
+  @ballots.row((date, person_id)) is some(ballot) and ballot.likes.has(dish_id)
 }
 
 pub const database = saved_state.Database<State>.new()
