@@ -39,6 +39,7 @@ Menus:
 - The first cook is called "Cook" and takes no tiffin, until they change that. One whom a later ADMIN_EMAIL adds starts the same way, as "Cook 2" or the next free number if "Cook" is taken.
 - If menus tie on people and on minutes, the one with fewer dishes wins, and then the one whose dishes were offered first.
 - Nothing is suggested until a menu that fits would cover someone.
+- If more time would cover more people, a hint gives the least time that would, and the menu that would then be suggested.
 - Each day, a person wants a tiffin if that's their habit, unless they say otherwise. Ticking a dish asks for one. The ticks of someone who skips a day or has left don't count.
 - A removed dish loses its ticks, even if a dish of that name is offered again.
 - Someone who wants a tiffin and has ticked nothing counts as uncovered.

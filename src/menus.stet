@@ -102,7 +102,7 @@ spec fn people_pleased(menu: [Dish], eaters: [Eater]) -> Int {
 pub fn quickest_that_covers_more(dishes: [Dish], eaters: [Eater], covered: Int) -> Menu? {
   all_menus(dishes)
     .filter(menu => covered_count(menu, eaters) > covered)
-    .min_by(menu => (total_minutes(menu), -covered_count(menu, eaters)))
+    .min_by(menu => (total_minutes(menu), -covered_count(menu, eaters), menu.size))
 }
 
 // A menu, and how it would work out.

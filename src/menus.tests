@@ -46,29 +46,86 @@ test "the hint asks for the least time that would cover someone more" {
   expect title(slower else []) == "poha + idli"
 }
 
+test "the hint names the menu that would be suggested with that much time" {
+  dishes: [(Str, Int)] = [("poha", 10), ("idli", 10), ("pulao", 20)]
+  people: [Str] = ["pulao poha", "pulao idli"]
+  expect title(quickest_that_covers_more(offer(dishes), ticks(people), 1) else []) == "pulao"
+  expect suggested(dishes, 20, people) == "pulao"
+}
+
+// ## Against a search of every set of dishes
+
+// With so few values, menus often tie.
 type Quick = Int where 1 <= it <= 6
+type Limit = Int where 1 <= it <= 18
+type DishCount = Int where 0 <= it <= 8
 
 // The model numbers the dishes, and takes each byte for a set of them.
-test "the suggestion matches a search of every set of dishes" (
+data ModelMenu { numbers: List<Int>, covered: Int, minutes: Int }
+
+fn members(set: u8) -> List<Int> { List.filled_by(8, i => i).filter(i => ((set >> i) & 1) == 1) }
+
+// Gives every menu, however long it takes, with the best first.
+fn search(times: [Quick], people: [u8]) -> List<ModelMenu> {
+  var found = List<ModelMenu>()
+  for number in 1..=255 {
+    (set, numbers) = (u8(number), members(u8(number)))
+    if numbers.size > 3 or numbers.any(i => i >= times.size) { continue }
+    covered = people.count(likes => (likes & set) != 0)
+    found.push(ModelMenu { numbers, covered, minutes: numbers.sum(i => times[i]) })
+  }
+
+  found.sorted_by(menu => (-menu.covered, menu.minutes, menu.numbers.size, menu.numbers[..]))
+}
+
+fn numbered_dishes(times: [Quick]) -> List<Dish> {
+  List.filled_by(times.size, i => Dish { id: "{i}", name: "Dish", minutes: times[i] })
+}
+
+fn numbered_ticks(people: [u8]) -> List<Eater> {
+  people.map(set => Eater { id: "", name: "", likes: members(set).map(i => "{i}") })
+}
+
+fn as_model(menu: [Dish], eaters: [Eater]) -> ModelMenu {
+  Choice { dishes, covered, minutes, .. } = Choice(menu, eaters)
+  numbers = dishes.map(dish => dish.id.to_int() else panic("the dishes are numbered"))
+  ModelMenu { numbers, covered, minutes }
+}
+
+test "the suggestion and the comparison match a search of every set of dishes" (
+  times: [Quick; 8],
+  left_out: DishCount,
+  limit: Limit,
+  people: List<u8>,
+) {
+  for offered in [times[..], times[left_out..]] {
+    (dishes, eaters) = (numbered_dishes(offered), numbered_ticks(people))
+    fitting = search(offered, people).filter(menu => menu.minutes <= limit)
+    expect best_first(dishes, limit, eaters).map(menu => as_model(menu, eaters)) == fitting
+
+    best = suggest(dishes, limit, eaters)
+    expect best.map(menu => as_model(menu, eaters)) == fitting.first_where(menu => menu.covered > 0)
+
+    // The cook is never asked to make a dish that nobody ticked.
+    expect (best else []).all(dish => eaters.any(eater => eater.likes.has(dish.id)))
+  }
+
+  expect all_menus(numbered_dishes(times)).size == 92
+}
+
+test "the hint matches a search that allows one more minute at a time" (
   times: [Quick; 8],
   limit: Quick,
   people: List<u8>,
 ) {
-  dishes = List.filled_by(8, i => Dish { id: "{i}", name: "Dish", minutes: times[i] })
-  eaters = people.map(set => Eater { id: "", name: "", likes: members(set).map(i => "{i}") })
-  var best = (0, 0)
-  for number in 1..=255 {
-    set = u8(number)
-    score = (-people.count(likes => (likes & set) != 0), members(set).sum(i => times[i]))
-    if members(set).size <= 3 and score.1 <= limit * 2 and score < best { best = score }
+  (all, eaters) = (search(times, people), numbered_ticks(people))
+  covered = all.first_where(menu => menu.minutes <= limit)?.covered else 0
+  var expected: ModelMenu? = none
+  for longer in limit + 1..=18 {
+    expected = all.first_where(menu => menu.minutes <= longer and menu.covered > covered)
+    if expected is not none { break }
   }
 
-  menu = suggest(dishes, limit * 2, eaters) else []
-  expect (-covered_count(menu, eaters), total_minutes(menu)) == best
-  expect all_menus(dishes).size == 92
-
-  // The cook is never asked to make a dish that nobody ticked.
-  expect menu.all(dish => eaters.any(eater => eater.likes.has(dish.id)))
+  hint = quickest_that_covers_more(numbered_dishes(times), eaters, covered)
+  expect hint.map(menu => as_model(menu, eaters)) == expected
 }
-
-fn members(set: u8) -> List<Int> { List.filled_by(8, i => i).filter(i => ((set >> i) & 1) == 1) }
