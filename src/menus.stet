@@ -62,6 +62,13 @@ fn rank(menu: [Dish], eaters: [Eater]) -> (Int, Int, Int) {
 }
 
 pub fn best_first(dishes: [Dish], minutes: Int, eaters: [Eater]) -> List<Menu> {
+  // Just the menus that fit are listed, and none comes after a worse one.
+  claim every menu: Menu {
+    result.has(menu) == (is_menu(menu, dishes) and time_taken(menu) <= minutes)
+  }
+
+  claim every i in 1..result.size { is_at_least_as_good(result[i - 1], result[i], eaters) }
+
   that_fit(dishes, minutes).sorted_by(menu => rank(menu, eaters))
 }
 
@@ -72,7 +79,7 @@ pub fn suggest(dishes: [Dish], minutes: Int, eaters: [Eater]) -> Menu? {
     is_menu(best, dishes) and time_taken(best) <= minutes and people_pleased(best, eaters) > 0
   }
 
-  // No menu that fits covers more people, or covers as many and is quicker.
+  // No menu that fits covers more people, or as many in less time, or ties with fewer dishes.
   claim every other: Menu {
     if is_menu(other, dishes) and time_taken(other) <= minutes {
       match result {
@@ -88,7 +95,9 @@ pub fn suggest(dishes: [Dish], minutes: Int, eaters: [Eater]) -> Menu? {
 
 spec fn is_at_least_as_good(menu: [Dish], other: [Dish], eaters: [Eater]) -> Bool {
   (ours, theirs) = (people_pleased(menu, eaters), people_pleased(other, eaters))
-  ours > theirs or (ours == theirs and time_taken(menu) <= time_taken(other))
+  if ours != theirs { return ours > theirs }
+  if time_taken(menu) != time_taken(other) { return time_taken(menu) < time_taken(other) }
+  menu.size <= other.size
 }
 
 // The claims do their own counting, so that they'd catch a slip in the code's.
@@ -100,15 +109,39 @@ spec fn people_pleased(menu: [Dish], eaters: [Eater]) -> Int {
 
 // Returns the quickest menu that covers more than this many people, however long it takes.
 pub fn quickest_that_covers_more(dishes: [Dish], eaters: [Eater], covered: Int) -> Menu? {
+  claim is_quickest_that_covers_more(result, dishes, eaters, covered)
+
   all_menus(dishes)
     .filter(menu => covered_count(menu, eaters) > covered)
     .min_by(menu => (total_minutes(menu), -covered_count(menu, eaters), menu.size))
+}
+
+pub spec fn is_quickest_that_covers_more(
+  found: Menu?,
+  dishes: [Dish],
+  eaters: [Eater],
+  covered: Int,
+) -> Bool {
+  menu = found else return every other: Menu {
+    if is_menu(other, dishes) { people_pleased(other, eaters) <= covered }
+  }
+
+  is_menu(menu, dishes)
+    and people_pleased(menu, eaters) > covered
+    and (every other: Menu {
+      if is_menu(other, dishes) and people_pleased(other, eaters) > covered {
+        time_taken(menu) < time_taken(other)
+          or (time_taken(menu) == time_taken(other) and is_at_least_as_good(menu, other, eaters))
+      }
+    })
 }
 
 // A menu, and how it would work out.
 pub data Choice { dishes: List<Dish>, minutes: Int, covered: Int, uncovered: List<Eater> }
 
 pub fn Choice.new(menu: [Dish], eaters: [Eater]) -> Choice {
+  claim result.dishes == menu and result.is_true_for(eaters)
+
   // Just those who have nothing to eat are named, and everyone is either counted or named.
   claim every eater in eaters { result.uncovered.has(eater) != eater.is_covered(menu) }
   claim result.covered + result.uncovered.size == eaters.size
@@ -119,6 +152,13 @@ pub fn Choice.new(menu: [Dish], eaters: [Eater]) -> Choice {
     covered: covered_count(menu, eaters),
     uncovered: eaters.filter(eater => not eater.is_covered(menu)),
   }
+}
+
+// Its figures and its names are those of its own dishes.
+pub spec fn Choice.is_true_for(self, eaters: [Eater]) -> Bool {
+  @minutes == time_taken(@dishes)
+    and @covered == people_pleased(@dishes, eaters)
+    and @uncovered == eaters.filter(eater => not eater.is_covered(@dishes))
 }
 
 // Gives "Poha + Thepla", as a table shows a menu.
