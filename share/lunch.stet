@@ -65,6 +65,11 @@ fn Eater.tin(self, menu: [Dish]) -> Tin {
 }
 
 pub fn Lunch.uncovered_names(self) -> List<Text> {
+  // Just the owners of empty tins are named.
+  claim every name: Text {
+    result.has(name) == (any tin in @tins { tin.name == name and tin.dishes.size == 0 })
+  }
+
   @tins.filter(tin => tin.dishes.is_empty()).map(tin => tin.name)
 }
 

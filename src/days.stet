@@ -18,10 +18,27 @@ pub data Vote {
 }
 
 fn Vote.new(offer: Offer, eaters: List<Eater>) -> Vote {
+  claim result.is_outcome_of(offer, eaters)
+
   Offer { minutes, dishes } = offer
   suggestion = Choice(menus.suggest(dishes, minutes, eaters) else [], eaters)
   slower = menus.quickest_that_covers_more(dishes, eaters, suggestion.covered)
   Vote { minutes, dishes, eaters, suggestion, with_more_time: slower.map(it => Choice(it, eaters)) }
+}
+
+// The vote shows this offer and these ticks, and its suggestion and its hint are right for them.
+spec fn Vote.is_outcome_of(self, offer: Offer, eaters: [Eater]) -> Bool {
+  (@minutes, @dishes) == (offer.minutes, offer.dishes)
+    and @eaters == eaters
+    and menus.is_the_suggestion(@suggestion.dishes, offer.dishes, offer.minutes, eaters)
+    and @suggestion.is_true_for(eaters)
+    and menus.is_quickest_that_covers_more(
+      @with_more_time?.dishes,
+      offer.dishes,
+      eaters,
+      @suggestion.covered,
+    )
+    and (if @with_more_time is some(slower) { slower.is_true_for(eaters) })
 }
 
 pub data Packing { lunch: Lunch, packed_ids: List<Text> }
@@ -47,6 +64,9 @@ pub data Day {
 
 // With no date, this gives the day that the household is thinking about now.
 export query day(user: User, db: State, now: Now, date: Date?) -> Day {
+  claim succeeds and is_stage_of(result.stage, db, result.date)
+  claim if date is some(asked) { succeeds and result.date == asked }
+
   shown = date else current_date(db, now)
   is_in_reach = not calendar.has_passed(shown, now) and not calendar.is_too_far_ahead(shown, now)
   Day {
@@ -72,9 +92,21 @@ fn voices_of(db: State, user: User) -> List<Voice> {
 }
 
 fn stage_of(db: State, date: Date) -> Stage {
+  claim is_stage_of(result, db, date)
+
   if db.lunches.get(date) is some(confirmed) { return :confirmed(Packing(db, date, confirmed)) }
   offer = db.offers.get(date) else return :unplanned
   :voting(Vote(offer, db.eaters(date, offer)))
+}
+
+// Once a day is confirmed it shows the saved lunch, whatever the other tables say by then.
+spec fn is_stage_of(stage: Stage, db: State, date: Date) -> Bool {
+  match (db.lunches.row(date), db.offers.row(date)) {
+    (some(saved), _) => stage is :confirmed(packing) and packing.lunch == saved
+    (none, some(offer)) =>
+      stage is :voting(vote) and vote.is_outcome_of(offer, db.eaters(date, offer))
+    (none, none) => stage is :unplanned
+  }
 }
 
 pub type Progress = unplanned | voting | confirmed

@@ -63,10 +63,7 @@ fn rank(menu: [Dish], eaters: [Eater]) -> (Int, Int, Int) {
 
 pub fn best_first(dishes: [Dish], minutes: Int, eaters: [Eater]) -> List<Menu> {
   // Just the menus that fit are listed, and none comes after a worse one.
-  claim every menu: Menu {
-    result.has(menu) == (is_menu(menu, dishes) and time_taken(menu) <= minutes)
-  }
-
+  claim every menu: Menu { result.has(menu) == fits(menu, dishes, minutes) }
   claim every i in 1..result.size { is_at_least_as_good(result[i - 1], result[i], eaters) }
 
   that_fit(dishes, minutes).sorted_by(menu => rank(menu, eaters))
@@ -74,25 +71,34 @@ pub fn best_first(dishes: [Dish], minutes: Int, eaters: [Eater]) -> List<Menu> {
 
 // Returns none if no menu that fits would cover anyone.
 pub fn suggest(dishes: [Dish], minutes: Int, eaters: [Eater]) -> Menu? {
-  // The suggestion is a menu that fits, and somebody would eat it.
-  claim if result is some(best) {
-    is_menu(best, dishes) and time_taken(best) <= minutes and people_pleased(best, eaters) > 0
-  }
-
-  // No menu that fits covers more people, or as many in less time, or ties with fewer dishes.
-  claim every other: Menu {
-    if is_menu(other, dishes) and time_taken(other) <= minutes {
-      match result {
-        some(best) => is_at_least_as_good(best, other, eaters)
-        none => people_pleased(other, eaters) == 0
-      }
-    }
-  }
+  claim is_the_suggestion(result else [], dishes, minutes, eaters)
+  claim if result is some(best) { not best.is_empty() }
 
   found = try that_fit(dishes, minutes).min_by(menu => rank(menu, eaters))
   if covered_count(found, eaters) > 0 { found } else { none }
 }
 
+// The suggestion is a menu that fits, and somebody would eat it. No menu that fits is better. It
+// has no dishes only if no menu that fits would cover anyone.
+pub spec fn is_the_suggestion(best: [Dish], dishes: [Dish], minutes: Int, eaters: [Eater]) -> Bool {
+  if best.is_empty() {
+    return every other: Menu {
+      if fits(other, dishes, minutes) { people_pleased(other, eaters) == 0 }
+    }
+  }
+
+  fits(best, dishes, minutes)
+    and people_pleased(best, eaters) > 0
+    and (every other: Menu {
+      if fits(other, dishes, minutes) { is_at_least_as_good(best, other, eaters) }
+    })
+}
+
+spec fn fits(menu: [Dish], dishes: [Dish], minutes: Int) -> Bool {
+  is_menu(menu, dishes) and time_taken(menu) <= minutes
+}
+
+// More people come first, then fewer minutes, and then fewer dishes.
 spec fn is_at_least_as_good(menu: [Dish], other: [Dish], eaters: [Eater]) -> Bool {
   (ours, theirs) = (people_pleased(menu, eaters), people_pleased(other, eaters))
   if ours != theirs { return ours > theirs }
