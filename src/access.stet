@@ -27,6 +27,9 @@ pub fn permit(user: User, job: CooksJob) {
 pub fn speaks_for(user: User, id: Str, person: Person) -> Bool {
   // Nobody else speaks for someone who has an account.
   claim if person.helper_id is none { result == (id == user.id) }
+  claim if person.helper_id is some(helper_id) {
+    result == (user.id == helper_id or roles.is_cook(user.role))
+  }
 
   if person.helper_id is none {
     id == user.id

@@ -11,6 +11,35 @@ import ./state { Offer, State }
 // have to be the ones that the cook was looking at.
 // allow(mass-assignment): the Lunch that's sent is only compared, and never saved.
 export mutation confirm(user: User, edit db: State, edit tx: Tx, date: Date, seen: Seen<Lunch>) {
+  // The cook is never refused a menu that fits, if the tins that they saw are up to date.
+  claim if access.is_cook(user)
+      and (old db).is_voting(date, old tx.now)
+      and is_fair(seen.value, old db, date) {
+    succeeds
+  }
+
+  // What's saved is what the cook saw.
+  claim if succeeds { db.lunches.row(date) == seen.value }
+
+  // Nobody who wants a tiffin goes without a tin.
+  claim if succeeds {
+    every id: Text {
+      if (old db).wants_tiffin(date, id) {
+        any tin in seen.value.tins { tin.person_id == id }
+      }
+    }
+  }
+
+  // Nobody is given a dish that they didn't tick, or misses one on the menu that they did.
+  claim if succeeds {
+    every tin in seen.value.tins {
+      every dish: Dish {
+        tin.dishes.has(dish)
+          == (seen.value.menu.has(dish) and (old db).has_ticked(date, tin.person_id, dish.id))
+      }
+    }
+  }
+
   access.permit(user, :confirm)
   offer = days.open_offer(db, date, tx.now)
   menu = chosen_menu(offer, seen.value.menu.map(dish => dish.id))
@@ -20,6 +49,16 @@ export mutation confirm(user: User, edit db: State, edit tx: Tx, date: Date, see
     "The tins have changed since you looked. Check them, and confirm again.",
   )
   db.lunches.insert(date, confirmed)
+}
+
+// The page builds a lunch like this, from the ids of the dishes that the cook chose.
+spec fn is_fair(shown: Lunch, db: State, date: Date) -> Bool {
+  offer = db.offers.row(date) else return false
+  ids = shown.menu.map(dish => dish.id)
+  shown.menu == offer.dishes.filter(dish => ids.has(dish.id))
+    and 1 <= shown.menu.size <= 3
+    and shown.menu.sum(dish => dish.minutes) <= offer.minutes
+    and shown == Lunch(shown.menu, db.eaters(date, offer))
 }
 
 fn chosen_menu(offer: Offer, dish_ids: [Text]) -> List<Dish> {

@@ -109,6 +109,12 @@ pub spec fn State.has_ticked(self, date: Date, person_id: Str, dish_id: Str) -> 
   @ballots.row((date, person_id)) is some(ballot) and ballot.likes.has(dish_id)
 }
 
+pub spec fn State.is_voting(self, date: Date, now: Moment) -> Bool {
+  @offers.row(date) is not none
+    and @lunches.row(date) is none
+    and not calendar.has_passed(date, now)
+}
+
 pub const database = saved_state.Database<State>.new()
 
 // Users sign in with an email address that they've shown is theirs. Their session is in a cookie.

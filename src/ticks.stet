@@ -10,6 +10,30 @@ pub data TickBox { date: Date, person_id: Text, dish_id: Text }
 
 // Ticking a dish also says that the person wants a tiffin.
 export mutation set(user: User, edit db: State, edit tx: Tx, box: TickBox, is_ticked: Bool) {
+  claim succeeds
+    == (may_answer(old db, user, box.person_id, box.date, old tx.now)
+      and (old db).offers.row(box.date)?.has_dish(box.dish_id) == true)
+
+  // It sets that box, and leaves every other box of a dish on offer as it was.
+  claim if succeeds {
+    db.has_ticked(box.date, box.person_id, box.dish_id) == is_ticked
+  }
+
+  claim every id: Text {
+    if id != box.dish_id and db.offers.row(box.date)?.has_dish(id) == true {
+      db.has_ticked(box.date, box.person_id, id) == (old db).has_ticked(box.date, box.person_id, id)
+    }
+  }
+
+  claim db.ballots.differs_only_at((old db).ballots, (box.date, box.person_id))
+  claim if succeeds and is_ticked {
+    db.ballots.row((box.date, box.person_id))?.wants_tiffin == true
+  }
+
+  claim if not is_ticked {
+    db.wants_tiffin(box.date, box.person_id) == (old db).wants_tiffin(box.date, box.person_id)
+  }
+
   TickBox { date, person_id, dish_id } = box
   person = access.person_to_speak_for(db, user, person_id)
   offer = days.open_offer(db, date, tx.now)
@@ -32,8 +56,27 @@ export mutation set_wants_tiffin(
   date: Date,
   wants_tiffin: Bool,
 ) {
+  claim succeeds == may_answer(old db, user, person_id, date, old tx.now)
+
+  // It saves that answer, and keeps their ticks in case they change their mind.
+  claim if succeeds {
+    db.ballots.row((date, person_id))?.wants_tiffin == wants_tiffin
+  }
+
+  claim every id: Text {
+    db.has_ticked(date, person_id, id) == (old db).has_ticked(date, person_id, id)
+  }
+
+  claim db.ballots.differs_only_at((old db).ballots, (date, person_id))
+
   person = access.person_to_speak_for(db, user, person_id)
   _ = days.open_offer(db, date, tx.now)
   ballot = db.ballot(date, person_id, person)
   db.ballots.put((date, person_id), Ballot { ..ballot, wants_tiffin })
+}
+
+spec fn may_answer(db: State, user: User, person_id: Str, date: Date, now: Moment) -> Bool {
+  db.people.row(person_id) is some(person)
+    and access.speaks_for(user, person_id, person)
+    and db.is_voting(date, now)
 }
