@@ -10,7 +10,12 @@ pub const days_ahead = 6
 
 pub fn today(now: Moment) -> Date { time.date(now + ahead_of_utc) }
 
-pub fn has_passed(date: Date, now: Moment) -> Bool { date < today(now) }
+pub fn has_passed(date: Date, now: Moment) -> Bool {
+  // Midnight in Mumbai is 18:30 UTC. Dates stop in 9999, so that year's last day never passes.
+  claim if date.year < 9999 { result == (now >= date.start_of_day() + 18h + 30m) }
+
+  date < today(now)
+}
 
 pub fn is_too_far_ahead(date: Date, now: Moment) -> Bool {
   time.days_between(today(now), date) > days_ahead
