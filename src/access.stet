@@ -2,7 +2,7 @@
 // themselves. Every account belongs to the household, since only the cook's invitation makes one.
 import calls
 import time { Date }
-import server/backend { User }
+import server/backend { Staff, User }
 import server/members
 import server/private_rows
 import ./roles
@@ -72,6 +72,16 @@ pub fn dependant_to_change(db: State, user: User, id: Str) -> Person {
 
 fn find_person(db: State, id: Str) -> Person {
   db.people.get(id) else fail calls.not_found("That person is no longer in the household.")
+}
+
+// ## Accounts
+
+// Stet's accounts ask for this before they invite, disable or remove anyone, or change a role.
+pub fn over_accounts(staff: Staff) -> members.Permission {
+  claim succeeds == roles.is_cook(staff.role)
+
+  if not roles.is_cook(staff.role) { fail calls.forbidden(CooksJob.household.refusal) }
+  members.as_staff(staff)
 }
 
 pub data Account { email: Text, is_invited: Bool }

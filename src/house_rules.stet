@@ -19,6 +19,8 @@ pub fn cook_keeps_house(before: State, after: State, tx: Tx) -> Bool {
   })
 }
 
+pub fn cook_gives_roles(tx: Tx) -> Bool { tx.members.new_roles().is_empty() or is_cook(tx.role) }
+
 pub fn no_takeovers(before: State, after: State) -> Bool {
   after.people.all_changes(before.people, (_, old_person, new_person) => {
     was = old_person else return true

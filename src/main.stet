@@ -10,6 +10,7 @@ import server/compression
 import server/config
 import server/earlier_pages
 import server/http
+import server/members
 import server/private_rows
 import server/saved_state
 import ./access
@@ -19,6 +20,9 @@ import ./state { database }
 
 // Only access.note can look inside a saved note.
 claim never uses private_rows.read_as except [access.note]
+
+// Only a cook gets permission to change an account. package.stet rules out the other kinds.
+claim never uses members.as_staff except [access.over_accounts]
 
 fn main() {
   system.private_file_modes()  // so that this machine's other users can't read what it saves

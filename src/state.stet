@@ -143,6 +143,9 @@ pub State is saved_state.Stored {
     )
     proved require kept_household
 
+    // A proof doesn't know that a change starts with no roles set, so see `access.over_accounts`.
+    tx.guard_rule("only a cook gives or takes a role", house_rules.cook_gives_roles(tx))
+
     kept_voices = tx.keeps_rule(
       "nobody who has an account is given a helper",
       house_rules.no_takeovers(before, after),

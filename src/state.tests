@@ -64,6 +64,16 @@ test "only the cook changes who is in the household" {
   expect not is_allowed("isha", db => put_person(edit db, "rohan", name: "Ro"))
 }
 
+test "only a cook gives or takes a role" {
+  giver = each(Role.family, Role.cook)
+  var tx = saved_state.fake_tx("rohan", moment("2027-03-02T06:00:00+05:30"), giver.rank())
+  isha = members.add_account(edit tx, "isha@example.com", members.no_password(), database)
+  members.set_role(edit tx, isha.id, Role.cook.rank(), members.allowed_by_app(), database)
+  db = sample_state()
+  saved_state.run_rules(db, db, edit tx)
+  expect (tx.broken_rule is none) == (giver == :cook)
+}
+
 test "nobody who has an account is given a helper" {
   expect is_allowed("meera", db => put_person(edit db, "kabir", helper_id: "isha"))
   expect not is_allowed("meera", db => put_person(edit db, "rohan", helper_id: "isha"))
