@@ -20,6 +20,12 @@ limits src/main.stet
   // These would let code change an account without a cook's permission.
   nobody may use members.allowed_by_app, members.as_self
 
+  // An account holds an email address, which only the cook may see. The other three files are
+  // listed because the library looks up accounts for them, to sign in, sign out or reset a password.
+  only src/access, src/account, src/reset, src/routes may use members.Members.get
+  only src/access may use members.Members.list
+  nobody may use members.Members.by_name, members.Members.any_by_name
+
 // The sites that the page may load from or send to. It checks each address against this as it runs (stet doc NEEDS, Pages).
 limits site
   may connect to self

@@ -3,7 +3,7 @@
 import calls
 import time { Date }
 import server/backend { Staff, User }
-import server/members
+import server/members { Members }
 import server/private_rows
 import ./roles
 import ./state { NoteText, Person, State }
@@ -86,10 +86,19 @@ pub fn over_accounts(staff: Staff) -> members.Permission {
 
 pub data Account { email: Text, is_invited: Bool }
 
-pub fn account(user: User, login: members.Member?) -> Account? {
+// package.stet says which files may look up an account, and only this gives out its address.
+pub fn account(accounts: Members, user: User, id: Str) -> Account? {
+  claim if not roles.is_cook(user.role) { result is none }
+
   if not is_cook(user) { return none }
-  login.map(found => Account { email: found.name, is_invited: found.invited })
+  accounts.get(id).map(found => Account { email: found.name, is_invited: found.invited })
 }
+
+pub fn has_cooks_role(accounts: Members, id: Str) -> Bool {
+  accounts.get(id) is some(found) and roles.is_cook(found.role)
+}
+
+pub fn has_any_account(accounts: Members) -> Bool { not accounts.list(limit: 1).items.is_empty() }
 
 // ## Notes
 

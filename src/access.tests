@@ -3,13 +3,15 @@ import server/access_test { Customer }
 import server/scenarios { TestClient, anonymous }
 import server/two_worlds
 import ./account { signed_in }
-import ./calendar { march, tuesday }
+import ./calendar { march, monday, tuesday }
 import ./days
 import ./kitchen { confirming }
 import ./main { play }
 import ./notes
 import ./offers { dish_named, offer_dishes }
 import ./people { invited }
+import ./ticks { tick }
+import ./household
 
 // The household shares its lunches, so this tests the roles. It finds each export by itself.
 test "each route refuses those who may not use it" with scenarios {
@@ -43,6 +45,22 @@ test "the rest of the family can't tell that someone has left a note" with scena
 
     _ = bo.post_call(Server.days.day(tuesday))
     send_intricate_calls(bo, ann_id)
+  })
+}
+
+test "a visitor can't tell who is in the household, or what it eats" with scenarios {
+  set_time_limit(5m)
+  two_worlds.run(play, worlds => {
+    (cook, (_, ann_id)) = (offer_dishes(), invited("ann"))
+    _ = worlds.secretly(owner: cook, outsiders: [anonymous()], () => {
+      _ = cook.send(Server.household.add_dependant("Kabir", ann_id))
+      _ = offer_dishes(monday)
+      for date in [monday, tuesday] { tick(cook, "Kabir", ["Poha"], date) }
+      cook.post_call(confirming(cook, ["Poha"], monday))
+    })
+
+    // The server draws these screens, with the results of their queries.
+    worlds.also_get(["/", "/days/2027-03-01", "/days/2027-03-02/offer", "/history", "/household"])
   })
 }
 

@@ -11,7 +11,7 @@ export query me(user: User, db: State) -> Me {
 }
 
 // A server that was started with no settings has no accounts, and its page says how to add one.
-export query has_cook() -> Bool by anyone { not database.members().list(limit: 1).items.is_empty() }
+export query has_cook() -> Bool by anyone { access.has_any_account(database.members()) }
 
 export mutation sign_in(edit session: Session, email: Text, password: Password) by anyone {
   safe to repeat

@@ -22,17 +22,21 @@ pub data Member {
 }
 
 export query everyone(user: User) -> List<Member> {
-  database.state().people_by_name().map(((id, person)) => {
-    login = database.members().get(id)
+  claim if succeeds and not roles.is_cook(user.role) {
+    every member in result { member.account is none }
+  }
+
+  (db, accounts) = (database.state(), database.members())
+  db.people_by_name().map(((id, person)) => {
     Member {
       id,
       details: details_of(person),
       helper_id: person.helper_id,
       has_left: person.has_left,
-      is_cook: login is some(found) and roles.is_cook(found.role),
+      is_cook: access.has_cooks_role(accounts, id),
       is_me: id == user.id,
       may_edit: access.may_edit(user, id, person),
-      account: access.account(user, login),
+      account: access.account(accounts, user, id),
     }
   })
 }

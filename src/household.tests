@@ -32,6 +32,14 @@ test "a person's details are changed by them, their helper or the cook" {
   })
 }
 
+test "the cook is sent everyone's address, and the family none" {
+  play(() => {
+    (cook, (rohan, _)) = (signed_in("cook"), invited("Rohan"))
+    expect member_named(cook, "Rohan").account?.email == "rohan@example.com"
+    expect rohan.send(Server.household.everyone()).all(member => member.account is none)
+  })
+}
+
 test "no two people share a name" {
   play(() => {
     (cook, (_, rohan_id)) = (signed_in("cook"), invited("Rohan"))
