@@ -13,10 +13,13 @@ pub type NoteText = state.NoteText
 pub data Note { key person_id: Text, name: Text, text: NoteText }
 
 pub fn readable_by(user: User, db: State, date: Date) -> List<Note> {
-  db.people_by_name().filter_map(((person_id, person)) => {
+  // The proof in privacy.stet can follow a note through `map`, but not through `filter_map`.
+  found = db.people_by_name().map(((person_id, person)) => {
     text = try access.note(db, user, date, person_id)
     some(Note { person_id, name: person.name, text })
   })
+
+  found.filter_map(note => note)
 }
 
 // A blank note removes the one that was there.
