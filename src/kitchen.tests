@@ -1,4 +1,5 @@
 import calls { Edit, ExportCall }
+import sim
 import tasks
 import test_tabs { BrowserTab, css }
 import server/scenarios { TestClient, anonymous, becomes_true, kill, start, wait }
@@ -86,7 +87,8 @@ test "nothing that happens later changes a confirmed lunch, not even a restart" 
   })
 }
 
-test "when a tick races a confirmation, exactly one of them is accepted" {
+// A scene this long would get only a few orders of its tasks, but each seed brings another.
+test "when a tick races a confirmation, exactly one of them is accepted" (_order: sim.Seed) {
   play(() => {
     Family { cook, rohan, .. } = family_that_ticked()
     (expected, confirmation) = (preview(cook, ["Poha"]), confirming(cook, ["Poha"]))

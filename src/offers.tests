@@ -1,3 +1,4 @@
+import sim
 import tasks
 import test_tabs { css }
 import server/scenarios { TestClient, anonymous, wait }
@@ -65,7 +66,7 @@ test "the family can't change an offer, and nor can the cook once its day has pa
   })
 }
 
-test "of six dishes that are added at once to four, just four get in" {
+test "of six dishes that are added at once to four, just four get in" (_order: sim.Seed) {
   play(() => {
     cook = offer_dishes()
     replies = tasks.map_index(6, i => cook.post_call(Server.offers.add_dish(tuesday, "Dal {i}", 9)))

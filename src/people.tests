@@ -1,3 +1,5 @@
+import sim
+import tasks
 import test_tabs { css, open_tab }
 import server/scenarios { TestClient, anonymous, checkpoint, kill, start, wait }
 import ./account { mailed_code, signed_in }
@@ -79,5 +81,30 @@ test "each cook whom a new ADMIN_EMAIL adds gets a name of their own" with scena
 
     cooks = signed_in("third").send(Server.household.everyone()).filter(member => member.is_cook)
     expect cooks.map(cook => "{cook.details.name}") == ["Cook", "Cook 2", "Cook 3"]
+  })
+}
+
+test "when two cooks oust each other at once, one of them is left" (_order: sim.Seed)
+    with scenarios {
+  play(() => {
+    ((ann, ann_id), first) = (invited("ann"), signed_in("cook"))
+    first_id = member_named(first, "Cook").id
+    first.send(Server.people.set_role(ann_id, :cook))
+    rivals = [
+      (copy first, Server.people.set_role(ann_id, :family)),
+      (
+        copy ann,
+        each(Server.people.set_role(first_id, :family), Server.people.set_disabled(first_id, true)),
+      ),
+    ]
+
+    has_won = simulate(
+      only: [],
+      () => tasks.map(rivals, ((rival, call)) => rival.post_call(call).status() == 200),
+    )
+    expect has_won[0] != has_won[1]
+    winner = if has_won[0] { first } else { ann }
+    expect winner.send(Server.household.everyone())
+      .all(member => member.is_cook == member.is_me or member.has_left)
   })
 }

@@ -1,4 +1,5 @@
 import calls { Seen }
+import sim
 import tasks
 import test_tabs { css }
 import server/scenarios { TestClient, becomes_true, wait }
@@ -58,7 +59,7 @@ test "nobody answers for someone else, but a helper and the cook do for a child"
   })
 }
 
-test "two people who tick for a child at once lose none of the ticks" {
+test "two people who tick for a child at once lose none of the ticks" (_order: sim.Seed) {
   play(() => {
     Family { cook, rohan, .. } = family()
     boxes = ["Poha", "Thepla", "Pulao", "Poha"].map(dish => box_for(cook, "Kabir", dish))

@@ -1,0 +1,149 @@
+// Generated races between ticks, changes to the offer and confirmations, in a household of one.
+import calls { ExportCall, Seen }
+import concurrency_check { Timing }
+import tasks
+import server/scenarios { TestClient }
+import ../share/lunch { Dish, Lunch, Tin }
+import ./account { signed_in }
+import ./calendar { tuesday }
+import ./days
+import ./kitchen
+import ./main { play }
+import ./offers
+import ./ticks { TickBox }
+
+with scenarios
+
+type Food = poha | upma
+
+// The menu that's confirmed is always poha, and the only tin is the cook's.
+type TinState = no_tin | empty | filled
+
+type Step = tick(Food) | untick(Food) | skip | remove(Food) | confirm(TinState)
+
+data Kitchen { cook: TestClient, cook_id: Text, dishes: List<Dish> }
+
+fn Kitchen.new() -> Kitchen {
+  cook = signed_in("cook")
+  cook.send(Server.offers.start(tuesday, 45))
+  for food in Food.all { cook.send(Server.offers.add_dish(tuesday, food.name, 15)) }
+  day = cook.send(Server.days.day(tuesday))
+  :voting(vote) = day.stage else panic("that day isn't open")
+  Kitchen { cook, cook_id: day.voices[0].id, dishes: vote.dishes }
+}
+
+fn Kitchen.lunch(self, state: TinState) -> Lunch {
+  menu: List<Dish> = [@dishes[0]]
+  tin = Tin { person_id: @cook_id, name: "Cook", dishes: menu.filter(_ => state is :filled) }
+  Lunch { menu, tins: if state is :no_tin { [] } else { [tin] } }
+}
+
+fn Kitchen.box(self, food: Food) -> TickBox {
+  TickBox { date: tuesday, person_id: @cook_id, dish_id: @dishes[Int(food)].id }
+}
+
+// A broken rule would give a 500, which isn't a refusal.
+fn Kitchen.accepts(self, step: Step) -> Bool {
+  call: ExportCall<()> = match step {
+    :tick(food) => Server.ticks.set(@box(food), true)
+    :untick(food) => Server.ticks.set(@box(food), false)
+    :skip => Server.ticks.set_wants_tiffin(@cook_id, tuesday, false)
+    :remove(food) => Server.offers.remove_dish(tuesday, Seen.of(@dishes[Int(food)]))
+    :confirm(seen) => Server.kitchen.confirm(tuesday, Seen.of(@lunch(seen)))
+  }
+
+  status = @cook.post_call(call).status()
+  expect status < 500
+  status == 200
+}
+
+// What the day shows in the end.
+type Ending = voting(offered: List<Food>, ticked: List<Food>?) | confirmed(TinState)
+
+fn Kitchen.ending(self) -> Ending {
+  match @cook.send(Server.days.day(tuesday)).stage {
+    :voting(vote) => :voting(
+      Food.all.filter(food => vote.dishes.has(@dishes[Int(food)])),
+      vote.eaters.first()
+        .map(eater => Food.all.filter(food => eater.likes.has(@box(food).dish_id))),
+    )
+    :confirmed(packing) => :confirmed(
+      TinState.all.first_where(state => @lunch(state) == packing.lunch)
+        else panic("nobody confirmed that lunch")
+    )
+    :unplanned => panic("the offer has gone")
+  }
+}
+
+// ## Against a model that takes one step at a time
+
+data Model {
+  is_offered: [Bool; 2] = [true, true],
+  is_ticked: [Bool; 2] = [false, false],
+  wants_tiffin: Bool = false,
+  confirmed: TinState? = none,
+}
+
+fn Model.accepts(edit self, step: Step) -> Bool {
+  if @confirmed is not none { return false }
+  match step {
+    :tick(food) | :untick(food) => {
+      if not @is_offered[Int(food)] { return false }
+      @is_ticked[Int(food)] = step is :tick(_)
+      if step is :tick(_) { @wants_tiffin = true }
+    }
+    :skip => @wants_tiffin = false
+    :remove(food) => @is_offered[Int(food)] = false
+    :confirm(seen) => {
+      tin: TinState = if not @wants_tiffin {
+        :no_tin
+      } else if @is_ticked[0] {
+        :filled
+      } else {
+        :empty
+      }
+
+      if seen != tin or not @is_offered[0] { return false }
+      @confirmed = tin
+    }
+  }
+
+  true
+}
+
+fn Model.ending(self) -> Ending {
+  if @confirmed is some(tin) { return :confirmed(tin) }
+  offered = Food.all.filter(food => @is_offered[Int(food)])
+  ticked = offered.filter(food => @is_ticked[Int(food)])
+  :voting(offered, if @wants_tiffin { ticked } else { none })
+}
+
+// A request with no step looks at the day.
+type Answer = accepted(Bool) | saw(Ending)
+
+test "three phones at once get the answers of some order of their steps" (phones: [[Step; 2]; 3]) {
+  set_time_limit(3m)
+  play(() => {
+    home = Kitchen()
+    var records = tasks.map(phones, steps => steps.map(step => {
+      concurrency_check.call(some(step), Timing {}, _ => Answer.accepted(home.accepts(step)))
+    }))
+
+    records.push([concurrency_check.call(none, Timing {}, _ => Answer.saw(home.ending()))])
+    unexplained = concurrency_check.find_violation(
+      Model {},
+      concurrency_check.merge(records),
+      (edit model, call) => {
+        expected: Answer = if call.request is some(step) {
+          :accepted(model.accepts(step))
+        } else {
+          :saw(model.ending())
+        }
+
+        call.result == expected
+      },
+    )
+
+    expect unexplained is none
+  })
+}
