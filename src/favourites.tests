@@ -1,9 +1,12 @@
 import calls { Edit }
 import test_tabs { css }
+import server/backend { fake_user }
 import server/scenarios
+import ../share/lunch { Dish }
 import ./calendar { march }
 import ./main { play }
 import ./offers { dish_named, offer_dishes }
+import ./state { Offer }
 
 test "a new offer starts from the latest one's minutes and dishes" with scenarios, test_tabs {
   play(() => {
@@ -24,4 +27,17 @@ test "a new offer starts from the latest one's minutes and dishes" with scenario
     expect tab.texts(css("button.minutes")) == ["50 min", "12 min", "45 min"]
     expect tab.value("Dish") == "" and tab.value("Minutes") == ""
   })
+}
+
+test "the favourites are the latest 60 offers' dishes, and then twelve classics" {
+  var db = State {}
+  for day in 0..61 {
+    dish = Dish { id: "{day}", name: "Dal {day}", minutes: 9 }
+    date = march(1).plus_days(day) else panic("that's a date")
+    db.offers.put(date, Offer { minutes: 30, dishes: [dish] })
+  }
+
+  names = for_day(fake_user("meera"), db, Date { year: 2027, month: 6, day: 1 }).dishes
+    .map(dish => "{dish.name}")
+  expect names.size == 72 and names[0] == "Dal 60" and names[59..61] == ["Dal 1", "Kanda poha"]
 }

@@ -4,7 +4,7 @@ import ./calendar { march, tuesday }
 import ./household { member_named }
 import ./kitchen { confirming }
 import ./main { play }
-import ./ticks { Family, family, family_that_ticked }
+import ./ticks { Family, family, family_that_ticked, tick }
 
 with scenarios
 
@@ -25,6 +25,24 @@ test "a note is read by the cook and by whoever speaks for that person" {
     expect notes_shown_to(rohan) == ["Dadi: No sugar"]
     expect notes_shown_to(isha) == ["Isha: Upset stomach"]
   })
+}
+
+test "a child's notes and ticks pass from the old helper to the new one" {
+  play(() => {
+    Family { cook, rohan, isha } = family()
+    write_note(rohan, "Kabir", "No peas")
+    cook.send(
+      Server.household.set_helper(member_named(cook, "Kabir").id, member_named(cook, "Isha").id)
+    )
+    expect notes_shown_to(isha) == ["Kabir: No peas"] and notes_shown_to(rohan).is_empty()
+    tick(isha, "Kabir", ["Poha"])
+    expect tick(rohan, "Kabir", ["Pulao"]) fails e and e.message == "You can't answer for Kabir."
+  })
+}
+
+test "a note has up to 200 characters, however many bytes they take" {
+  expect NoteText.of("म".repeat(200)) is not none
+  expect NoteText.of("a".repeat(201)) is none
 }
 
 test "a note isn't written for someone else, over an unseen one, or on the wrong day" {

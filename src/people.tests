@@ -1,10 +1,11 @@
 import sim
 import tasks
 import test_tabs { css, open_tab }
-import server/scenarios { TestClient, anonymous, checkpoint, kill, start, wait }
+import server/scenarios { TestClient, anonymous, becomes_true, checkpoint, kill, start, wait }
 import ./account { mailed_code, signed_in }
 import ./household { member_named }
 import ./main { play }
+import ./offers { offer_dishes, vote }
 import ./people
 import ./reset
 
@@ -38,6 +39,39 @@ test "the cook invites someone, who cooks for a while and then leaves" with scen
     kitchen.click("Mark them as having left")
     expect ann.send(Server.account.me()) fails e and e.kind is :signed_out
     expect kitchen.is_visible("Has left")
+  })
+}
+
+test "inviting someone again replaces their link, and they want one tiffin meanwhile"
+    with scenarios {
+  play(() => {
+    cook = offer_dishes()
+    codes = List.filled_by(2, _ => {
+      since = checkpoint()
+      cook.send(Server.people.invite("Ann", "ann@example.com"))
+      mailed_code("ann", since)
+    })
+
+    expect vote(cook).eaters.map(eater => eater.name) == ["Ann"]
+    expect anonymous().send(Server.reset.set_password(codes[0], "a-password")) fails _
+    anonymous().send(Server.reset.set_password(codes[1], "a-password"))
+  })
+}
+
+test "someone who leaves loses the screen that they had open, and can be welcomed back"
+    with scenarios, test_tabs {
+  play(() => {
+    (cook, (ann, ann_id)) = (offer_dishes(), invited("Ann"))
+    phone = ann.open_tab("/")
+    expect phone.is_visible("Tomorrow's tiffins")
+    cook.send(Server.people.set_disabled(ann_id, true))
+    expect becomes_true(1m, () => phone.count(css(".signed-out .shell")) == 1)
+    expect vote(cook).eaters.is_empty()
+
+    kitchen = cook.open_tab("/household")
+    kitchen.click("Options for Ann")
+    kitchen.click("Welcome them back")
+    expect vote(signed_in("Ann")).eaters.map(eater => eater.name) == ["Ann"]
   })
 }
 

@@ -41,12 +41,12 @@ fn put_person(edit db: State, id: Str, name: Text? = none, helper_id: Text? = no
   db.people.put(id, Person { name: name else id, helper_id })
 }
 
-// Returns whether the rules let this user make this edit on Tuesday morning. Meera is the cook.
-fn is_allowed(user_id: Str, make_edit: fn(edit State)) -> Bool {
+// Returns whether the rules let this user make this edit in the morning. Meera is the cook.
+fn is_allowed(user_id: Str, today: Date = tuesday, make_edit: fn(edit State)) -> Bool {
   before = sample_state()
   role = if user_id == "meera" { Role.cook } else { Role.family }
   var after = copy before
-  var tx = saved_state.fake_tx(user_id, moment("2027-03-02T06:00:00+05:30"), role.rank())
+  var tx = saved_state.fake_tx(user_id, moment("{today}T06:00:00+05:30"), role.rank())
   make_edit(edit after)
   saved_state.run_rules(before, after, edit tx)
   tx.broken_rule is none
@@ -62,6 +62,10 @@ test "only the cook changes who is in the household" {
   )
   expect is_allowed("rohan", db => put_person(edit db, "rohan", name: "Ro"))
   expect not is_allowed("isha", db => put_person(edit db, "rohan", name: "Ro"))
+  expect not is_allowed("isha", db => db.people.put("isha", Person {
+    name: "isha",
+    has_left: true,
+  }))
 }
 
 test "only a cook gives or takes a role" {
@@ -160,6 +164,7 @@ test "only the cook packs a confirmed tin" {
   expect not is_allowed("isha", db => db.packed.put((march(3), "isha"), true))
   expect not is_allowed("meera", db => db.packed.put((march(3), "nobody"), true))
   expect not is_allowed("meera", db => db.packed.put((tuesday, "isha"), true))
+  expect not is_allowed("meera", today: march(4), db => db.packed.put((march(3), "isha"), true))
 }
 
 test "people change only their own notes, until the day has passed" {
