@@ -37,7 +37,7 @@ pub fn no_namesakes(before: State, after: State) -> Bool {
 }
 
 fn has_namesake(db: State, id: Str, name: Str) -> Bool {
-  claim if db.is_name_free(id, name) { not result }
+  claim result != db.is_name_free(id, name)
 
   for (other_id, other) in db.people.all().to_list() {
     prove db.people.row(other_id) is some(saved) and identical(saved, other)
@@ -93,6 +93,7 @@ pub fn lunches_are_final(before: State, after: State) -> Bool {
   after.lunches.all_old_rows(before.lunches, _ => false)
 }
 
+// A menu may take each offered dish once.
 pub fn menus_fit(before: State, after: State) -> Bool {
   after.lunches.all_changes(before.lunches, (date, _, confirmed) => {
     menu = confirmed?.menu else return true
