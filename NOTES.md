@@ -15,13 +15,13 @@ Who may see and do what:
 - A visitor sees nothing of the household, and gets in only by the cook's invitation.
 - Everyone in the household sees the dishes, who ticked what, the suggested menu and the tins.
 - Only the cook offers dishes, says how much time there is, confirms a menu and marks a tin as packed.
-- Only the cook adds people, removes them and sees their email addresses.
+- Only the cook adds people, removes them, changes their roles and sees their email addresses.
 - Nobody ticks for someone who has an account, not even the cook. Someone without one, such as a small child, has a helper, and only that helper or the cook ticks for them.
 - A note about someone's tin is written only by those who may tick for them, and read only by those and the cook.
 
 Menus:
 - A day offers at most eight dishes, each with its preparation minutes.
-- A menu has one to three of that day's dishes.
+- A menu has one to three of that day's dishes, and none twice.
 - The suggested menu fits the cook's minutes, and no menu that fits covers more people. A person is covered if they ticked one of its dishes.
 - Of the menus that cover equally many, the quicker one is suggested.
 - Everyone who wants a tiffin and isn't covered is named.

@@ -14,23 +14,44 @@ Those two settings add the cook. Sign in with them at http://127.0.0.1:8081, and
 To check a change, run `stet prove --thorough` and `stet test --thorough --scripts`. If a saved type changes, run `stet accept`.
 
 ## What's proved, and what's only tested
-Proved of the functions that choose a menu and fill the tins, for any dishes and ticks:
-- The suggested menu is one to three of the dishes, and fits the minutes. No menu that fits covers more people, or as many in less time. There's a suggestion whenever a menu that fits would cover someone.
-- Just those who ticked none of a menu's dishes are listed as uncovered.
-- Each person gets one tin, with just the menu's dishes that they ticked.
+**Proved of what the server replies about a day,** whatever is saved:
+- It lists everyone who wants a tiffin, once, with just their own ticks of the dishes on offer.
+- The suggested menu is one to three of that day's dishes, and fits its minutes. No menu that fits covers more people, or as many in less time, or ties on both with fewer dishes. There's a suggestion whenever a menu that fits would cover someone.
+- The suggestion's minutes and its count of people are right, and just those who ticked none of its dishes are named as uncovered.
+- There's a hint whenever more time would cover more people, and it has the quickest menu that would.
+- A confirmed day gives the lunch that was saved. The function with which the page names its uncovered people gives just the owners of empty tins.
 
-Proved of every change that the server can save, and also checked as each is saved:
+It's also proved that the list behind the comparison has just the menus that fit, with none after a worse one. Making the table's rows from it is only tested, and so is the last tie-break, for the dishes that were offered first.
+
+**Proved of every change that the server can save,** and also checked as each is saved:
 - Only the cook changes an offer, confirms a menu, marks a tin as packed, or adds or removes a person.
-- A person's ticks and notes are changed only by them, or if they have no account, by their helper or the cook.
-- A confirmed menu is one to three offered dishes that fit the minutes, and its tins are filled as above.
-- A confirmed lunch never changes, and nor do that day's offer and ticks. Nothing about a past day changes.
+- A person's ticks and notes are changed only by them, or if they have a helper, only by that helper or the cook. Nobody who was added without a helper is given one. That people with accounts are added without one is only tested.
+- A confirmed menu is one to three offered dishes, each taken once, that fit the minutes. Everyone who then wants a tiffin gets one tin, with just the menu's dishes that they ticked.
+- A confirmed lunch never changes, and nor do that day's offer and ticks. Nothing that's saved for a day changes after its midnight in Mumbai, by the server's clock.
+- No change leaves two people, or two of a day's dishes, with the same name if their names all differed before.
 
-It's also proved that the one function that can open a saved note gives it only to that person, their helper or the cook. The limit of eight dishes is checked whenever an offer is made or changed.
+**Proved of ticking and confirming,** so that a server that refused everything wouldn't pass:
+- While a day is open, a tick of an offered dish, or a skip, is accepted from anyone who may make it. It's saved as asked, and loses no other tick of a dish on offer.
+- While a day is open, the cook's confirmation of a menu that fits is accepted if the tins that they saw are up to date. What's saved is always what they saw.
 
-The rest is only tested. That includes finding who wants a tiffin and which of their ticks count, passing those to the suggestion, working out the date in Mumbai, signing in, giving roles, keeping visitors out and email addresses hidden, the order of the comparison, the hint about more time, the favourites, the history, and all that the page shows. The tests also try races, stale screens, lost replies and restarts. The proofs trust Stet's store and accounts.
+That the other changes are accepted and saved as asked is only tested.
+
+**Proved of accounts and notes:**
+- Only a cook gets the permission that Stet's accounts need to invite, disable or remove someone, or to change a role. The compiler rules out the library's other permissions, and its ways of signing up. ADMIN_EMAIL also adds a cook.
+- The household's list has no email addresses unless a cook asks for it. The compiler lets only src/access.stet and the three files that sign people in and out look up an account. That no other reply gives an address away is only tested.
+- The one function that can open a saved note gives it only to that person, their helper or the cook. For anyone else, adding, changing or removing it makes no difference to the replies of the six queries in src/privacy.stet, or to the reply when they write a note. The other routes are only tested for that, and nothing checks how long a reply takes.
+
+**Checked as each change is saved,** but not proved: a day offers at most eight dishes, and an offered dish's id keeps standing for that dish.
+
+**The rest is only tested.** That includes:
+- Keeping visitors out. A test tries every route, even a new one, as someone who has signed out or left. Another compares all that a visitor is sent by two servers whose people and lunches differ.
+- Signing in, invitations, which day is shown first, the favourites, the history, and all that the page shows.
+- Races, stale screens, lost replies and restarts. With `--thorough`, each race is run over a hundred times in varying orders, which is still a sample.
+
+The suggestion, the hint and the order of the comparison are also tested against a search of every set of dishes. The proofs are about calls that return, and trust Stet's store, its comparison of names, and its accounts to say who is calling.
 
 ## Reading the code
-Start at src/state.stet, which has the saved data and names the rules that src/house_rules.stet spells out. src/menus.stet chooses the menu, share/lunch.stet fills the tins, and src/access.stet says who may do what. The screens are in site/src/, and the .tests files in src/ open them for several people at once.
+Start at src/state.stet, which has the saved data and names the rules that src/house_rules.stet spells out. src/menus.stet chooses the menu, share/lunch.stet fills the tins, and src/access.stet says who may do what. src/privacy.stet is only a proof. The screens are in site/src/, and the .tests files in src/ open them for several people at once.
 
 The page uses Stet's look, data table, dialogs, tabs, menus, combobox, toasts, avatars and icons. It leaves out the combobox's MultiSelect for ticks, since eight large checkboxes are quicker on a phone and have room to say who else ticked each dish.
 
