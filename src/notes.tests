@@ -1,3 +1,4 @@
+import calls { Seen }
 import test_tabs { css }
 import server/scenarios { TestClient, becomes_true, wait }
 import ./calendar { march, tuesday }
@@ -89,5 +90,20 @@ test "the cook sees a note from someone with no tin, before confirming and after
     tab.click("Confirm the menu")
     expect tab.texts(css(".tin h3")) == ["Dadi", "Kabir", "Rohan"]
     expect tab.texts(css(".note")) == ["Isha: Just a banana"]
+  })
+}
+
+test "a confirmed tin keeps its note when its owner is removed" with test_tabs {
+  play(() => {
+    Family { cook, rohan, .. } = family_that_ticked()
+    write_note(rohan, "Kabir", "No peanuts")
+    cook.send(confirming(cook, ["Sandwich"]))
+    wait(each(0h, 34h))  // The tin is still to be packed, or its day has passed.
+    kabir = member_named(cook, "Kabir")
+    cook.send(Server.household.remove_dependant(kabir.id, Seen.of(kabir.details)))
+    tab = cook.open_tab("/days/2027-03-02")
+    expect tab.texts(css(".tin:nth-child(3) h3, .tin:nth-child(3) .note"))
+      == ["Kabir", "No peanuts"]
+    expect notes_shown_to(rohan).is_empty()
   })
 }
