@@ -108,6 +108,9 @@ pub fn note(db: State, user: User, date: Date, person_id: Str) -> NoteText? {
     is_cook(user) or user.id == person_id or db.people.get(person_id)?.helper_id == user.id
   }
 
+  // A note is never kept from the cook.
+  claim if is_cook(user) and db.has_note(date, person_id) { result is not none }
+
   person = try db.people.get(person_id)
   if not (is_cook(user) or speaks_for(user, person_id, person)) { return none }
   stored = try db.notes.get((date, person_id))

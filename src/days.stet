@@ -67,6 +67,18 @@ export query day(user: User, db: State, now: Now, date: Date?) -> Day {
   claim succeeds and is_stage_of(result.stage, db, result.date)
   claim if date is some(asked) { succeeds and result.date == asked }
 
+  // The cook gets the note of everyone who is in the household, or has a tin on that day.
+  claim if succeeds and access.is_cook(user) {
+    every id: Text {
+      if db.has_note(result.date, id)
+          and (db.people.row(id) is not none or db.has_tin(result.date, id)) {
+        any note in result.notes {
+          note.person_id == id and access.note(db, user, result.date, id) == note.text
+        }
+      }
+    }
+  }
+
   shown = date else current_date(db, now)
   is_in_reach = not calendar.has_passed(shown, now) and not calendar.is_too_far_ahead(shown, now)
   Day {

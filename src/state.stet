@@ -109,6 +109,15 @@ pub spec fn State.has_ticked(self, date: Date, person_id: Str, dish_id: Str) -> 
   @ballots.row((date, person_id)) is some(ballot) and ballot.likes.has(dish_id)
 }
 
+pub spec fn State.has_note(self, date: Date, person_id: Str) -> Bool {
+  @notes.row((date, person_id))?.owner == person_id
+}
+
+pub spec fn State.has_tin(self, date: Date, person_id: Str) -> Bool {
+  @lunches.row(date) is some(confirmed)
+    and (any tin in confirmed.tins { tin.person_id == person_id })
+}
+
 pub spec fn State.is_voting(self, date: Date, now: Moment) -> Bool {
   @offers.row(date) is not none
     and @lunches.row(date) is none
