@@ -111,8 +111,8 @@ pub fn note(db: State, user: User, date: Date, person_id: Str) -> NoteText? {
   // A note is never kept from the cook.
   claim if is_cook(user) and db.has_note(date, person_id) { result is not none }
 
-  person = try db.people.get(person_id)
-  if not (is_cook(user) or speaks_for(user, person_id, person)) { return none }
+  is_their_voice = db.people.get(person_id) is some(person) and speaks_for(user, person_id, person)
+  if not (is_cook(user) or is_their_voice) { return none }
   stored = try db.notes.get((date, person_id))
   stored.read(private_rows.read_as(person_id))
 }

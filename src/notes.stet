@@ -14,12 +14,21 @@ pub data Note { key person_id: Text, name: Text, text: NoteText }
 
 pub fn readable_by(user: User, db: State, date: Date) -> List<Note> {
   // The proof in privacy.stet can follow a note through `map`, but not through `filter_map`.
-  found = db.people_by_name().map(((person_id, person)) => {
+  found = note_owners(db, date).map(((person_id, name)) => {
     text = try access.note(db, user, date, person_id)
-    some(Note { person_id, name: person.name, text })
+    some(Note { person_id, name, text })
   })
 
   found.filter_map(note => note)
+}
+
+// Gives each one's id and name. A confirmed tin stays if its owner is removed, and so does its
+// note.
+fn note_owners(db: State, date: Date) -> List<(Text, Text)> {
+  tins = db.lunches.get(date)?.tins else []
+  removed = tins.filter(tin => not db.people.has(tin.person_id))
+  db.people_by_name().map(((id, person)) => (id, Text(person.name)))
+    + removed.map(tin => (tin.person_id, tin.name))
 }
 
 // A blank note removes the one that was there.

@@ -70,7 +70,12 @@ pub fn hidden_note_changes_no_query(
 
   if not change.is_hidden_from(user, db) { return proof_only(true) }
   before = outcome(() => reply_to(asked, user, db, now))
+  spec original = db
   change.apply(edit db)
+  prove every date: Date {
+    identical(notes.readable_by(user, db, date), notes.readable_by(user, original, date))
+  }
+
   after = outcome(() => reply_to(asked, user, db, now))
   proof_only(identical(before, after))
 }
