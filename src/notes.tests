@@ -107,3 +107,17 @@ test "a confirmed tin keeps its note when its owner is removed" with test_tabs {
     expect notes_shown_to(rohan).is_empty()
   })
 }
+
+test "someone with no tin can take back their note after the menu is confirmed" with test_tabs {
+  play(() => {
+    Family { cook, isha, .. } = family_that_ticked()
+    isha.send(Server.ticks.set_wants_tiffin(member_named(isha, "Isha").id, tuesday, false))
+    write_note(isha, "Isha", "Just a banana")
+    cook.send(confirming(cook, ["Poha"]))
+    tab = isha.open_tab("/")
+    tab.click("Edit the note on Isha's tin")
+    tab.type("Note for the cook", "")
+    tab.click("Save note")
+    expect notes_shown_to(cook).is_empty()
+  })
+}
