@@ -121,3 +121,35 @@ test "someone with no tin can take back their note after the menu is confirmed" 
     expect notes_shown_to(cook).is_empty()
   })
 }
+
+type Writer = themselves | helper | cook
+
+test "whoever may write a note can add and change it on the page, at each stage of its day"
+    with test_tabs {
+  play(() => {
+    home = family_that_ticked()
+    (client, name) = match each(Writer.themselves, Writer.helper, Writer.cook) {
+      :themselves => (home.isha, "Isha")
+      :helper => (home.rohan, "Kabir")
+      :cook => (home.cook, "Kabir")
+    }
+
+    (has_tin, is_confirmed) = (each(true, false), each(true, false))
+    client.send(Server.ticks.set_wants_tiffin(member_named(client, name).id, tuesday, has_tin))
+    if is_confirmed { home.cook.send(confirming(home.cook, ["Poha"])) }
+    tab = client.open_tab("/days/2027-03-02")
+    if tab.is_visible("For {name}") { tab.click("For {name}") }
+    for (verb, text) in [("Add a note", "No peas"), ("Edit the note", "No beans")] {
+      tab.click("{verb} on {name}'s tin")
+      tab.type("Note for the cook", text)
+      tab.click("Save note")
+      expect notes_shown_to(home.cook) == ["{name}: {text}"]
+    }
+
+    tab.close()
+    wait(34h)
+    later = client.open_tab("/days/2027-03-02")
+    expect not later.is_visible("Edit the note on {name}'s tin")
+    expect later.count(css(".note")) == if is_confirmed { 1 } else { 0 }
+  })
+}
