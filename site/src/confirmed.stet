@@ -36,8 +36,29 @@ pub view Confirmed(day: Day, confirmed: Lunch, packed_ids: List<Text>) {
       />
     }
   </ul>
+  <WithoutTins day={day} confirmed={confirmed}/>
+}
+
+// Someone who has no tin can still leave a note, until the day has passed.
+view WithoutTins(day: Day, confirmed: Lunch) {
+  live voices =
+    day.voices.filter(voice => not confirmed.has_tin(voice.id) and day.date >= day.today)
+  live other_notes = day.notes.filter(note => {
+    not confirmed.has_tin(note.person_id) and not @voices.any(voice => voice.id == note.person_id)
+  })
+
   <div class="stack">
-    <NoteList notes={day.notes.filter(note => not confirmed.has_tin(note.person_id))}/>
+    <NoteList notes={@other_notes}/>
+    for voice in @voices {
+      <p class="muted">
+        if voice.is_me {
+          "You have no tin on this day."
+        } else {
+          "{voice.name} has no tin on this day."
+        }
+      </p>
+      <TinNote day={day} person_id={voice.id}/>
+    }
   </div>
 }
 
