@@ -153,3 +153,16 @@ test "whoever may write a note can add and change it on the page, at each stage 
     expect later.count(css(".note")) == if is_confirmed { 1 } else { 0 }
   })
 }
+
+test "a half-written note is still there after a look at another child's ticks" with test_tabs {
+  play(() => {
+    tab = family().rohan.open_tab("/")
+    tab.click("For Kabir")
+    tab.click("Add a note on Kabir's tin")
+    tab.type("Note for the cook", "No peanuts")
+    tab.click("For Dadi")
+    expect not tab.is_visible("Note for the cook")
+    tab.click("For Kabir")
+    expect tab.value("Note for the cook") == "No peanuts"
+  })
+}
