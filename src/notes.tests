@@ -166,3 +166,38 @@ test "a half-written note is still there after a look at another child's ticks" 
     expect tab.value("Note for the cook") == "No peanuts"
   })
 }
+
+type Interruption = other_person | other_day | other_screen | reload | confirmation
+
+test "a half-written note waits in its form until it's saved or canceled" with test_tabs {
+  play(() => {
+    home = family_that_ticked()
+    tab = home.rohan.open_tab("/days/2027-03-02")
+    tab.click("For Kabir")
+    tab.click("Add a note on Kabir's tin")
+    tab.type("Note for the cook", "No peanuts")
+    match each(Interruption.all) {
+      :other_person => tab.click("For Dadi")
+      :other_day => {
+        tab.click("Wednesday, 3 March: nothing offered")
+        tab.click("Tuesday, 2 March: open for ticks")
+      }
+      :other_screen => {
+        tab.click("Household")
+        tab.back()
+      }
+      :reload => tab.reload()
+      :confirmation => home.cook.send(confirming(home.cook, ["Poha"]))
+    }
+
+    wait(3s)
+    if tab.is_visible("For Kabir") { tab.click("For Kabir") }
+    expect tab.value("Note for the cook") == "No peanuts"
+    is_saved = each(true, false)
+    tab.click(if is_saved { "Save note" } else { "Cancel" })
+    expect notes_shown_to(home.cook).has("Kabir: No peanuts") == is_saved
+    tab.reload()
+    if tab.is_visible("For Kabir") { tab.click("For Kabir") }
+    expect not tab.is_visible("Note for the cook")
+  })
+}
