@@ -45,6 +45,7 @@ Menus:
 - Someone who wants a tiffin and has ticked nothing counts as uncovered.
 - A confirmation is refused if the tins have changed since the cook saw them. A tick that comes after it is refused too, and each is told why.
 - A note has up to 200 characters. It isn't part of what's confirmed, so it can be changed until its day has passed. A new helper can read the notes that an earlier one wrote.
+- A half-written note stays on that device until it's saved or canceled, or its writer signs out.
 - If someone with no account is removed, their confirmed tins stay, and the cook can still read the notes on those. Their other notes are no longer shown.
 - The cook's favourites are the dishes of the latest 60 offers, with their latest minutes, followed by twelve Mumbai classics.
 - Someone who is invited counts as taking a tiffin from then on, even before they choose a password. Inviting them again sends a new link.

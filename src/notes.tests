@@ -1,6 +1,7 @@
 import calls { Seen }
 import test_tabs { css }
 import server/scenarios { TestClient, becomes_true, wait }
+import ./account { sign_in_by_form }
 import ./calendar { march, tuesday }
 import ./household { member_named }
 import ./kitchen { confirming }
@@ -161,7 +162,7 @@ test "a half-written note is still there after a look at another child's ticks" 
     tab.click("Add a note on Kabir's tin")
     tab.type("Note for the cook", "No peanuts")
     tab.click("For Dadi")
-    expect not tab.is_visible("Note for the cook")
+    expect tab.is_visible("Add a note on Dadi's tin")
     tab.click("For Kabir")
     expect tab.value("Note for the cook") == "No peanuts"
   })
@@ -199,5 +200,18 @@ test "a half-written note waits in its form until it's saved or canceled" with t
     tab.reload()
     if tab.is_visible("For Kabir") { tab.click("For Kabir") }
     expect not tab.is_visible("Note for the cook")
+  })
+}
+
+test "signing out erases a half-written note from the device" with test_tabs {
+  play(() => {
+    tab = family().isha.open_tab("/")
+    tab.click("Add a note on Isha's tin")
+    tab.type("Note for the cook", "Upset stomach")
+    tab.click("Your account")
+    tab.click("Sign out")
+    sign_in_by_form(tab, "isha", "a-password")
+    expect tab.is_visible("Add a note on Isha's tin")
+    expect not tab.has_text(css("body"), "Upset stomach")
   })
 }

@@ -10,8 +10,8 @@ import ./offer_screen
 import ./reset_screens
 import ./welcome { Welcome }
 
-// The page's settings, which an ordinary app leaves as they are.
-const config = site.Config {}
+// A family shares its phones, and a half-written note is as private as a saved one.
+const config = site.Config { erase_unsent_at_sign_out: true }
 
 // This takes a screen's place if there's no such address, or if a query that the screen awaits is
 // refused.

@@ -1,5 +1,6 @@
 // What the screens share.
 import avatar { Avatar }
+import drafts
 import icons { Icon }
 import router
 import widgets/dialog
@@ -45,7 +46,7 @@ pub view Shell(children: view()) in Layout {
         <Avatar name={@me.name}/><span class="wide-only">{@me.name}</span>
       </a>
     </header>
-    <main class="flow">children()</main>
+    <main class="flow">children()<drafts.UnsavedDrafts/></main>
     <dialog.ConfirmDialog/>
     <toasts.ToastList/>
   </div>

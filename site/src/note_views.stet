@@ -1,4 +1,5 @@
 // Notes to the cook.
+import drafts
 import editing { Draft }
 import icons { Icon }
 import time { Date }
@@ -9,7 +10,7 @@ import ../../src/notes { Note, NoteText }
 pub view TinNote(day: Day, person_id: Text) {
   live text: NoteText = day.notes.first_where(note => note.person_id == person_id)?.text else ""
   live voice = day.voices.first_where(it => it.id == person_id and day.date >= day.today)
-  var is_editing = false
+  var is_editing = drafts.exists(draft_name(day.date, person_id))
 
   if @is_editing and @voice is some(voice) {
     <NoteForm date={day.date} voice={voice} text={@text} on.close={@is_editing = false}/>
@@ -29,6 +30,9 @@ pub view TinNote(day: Day, person_id: Text) {
     }
   }
 }
+
+// The first slash lets the draft follow its day from "/" to "/days/…".
+fn draft_name(date: Date, person_id: Str) -> Text { "/notes/{date}/{person_id}" }
 
 view NoteForm(date: Date, voice: Voice, text: NoteText, on.close) {
   var draft = Draft<NoteText>.of(text)
@@ -52,9 +56,19 @@ view NoteForm(date: Date, voice: Voice, text: NoteText, on.close) {
         "Only the cook and {voice.name}'s helper can read it."
       }
     </small>
+    <drafts.Autosave name={draft_name(date, voice.id)}/>
     <div class="row">
       <button class="primary">"Save note"</button>
-      <button type="button" class="ghost" on.click={on.close()}>"Cancel"</button>
+      <button
+        type="button"
+        class="ghost"
+        on.click={
+          form.reset()
+          on.close()
+        }
+      >
+        "Cancel"
+      </button>
     </div>
   </form>
 }
