@@ -52,6 +52,15 @@ test "no two people share a name" {
   })
 }
 
+test "a second space or an invisible character doesn't make a new name" {
+  play(() => {
+    (cook, (rohan, rohan_id)) = (signed_in("cook"), invited("Rohan"))
+    _ = cook.send(Server.household.add_dependant("Dadi Ma", rohan_id))
+    expect rename(rohan, "Rohan", each("Dadi  Ma", "Dadi Ma\u{200b}")) fails e
+      and e.message == "Someone here is already called Dadi Ma."
+  })
+}
+
 test "only the cook chooses helpers, and only for those who have no account" {
   play(() => {
     (cook, (rohan, rohan_id), (_, isha_id)) = (signed_in("cook"), invited("Rohan"), invited("Isha"))

@@ -88,6 +88,15 @@ test "minutes that were changed on another device aren't overwritten" {
   })
 }
 
+test "a second space doesn't make a new dish" {
+  play(() => {
+    cook = offer_dishes()
+    cook.send(Server.offers.add_dish(tuesday, "Lemon rice", 15))
+    expect cook.send(Server.offers.add_dish(tuesday, "Lemon  rice", 15)) fails e
+      and e.message == "Lemon rice is already on offer."
+  })
+}
+
 // ## Through the page
 
 test "the cook starts an offer, and mistakes are explained" with test_tabs {
