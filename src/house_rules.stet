@@ -1,10 +1,10 @@
 // What each rule in `State.rules` means. Each compares the State before a change with the one after
 // it. They don't ask access.stet or days.stet, so that they can catch a slip there.
 import time { Date }
-import unicode
 import server/saved_state { Tx }
 import ../share/lunch { Dish, Lunch }
 import ./calendar
+import ./names
 import ./roles { is_cook }
 import ./state { State }
 
@@ -41,7 +41,7 @@ fn has_namesake(db: State, id: Str, name: Str) -> Bool {
 
   for (other_id, other) in db.people.all().to_list() {
     prove db.people.row(other_id) is some(saved) and identical(saved, other)
-    if other_id != id and unicode.name_key(other.name) == unicode.name_key(name) { return true }
+    if other_id != id and names.key(other.name) == names.key(name) { return true }
   }
 
   false
@@ -64,7 +64,7 @@ pub fn no_twin_dishes(before: State, after: State) -> Bool {
 fn has_no_twins(dishes: [Dish]) -> Bool {
   every i in 0..dishes.size {
     every j in 0..i {
-      unicode.name_key(dishes[i].name) != unicode.name_key(dishes[j].name)
+      names.key(dishes[i].name) != names.key(dishes[j].name)
     }
   }
 }

@@ -1,7 +1,6 @@
 // What the server saves. Rows are held in memory, and each change is synced to a log on disk before
 // the reply is sent.
 import time { Date }
-import unicode
 import server/members
 import server/private_rows { Private }
 import server/saved_state
@@ -9,6 +8,7 @@ import server/store
 import ../share/lunch { Dish, Eater, Lunch, Minutes, max_offered }
 import ./calendar
 import ./house_rules
+import ./names
 import ./roles { Role }
 
 // A form shows the message that follows each `where`.
@@ -54,14 +54,14 @@ pub fn State.people_by_name(self) -> List<(Text, Person)> {
   claim every (id, person) in result { @people.row(id) == person }
   claim result.all_distinct(((id, _)) => id)
 
-  @people.all().to_list().sorted_by(((_, person)) => unicode.name_key(person.name))
+  @people.all().to_list().sorted_by(((_, person)) => names.key(person.name))
 }
 
 // Whether nobody has this name, apart from the person with this id.
 pub spec fn State.is_name_free(self, id: Str, name: Str) -> Bool {
   every other_id: Text {
     if other_id != id and @people.row(other_id) is some(other) {
-      unicode.name_key(other.name) != unicode.name_key(name)
+      names.key(other.name) != names.key(name)
     }
   }
 }

@@ -86,6 +86,7 @@ test "nobody who has an account is given a helper" {
 test "no two people share a name" {
   expect is_allowed("rohan", db => put_person(edit db, "rohan", name: "ROHAN"))
   expect not is_allowed("meera", db => put_person(edit db, each("rohan", "dadi"), name: "ISHA"))
+  expect not is_allowed("rohan", db => put_person(edit db, "rohan", name: "is\u{200b}ha"))
 }
 
 test "only the cook changes an offer, while its day is open" {
@@ -97,6 +98,7 @@ test "only the cook changes an offer, while its day is open" {
 test "no two of a day's dishes share a name" {
   expect is_allowed("meera", db => offer_on_tuesday(edit db, [("a", "Poha"), ("b", "Upma")]))
   expect not is_allowed("meera", db => offer_on_tuesday(edit db, [("a", "Poha"), ("b", "POHA")]))
+  expect not is_allowed("meera", db => offer_on_tuesday(edit db, [("a", "Dal 9"), ("b", "Dal  9")]))
 }
 
 test "a tick always stands for the same dish" {

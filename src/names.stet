@@ -1,0 +1,25 @@
+// People and dishes are told apart by their names, so two that look the same count as one.
+import unicode
+
+// Names have the same key if they differ only in case, in spacing or in what can't be seen.
+pub fn key(name: Str) -> Text {
+  unicode.name_key(tidy(without(name, unicode.is_default_ignorable)))
+}
+
+// Gives the name on one line, with one space between its words. The invisible joiners stay, since
+// Marathi spells some letters with them.
+pub fn tidy(name: Str) -> Text {
+  unicode.words(name)
+    .map(word => without(word, letter => letter.is_unsafe_to_print()))
+    .filter(word => not word.is_empty())
+    .join(" ")
+}
+
+fn without(text: Str, is_dropped: fn(Char) -> Bool) -> Text {
+  var kept = ""
+  for letter in text.chars {
+    if not is_dropped(letter) { kept.push_char(letter) }
+  }
+
+  kept
+}
