@@ -36,6 +36,7 @@ Menus:
 - Minutes are whole numbers from 1 to 1,440. A dish may take longer than the cook has: it stays on offer, marked, and is in no menu.
 - No two of a day's dishes share a name. A dish's minutes can be changed, but not its name, since people have ticked that.
 - No two people share a name. A person's name, and whether they usually take a tiffin, can be changed by them, their helper or the cook.
+- Names of people or of dishes count as the same if they differ only in case, extra spaces or invisible characters. A letter from another alphabet that looks alike still makes a new name. People who already share a name have to change it before their habit can be changed.
 - The first cook is called "Cook" and takes no tiffin, until they change that. One whom a later ADMIN_EMAIL adds starts the same way, as "Cook 2" or the next free number if "Cook" is taken.
 - If menus tie on people and on minutes, the one with fewer dishes wins, and then the one whose dishes were offered first.
 - Nothing is suggested until a menu that fits would cover someone.

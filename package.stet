@@ -11,6 +11,9 @@ limits src/main.stet
   // Nothing may skip the proofs of State.rules.
   nobody may use saved_state.Tx.skip_proof
 
+  // By itself, this takes names that look the same for different ones.
+  only src/names may use unicode.name_key
+
   // An account is only made by the cook's invitation, or by the settings that add a cook.
   nobody may use members.add_account, members.sign_up, members.sign_up_and_log_in
   nobody may use members.sign_up_by_name, members.sign_up_with_identity, members.sign_up_as_guest

@@ -1,8 +1,8 @@
 // What the cook is likely to offer, so that an evening's offer takes a few taps.
 import time { Date }
-import unicode
 import server/backend { User }
 import ../share/lunch { DishName, Minutes }
+import ./names
 import ./state { State }
 
 pub data Favourite { key name: DishName, minutes: Minutes }
@@ -37,9 +37,9 @@ export query for_day(_user: User, db: State, date: Date) -> Favourites {
     .map(dish => Favourite { name: dish.name, minutes: dish.minutes })
 
   on_offer = db.offers.get(date)?.dishes else []
-  var names = Set.of(on_offer.map(dish => unicode.name_key(dish.name))), dishes = List<Favourite>()
+  var listed = Set.of(on_offer.map(dish => names.key(dish.name))), dishes = List<Favourite>()
   for favourite in offered_before + classics {
-    if names.add(unicode.name_key(favourite.name)) { dishes.push(favourite) }
+    if listed.add(names.key(favourite.name)) { dishes.push(favourite) }
   }
 
   Favourites { minutes: recent.first()?.minutes else first_minutes, dishes }

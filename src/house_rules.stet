@@ -63,9 +63,7 @@ pub fn no_twin_dishes(before: State, after: State) -> Bool {
 
 fn has_no_twins(dishes: [Dish]) -> Bool {
   every i in 0..dishes.size {
-    every j in 0..i {
-      names.key(dishes[i].name) != names.key(dishes[j].name)
-    }
+    every j in 0..i { names.key(dishes[i].name) != names.key(dishes[j].name) }
   }
 }
 

@@ -1,9 +1,9 @@
 // Everyone who may take a tiffin, including those who have no account, such as small children.
 import calls { Edit, Seen }
-import unicode
 import server/backend { Tx, User }
 import ./access
 import ./access { Account }
+import ./names
 import ./roles
 import ./state { Person, PersonName, State, database }
 
@@ -56,13 +56,12 @@ export mutation update(user: User, edit db: State, id: Text, change: Edit<Detail
 
 // Tins are told apart by their names, so no two people may share one.
 pub fn unused_name(db: State, id: Str, name: Str) -> PersonName {
-  trimmed =
-    PersonName.of(unicode.trim(name)) else fail calls.invalid("Enter a name.", field: "name")
-  if namesake(db, id, trimmed) is some(other) {
+  tidy = PersonName.of(names.tidy(name)) else fail calls.invalid("Enter a name.", field: "name")
+  if namesake(db, id, tidy) is some(other) {
     fail calls.invalid("Someone here is already called {other.name}.", field: "name")
   }
 
-  trimmed
+  tidy
 }
 
 // Gives "Cook", or if that's taken, "Cook 2" and so on.
@@ -82,7 +81,7 @@ fn namesake(db: State, id: Str, name: Str) -> Person? {
   claim if result is none { db.is_name_free(id, name) }
 
   for (other_id, other) in db.people.all().to_list() {
-    if other_id != id and unicode.name_key(other.name) == unicode.name_key(name) { return other }
+    if other_id != id and names.key(other.name) == names.key(name) { return other }
   }
 
   none

@@ -58,6 +58,7 @@ test "a second space or an invisible character doesn't make a new name" {
     _ = cook.send(Server.household.add_dependant("Dadi Ma", rohan_id))
     expect rename(rohan, "Rohan", each("Dadi  Ma", "Dadi Ma\u{200b}")) fails e
       and e.message == "Someone here is already called Dadi Ma."
+    expect rename(rohan, "Rohan", "\u{3164}") fails e and e.message == "Enter a name."
   })
 }
 

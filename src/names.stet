@@ -1,14 +1,18 @@
 // People and dishes are told apart by their names, so two that look the same count as one.
 import unicode
 
-// Names have the same key if they differ only in case, in spacing or in what can't be seen.
+// Names have the same key if they differ only in case, in extra spaces or in what can't be seen.
 pub fn key(name: Str) -> Text {
-  unicode.name_key(tidy(without(name, unicode.is_default_ignorable)))
+  unicode.name_key(on_one_line(without(name, unicode.is_default_ignorable)))
 }
 
-// Gives the name on one line, with one space between its words. The invisible joiners stay, since
-// Marathi spells some letters with them.
+// Gives a typed name as it's saved, or "" if none of it can be seen. The invisible joiners stay,
+// since Marathi spells some letters with them.
 pub fn tidy(name: Str) -> Text {
+  if key(name).is_empty() { "" } else { on_one_line(name) }
+}
+
+fn on_one_line(name: Str) -> Text {
   unicode.words(name)
     .map(word => without(word, letter => letter.is_unsafe_to_print()))
     .filter(word => not word.is_empty())

@@ -47,4 +47,5 @@ test "a name looks like its own disguises, and like no other name" (disguises: [
 test "a tidy name is on one line, and keeps its spelling" {
   expect tidy(" Isha:\tPoha\n\u{202e}Kabir \u{7} ") == "Isha: Poha Kabir"
   expect tidy("सुर्\u{200d}या") == "सुर्\u{200d}या"
+  expect tidy(each(Invisible.all).text) == ""
 }

@@ -1,12 +1,12 @@
 // The cook says how much time there is on a day, and which dishes could be made in it.
 import calls { Edit, Seen }
 import time { Date }
-import unicode
 import server/backend { Tx, User }
 import ../share/lunch { Dish, DishName, Minutes, max_offered }
 import ./access
 import ./calendar
 import ./days
+import ./names
 import ./state { Offer, State }
 
 export mutation start(user: User, edit db: State, edit tx: Tx, date: Date, minutes: Minutes) {
@@ -45,8 +45,8 @@ export mutation add_dish(
   minutes: Minutes,
 ) {
   offer = offer_to_change(db, user, date, tx.now)
-  trimmed = DishName.of(unicode.trim(name)) else fail calls.invalid("Name the dish.", field: "name")
-  if offer.dishes.first_where(dish => is_same_name(dish.name, trimmed)) is some(twin) {
+  tidy = DishName.of(names.tidy(name)) else fail calls.invalid("Name the dish.", field: "name")
+  if offer.dishes.first_where(dish => is_same_name(dish.name, tidy)) is some(twin) {
     fail calls.invalid("{twin.name} is already on offer.", field: "name")
   }
 
@@ -55,7 +55,7 @@ export mutation add_dish(
   }
 
   var dishes = copy offer.dishes
-  dishes.push(Dish { id: tx.new_id(), name: trimmed, minutes })
+  dishes.push(Dish { id: tx.new_id(), name: tidy, minutes })
   db.offers.put(date, Offer { ..offer, dishes })
 }
 
@@ -84,7 +84,7 @@ export mutation remove_dish(user: User, edit db: State, edit tx: Tx, date: Date,
 
 pub fn no_such_dish() -> calls.CallError { calls.invalid("That dish is no longer on offer.") }
 
-pub fn is_same_name(a: Str, b: Str) -> Bool { unicode.name_key(a) == unicode.name_key(b) }
+fn is_same_name(a: Str, b: Str) -> Bool { names.key(a) == names.key(b) }
 
 fn offer_to_change(db: State, user: User, date: Date, now: Moment) -> Offer {
   access.permit(user, :offer)
