@@ -1,5 +1,5 @@
-import test_tabs { css }
-import server/scenarios { wait }
+import test_tabs { BrowserTab, css }
+import server/scenarios { TestClient, wait }
 import ./account { signed_in }
 import ./calendar { march }
 import ./kitchen { confirming }
@@ -38,4 +38,27 @@ test "the history counts the days up to today, for thirty days" with scenarios, 
     shown = signed_in("Isha").send(Server.history.past_month()).lunches
     expect shown.map(past => past.date) == [march(4), march(3)]
   })
+}
+
+test "the search finds a past lunch by its day" with scenarios, test_tabs {
+  play(() => {
+    tab = after_two_lunches().open_tab("/history")
+    expect days_found(tab, "Tuesday") == ["Tuesday, 2 March"]
+  })
+}
+
+// Returns Isha, on Wednesday afternoon.
+fn after_two_lunches() -> TestClient {
+  home = family_that_ticked()
+  home.cook.send(confirming(home.cook, ["Poha", "Sandwich"]))
+  _ = offer_dishes(march(3))
+  home.cook.send(confirming(home.cook, ["Pulao"], march(3)))
+  wait(48h)
+  home.isha
+}
+
+fn days_found(tab: BrowserTab, search: Str) -> List<Text> {
+  tab.type("Search", search)
+  wait(1s)
+  tab.texts(css(".row-link"))
 }
