@@ -47,9 +47,10 @@ test "the search finds a past lunch by its day" with scenarios, test_tabs {
   })
 }
 
-// Returns Isha, on Wednesday afternoon.
+// Tuesday's covers everyone, and Wednesday's nobody. This returns Isha, on Wednesday afternoon.
 fn after_two_lunches() -> TestClient {
   home = family_that_ticked()
+  tick(home.rohan, "Dadi", ["Poha"])
   home.cook.send(confirming(home.cook, ["Poha", "Sandwich"]))
   _ = offer_dishes(march(3))
   home.cook.send(confirming(home.cook, ["Pulao"], march(3)))
@@ -61,4 +62,15 @@ fn days_found(tab: BrowserTab, search: Str) -> List<Text> {
   tab.type("Search", search)
   wait(1s)
   tab.texts(css(".row-link"))
+}
+
+test "the search finds each past lunch by any word in its row" with scenarios, test_tabs {
+  play(() => {
+    tab = after_two_lunches().open_tab("/history")
+    rows = tab.texts(css("tbody tr > *")).chunks(5).map(row => (row[0], row.join(" ")))
+    expect rows.size == 2
+    for (day, shown) in rows {
+      for word in shown.words() { expect days_found(tab, word).has(day) }
+    }
+  })
 }
