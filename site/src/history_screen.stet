@@ -1,5 +1,6 @@
 // The past month's lunches, and how often each person was covered.
 import avatar { Avatar }
+import fields
 import extra/data_table { DataTable }
 import ../../src/history { PastLunch, Tally }
 import ./layout { Shell }
@@ -33,22 +34,37 @@ view TallyCard(tally: Tally) {
   </li>
 }
 
+// The search only reads a row's fields, so these hold the words that its cells are drawn with.
+data LunchRow { lunch: PastLunch, day: Text, uncovered: Text }
+
+LunchRow is fields.Fields
+
+fn LunchRow.new(lunch: PastLunch) -> LunchRow {
+  uncovered = if lunch.uncovered.is_empty() { "Nobody" } else { lunch.uncovered }
+  LunchRow { lunch, day: words.full_date(lunch.date), uncovered }
+}
+
 view LunchTable(lunches: List<PastLunch>) {
   live columns = [
-    data_table.column("date", "Day"),
-    data_table.column("dishes", "Menu", cell_class: "wrap"),
-    data_table.column("minutes", "Minutes"),
-    data_table.column("tins", "Tins"),
-    data_table.column("uncovered", "Not covered", cell_class: "wrap"),
+    data_table.column("lunch.date", "Day", also_shows: ["day"]),
+    data_table.column("lunch.dishes", "Menu", cell_class: "wrap"),
+    data_table.column("lunch.minutes", "Minutes"),
+    data_table.column("lunch.tins", "Tins"),
+    data_table.column("lunch.uncovered", "Not covered", cell_class: "wrap", also_shows: [
+      "uncovered",
+    ]),
   ]
-  live table = data_table.table(lunches, lunch => "{lunch.date}", @columns)
+  live rows = lunches.map(lunch => LunchRow(lunch))
+  live table = data_table.table(@rows, row => "{row.lunch.date}", @columns)
 
   <DataTable table={@table} label="Past lunches">
-    view cell(lunch, field) {
+    view cell(row, field) {
       match field {
-        "date" => <a class="row-link" href="/days/{lunch.date}">{words.full_date(lunch.date)}</a>
-        "uncovered" if lunch.uncovered.is_empty() => <span class="muted">"Nobody"</span>
-        else => "{@table.cell_text(lunch, field)}"
+        "lunch.date" => <a class="row-link" href="/days/{row.lunch.date}">{row.day}</a>
+        "lunch.uncovered" => <span class.muted={row.lunch.uncovered.is_empty()}>
+          {row.uncovered}
+        </span>
+        else => "{@table.cell_text(row, field)}"
       }
     }
   </DataTable>
