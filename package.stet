@@ -14,6 +14,11 @@ limits src/main.stet
   // By itself, this takes names that look the same for different ones.
   only src/names may use unicode.name_key
 
+  // An export that says `by anyone`, or any other route for visitors, needs one of these.
+  only src/account may use http.IfSignedIn.enter
+  only src/account, src/reset, src/main may use http.Anyone.enter
+  nobody may use http.Visitor.enter
+
   // An account is only made by the cook's invitation, or by the settings that add a cook.
   nobody may use members.add_account, members.sign_up, members.sign_up_and_log_in
   nobody may use members.sign_up_by_name, members.sign_up_with_identity, members.sign_up_as_guest

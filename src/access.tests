@@ -82,7 +82,7 @@ const only_for_the_cook = """
 
 const only_for_the_household = """
   /_calls/* except /_calls/session /_calls/sign_out /_calls/account/sign_in
-  /_calls/account/has_cook /_calls/reset/*
+  /_calls/account/has_cook /_calls/reset/send_link /_calls/reset/set_password
   """
 
 // This is called for each of two users, on one server.
