@@ -94,6 +94,8 @@ pub fn account(accounts: Members, user: User, id: Str) -> Account? {
   accounts.get(id).map(found => Account { email: found.name, is_invited: found.invited })
 }
 
+pub fn has_account(accounts: Members, id: Str) -> Bool { accounts.get(id) is not none }
+
 pub fn has_cooks_role(accounts: Members, id: Str) -> Bool {
   accounts.get(id) is some(found) and roles.is_cook(found.role)
 }

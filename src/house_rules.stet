@@ -1,8 +1,9 @@
 // What each rule in `State.rules` means. Each compares the State before a change with the one after
-// it. They don't ask access.stet or days.stet, so that they can catch a slip there.
+// it. They don't ask access.stet or days.stet what's allowed, so that they can catch a slip there.
 import time { Date }
 import server/saved_state { Tx }
 import ../share/lunch { Dish, Lunch }
+import ./access
 import ./calendar
 import ./names
 import ./roles { is_cook }
@@ -21,11 +22,21 @@ pub fn cook_keeps_house(before: State, after: State, tx: Tx) -> Bool {
 
 pub fn cook_gives_roles(tx: Tx) -> Bool { tx.members.new_roles().is_empty() or is_cook(tx.role) }
 
-pub fn no_takeovers(before: State, after: State) -> Bool {
+// With no helper and no account, a person would have nobody who could tick for them.
+pub fn keeps_their_voice(before: State, after: State) -> Bool {
   after.people.all_changes(before.people, (_, old_person, new_person) => {
     was = old_person else return true
     now = new_person else return true
-    was.helper_id is not none or now.helper_id is none
+    (was.helper_id is none) == (now.helper_id is none)
+  })
+}
+
+// This covers those who are added or removed. Only access.stet may look up an account.
+pub fn voices_match_accounts(before: State, after: State, tx: Tx) -> Bool {
+  after.people.all_changes(before.people, (id, old_person, new_person) => {
+    if old_person is not none and new_person is not none { return true }
+    speaks_for_themselves = new_person is some(now) and now.helper_id is none
+    speaks_for_themselves == access.has_account(tx.members, id)
   })
 }
 

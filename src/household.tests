@@ -77,6 +77,9 @@ test "only the cook chooses helpers, and only for those who have no account" {
 
     expect cook.send(Server.household.set_helper(rohan_id, isha_id)) fails e
       and e.message == "Rohan has an account of their own."
+    removing =
+      Server.household.remove_dependant(rohan_id, Seen.of(member_named(cook, "Rohan").details))
+    expect cook.send(removing) fails e and e.message == "Rohan has an account of their own."
     cook.send(Server.people.set_disabled(rohan_id, true))
     expect cook.send(Server.household.set_helper(kabir_id, each(copy kabir_id, rohan_id))) fails e
       and e.message == "Choose someone who can sign in to tick for them."

@@ -8,6 +8,7 @@ import ./main { play }
 import ./offers { offer_dishes, vote }
 import ./people
 import ./reset
+import ./days
 
 // Returns someone whom the cook has invited, and their account's id.
 pub fn invited(name: Str) -> (TestClient, Text) {
@@ -84,6 +85,18 @@ test "a withdrawn invitation lets nobody in" with scenarios, test_tabs {
     kitchen.click("Withdraw the invitation")
     expect kitchen.texts(css(".members b")) == ["Cook"]
     expect anonymous().send(Server.reset.set_password(code, "a-password")) fails _
+  })
+}
+
+test "the cook can replace a helper whose invitation was withdrawn" with scenarios {
+  play(() => {
+    cook = signed_in("cook")
+    cook.send(Server.people.invite("Ann", "ann@example.com"))
+    (ann_id, cook_id) = (member_named(cook, "Ann").id, member_named(cook, "Cook").id)
+    kabir_id = cook.send(Server.household.add_dependant("Kabir", ann_id))
+    cook.send(Server.people.withdraw(ann_id))
+    expect cook.send(Server.days.day(none)).voices.map(voice => voice.name) == ["Cook", "Kabir"]
+    cook.send(Server.household.set_helper(kabir_id, cook_id))
   })
 }
 

@@ -156,10 +156,16 @@ pub State is saved_state.Stored {
     tx.guard_rule("only a cook gives or takes a role", house_rules.cook_gives_roles(tx))
 
     kept_voices = tx.keeps_rule(
-      "nobody who has an account is given a helper",
-      house_rules.no_takeovers(before, after),
+      "nobody gains a helper, or is left without one",
+      house_rules.keeps_their_voice(before, after),
     )
     proved require kept_voices
+
+    // This one isn't proved, since a proof doesn't know which ids have accounts.
+    tx.guard_rule(
+      "just those who have accounts answer for themselves",
+      house_rules.voices_match_accounts(before, after, tx),
+    )
 
     kept_names =
       tx.keeps_rule("no two people share a name", house_rules.no_namesakes(before, after))

@@ -53,8 +53,11 @@ fn is_allowed(user_id: Str, today: Date = tuesday, make_edit: fn(edit State)) ->
 }
 
 test "only the cook changes who is in the household" {
-  expect is_allowed("meera", db => put_person(edit db, "dadi"))
-  expect not is_allowed(each("rohan", "dadi"), db => put_person(edit db, "dadi"))
+  expect is_allowed("meera", db => put_person(edit db, "dadi", helper_id: "rohan"))
+  expect not is_allowed(
+    each("rohan", "dadi"),
+    db => put_person(edit db, "dadi", helper_id: "rohan"),
+  )
   expect not is_allowed("rohan", db => db.people.remove("kabir"))
   expect not is_allowed(
     each("rohan", "isha"),
@@ -78,14 +81,35 @@ test "only a cook gives or takes a role" {
   expect (tx.broken_rule is none) == (giver == :cook)
 }
 
-test "nobody who has an account is given a helper" {
+test "nobody gains a helper, or is left without one" {
   expect is_allowed("meera", db => put_person(edit db, "kabir", helper_id: "isha"))
   expect not is_allowed("meera", db => put_person(edit db, "rohan", helper_id: "isha"))
+  expect not is_allowed("meera", db => put_person(edit db, "kabir"))
+}
+
+test "just those who have accounts answer for themselves" {
+  var tx = saved_state.fake_tx("meera", moment("2027-03-02T06:00:00+05:30"), Role.cook.rank())
+  (has_account, has_helper, is_added) = (each(true, false), each(true, false), each(true, false))
+  account = members.add_account(edit tx, "dadi@example.com", members.no_password(), database)
+  var with_dadi = sample_state()
+  id: Text = if has_account { account.id } else { "dadi" }
+  put_person(edit with_dadi, id, name: "Dadi", helper_id: if has_helper { "rohan" } else { none })
+  if is_added {
+    saved_state.run_rules(sample_state(), with_dadi, edit tx)
+    expect (tx.broken_rule is none) == (has_account != has_helper)
+  } else {
+    saved_state.run_rules(with_dadi, sample_state(), edit tx)
+    expect (tx.broken_rule is none) == (not has_account)
+  }
 }
 
 test "no two people share a name" {
   expect is_allowed("rohan", db => put_person(edit db, "rohan", name: "ROHAN"))
-  expect not is_allowed("meera", db => put_person(edit db, each("rohan", "dadi"), name: "ISHA"))
+  expect not is_allowed("meera", db => put_person(edit db, "rohan", name: "ISHA"))
+  expect not is_allowed(
+    "meera",
+    db => put_person(edit db, "dadi", name: "ISHA", helper_id: "rohan"),
+  )
   expect not is_allowed("rohan", db => put_person(edit db, "rohan", name: "is\u{200b}ha"))
 }
 
@@ -152,7 +176,7 @@ test "the change that confirms a day can't go on to leave its tins behind" {
 
   expect not is_allowed("meera", db => {
     confirm(edit db, tuesday, [1])
-    put_person(edit db, "dadi", name: "Dadi")
+    put_person(edit db, "dadi", name: "Dadi", helper_id: "rohan")
   })
 
   expect is_allowed("meera", db => {
