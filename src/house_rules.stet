@@ -79,10 +79,14 @@ fn has_no_twins(dishes: [Dish]) -> Bool {
 }
 
 // A tick holds only an id, so that id has to stand for the same dish for as long as it's offered.
+// Ticks outlast a removed dish, so nor can a new dish take an id that someone has ticked.
 pub fn ticks_keep_their_meaning(before: State, after: State) -> Bool {
-  after.offers.all_changes(before.offers, (_, old_offer, new_offer) => {
-    dishes = (old_offer?.dishes else []) + (new_offer?.dishes else [])
+  after.offers.all_changes(before.offers, (date, old_offer, new_offer) => {
+    (old_dishes, new_dishes) = (old_offer?.dishes else [], new_offer?.dishes else [])
+    dishes = old_dishes + new_dishes
+    ticked = before.ballots.all().under(date).values().flat_map(ballot => ballot.likes)
     dishes.all(dish => dishes.all(other => other.id != dish.id or other.name == dish.name))
+      and new_dishes.all(dish => not ticked.has(dish.id) or old_dishes.any(it => it.id == dish.id))
   })
 }
 

@@ -131,6 +131,17 @@ test "a tick always stands for the same dish" {
   expect not is_allowed("meera", db => offer_on_tuesday(edit db, [("a", "Poha"), ("a", "Upma")]))
 }
 
+test "a new dish doesn't inherit the ticks of one that was removed" {
+  var before = sample_state()
+  offer_on_tuesday(edit before, [])
+  var after = copy before
+  id = each("1", "2")
+  offer_on_tuesday(edit after, [(id, "Karela")])
+  var tx = saved_state.fake_tx("meera", moment("2027-03-02T06:00:00+05:30"), Role.cook.rank())
+  saved_state.run_rules(before, after, edit tx)
+  expect (tx.broken_rule is none) == (id == "2")
+}
+
 test "people change only their own ticks, while the day is open" {
   expect is_allowed("rohan", db => tick(edit db, tuesday, each("rohan", "kabir")))
   expect is_allowed("meera", db => tick(edit db, tuesday, "kabir"))

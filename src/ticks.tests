@@ -3,6 +3,7 @@ import sim
 import tasks
 import test_tabs { css }
 import server/scenarios { TestClient, becomes_true, wait }
+import ../share/lunch { DishName }
 import ./calendar { march, tuesday }
 import ./household { member_named }
 import ./main { play }
@@ -72,13 +73,14 @@ test "two people who tick for a child at once lose none of the ticks" (_order: s
   })
 }
 
-test "a removed dish can't be ticked, and its ticks don't come back with its name" {
+test "a removed dish can't be ticked, and its ticks don't come back with its name or its place" {
   play(() => {
     Family { cook, isha, .. } = family()
-    ticking = Server.ticks.set(box_for(isha, "Isha", "Poha"), true)
+    removed: DishName = each("Poha", "Sandwich")  // These were offered first and last.
+    ticking = Server.ticks.set(box_for(isha, "Isha", removed), true)
     isha.send(ticking)
-    cook.send(Server.offers.remove_dish(tuesday, Seen.of(dish_named(cook, "Poha"))))
-    cook.send(Server.offers.add_dish(tuesday, "Poha", 15))
+    cook.send(Server.offers.remove_dish(tuesday, Seen.of(dish_named(cook, removed))))
+    cook.send(Server.offers.add_dish(tuesday, each(copy removed, "Karela"), 15))
     expect isha.send(ticking) fails e and e.message == "That dish is no longer on offer."
     expect vote(cook).eaters.all(eater => eater.likes.is_empty())
   })
