@@ -136,9 +136,12 @@ pub fn cook_packs(before: State, after: State, tx: Tx) -> Bool {
   })
 }
 
+// A note that was saved with any other owner could never be opened.
 pub fn own_notes(before: State, after: State, tx: Tx) -> Bool {
-  after.notes.all_changes(before.notes, ((date, person_id), _, _) => {
-    speaks_for(before, tx, person_id) and not calendar.has_passed(date, tx.now)
+  after.notes.all_changes(before.notes, ((date, person_id), _, new_note) => {
+    speaks_for(before, tx, person_id)
+      and not calendar.has_passed(date, tx.now)
+      and (new_note is none or new_note?.owner == person_id)
   })
 }
 

@@ -40,6 +40,14 @@ export mutation write(
   person_id: Text,
   text: Edit<NoteText>,
 ) -> NoteText {
+  // The form shows the result as saved, and that's what its writer and the cook will read.
+  claim if succeeds {
+    db.has_note(date, person_id) == (result != "")
+      and (access.note(db, user, date, person_id) else "") == result
+  }
+
+  claim db.notes.differs_only_at((old db).notes, (date, person_id))
+
   _ = access.person_to_speak_for(db, user, person_id)
   days.check_has_not_passed(date, tx.now)
   _ = days.offer_for(db, date)

@@ -209,4 +209,8 @@ test "people change only their own notes, until the day has passed" {
   expect is_allowed("isha", db => db.notes.put((each(tuesday, march(3)), "isha"), note))
   expect not is_allowed("isha", db => db.notes.put((monday, "isha"), note))
   expect not is_allowed(each("meera", "rohan"), db => db.notes.put((tuesday, "isha"), note))
+  expect not is_allowed(
+    "rohan",
+    db => db.notes.put((tuesday, "kabir"), Private("rohan", "No peas")),
+  )
 }
