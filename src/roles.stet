@@ -12,7 +12,3 @@ pub table Role.rank(self) -> Int {
 pub fn is_cook(rank: Int) -> Bool { rank >= Role.cook.rank() }
 
 claim is_cook(Role.cook.rank()) and not is_cook(Role.family.rank())
-
-pub fn with_rank(rank: Int) -> Role {
-  if is_cook(rank) { :cook } else { :family }
-}
