@@ -23,7 +23,7 @@ form.card > p { margin-block: 0 }
 .brand img { height: 1.9rem }
 .account-link { --gap: .5rem; color: inherit; text-decoration: none }
 h2 small { margin-inline-start: .25rem; font: .9rem var(--font-sans) }
-main .alert { max-width: none }
+main .alert { max-width: none; overflow-wrap: anywhere }
 progress::-webkit-progress-value { background: var(--leaf) }
 progress::-moz-progress-bar { background: var(--leaf) }
 .spread { justify-content: space-between }
