@@ -3,7 +3,7 @@ import tasks
 import test_tabs { css, open_tab }
 import server/scenarios { TestClient, anonymous, becomes_true, checkpoint, kill, start, wait }
 import ./account { mailed_code, signed_in }
-import ./household { member_named }
+import ./household { member_named, rename }
 import ./main { play }
 import ./offers { offer_dishes, vote }
 import ./people
@@ -56,6 +56,26 @@ test "inviting someone again replaces their link, and they want one tiffin meanw
     expect vote(cook).eaters.map(eater => eater.name) == ["Ann"]
     expect anonymous().send(Server.reset.set_password(codes[0], "a-password")) fails _
     anonymous().send(Server.reset.set_password(codes[1], "a-password"))
+  })
+}
+
+test "inviting someone again keeps their habit" with scenarios {
+  play(() => {
+    cook = signed_in("cook")
+    cook.send(Server.people.invite("Ann", "ann@example.com"))
+    rename(cook, "Ann", "Ann", takes_tiffin: false)
+    cook.send(Server.people.invite("Annie", "ann@example.com"))
+    expect not member_named(cook, "Annie").details.takes_tiffin
+  })
+}
+
+test "someone who is welcomed back is a cook and a helper again" with scenarios {
+  play(() => {
+    (cook, (_, ann_id)) = (signed_in("cook"), invited("Ann"))
+    _ = cook.send(Server.household.add_dependant("Kabir", ann_id))
+    cook.send(Server.people.set_role(ann_id, :cook))
+    for has_left in [true, false] { cook.send(Server.people.set_disabled(ann_id, has_left)) }
+    expect member_named(cook, "Ann").is_cook and member_named(cook, "Kabir").helper_id == ann_id
   })
 }
 
