@@ -7,6 +7,10 @@ The brief is silent on these. Each says what the app does today.
 - **Can the cook take a confirmation back?** No. Reopening a day would let later ticks change it, so the page shows every tin and asks first.
 - **What goes in the tin of someone who is uncovered?** The app puts nothing in it. They're named, and can still leave the cook a note.
 - **Can there be two cooks?** Yes. A cook can make someone else a cook too, and either can then demote or remove the other.
+- **Is a cook who was removed still a cook when they're welcomed back?** Yes, and the page can only demote them after that, by when they could remove whoever welcomed them. They could come back as family instead.
+- **Should removing a cook undo what they set up?** It doesn't. Their invitations still work, and anyone whom they made a cook is still one, even if that person hasn't accepted yet. The household's list marks both.
+- **May the cook change the habit of someone who has an account?** Yes. If the cook turns it off, then on a day that they haven't answered for, they get no tin and aren't named as uncovered. It could be left to that person alone.
+- **Who should read a note that was written before they took over?** A new cook reads every earlier note, and a new helper that person's, though the writer didn't know of them. Nobody can erase a note once its day has passed.
 
 ## Rules that must always hold
 One server holds one household.
@@ -17,7 +21,7 @@ Who may see and do what:
 - Only the cook offers dishes, says how much time there is, confirms a menu and marks a tin as packed.
 - Only the cook adds people, removes them, changes their roles and sees their email addresses.
 - Nobody ticks for someone who has an account, not even the cook. Someone without one, such as a small child, has a helper, and only that helper or the cook ticks for them.
-- A note about someone's tin is written only by those who may tick for them, and read only by those and the cook.
+- A note about someone's tin is written only by those who may tick for them, and read only by those and the cook. A confirmed tin's note always reaches the cook.
 
 Menus:
 - A day offers at most eight dishes, each with its preparation minutes.
@@ -41,13 +45,13 @@ Menus:
 - If menus tie on people and on minutes, the one with fewer dishes wins, and then the one whose dishes were offered first.
 - Nothing is suggested until a menu that fits would cover someone.
 - If more time would cover more people, a hint gives the least time that would, and the menu that would then be suggested.
-- Each day, a person wants a tiffin if that's their habit, unless they say otherwise. Ticking a dish asks for one. The ticks of someone who skips a day or has left don't count.
+- Each day, a person wants a tiffin if that's their habit, unless they say otherwise. Ticking a dish asks for one. The ticks of someone who skips a day or has left don't count and aren't shown, but return if they ask for a tiffin again or are welcomed back.
 - A removed dish loses its ticks, even if a dish of that name is offered again.
 - Someone who wants a tiffin and has ticked nothing counts as uncovered.
 - A confirmation is refused if the tins have changed since the cook saw them. A tick that comes after it is refused too, and each is told why.
-- A note has up to 200 characters. It isn't part of what's confirmed, so it can be changed until its day has passed. A new helper can read the notes that an earlier one wrote.
+- A note has up to 200 characters. It isn't part of what's confirmed, so it can be changed until its day has passed. The page shows notes on a day that's confirmed, or is open and has dishes on offer.
 - A half-written note stays on that device until it's saved or canceled, or its writer signs out.
 - If someone with no account is removed, their confirmed tins stay, and the cook can still read the notes on those. Their other notes are no longer shown.
 - The cook's favourites are the dishes of the latest 60 offers, with their latest minutes, followed by twelve Mumbai classics.
 - Someone who is invited counts as taking a tiffin from then on, even before they choose a password. Inviting them again sends a new link.
-- If a helper leaves, only the cook ticks for that person until the cook chooses another helper.
+- If a helper leaves, only the cook ticks for that person until the cook chooses another helper, or welcomes that one back.

@@ -25,35 +25,36 @@ It's also proved that the list behind the comparison has just the menus that fit
 
 **Proved of every change that the server can save,** and also checked as each is saved:
 - Only the cook changes an offer, confirms a menu, marks a tin as packed, or adds or removes a person.
-- A person's ticks and notes are changed only by them, or if they have a helper, only by that helper or the cook. Nobody who was added without a helper is given one. That people with accounts are added without one is only tested.
+- A person's ticks and notes are changed only by them, or if they have a helper, only by that helper or the cook. Nobody who was added without a helper is given one, and nobody who has one is left without.
 - A confirmed menu is one to three offered dishes, each taken once, that fit the minutes. Everyone who then wants a tiffin gets one tin, with just the menu's dishes that they ticked.
 - A confirmed lunch never changes, and nor do that day's offer and ticks. Nothing that's saved for a day changes after its midnight in Mumbai, by the server's clock.
-- No change leaves two people, or two of a day's dishes, with the same name if their names all differed before.
+- No change leaves two people, or two of a day's dishes, with the same name if their names all differed before. Which names count as the same is only tested.
 
 **Proved of ticking and confirming,** so that a server that refused everything wouldn't pass:
 - While a day is open, a tick of an offered dish, or a skip, is accepted from anyone who may make it. It's saved as asked, and loses no other tick of a dish on offer.
 - While a day is open, the cook's confirmation of a menu that fits is accepted if the tins that they saw are up to date. What's saved is always what they saw.
 
-That the other changes are accepted and saved as asked is only tested.
+That the other changes are accepted and saved as asked is only tested. For notes, it's proved that whatever the writer is told was saved can be read back, and that no other note changes.
 
 **Proved of accounts and notes:**
 - Only a cook gets the permission that Stet's accounts need to invite, disable or remove someone, or to change a role. The compiler rules out the library's other permissions, and its ways of signing up. ADMIN_EMAIL also adds a cook.
 - The household's list has no email addresses unless a cook asks for it. The compiler lets only src/access.stet and the three files that sign people in and out look up an account. That no other reply gives an address away is only tested.
+- The cook's reply about a day has the note of everyone who is in the household or has a tin that day, even if they've since left or been removed.
 - The one function that can open a saved note gives it only to that person, their helper or the cook. For anyone else, adding, changing or removing it makes no difference to the replies of the six queries in src/privacy.stet, or to the reply when they write a note. The other routes are only tested for that, and nothing checks how long a reply takes.
 
-**Checked as each change is saved,** but not proved: a day offers at most eight dishes, and an offered dish's id keeps standing for that dish.
+**Checked as each change is saved,** but not proved: a day offers at most eight dishes; an offered dish's id keeps standing for that dish, and a new dish inherits no ticks; only a cook gives a role; and a person is added without a helper just if they have an account, and isn't removed while they have one.
 
 **The rest is only tested.** That includes:
-- Keeping visitors out. A test tries every route, even a new one, as someone who has signed out or left. Another compares all that a visitor is sent by two servers whose people and lunches differ.
+- Keeping visitors out. The compiler lets only src/account.stet, src/reset.stet and src/main.stet open a route to them, but nothing is proved about what those routes send. A test tries every route, even a new one, as someone who has signed out or left. Another compares all that a visitor is sent by two servers whose people and lunches differ.
 - Signing in, invitations, which day is shown first, the favourites, the history, and all that the page shows.
 - Races, stale screens, lost replies and restarts. With `--thorough`, each race is run over a hundred times in varying orders, which is still a sample.
 
-The suggestion, the hint and the order of the comparison are also tested against a search of every set of dishes. The proofs are about calls that return, and trust Stet's store, its comparison of names, and its accounts to say who is calling.
+The suggestion, the hint and the order of the comparison are also tested against a search of every set of dishes. The proofs are about calls that return, and trust Stet's store, its Unicode tables, and its accounts to say who is calling.
 
 ## Reading the code
 Start at src/state.stet, which has the saved data and names the rules that src/house_rules.stet spells out. src/menus.stet chooses the menu, share/lunch.stet fills the tins, and src/access.stet says who may do what. src/privacy.stet is only a proof. The screens are in site/src/, and the .tests files in src/ open them for several people at once.
 
-The page uses Stet's look, data table, dialogs, tabs, menus, combobox, toasts, avatars and icons. It leaves out the combobox's MultiSelect for ticks, since eight large checkboxes are quicker on a phone and have room to say who else ticked each dish.
+The page uses Stet's look, data table, dialogs, tabs, menus, combobox, drafts, toasts, avatars and icons. It leaves out the combobox's MultiSelect for ticks, since eight large checkboxes are quicker on a phone and have room to say who else ticked each dish.
 
 ## Putting it online
 Stet's pages are experimental.
