@@ -45,7 +45,7 @@ That the other changes are accepted and saved as asked is only tested. For notes
 **Checked as each change is saved,** but not proved: a day offers at most eight dishes; an offered dish's id keeps standing for that dish, and a new dish inherits no ticks; only a cook gives a role; and a person is added without a helper just if they have an account, and isn't removed while they have one.
 
 **The rest is only tested.** That includes:
-- Keeping visitors out. The compiler lets only src/account.stet, src/reset.stet and src/main.stet open a route to them, but nothing is proved about what those routes send. A test tries every route, even a new one, as someone who has signed out or left. Another compares all that a visitor is sent by two servers whose people and lunches differ.
+- Keeping visitors out. The compiler lets only src/account.stet, src/reset.stet and src/main.stet open a query or a mutation to them, but nothing is proved about what those send. A test tries every route, even a new one, as someone who has signed out or left. Another compares all that a visitor is sent by two servers whose people and lunches differ.
 - Signing in, invitations, which day is shown first, the favourites, the history, and all that the page shows.
 - Races, stale screens, lost replies and restarts. With `--thorough`, each race is run over a hundred times in varying orders, which is still a sample.
 

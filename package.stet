@@ -14,7 +14,7 @@ limits src/main.stet
   // By itself, this takes names that look the same for different ones.
   only src/names may use unicode.name_key
 
-  // An export that says `by anyone`, or any other route for visitors, needs one of these.
+  // An export that says `by anyone` needs one of these, and so does the page that main serves.
   only src/account may use http.IfSignedIn.enter
   only src/account, src/reset, src/main may use http.Anyone.enter
   nobody may use http.Visitor.enter
