@@ -2,15 +2,8 @@
 
 ## Open questions
 The brief is silent on these. Each says what the app does today.
-- **Do preparation minutes add up?** They do: one cook makes one dish after another, and a dish takes as long for six tins as for one.
-- **May the cook confirm a menu other than the suggested one?** Yes, any menu that fits the minutes.
-- **Can the cook take a confirmation back?** No. Reopening a day would let later ticks change it, so the page shows every tin and asks first.
-- **What goes in the tin of someone who is uncovered?** The app puts nothing in it. They're named, and can still leave the cook a note.
-- **Can there be two cooks?** Yes. A cook can make someone else a cook too, and either can then demote or remove the other.
 - **Is a cook who was removed still a cook when they're welcomed back?** Yes, and the page can only demote them after that, by when they could remove whoever welcomed them. They could come back as family instead.
 - **Should removing a cook undo what they set up?** It doesn't. Their invitations still work, and anyone whom they made a cook is still one, even if that person hasn't accepted yet. The household's list marks both.
-- **May the cook change the habit of someone who has an account?** Yes. If the cook turns it off, then on a day that they haven't answered for, they get no tin and aren't named as uncovered. It could be left to that person alone.
-- **Who should read a note that was written before they took over?** A new cook reads every earlier note, and a new helper that person's, though the writer didn't know of them. Nobody can erase a note once its day has passed.
 
 ## Rules that must always hold
 One server holds one household.
@@ -19,19 +12,22 @@ Who may see and do what:
 - A visitor sees nothing of the household, and gets in only by the cook's invitation.
 - Everyone in the household sees the dishes, who ticked what, the suggested menu and the tins.
 - Only the cook offers dishes, says how much time there is, confirms a menu and marks a tin as packed.
+- There may be several cooks, and "the cook" means any of them. Each can demote or remove another, but not themselves.
 - Only the cook adds people, removes them, changes their roles and sees their email addresses.
 - Nobody ticks for someone who has an account, not even the cook. Someone without one, such as a small child, has a helper, and only that helper or the cook ticks for them.
 - A note about someone's tin is written only by those who may tick for them, and read only by those and the cook. A confirmed tin's note always reaches the cook.
+- A new cook reads the earlier notes, and a new helper that person's. A past day's notes stay, and nobody can erase them.
 
 Menus:
 - A day offers at most eight dishes, each with its preparation minutes.
-- A menu has one to three of that day's dishes, and none twice.
+- A menu has one to three of that day's dishes, and none twice. Their minutes add up, however many tins there are.
 - The suggested menu fits the cook's minutes, and no menu that fits covers more people. A person is covered if they ticked one of its dishes.
 - Of the menus that cover equally many, the quicker one is suggested.
 - Everyone who wants a tiffin and isn't covered is named.
-- A confirmed menu fits the cook's minutes.
-- Everyone who wants a tiffin gets a tin, which holds just the menu's dishes that they ticked.
-- A confirmed menu and its tins never change, and nor do that day's dishes, minutes or ticks.
+- A confirmed menu fits the cook's minutes. The cook may confirm any menu that does, and not only the suggested one.
+- Everyone who wants a tiffin gets a tin, which holds just the menu's dishes that they ticked. So an uncovered person's tin stays empty, for now.
+- Nobody misses lunch unnoticed. When the cook reviews the tins before confirming, a line "No tin:" names everyone in the household who'll get none that day, in the order of their names. It leaves out those who have left, and isn't shown if it would name nobody.
+- A confirmation can't be taken back. A confirmed menu and its tins never change, and nor do that day's dishes, minutes or ticks.
 - Nothing about a day changes once it has passed.
 
 ## Other rules that you'd notice
@@ -39,7 +35,7 @@ Menus:
 - The first screen shows today until noon if today has an offer, and otherwise tomorrow.
 - Minutes are whole numbers from 1 to 1,440. A dish may take longer than the cook has: it stays on offer, marked, and is in no menu.
 - No two of a day's dishes share a name. A dish's minutes can be changed, but not its name, since people have ticked that.
-- No two people share a name. A person's name, and whether they usually take a tiffin, can be changed by them, their helper or the cook.
+- No two people share a name. A person's name, and whether they usually take a tiffin, can be changed by them, their helper or the cook. The cook may change anyone's habit, since people go away without saying.
 - Names of people or of dishes count as the same if they differ only in case, extra spaces or invisible characters. A letter from another alphabet that looks alike still makes a new name. People who already share a name have to change it before their habit can be changed.
 - The first cook is called "Cook" and takes no tiffin, until they change that. One whom a later ADMIN_EMAIL adds starts the same way, as "Cook 2" or the next free number if "Cook" is taken.
 - If menus tie on people and on minutes, the one with fewer dishes wins, and then the one whose dishes were offered first.
