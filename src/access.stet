@@ -96,8 +96,20 @@ pub fn account(accounts: Members, user: User, id: Str) -> Account? {
 
 pub fn has_account(accounts: Members, id: Str) -> Bool { accounts.get(id) is not none }
 
+// Whether they've been invited, and haven't accepted yet.
+pub fn is_invited(accounts: Members, id: Str) -> Bool { accounts.get(id)?.invited == true }
+
+pub fn can_sign_in(accounts: Members, id: Str) -> Bool {
+  accounts.get(id) is some(found) and not found.invited and not found.disabled
+}
+
 pub fn has_cooks_role(accounts: Members, id: Str) -> Bool {
   accounts.get(id) is some(found) and roles.is_cook(found.role)
+}
+
+// Whether they can act as a cook now, which takes more than the role.
+pub fn is_serving_cook(accounts: Members, id: Str) -> Bool {
+  has_cooks_role(accounts, id) and can_sign_in(accounts, id)
 }
 
 pub fn has_any_account(accounts: Members) -> Bool { not accounts.list(limit: 1).items.is_empty() }

@@ -52,3 +52,97 @@ test "someone who hasn't accepted, or has left, can't be made a cook" {
       and e.message == "Rohan has left, so can't be a cook until they're welcomed back."
   })
 }
+
+// ## Against a model of who is in the household
+
+type Who = meera | ramu | vikram | anil
+type Act = invite | accept | withdraw | make_cook | make_family | mark_as_left
+
+// `by` chooses one of those who are cooks by then.
+data Step { by: u8, act: Act, whom: Who }
+
+// `sender` is none once they've accepted.
+data Standing { sender: Who? = none, is_cook: Bool = false, has_left: Bool = false }
+
+data Model { people: Map<Who, Standing> }
+
+fn Model.cooks(self) -> List<Who> { Who.all.filter(who => @people.get(who)?.is_cook == true) }
+
+fn Model.accepts(edit self, cook: Who, act: Act, whom: Who) -> Bool {
+  if whom == cook or not (@people.has(whom) or act is :invite) { return false }
+  var standing = @people.get(whom) else Standing { sender: cook }
+  (is_invited, is_here) = (standing.sender is not none, not standing.has_left)
+  match act {
+    :invite if is_invited and is_here => standing.sender = cook
+    :accept if is_invited and is_here => standing.sender = none
+    :withdraw if is_invited => return @people.swap_remove(whom) is not none
+    :make_cook if not is_invited and is_here => standing.is_cook = true
+    :make_family => standing.is_cook = false
+    :mark_as_left => standing = Standing { ..standing, is_cook: false, has_left: true }
+    else => return false
+  }
+
+  @people[whom] = standing
+  if not standing.is_cook { @people.retain((_, other) => other.sender != whom) }
+  true
+}
+
+// Each person's latest id and link are kept, even once they've ended.
+data House { ids: Map<Who, Text> = Map(), codes: Map<Who, Text> = Map() }
+
+fn House.accepts(edit self, cook: TestClient, act: Act, whom: Who) -> Bool {
+  (id, since) = (@ids.get(whom) else "nobody", checkpoint())
+  call = match act {
+    :invite => Server.people.invite(whom.name, "{whom.name}@example.com")
+    :accept => return link_works(@codes.get(whom) else "no-code")
+    :withdraw => Server.people.withdraw(id)
+    :make_cook => Server.people.set_role(id, :cook)
+    :make_family => Server.people.set_role(id, :family)
+    :mark_as_left => Server.people.set_disabled(id, true)
+  }
+
+  status = cook.post_call(call).status()
+  expect status < 500  // A broken rule would give a 500, which isn't a refusal.
+  if status == 200 and act is :invite {
+    @ids[whom] = member_named(cook, whom.name).id
+    @codes[whom] = mailed_code(whom.name, since)
+  }
+
+  status == 200
+}
+
+// Meera and Ramu are cooks, and each has invited someone.
+const opening: List<Step> = [
+  Step { by: 0, act: :invite, whom: :ramu },
+  Step { by: 0, act: :accept, whom: :ramu },
+  Step { by: 0, act: :make_cook, whom: :ramu },
+  Step { by: 1, act: :invite, whom: :vikram },
+  Step { by: 0, act: :invite, whom: :anil },
+]
+
+test "whatever the cooks do, just the invitations of those who are still cooks work" (
+  steps: [Step; 10],
+) {
+  set_time_limit(3m)
+  play(() => {
+    var model = Model { people: Map.of([Who.meera], who => (who, Standing { is_cook: true })) }
+    var house = House {}
+    house.ids[:meera] = member_named(signed_in("cook"), "Cook").id
+    endings = Who.all.map(whom => Step { by: 0, act: :accept, whom })
+    for Step { by, act, whom } in opening + steps + endings {
+      cooks = model.cooks()
+      cook = cooks[by % cooks.size]
+      client = signed_in(if cook is :meera { "cook" } else { cook.name })
+      expect house.accepts(client, act, whom) == model.accepts(cook, act, whom)
+
+      listed = client.send(Server.household.everyone())
+      for who in Who.all {
+        (member, standing) =
+          (listed.first_where(it => it.id == house.ids.get(who)), model.people.get(who))
+        expect member.map(
+          it => (it.account?.is_invited == true, it.has_left, it.is_cook and not it.has_left)
+        ) == standing.map(it => (it.sender is not none, it.has_left, it.is_cook))
+      }
+    }
+  })
+}

@@ -16,11 +16,27 @@ pub fn cook_keeps_house(before: State, after: State, tx: Tx) -> Bool {
       or (speaks_for(before, tx, id)
         and old_person is some(was)
         and new_person is some(now)
-        and (now.helper_id, now.has_left) == (was.helper_id, was.has_left))
+        and (now.helper_id, now.has_left, now.invited_by) == (was.helper_id, was.has_left, was.invited_by))
   })
 }
 
 pub fn cook_gives_roles(tx: Tx) -> Bool { tx.members.new_roles().is_empty() or is_cook(tx.role) }
+
+pub fn new_cooks_are_here(tx: Tx) -> Bool {
+  tx.members.new_roles().all(given => not is_cook(given.role) or access.can_sign_in(tx.members, given.id))
+}
+
+// This looks at everyone, since a change can end a cook's role without touching any row.
+pub fn senders_are_cooks(after: State, tx: Tx) -> Bool {
+  for row in after.people.all() {
+    sender = row.value().invited_by else continue
+    if access.is_invited(tx.members, row.key()) and not access.is_serving_cook(tx.members, sender) {
+      return false
+    }
+  }
+
+  true
+}
 
 // With no helper and no account, a person would have nobody who could tick for them.
 pub fn keeps_their_voice(before: State, after: State) -> Bool {

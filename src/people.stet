@@ -43,7 +43,7 @@ Invitation is backend.Change {
     member = password_reset.invite(edit tx, @email, access.over_accounts(staff), database)
     name = household.unused_name(db, member.id, @name)
     person = db.people.get(member.id) else Person { name }
-    db.people.put(member.id, Person { ..person, name })
+    db.people.put(member.id, Person { ..person, name, invited_by: staff.id })
   }
 }
 

@@ -22,6 +22,9 @@ pub data Person {
   helper_id: Text? = none,    // This is who ticks for someone who has no account.
   takes_tiffin: Bool = true,  // This is their habit, which they can depart from on any day.
   has_left: Bool = false,
+
+  // The cook who sent their latest invitation. Earlier releases didn't save this.
+  invited_by: Text? = none,
 }
 
 // What the cook can make for one day. `minutes` is all the time that there is.
@@ -154,6 +157,16 @@ pub State is saved_state.Stored {
 
     // A proof doesn't know that a change starts with no roles set, so see `access.over_accounts`.
     tx.guard_rule("only a cook gives or takes a role", house_rules.cook_gives_roles(tx))
+
+    // These aren't proved, since a proof doesn't know what an account holds.
+    tx.guard_rule(
+      "only someone who has accepted, and hasn't left, is made a cook",
+      house_rules.new_cooks_are_here(tx),
+    )
+    tx.guard_rule(
+      "an invitation lasts only while its sender is a cook",
+      house_rules.senders_are_cooks(after, tx),
+    )
 
     kept_voices = tx.keeps_rule(
       "nobody gains a helper, or is left without one",

@@ -1,5 +1,6 @@
 // These tests break each rule in `State.rules` on purpose. The mutations never do, so nothing else
 // would notice if a rule were weakened or removed.
+import system
 import ./calendar { march, moment, monday, tuesday }
 
 // Kabir has no account, and Rohan is his helper. Monday to Wednesday offer the same five dishes,
@@ -52,6 +53,29 @@ fn is_allowed(user_id: Str, today: Date = tuesday, make_edit: fn(edit State)) ->
   tx.broken_rule is none
 }
 
+fn cooks_change() -> saved_state.Tx {
+  saved_state.fake_tx("meera", moment("2027-03-02T06:00:00+05:30"), Role.cook.rank())
+}
+
+// Returns the account's id.
+fn add_account(edit tx: saved_state.Tx, name: Str, has_accepted: Bool = true) -> Text {
+  password = if has_accepted { hashed_password() } else { members.no_password() }
+  members.add_account(edit tx, "{name}@example.com", password, database).id
+}
+
+// Hashing reads the store's options, so one has to be open.
+fn hashed_password() -> members.PasswordHash {
+  with Fs, Disk, FileInfo, FileControl = system.FakeDisk.new() {
+    with saved_state.Store = database.open(store_options) {
+      members.hash_password("a-password", database)
+    }
+  }
+}
+
+fn give_role(edit tx: saved_state.Tx, id: Str, role: Role) {
+  members.set_role(edit tx, id, role.rank(), members.allowed_by_app(), database)
+}
+
 test "only the cook changes who is in the household" {
   expect is_allowed("meera", db => put_person(edit db, "dadi", helper_id: "rohan"))
   expect not is_allowed(
@@ -69,16 +93,52 @@ test "only the cook changes who is in the household" {
     name: "isha",
     has_left: true,
   }))
+
+  expect not is_allowed("isha", db => db.people.put("isha", Person {
+    name: "isha",
+    invited_by: "meera",
+  }))
 }
 
 test "only a cook gives or takes a role" {
   giver = each(Role.family, Role.cook)
   var tx = saved_state.fake_tx("rohan", moment("2027-03-02T06:00:00+05:30"), giver.rank())
-  isha = members.add_account(edit tx, "isha@example.com", members.no_password(), database)
-  members.set_role(edit tx, isha.id, Role.cook.rank(), members.allowed_by_app(), database)
+  give_role(edit tx, add_account(edit tx, "isha"), each(Role.family, Role.cook))
   db = sample_state()
   saved_state.run_rules(db, db, edit tx)
   expect (tx.broken_rule is none) == (giver == :cook)
+}
+
+test "only someone who has accepted, and hasn't left, is made a cook" {
+  var tx = cooks_change()
+  (has_accepted, has_left, role) =
+    (each(true, false), each(true, false), each(Role.family, Role.cook))
+  id = add_account(edit tx, "isha", has_accepted: has_accepted)
+  give_role(edit tx, id, role)
+  if has_left {
+    members.disable(edit tx, id, members.allowed_by_app(), database)
+  }
+
+  db = sample_state()
+  saved_state.run_rules(db, db, edit tx)
+  expect (tx.broken_rule is none) == (role == :family or (has_accepted and not has_left))
+}
+
+test "an invitation lasts only while its sender is a cook" {
+  var tx = cooks_change(), db = sample_state()
+  (has_accepted, has_role, has_left) = (each(true, false), each(true, false), each(true, false))
+  ramu = add_account(edit tx, "ramu")
+  vikram = add_account(edit tx, "vikram", has_accepted: has_accepted)
+  db.people.put(vikram, Person { name: "Vikram", invited_by: ramu })
+  if has_role { give_role(edit tx, ramu, :cook) }
+  if has_left {
+    members.disable(edit tx, ramu, members.allowed_by_app(), database)
+  }
+
+  is_kept = has_accepted or (has_role and not has_left)
+  expect house_rules.senders_are_cooks(db, tx) == is_kept
+  saved_state.run_rules(db, db, edit tx)
+  if not is_kept { expect tx.broken_rule is not none }
 }
 
 test "nobody gains a helper, or is left without one" {
