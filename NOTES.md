@@ -3,7 +3,6 @@
 ## Open questions
 The brief is silent on these. Each says what the app does today.
 - **Is a cook who was removed still a cook when they're welcomed back?** Yes, and the page can only demote them after that, by when they could remove whoever welcomed them. They could come back as family instead.
-- **Should removing a cook undo what they set up?** It doesn't. Their invitations still work, and anyone whom they made a cook is still one, even if that person hasn't accepted yet. The household's list marks both.
 
 ## Rules that must always hold
 One server holds one household.
@@ -14,6 +13,8 @@ Who may see and do what:
 - Only the cook offers dishes, says how much time there is, confirms a menu and marks a tin as packed.
 - There may be several cooks, and "the cook" means any of them. Each can demote or remove another, but not themselves.
 - Only the cook adds people, removes them, changes their roles and sees their email addresses.
+- Only someone who has accepted their invitation, and hasn't left, can be made a cook.
+- Nobody can accept an invitation whose sender has since stopped being a cook. When a cook leaves or is made family, each of their invitations that hasn't been accepted is withdrawn at once. Those who have accepted stay, with their roles.
 - Nobody ticks for someone who has an account, not even the cook. Someone without one, such as a small child, has a helper, and only that helper or the cook ticks for them.
 - A note about someone's tin is written only by those who may tick for them, and read only by those and the cook. A confirmed tin's note always reaches the cook.
 - A new cook reads the earlier notes, and a new helper that person's. A past day's notes stay, and nobody can erase them.
@@ -49,5 +50,5 @@ Menus:
 - A half-written note stays on that device until it's saved or canceled, or its writer signs out.
 - If someone with no account is removed, their confirmed tins stay, and the cook can still read the notes on those. Their other notes are no longer shown.
 - The cook's favourites are the dishes of the latest 60 offers, with their latest minutes, followed by twelve Mumbai classics.
-- Someone who is invited counts as taking a tiffin from then on, even before they choose a password. Inviting them again sends a new link.
+- Someone who is invited counts as taking a tiffin from then on, even before they choose a password. Inviting them again sends a new link, and the invitation then belongs to the cook who sent that. A link that they ask for themselves leaves it with the same cook.
 - If a helper leaves, only the cook ticks for that person until the cook chooses another helper, or welcomes that one back.

@@ -9,7 +9,9 @@ It's written in Stet, and its tests and `stet run --watch` need Node 22.15 or la
 
     ADMIN_EMAIL=meera@example.com ADMIN_PASSWORD=choose-your-own stet run --watch
 
-Those two settings add the cook. Sign in with them at http://127.0.0.1:8081, and invite the family from Household. With no mail settings, each invitation's link is printed in the terminal. A cook can make someone else a cook too, and either can then demote or remove the other.
+Those two settings add the cook. Sign in with them at http://127.0.0.1:8081, and invite the family from Household. With no mail settings, each invitation's link is printed in the terminal. Once someone has accepted, a cook can make them a cook too, and either can then demote or remove the other.
+
+When someone stops being a cook, their invitations that haven't been accepted are withdrawn. An invitation belongs to whoever sent its latest link. One that an earlier release saved has no known sender, and is withdrawn when any cook stops being one.
 
 To check a change, run `stet prove --thorough` and `stet test --thorough --scripts`. If a saved type changes, run `stet accept`.
 

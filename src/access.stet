@@ -112,6 +112,30 @@ pub fn is_serving_cook(accounts: Members, id: Str) -> Bool {
   has_cooks_role(accounts, id) and can_sign_in(accounts, id)
 }
 
+pub fn check_can_be_cook(db: State, accounts: Members, id: Str) {
+  Person { name, has_left, .. } = find_person(db, id)
+  if not has_account(accounts, id) {
+    fail calls.invalid("{name} has no account, so can't be a cook.")
+  }
+
+  if is_invited(accounts, id) {
+    fail calls.invalid("{name} can't be a cook until they've accepted their invitation.")
+  }
+
+  if has_left {
+    fail calls.invalid("{name} has left, so can't be a cook until they're welcomed back.")
+  }
+}
+
+// Gives the ids of those whose invitations end when this cook stops being one. An invitation with
+// no known sender may be any cook's.
+pub fn invitees_of(db: State, accounts: Members, cook_id: Str) -> List<Text> {
+  db.people.all().to_list().filter_map(((id, person)) => {
+    may_be_theirs = person.invited_by is none or person.invited_by == cook_id
+    if may_be_theirs and is_invited(accounts, id) { some(id) } else { none }
+  })
+}
+
 pub fn has_any_account(accounts: Members) -> Bool { not accounts.list(limit: 1).items.is_empty() }
 
 // ## Notes

@@ -1,7 +1,13 @@
 // What happens when someone starts or stops being a cook.
-import server/scenarios { TestClient, anonymous, checkpoint }
+import sim
+import tasks
+import server/scenarios { TestClient, anonymous, checkpoint, kill, start, wait }
 import ./account { mailed_code, signed_in }
 import ./household { member_named, rename }
+import ./calendar { march }
+import ./kitchen { confirmed_lunch, confirming }
+import ./offers { offer_dishes, vote }
+import ./roles { Role }
 import ./main { play }
 import ./people { invited }
 import ./reset
@@ -20,24 +26,105 @@ fn Home.new() -> Home {
 }
 
 // Returns the code in their link.
-fn invite(cook: TestClient, name: Str) -> Text {
+pub fn invite(cook: TestClient, name: Str) -> Text {
   since = checkpoint()
   cook.send(Server.people.invite(name, "{name.lower_ascii()}@example.com"))
   mailed_code(name, since)
 }
 
-fn link_works(code: Str) -> Bool {
-  status = anonymous().post_call(Server.reset.set_password(code, "a-password")).status()
-  expect status is 200 | 403
-  status == 200
+pub fn link_works(code: Str) -> Bool {
+  anonymous().send(Server.reset.set_password(code, "a-password")) catch e {
+    expect e.message == "This link has been used or has expired."
+    return false
+  }
+
+  true
 }
 
-test "a removed cook's invitation lets nobody in" {
+pub fn names(client: TestClient) -> List<Text> {
+  client.send(Server.household.everyone()).map(member => "{member.details.name}")
+}
+
+fn restart() {
+  kill()
+  start([])
+}
+
+test "a removed cook's invitation lets nobody in, even by a reset or after a restart" {
+  play(() => {
+    Home { meera, ramu, ramu_id, .. } = Home()
+    (vikrams, ishas) = (invite(ramu, "Vikram"), invite(meera, "Isha"))
+    restarts = each(true, false)
+    if restarts { restart() }
+    meera.send(Server.people.set_disabled(ramu_id, true))
+    if restarts { restart() }
+    expect names(meera) == ["Isha", "Meera", "Ramu", "Rohan"]
+    expect not link_works(vikrams)
+
+    wait(11m)  // Until then, nobody who has a link is sent another.
+    since = checkpoint()
+    anonymous().send(Server.reset.send_link("vikram@example.com"))
+    wait(1m)
+    expect since.outgoing_calls("MAIL").is_empty()
+    expect link_works(ishas)
+  })
+}
+
+test "an invitation belongs to whoever sent its latest link, and stays withdrawn" {
+  play(() => {
+    Home { meera, ramu, ramu_id, .. } = Home()
+    (vikrams, _, anils) = (invite(ramu, "Vikram"), invite(ramu, "Anil"), invite(meera, "Anil"))
+    for role in [Role.family, Role.cook] { meera.send(Server.people.set_role(ramu_id, role)) }
+    expect not link_works(vikrams) and link_works(anils)
+    afresh = invite(meera, "Vikram")
+    expect not link_works(vikrams) and link_works(afresh)
+  })
+}
+
+test "a link that an invitee asked for ends with their invitation" {
+  play(() => {
+    Home { meera, ramu, ramu_id, .. } = Home()
+    _ = invite(ramu, "Vikram")
+    wait(11m)
+    since = checkpoint()
+    anonymous().send(Server.reset.send_link("vikram@example.com"))
+    code = mailed_code("Vikram", since)
+    meera.send(Server.people.set_role(ramu_id, :family))
+    expect not link_works(code)
+  })
+}
+
+test "a withdrawn invitee keeps a confirmed tin, and isn't counted on an open day" {
+  play(() => {
+    Home { meera, ramu, ramu_id, .. } = Home()
+    _ = (invite(ramu, "Vikram"), offer_dishes(), offer_dishes(march(3)))
+    meera.send(confirming(meera, ["Poha"]))
+    before = confirmed_lunch(meera)
+    expect before?.tins.map(tin => tin.name) == ["Ramu", "Rohan", "Vikram"]
+    meera.send(Server.people.set_disabled(ramu_id, true))
+    expect confirmed_lunch(meera) == before
+    expect vote(meera, march(3)).eaters.map(eater => eater.name) == ["Rohan"]
+  })
+}
+
+test "when a cook's removal races their invitations, none is left open" (_order: sim.Seed) {
   play(() => {
     Home { meera, ramu, ramu_id, .. } = Home()
     code = invite(ramu, "Vikram")
-    meera.send(Server.people.set_disabled(ramu_id, true))
-    expect not link_works(code)
+    ousting =
+      each(Server.people.set_disabled(ramu_id, true), Server.people.set_role(ramu_id, :family))
+    rivals = [
+      (copy meera, ousting),
+      (anonymous(), Server.reset.set_password(code, "a-password")),
+      (ramu, Server.people.invite("Anil", "anil@example.com")),
+    ]
+
+    is_accepted = simulate(
+      only: [],
+      () => tasks.map(rivals, ((rival, call)) => rival.post_call(call).status() == 200),
+    )
+    expect is_accepted[0] and names(meera).has("Vikram") == is_accepted[1]
+    expect not names(meera).has("Anil")
   })
 }
 
@@ -50,12 +137,16 @@ test "someone who hasn't accepted, or has left, can't be made a cook" {
     meera.send(Server.people.set_disabled(rohan_id, true))
     expect meera.send(Server.people.set_role(rohan_id, :cook)) fails e
       and e.message == "Rohan has left, so can't be a cook until they're welcomed back."
+    kabir_id = meera.send(Server.household.add_dependant("Kabir", member_named(ramu, "Ramu").id))
+    expect meera.send(Server.people.set_role(kabir_id, :cook)) fails e
+      and e.message == "Kabir has no account, so can't be a cook."
   })
 }
 
 // ## Against a model of who is in the household
 
-type Who = meera | ramu | vikram | anil
+// `cook` is the first cook's address.
+type Who = cook | ramu | vikram | anil
 type Act = invite | accept | withdraw | make_cook | make_family | mark_as_left
 
 // `by` chooses one of those who are cooks by then.
@@ -111,7 +202,7 @@ fn House.accepts(edit self, cook: TestClient, act: Act, whom: Who) -> Bool {
   status == 200
 }
 
-// Meera and Ramu are cooks, and each has invited someone.
+// This leaves two cooks, who each have invited someone.
 const opening: List<Step> = [
   Step { by: 0, act: :invite, whom: :ramu },
   Step { by: 0, act: :accept, whom: :ramu },
@@ -125,14 +216,14 @@ test "whatever the cooks do, just the invitations of those who are still cooks w
 ) {
   set_time_limit(3m)
   play(() => {
-    var model = Model { people: Map.of([Who.meera], who => (who, Standing { is_cook: true })) }
+    var model = Model { people: Map.of([Who.cook], who => (who, Standing { is_cook: true })) }
     var house = House {}
-    house.ids[:meera] = member_named(signed_in("cook"), "Cook").id
+    house.ids[:cook] = member_named(signed_in("cook"), "Cook").id
     endings = Who.all.map(whom => Step { by: 0, act: :accept, whom })
     for Step { by, act, whom } in opening + steps + endings {
       cooks = model.cooks()
       cook = cooks[by % cooks.size]
-      client = signed_in(if cook is :meera { "cook" } else { cook.name })
+      client = signed_in(cook.name)
       expect house.accepts(client, act, whom) == model.accepts(cook, act, whom)
 
       listed = client.send(Server.household.everyone())

@@ -16,14 +16,16 @@ pub fn cook_keeps_house(before: State, after: State, tx: Tx) -> Bool {
       or (speaks_for(before, tx, id)
         and old_person is some(was)
         and new_person is some(now)
-        and (now.helper_id, now.has_left, now.invited_by) == (was.helper_id, was.has_left, was.invited_by))
+        and (now.helper_id, now.has_left, now.invited_by)
+          == (was.helper_id, was.has_left, was.invited_by))
   })
 }
 
 pub fn cook_gives_roles(tx: Tx) -> Bool { tx.members.new_roles().is_empty() or is_cook(tx.role) }
 
 pub fn new_cooks_are_here(tx: Tx) -> Bool {
-  tx.members.new_roles().all(given => not is_cook(given.role) or access.can_sign_in(tx.members, given.id))
+  tx.members.new_roles()
+    .all(given => not is_cook(given.role) or access.can_sign_in(tx.members, given.id))
 }
 
 // This looks at everyone, since a change can end a cook's role without touching any row.

@@ -21,7 +21,7 @@ pub fn confirming(client: TestClient, menu: [Str], date: Date = tuesday) -> Expo
   Server.kitchen.confirm(date, Seen.of(preview(client, menu, date)))
 }
 
-fn confirmed_lunch(client: TestClient) -> Lunch? {
+pub fn confirmed_lunch(client: TestClient) -> Lunch? {
   if client.send(Server.days.day(tuesday)).stage is :confirmed(found) { found.lunch } else { none }
 }
 

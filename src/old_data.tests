@@ -1,0 +1,107 @@
+// Earlier releases saved no senders, and left the cook's role with those who had left or hadn't
+// accepted. Today's rules refuse to save that, so a program with no rules stands in for them.
+import server/members
+import server/password_reset
+import server/rules
+import server/saved_state
+import server/scenarios { TestClient, checkpoint, run_command, start }
+import server/store
+import ./account { mailed_code, signed_in }
+import ./cooks { invite, link_works, names }
+import ./household { member_named }
+import ./main { scene_settings }
+import ./roles { Role }
+import ./state { store_options }
+import ./people
+
+with scenarios
+
+data OldPerson { name: Text, has_left: Bool = false }
+
+type OldState { people: store.Table<Text, OldPerson> = store.Table() }
+
+OldState is store.Tables
+
+OldState is saved_state.Stored {
+  keeps_members = true
+  keeps_jobs = true
+
+  fn rules(_before: OldState, _after: OldState, edit _tx: saved_state.Tx) {}
+}
+
+const old_database = saved_state.Database<OldState>.new()
+
+table Resident | role: Role | has_accepted: Bool | has_left: Bool {
+  gopal        | :cook      | true               | true
+  isha         | :family    | false              | false
+  ramu         | :cook      | true               | false
+  rohan        | :family    | true               | false
+  vikram       | :cook      | false              | false
+}
+
+fn earlier_release() -> u8 {
+  with saved_state.Store = old_database.open(store_options) {
+    password = members.hash_password("a-password", old_database)
+    old_database.change(rules.no_caller(), (db, tx) => {
+      for who in Resident.all {
+        (email, permission) = ("{who.name}@example.com", members.allowed_by_app())
+        id: Text = if who.has_accepted {
+          members.add_account(edit tx, email, password, old_database).id
+        } else {
+          password_reset.invite(edit tx, email, permission, old_database).id
+        }
+
+        members.set_role(edit tx, id, who.role.rank(), permission, old_database)
+        if who.has_left { members.disable(edit tx, id, permission, old_database) }
+        db.people.put(id, OldPerson { name: who.name, has_left: who.has_left })
+      }
+    })
+  }
+
+  0
+}
+
+data Upgraded { cook: TestClient, ishas_code: Text, vikrams_code: Text }
+
+fn play_after_upgrade(scene: fn(Upgraded)) {
+  settings = scene_settings()
+  scenarios.run(
+    main.main,
+    autostart: false,
+    settings: settings.map(it => it[..]),
+    other_programs: _ => earlier_release(),
+    () => {
+      expect run_command("", program: "earlier_release").exit_code == 0
+      since = checkpoint()
+      start([])
+      scene(Upgraded {
+        cook: signed_in("cook"),
+        ishas_code: mailed_code("isha", since),
+        vikrams_code: mailed_code("vikram", since),
+      })
+    },
+  )
+}
+
+test "invitations with no known sender end when any cook stops being one" {
+  play_after_upgrade((Upgraded { cook, ishas_code, vikrams_code }) => {
+    (anils_code, id) = (invite(cook, "anil"), member_named(cook, "ramu").id)
+    cook.send(each(Server.people.set_disabled(id, true), Server.people.set_role(id, :family)))
+    expect names(cook) == ["anil", "Cook", "gopal", "ramu", "rohan"]
+    expect not link_works(ishas_code) and not link_works(vikrams_code) and link_works(anils_code)
+  })
+}
+
+test "invitations with no known sender last while no cook stops being one" {
+  play_after_upgrade((Upgraded { cook, ishas_code, .. }) => {
+    id = member_named(cook, each("rohan", "gopal", "vikram")).id
+    cook.send(
+      each(
+        Server.people.set_disabled(id, true),
+        Server.people.set_disabled(id, false),
+        Server.people.set_role(id, :family),
+      )
+    )
+    expect link_works(ishas_code)
+  })
+}
