@@ -51,4 +51,5 @@ Menus:
 - If someone with no account is removed, their confirmed tins stay, and the cook can still read the notes on those. Their other notes are no longer shown.
 - The cook's favourites are the dishes of the latest 60 offers, with their latest minutes, followed by twelve Mumbai classics.
 - Someone who is invited counts as taking a tiffin from then on, even before they choose a password. Inviting them again sends a new link, and the invitation then belongs to the cook who sent that. A link that they ask for themselves leaves it with the same cook.
+- The page asks before a cook is removed or made family, and names the invitations that will end and the cooks who will remain. An invitation that's sent while that question is open ends too.
 - If a helper leaves, only the cook ticks for that person until the cook chooses another helper, or welcomes that one back.

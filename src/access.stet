@@ -84,14 +84,16 @@ pub fn over_accounts(staff: Staff) -> members.Permission {
   members.as_staff(staff)
 }
 
-pub data Account { email: Text, is_invited: Bool }
+// `invitee_ids` has those whose invitations would end if this person stopped being a cook.
+pub data Account { email: Text, is_invited: Bool, invitee_ids: List<Text> }
 
 // package.stet says which files may look up an account, and only this gives out its address.
-pub fn account(accounts: Members, user: User, id: Str) -> Account? {
+pub fn account(db: State, accounts: Members, user: User, id: Str) -> Account? {
   claim if not roles.is_cook(user.role) { result is none }
 
   if not is_cook(user) { return none }
-  accounts.get(id).map(found => Account { email: found.name, is_invited: found.invited })
+  found = try accounts.get(id)
+  Account { email: found.name, is_invited: found.invited, invitee_ids: invitees_of(db, accounts, id) }
 }
 
 pub fn has_account(accounts: Members, id: Str) -> Bool { accounts.get(id) is not none }
@@ -127,9 +129,10 @@ pub fn check_can_be_cook(db: State, accounts: Members, id: Str) {
   }
 }
 
-// Gives the ids of those whose invitations end when this cook stops being one. An invitation with
-// no known sender may be any cook's.
+// Gives the ids of those whose invitations would end if this person stopped being a cook. An
+// invitation with no known sender may be any cook's.
 pub fn invitees_of(db: State, accounts: Members, cook_id: Str) -> List<Text> {
+  if not is_serving_cook(accounts, cook_id) { return [] }
   db.people.all().to_list().filter_map(((id, person)) => {
     may_be_theirs = person.invited_by is none or person.invited_by == cook_id
     if may_be_theirs and is_invited(accounts, id) { some(id) } else { none }

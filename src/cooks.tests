@@ -1,7 +1,8 @@
 // What happens when someone starts or stops being a cook.
 import sim
 import tasks
-import server/scenarios { TestClient, anonymous, checkpoint, kill, start, wait }
+import test_tabs { BrowserTab, css }
+import server/scenarios { TestClient, anonymous, becomes_true, checkpoint, kill, start, wait }
 import ./account { mailed_code, signed_in }
 import ./household { member_named, rename }
 import ./calendar { march }
@@ -140,6 +141,71 @@ test "someone who hasn't accepted, or has left, can't be made a cook" {
     kabir_id = meera.send(Server.household.add_dependant("Kabir", member_named(ramu, "Ramu").id))
     expect meera.send(Server.people.set_role(kabir_id, :cook)) fails e
       and e.message == "Kabir has no account, so can't be a cook."
+  })
+}
+
+// ## Through the page
+
+pub fn question(tab: BrowserTab) -> List<Text> { tab.texts(css(".step-down h2, .step-down p")) }
+
+table Ousting | item: Str | title: Str | accept: Str {
+  removal | "Mark them as having left" | "Mark Ramu as having left?" | "Mark as having left"
+  demotion | "Stop them being a cook" | "Stop Ramu being a cook?" | "Make them family"
+}
+
+test "the page asks before a cook goes, and names the invitations that will end" with test_tabs {
+  play(() => {
+    (Home { meera, ramu, .. }, ousting) = (Home(), each(Ousting.removal, Ousting.demotion))
+    (vikrams, ishas) = (invite(ramu, "Vikram"), invite(meera, "Isha"))
+    (tab, before) = (meera.open_tab("/household"), meera.send(Server.household.everyone()))
+    for answer in ["Cancel", ousting.accept] {
+      expect meera.send(Server.household.everyone()) == before
+      tab.click("Options for Ramu")
+      tab.click(ousting.item)
+      expect question(tab) == [ousting.title, "Invitations that will end: Vikram", "Cooks who will remain: Meera"]
+      tab.click(answer)
+      expect question(tab).is_empty()
+    }
+
+    expect tab.texts(css(".members b")) == ["Isha", "Meera", "Ramu", "Rohan"]
+    expect member_named(meera, "Ramu").has_left == (ousting is :removal)
+    expect not link_works(vikrams) and link_works(ishas)
+  })
+}
+
+test "an invitation that's sent while the question is open ends too" with test_tabs {
+  play(() => {
+    (Home { meera, ramu, .. }, ousting) = (Home(), each(Ousting.removal, Ousting.demotion))
+    (_, tab) = (invite(ramu, "Vikram"), meera.open_tab("/household"))
+    tab.click("Options for Ramu")
+    tab.click(ousting.item)
+    has_heard = each(true, false)
+    if not has_heard { tab.set_network(:offline) }
+    code = invite(ramu, "Anil")
+    if has_heard {
+      expect becomes_true(3s, () => tab.is_visible("Invitations that will end: Anil and Vikram"))
+    } else {
+      expect tab.is_visible("Invitations that will end: Vikram")
+      tab.set_network(:ok)
+    }
+
+    tab.click(ousting.accept)
+    expect names(meera) == ["Meera", "Ramu", "Rohan"] and not link_works(code)
+  })
+}
+
+test "someone who has accepted stays a cook when the cook who invited them goes" with test_tabs {
+  play(() => {
+    Home { meera, ramu, .. } = Home()
+    expect link_works(invite(ramu, "Vikram"))
+    ramu.send(Server.people.set_role(member_named(ramu, "Vikram").id, :cook))
+    tab = meera.open_tab("/household")
+    tab.click("Options for Ramu")
+    tab.click("Mark them as having left")
+    expect question(tab)[1..] == ["No invitations will end.", "Cooks who will remain: Meera and Vikram"]
+    tab.click("Mark as having left")
+    expect member_named(meera, "Ramu").has_left
+    expect signed_in("Vikram").send(Server.account.me()).is_cook
   })
 }
 

@@ -36,7 +36,7 @@ export query everyone(user: User) -> List<Member> {
       is_cook: access.has_cooks_role(accounts, id),
       is_me: id == user.id,
       may_edit: access.may_edit(user, id, person),
-      account: access.account(accounts, user, id),
+      account: access.account(db, accounts, user, id),
     }
   })
 }

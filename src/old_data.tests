@@ -1,5 +1,6 @@
 // Earlier releases saved no senders, and left the cook's role with those who had left or hadn't
 // accepted. Today's rules refuse to save that, so a program with no rules stands in for them.
+import test_tabs
 import server/members
 import server/password_reset
 import server/rules
@@ -7,7 +8,7 @@ import server/saved_state
 import server/scenarios { TestClient, checkpoint, run_command, start }
 import server/store
 import ./account { mailed_code, signed_in }
-import ./cooks { invite, link_works, names }
+import ./cooks { invite, link_works, names, question }
 import ./household { member_named }
 import ./main { scene_settings }
 import ./roles { Role }
@@ -103,5 +104,16 @@ test "invitations with no known sender last while no cook stops being one" {
       )
     )
     expect link_works(ishas_code)
+  })
+}
+
+test "the question names invitations with no known sender, and only cooks who can sign in"
+    with test_tabs {
+  play_after_upgrade(upgraded => {
+    tab = upgraded.cook.open_tab("/household")
+    tab.click("Options for ramu")
+    tab.click("Stop them being a cook")
+    expect question(tab)[1..]
+      == ["Invitations that will end: isha and vikram", "Cooks who will remain: Cook"]
   })
 }

@@ -53,15 +53,18 @@ export mutation withdraw(staff: Staff, edit db: State, edit tx: Tx, id: Text) {
   db.people.remove(id)
 }
 
+// Call this while they're still a cook. If the change is then refused, none of it is saved.
 fn withdraw_sent_by(staff: Staff, edit db: State, edit tx: Tx, cook_id: Str) {
   for id in access.invitees_of(db, tx.members, cook_id) { withdraw(staff, edit db, edit tx, id) }
 }
 
 export mutation set_role(staff: Staff, edit db: State, edit tx: Tx, id: Text, role: Role) {
-  if role is :cook { access.check_can_be_cook(db, tx.members, id) }
-  was_cook = access.is_serving_cook(tx.members, id)
+  match role {
+    :cook => access.check_can_be_cook(db, tx.members, id)
+    :family => withdraw_sent_by(staff, edit db, edit tx, id)
+  }
+
   members.set_role(edit tx, id, role.rank(), access.over_accounts(staff), database)
-  if was_cook and role is not :cook { withdraw_sent_by(staff, edit db, edit tx, id) }
 }
 
 // For someone who has left. They're signed out and can't sign in, and their rows stay.
@@ -72,8 +75,8 @@ export mutation set_disabled(
   id: Text,
   is_disabled: Bool,
 ) {
-  was_cook = access.is_serving_cook(tx.members, id)
   if is_disabled {
+    withdraw_sent_by(staff, edit db, edit tx, id)
     members.disable(edit tx, id, access.over_accounts(staff), database)
   } else {
     members.enable(edit tx, id, access.over_accounts(staff), database)
@@ -81,5 +84,4 @@ export mutation set_disabled(
 
   person = db.people.get(id) else panic("every account has a person")
   db.people.put(id, Person { ..person, has_left: is_disabled })
-  if was_cook and is_disabled { withdraw_sent_by(staff, edit db, edit tx, id) }
 }

@@ -35,6 +35,7 @@ test "the cook invites someone, who cooks for a while and then leaves" with scen
     expect ann.send(Server.account.me()).is_cook
     kitchen.click("Options for Ann")
     kitchen.click("Stop them being a cook")
+    kitchen.click("Make them family")
     expect not ann.send(Server.account.me()).is_cook
     kitchen.click("Options for Ann")
     kitchen.click("Mark them as having left")

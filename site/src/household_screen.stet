@@ -19,6 +19,7 @@ view HouseholdScreen() at "/household" in Shell {
         for member in @everyone if @me.is_cook or not member.has_left {
           <MemberRow
             member={member}
+            everyone={@everyone}
             helpers={@helpers}
             may_manage={@me.is_cook and not member.is_me}
           />

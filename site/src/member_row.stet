@@ -8,11 +8,13 @@ import widgets/menus
 import ../../src/household { Member }
 import ../../src/people
 import ./layout { Field }
+import ./step_down_dialog { StepDown, StepDownDialog }
 
-pub view MemberRow(member: Member, helpers: List<Member>, may_manage: Bool) {
+pub view MemberRow(member: Member, everyone: List<Member>, helpers: List<Member>, may_manage: Bool) {
   live name = member.details.name
   live decision = calls.deciding_on(member.details)
   var is_editing = false
+  var step_down: StepDown? = none
 
   <li tabindex="-1">
     <Avatar name={@name}/>
@@ -27,7 +29,7 @@ pub view MemberRow(member: Member, helpers: List<Member>, may_manage: Bool) {
       <menus.Menu class="ghost icon" aria-label="Options for {@name}">
         view label() { <Icon name={icons.ellipsis}/> }
         <menus.MenuItem on.click={@is_editing = true}>"Edit details"</menus.MenuItem>
-        if may_manage and member.helper_id is none { <AccountItems member={member}/> }
+        if may_manage and member.helper_id is none { <AccountItems member={member} on.step_down={@step_down = value}/> }
         if may_manage and member.helper_id is not none {
           <HelperItems member={member} helpers={helpers}/>
           <menus.MenuItem on.click={await remove_dependant(member.id, @decision.seen)}>
@@ -38,6 +40,9 @@ pub view MemberRow(member: Member, helpers: List<Member>, may_manage: Bool) {
     }
     if @is_editing {
       <DetailsDialog member={member} on.close={@is_editing = false}/>
+    }
+    if @step_down is some(step) {
+      <StepDownDialog cook={member} step={step} everyone={everyone} on.close={@step_down = none}/>
     }
   </li>
 }
@@ -69,7 +74,7 @@ view HelperItems(member: Member, helpers: List<Member>) {
   }
 }
 
-view AccountItems(member: Member) {
+view AccountItems(member: Member, on.step_down: StepDown) {
   if member.account?.is_invited == true {
     <menus.MenuItem on.click={await Server.people.withdraw(member.id)}>
       "Withdraw the invitation"
@@ -78,18 +83,18 @@ view AccountItems(member: Member) {
     <menus.MenuItem on.click={await Server.people.set_disabled(member.id, false)}>
       "Welcome them back"
     </menus.MenuItem>
+  } else if member.is_cook {
+    <menus.MenuItem on.click={on.step_down(:become_family)}>"Stop them being a cook"</menus.MenuItem>
+    <menus.MenuItem on.click={on.step_down(:leave)}>"Mark them as having left"</menus.MenuItem>
   } else {
-    <menus.MenuItem on.click={await change_role(member)}>
-      if member.is_cook { "Stop them being a cook" } else { "Make them a cook too" }
-    </menus.MenuItem>
+    <menus.MenuItem on.click={await make_cook(member)}>"Make them a cook too"</menus.MenuItem>
     <menus.MenuItem on.click={await Server.people.set_disabled(member.id, true)}>
       "Mark them as having left"
     </menus.MenuItem>
   }
 }
 
-fn change_role(member: Member) {
-  if member.is_cook { return await Server.people.set_role(member.id, :family) }
+fn make_cook(member: Member) {
   detail = "They'll be able to do all that you can, including removing you."
   if await dialog.confirm("Make {member.details.name} a cook?", detail, accept: "Make a cook") {
     await Server.people.set_role(member.id, :cook)

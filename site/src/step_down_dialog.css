@@ -1,0 +1,1 @@
+.step-down { overflow-wrap: anywhere }
