@@ -5,13 +5,14 @@ import test_tabs { BrowserTab, css }
 import server/scenarios { TestClient, anonymous, becomes_true, checkpoint, kill, start, wait }
 import ./account { mailed_code, signed_in }
 import ./household { member_named, rename }
-import ./calendar { march }
+import ./calendar { march, tuesday }
 import ./kitchen { confirmed_lunch, confirming }
 import ./offers { offer_dishes, vote }
 import ./roles { Role }
 import ./main { play }
 import ./people { invited }
 import ./reset
+import ./ticks { tick }
 
 with scenarios
 
@@ -141,6 +142,26 @@ test "someone who hasn't accepted, or has left, can't be made a cook" {
     kabir_id = meera.send(Server.household.add_dependant("Kabir", member_named(ramu, "Ramu").id))
     expect meera.send(Server.people.set_role(kabir_id, :cook)) fails e
       and e.message == "Kabir has no account, so can't be a cook."
+  })
+}
+
+test "a cook who is welcomed back is family, until a cook makes them one again" {
+  play(() => {
+    Home { meera, ramu_id, rohan_id, .. } = Home()
+    _ = offer_dishes()
+    for has_left in [true, false] { meera.send(Server.people.set_disabled(ramu_id, has_left)) }
+    ramu = signed_in("Ramu")
+    tick(ramu, "Ramu", ["Poha"])
+    cooks_jobs = [
+      Server.offers.add_dish(tuesday, "Upma", 15),
+      confirming(ramu, ["Poha"]),
+      Server.people.invite("Vikram", "vikram@example.com"),
+      Server.people.set_disabled(rohan_id, true),
+    ]
+
+    for job in cooks_jobs { expect ramu.send(job) fails e and e.kind is :forbidden }
+    meera.send(Server.people.set_role(ramu_id, :cook))
+    for job in cooks_jobs { ramu.send(job) }
   })
 }
 

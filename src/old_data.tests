@@ -1,6 +1,6 @@
 // Earlier releases saved no senders, and left the cook's role with those who had left or hadn't
 // accepted. Today's rules refuse to save that, so a program with no rules stands in for them.
-import test_tabs
+import test_tabs { css }
 import server/members
 import server/password_reset
 import server/rules
@@ -115,5 +115,16 @@ test "the question names invitations with no known sender, and only cooks who ca
     tab.click("Stop them being a cook")
     expect question(tab)[1..]
       == ["Invitations that will end: isha and vikram", "Cooks who will remain: Cook"]
+  })
+}
+
+test "a cook who left under an earlier release isn't shown as one, and returns as family"
+    with test_tabs {
+  play_after_upgrade(upgraded => {
+    tab = upgraded.cook.open_tab("/household")
+    expect tab.texts(css(".members li:has(.badge.primary) b")) == ["Cook", "ramu", "vikram"]
+    tab.click("Options for gopal")
+    tab.click("Welcome them back")
+    expect not signed_in("gopal").send(Server.account.me()).is_cook
   })
 }
