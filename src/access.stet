@@ -93,7 +93,11 @@ pub fn account(db: State, accounts: Members, user: User, id: Str) -> Account? {
 
   if not is_cook(user) { return none }
   found = try accounts.get(id)
-  Account { email: found.name, is_invited: found.invited, invitee_ids: invitees_of(db, accounts, id) }
+  Account {
+    email: found.name,
+    is_invited: found.invited,
+    invitee_ids: invitees_of(db, accounts, id),
+  }
 }
 
 pub fn has_account(accounts: Members, id: Str) -> Bool { accounts.get(id) is not none }

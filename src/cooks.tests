@@ -169,9 +169,9 @@ test "a cook who is welcomed back is family, until a cook makes them one again" 
 
 pub fn question(tab: BrowserTab) -> List<Text> { tab.texts(css(".step-down h2, .step-down p")) }
 
-table Ousting | item: Str | title: Str | accept: Str {
-  removal | "Mark them as having left" | "Mark Ramu as having left?" | "Mark as having left"
-  demotion | "Stop them being a cook" | "Stop Ramu being a cook?" | "Make them family"
+table Ousting | item: Str                  | title: Str                  | accept: Str {
+  removal     | "Mark them as having left" | "Mark Ramu as having left?" | "Mark as having left"
+  demotion    | "Stop them being a cook"   | "Stop Ramu being a cook?"   | "Make them family"
 }
 
 test "the page asks before a cook goes, and names the invitations that will end" with test_tabs {
@@ -183,7 +183,8 @@ test "the page asks before a cook goes, and names the invitations that will end"
       expect meera.send(Server.household.everyone()) == before
       tab.click("Options for Ramu")
       tab.click(ousting.item)
-      expect question(tab) == [ousting.title, "Invitations that will end: Vikram", "Cooks who will remain: Meera"]
+      expect question(tab)
+        == [ousting.title, "Invitations that will end: Vikram", "Cooks who will remain: Meera"]
       tab.click(answer)
       expect question(tab).is_empty()
     }
@@ -223,7 +224,8 @@ test "someone who has accepted stays a cook when the cook who invited them goes"
     tab = meera.open_tab("/household")
     tab.click("Options for Ramu")
     tab.click("Mark them as having left")
-    expect question(tab)[1..] == ["No invitations will end.", "Cooks who will remain: Meera and Vikram"]
+    expect question(tab)[1..]
+      == ["No invitations will end.", "Cooks who will remain: Meera and Vikram"]
     tab.click("Mark as having left")
     expect member_named(meera, "Ramu").has_left
     expect signed_in("Vikram").send(Server.account.me()).is_cook
@@ -234,13 +236,18 @@ test "someone who has accepted stays a cook when the cook who invited them goes"
 
 // `cook` is the first cook's address.
 type Who = cook | ramu | vikram | anil
-type Act = invite | accept | withdraw | make_cook | make_family | mark_as_left
+type Act = invite | accept | withdraw | make_cook | make_family | mark_as_left | welcome_back
 
 // `by` chooses one of those who are cooks by then.
 data Step { by: u8, act: Act, whom: Who }
 
-// `sender` is none once they've accepted.
-data Standing { sender: Who? = none, is_cook: Bool = false, has_left: Bool = false }
+// `sender` is none once they've accepted. Being marked as having left ends a link for good.
+data Standing {
+  sender: Who? = none,
+  has_link: Bool = false,
+  is_cook: Bool = false,
+  has_left: Bool = false,
+}
 
 data Model { people: Map<Who, Standing> }
 
@@ -251,12 +258,13 @@ fn Model.accepts(edit self, cook: Who, act: Act, whom: Who) -> Bool {
   var standing = @people.get(whom) else Standing { sender: cook }
   (is_invited, is_here) = (standing.sender is not none, not standing.has_left)
   match act {
-    :invite if is_invited and is_here => standing.sender = cook
-    :accept if is_invited and is_here => standing.sender = none
+    :invite if is_invited and is_here => standing = Standing { sender: cook, has_link: true }
+    :accept if standing.has_link => standing = Standing {}
     :withdraw if is_invited => return @people.swap_remove(whom) is not none
     :make_cook if not is_invited and is_here => standing.is_cook = true
     :make_family => standing.is_cook = false
-    :mark_as_left => standing = Standing { ..standing, is_cook: false, has_left: true }
+    :mark_as_left => standing = Standing { sender: standing.sender, has_left: true }
+    :welcome_back => standing.has_left = false
     else => return false
   }
 
@@ -277,6 +285,7 @@ fn House.accepts(edit self, cook: TestClient, act: Act, whom: Who) -> Bool {
     :make_cook => Server.people.set_role(id, :cook)
     :make_family => Server.people.set_role(id, :family)
     :mark_as_left => Server.people.set_disabled(id, true)
+    :welcome_back => Server.people.set_disabled(id, false)
   }
 
   status = cook.post_call(call).status()
@@ -298,9 +307,7 @@ const opening: List<Step> = [
   Step { by: 0, act: :invite, whom: :anil },
 ]
 
-test "whatever the cooks do, just the invitations of those who are still cooks work" (
-  steps: [Step; 10],
-) {
+test "whatever the cooks do, roles and invitations follow the model" (steps: [Step; 10]) {
   set_time_limit(3m)
   play(() => {
     var model = Model { people: Map.of([Who.cook], who => (who, Standing { is_cook: true })) }
@@ -317,9 +324,8 @@ test "whatever the cooks do, just the invitations of those who are still cooks w
       for who in Who.all {
         (member, standing) =
           (listed.first_where(it => it.id == house.ids.get(who)), model.people.get(who))
-        expect member.map(
-          it => (it.account?.is_invited == true, it.has_left, it.is_cook and not it.has_left)
-        ) == standing.map(it => (it.sender is not none, it.has_left, it.is_cook))
+        expect member.map(it => (it.account?.is_invited == true, it.has_left, it.is_cook))
+          == standing.map(it => (it.sender is not none, it.has_left, it.is_cook))
       }
     }
   })

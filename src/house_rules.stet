@@ -28,6 +28,14 @@ pub fn new_cooks_are_here(tx: Tx) -> Bool {
     .all(given => not is_cook(given.role) or access.can_sign_in(tx.members, given.id))
 }
 
+// Coming back counts too, since earlier releases left a cook's role with someone who had left.
+pub fn leavers_are_family(before: State, after: State, tx: Tx) -> Bool {
+  after.people.all_changes(before.people, (id, old_person, new_person) => {
+    (old_person?.has_left == true) == (new_person?.has_left == true)
+      or not access.has_cooks_role(tx.members, id)
+  })
+}
+
 // This looks at everyone, since a change can end a cook's role without touching any row.
 pub fn senders_are_cooks(after: State, tx: Tx) -> Bool {
   for row in after.people.all() {

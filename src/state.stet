@@ -164,6 +164,10 @@ pub State is saved_state.Stored {
       house_rules.new_cooks_are_here(tx),
     )
     tx.guard_rule(
+      "whoever leaves or comes back does so as family",
+      house_rules.leavers_are_family(before, after, tx),
+    )
+    tx.guard_rule(
       "an invitation lasts only while its sender is a cook",
       house_rules.senders_are_cooks(after, tx),
     )

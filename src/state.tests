@@ -124,6 +124,17 @@ test "only someone who has accepted, and hasn't left, is made a cook" {
   expect (tx.broken_rule is none) == (role == :family or (has_accepted and not has_left))
 }
 
+test "whoever leaves or comes back does so as family" {
+  var tx = cooks_change(), before = sample_state(), after = sample_state()
+  (had_left, has_left, role) = (each(true, false), each(true, false), each(Role.family, Role.cook))
+  ramu = add_account(edit tx, "ramu")
+  give_role(edit tx, ramu, role)
+  before.people.put(ramu, Person { name: "Ramu", has_left: had_left })
+  after.people.put(ramu, Person { name: "Ramu", has_left })
+  saved_state.run_rules(before, after, edit tx)
+  expect (tx.broken_rule is none) == (role == :family or had_left == has_left)
+}
+
 test "an invitation lasts only while its sender is a cook" {
   var tx = cooks_change(), db = sample_state()
   (has_accepted, has_role, has_left) = (each(true, false), each(true, false), each(true, false))

@@ -10,7 +10,12 @@ import ../../src/people
 import ./layout { Field }
 import ./step_down_dialog { StepDown, StepDownDialog }
 
-pub view MemberRow(member: Member, everyone: List<Member>, helpers: List<Member>, may_manage: Bool) {
+pub view MemberRow(
+  member: Member,
+  everyone: List<Member>,
+  helpers: List<Member>,
+  may_manage: Bool,
+) {
   live name = member.details.name
   live decision = calls.deciding_on(member.details)
   var is_editing = false
@@ -29,7 +34,9 @@ pub view MemberRow(member: Member, everyone: List<Member>, helpers: List<Member>
       <menus.Menu class="ghost icon" aria-label="Options for {@name}">
         view label() { <Icon name={icons.ellipsis}/> }
         <menus.MenuItem on.click={@is_editing = true}>"Edit details"</menus.MenuItem>
-        if may_manage and member.helper_id is none { <AccountItems member={member} on.step_down={@step_down = value}/> }
+        if may_manage and member.helper_id is none {
+          <AccountItems member={member} on.step_down={@step_down = value}/>
+        }
         if may_manage and member.helper_id is not none {
           <HelperItems member={member} helpers={helpers}/>
           <menus.MenuItem on.click={await remove_dependant(member.id, @decision.seen)}>
@@ -84,7 +91,9 @@ view AccountItems(member: Member, on.step_down: StepDown) {
       "Welcome them back"
     </menus.MenuItem>
   } else if member.is_cook {
-    <menus.MenuItem on.click={on.step_down(:become_family)}>"Stop them being a cook"</menus.MenuItem>
+    <menus.MenuItem on.click={on.step_down(:become_family)}>
+      "Stop them being a cook"
+    </menus.MenuItem>
     <menus.MenuItem on.click={on.step_down(:leave)}>"Mark them as having left"</menus.MenuItem>
   } else {
     <menus.MenuItem on.click={await make_cook(member)}>"Make them a cook too"</menus.MenuItem>
