@@ -1,8 +1,7 @@
 # Notes
 
 ## Open questions
-The brief is silent on these. Each says what the app does today.
-- **Is a cook who was removed still a cook when they're welcomed back?** Yes, and the page can only demote them after that, by when they could remove whoever welcomed them. They could come back as family instead.
+- **What about the invitations of a cook who went before senders were saved?** Nothing shows which were theirs, so like any with no known sender, they work until a cook next stops being one, or their week is up. An invitee who had already been made a cook would get in as one. After upgrading, look at who is marked "Invited" in Household, and withdraw any that you don't expect. They could all be withdrawn at the upgrade instead, though the honest ones would then have to be sent again.
 
 ## Rules that must always hold
 One server holds one household.
@@ -15,6 +14,7 @@ Who may see and do what:
 - Only the cook adds people, removes them, changes their roles and sees their email addresses.
 - Only someone who has accepted their invitation, and hasn't left, can be made a cook.
 - Nobody can accept an invitation whose sender has since stopped being a cook. When a cook leaves or is made family, each of their invitations that hasn't been accepted is withdrawn at once. Those who have accepted stay, with their roles.
+- Someone who stops being a cook is never one again until a cook makes them one. So whoever is welcomed back returns as family, however long ago they left, and someone who has left isn't shown as a cook.
 - Nobody ticks for someone who has an account, not even the cook. Someone without one, such as a small child, has a helper, and only that helper or the cook ticks for them.
 - A note about someone's tin is written only by those who may tick for them, and read only by those and the cook. A confirmed tin's note always reaches the cook.
 - A new cook reads the earlier notes, and a new helper that person's. A past day's notes stay, and nobody can erase them.

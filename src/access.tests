@@ -87,10 +87,20 @@ const only_for_the_household = """
 
 // This is called for each of two users, on one server.
 fn set_up_users(name: Str) -> Customer {
-  ((member, _), (signed_out, _), cook) = (invited(name), invited("old-{name}"), signed_in("cook"))
+  ((member, member_id), (signed_out, _), cook) =
+    (invited(name), invited("old-{name}"), signed_in("cook"))
   expect signed_out.post("/_calls/sign_out", "").status() == 204
   (leaver, leaver_id) = invited("left-{name}")
+  cook.send(Server.people.set_role(leaver_id, :cook))
   cook.send(Server.people.set_disabled(leaver_id, true))
+
+  // The test can't be relied on to get ticks, notes or a withdrawal to work by itself.
+  date = if name == access_test.names[0] { march(3) } else { march(4) }
+  _ = offer_dishes(date)
+  tick(member, name, ["Poha"], date)
+  member.send(Server.ticks.set_wants_tiffin(member_id, date, true))
+  _ = member.send(Server.notes.write(date, member_id, Edit.of("", "Less chilli")))
+  cook.send(Server.people.invite("new-{name}", "new-{name}@example.com"))
   Customer {
     people: [copy member],
     staff: [cook],

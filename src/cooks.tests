@@ -165,6 +165,29 @@ test "a cook who is welcomed back is family, until a cook makes them one again" 
   })
 }
 
+test "a late welcome back doesn't demote someone who is a cook by then" {
+  play(() => {
+    Home { meera, ramu, ramu_id, .. } = Home()
+    code = invite(ramu, "Vikram")
+    meera.send(Server.people.set_disabled(ramu_id, false))
+    expect ramu.send(Server.account.me()).is_cook and link_works(code)
+  })
+}
+
+test "a restart doesn't give the role back to the cook whom ADMIN_EMAIL names" {
+  play(() => {
+    ramu = Home().ramu
+    meera_id = member_named(ramu, "Meera").id
+    ramu.send(
+      each(Server.people.set_disabled(meera_id, true), Server.people.set_role(meera_id, :family))
+    )
+    restart()
+    ramu.send(Server.people.set_disabled(meera_id, false))
+    cooks = ramu.send(Server.household.everyone()).filter(member => member.is_cook)
+    expect cooks.map(cook => "{cook.details.name}") == ["Ramu"]
+  })
+}
+
 // ## Through the page
 
 pub fn question(tab: BrowserTab) -> List<Text> { tab.texts(css(".step-down h2, .step-down p")) }

@@ -33,7 +33,7 @@ export query everyone(user: User) -> List<Member> {
       details: details_of(person),
       helper_id: person.helper_id,
       has_left: person.has_left,
-      is_cook: access.has_cooks_role(accounts, id),
+      is_cook: access.has_cooks_role(accounts, id) and not person.has_left,
       is_me: id == user.id,
       may_edit: access.may_edit(user, id, person),
       account: access.account(db, accounts, user, id),

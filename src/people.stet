@@ -53,21 +53,20 @@ export mutation withdraw(staff: Staff, edit db: State, edit tx: Tx, id: Text) {
   db.people.remove(id)
 }
 
-// Call this while they're still a cook. If the change is then refused, none of it is saved.
-fn withdraw_sent_by(staff: Staff, edit db: State, edit tx: Tx, cook_id: Str) {
-  for id in access.invitees_of(db, tx.members, cook_id) { withdraw(staff, edit db, edit tx, id) }
-}
-
+// A cook's invitations go with their role. If the change is then refused, none of it is saved.
 export mutation set_role(staff: Staff, edit db: State, edit tx: Tx, id: Text, role: Role) {
   match role {
     :cook => access.check_can_be_cook(db, tx.members, id)
-    :family => withdraw_sent_by(staff, edit db, edit tx, id)
+    :family => for invitee in access.invitees_of(db, tx.members, id) {
+      withdraw(staff, edit db, edit tx, invitee)
+    }
   }
 
   members.set_role(edit tx, id, role.rank(), access.over_accounts(staff), database)
 }
 
-// For someone who has left. They're signed out and can't sign in, and their rows stay.
+// For someone who has left. They're signed out and can't sign in, and their rows stay. Whoever
+// leaves or comes back does so as family.
 export mutation set_disabled(
   staff: Staff,
   edit db: State,
@@ -75,8 +74,12 @@ export mutation set_disabled(
   id: Text,
   is_disabled: Bool,
 ) {
+  // Someone who left under an earlier release may still have a cook's role.
+  if is_disabled or db.people.get(id)?.has_left == true {
+    set_role(staff, edit db, edit tx, id, :family)
+  }
+
   if is_disabled {
-    withdraw_sent_by(staff, edit db, edit tx, id)
     members.disable(edit tx, id, access.over_accounts(staff), database)
   } else {
     members.enable(edit tx, id, access.over_accounts(staff), database)

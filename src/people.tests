@@ -9,6 +9,7 @@ import ./offers { offer_dishes, vote }
 import ./people
 import ./reset
 import ./days
+import ./ticks { tick }
 
 // Returns someone whom the cook has invited, and their account's id.
 pub fn invited(name: Str) -> (TestClient, Text) {
@@ -70,13 +71,17 @@ test "inviting someone again keeps their habit" with scenarios {
   })
 }
 
-test "someone who is welcomed back is a cook and a helper again" with scenarios {
+test "a cook who is welcomed back keeps their name, habit, ticks and those they help"
+    with scenarios {
   play(() => {
-    (cook, (_, ann_id)) = (signed_in("cook"), invited("Ann"))
+    (cook, (ann, ann_id)) = (offer_dishes(), invited("Ann"))
     _ = cook.send(Server.household.add_dependant("Kabir", ann_id))
+    rename(ann, "Ann", "Annie", takes_tiffin: false)
+    tick(ann, "Annie", ["Poha"])
+    (as_family, eaters) = (cook.send(Server.household.everyone()), vote(cook).eaters)
     cook.send(Server.people.set_role(ann_id, :cook))
     for has_left in [true, false] { cook.send(Server.people.set_disabled(ann_id, has_left)) }
-    expect member_named(cook, "Ann").is_cook and member_named(cook, "Kabir").helper_id == ann_id
+    expect cook.send(Server.household.everyone()) == as_family and vote(cook).eaters == eaters
   })
 }
 
@@ -172,7 +177,6 @@ test "when two cooks oust each other at once, one of them is left" (_order: sim.
     )
     expect has_won[0] != has_won[1]
     winner = if has_won[0] { first } else { ann }
-    expect winner.send(Server.household.everyone())
-      .all(member => member.is_cook == member.is_me or member.has_left)
+    expect winner.send(Server.household.everyone()).all(member => member.is_cook == member.is_me)
   })
 }

@@ -13,10 +13,7 @@ pub view StepDownDialog(cook: Member, step: StepDown, everyone: List<Member>, on
   live invitee_ids = cook.account?.invitee_ids else []
   live invitees = everyone.filter(member => @invitee_ids.has(member.id))
   live other_cooks = everyone.filter(member => {
-    member.is_cook
-      and member.id != cook.id
-      and not member.has_left
-      and member.account?.is_invited == false
+    member.is_cook and member.id != cook.id and member.account?.is_invited == false
   })
 
   live question: Text = match step {
