@@ -1,6 +1,7 @@
 import test_tabs { css }
 import server/scenarios
 import ./calendar { tuesday }
+import ./kitchen { confirming }
 import ./main { play }
 import ./ticks { family_that_ticked }
 
@@ -20,6 +21,14 @@ test "every menu that fits is compared, with the best first" {
       "Thepla: 1 in 25, not Isha, Kabir, Rohan",
       "Pulao: 1 in 30, not Dadi, Isha, Kabir",
     ]
+  })
+}
+
+test "a confirmed day has no comparison" {
+  play(() => {
+    cook = family_that_ticked().cook
+    cook.send(confirming(cook, ["Poha"]))
+    expect cook.send(Server.comparison.for_day(tuesday)).is_empty()
   })
 }
 

@@ -1,6 +1,8 @@
 import test_tabs { css }
 import server/scenarios { becomes_true, wait }
 import ./calendar { march, tuesday }
+import ./comparison
+import ./household { member_named }
 import ./main { play }
 import ./offers { offer_dishes }
 import ./people { invited }
@@ -66,6 +68,19 @@ test "when no menu can be suggested, the page says why" with test_tabs {
     tick(cook, "Cook", ["Biryani"])
     expect becomes_true(3s, () => tab.is_visible("None of the ticked dishes fits in 45 min."))
     expect tab.is_visible("90 min, too long to fit")
+  })
+}
+
+test "a day that passed unconfirmed has no eaters or menus, before or after someone joins" {
+  play(() => {
+    cook = family_that_ticked().cook
+    wait(34h)
+    before =
+      (cook.send(Server.days.day(tuesday)).stage, cook.send(Server.comparison.for_day(tuesday)))
+    _ = cook.send(Server.household.add_dependant("Tara", member_named(cook, "Rohan").id))
+    after =
+      (cook.send(Server.days.day(tuesday)).stage, cook.send(Server.comparison.for_day(tuesday)))
+    for (stage, menus) in [before, after] { expect stage is :unplanned and menus.is_empty() }
   })
 }
 
