@@ -1,7 +1,7 @@
-// Every menu that fits a day's minutes, side by side.
+// Every menu that fits an open day's minutes, side by side.
 import fields
 import time { Date }
-import server/backend { User }
+import server/backend { Now, User }
 import ./menus { Choice }
 import ./state { State }
 
@@ -15,7 +15,10 @@ pub data ComparedMenu {
 
 pub ComparedMenu is fields.Fields
 
-export query for_day(_user: User, db: State, date: Date) -> List<ComparedMenu> {
+export query for_day(_user: User, db: State, now: Now, date: Date) -> List<ComparedMenu> {
+  // The rows come from the household as it is now, so they'd be wrong for any other day.
+  claim if not db.is_voting(date, now) { succeeds and result.is_empty() }
+
   offer = db.offers.get(date) else return []
   eaters = db.eaters(date, offer)
   menus.best_first(offer.dishes, offer.minutes, eaters)

@@ -64,8 +64,15 @@ pub data Day {
 
 // With no date, this gives the day that the household is thinking about now.
 export query day(user: User, db: State, now: Now, date: Date?) -> Day {
-  claim succeeds and is_stage_of(result.stage, db, result.date)
+  claim succeeds and is_stage_of(result.stage, db, result.date, now)
   claim if date is some(asked) { succeeds and result.date == asked }
+
+  // A day that passed without a lunch never shows a menu.
+  claim if succeeds
+      and calendar.has_passed(result.date, now)
+      and db.lunches.row(result.date) is none {
+    result.stage is :unplanned
+  }
 
   // The cook gets the note of everyone who is in the household, or has a tin on that day.
   claim if succeeds and access.is_cook(user) {
@@ -84,7 +91,7 @@ export query day(user: User, db: State, now: Now, date: Date?) -> Day {
   Day {
     date: shown,
     today: calendar.today(now),
-    stage: stage_of(db, shown),
+    stage: stage_of(db, shown, now),
     voices: voices_of(db, user),
     notes: notes.readable_by(user, db, shown),
     may_cook: access.is_cook(user) and is_in_reach,
@@ -103,21 +110,22 @@ fn voices_of(db: State, user: User) -> List<Voice> {
     .sorted_by(voice => not voice.is_me)
 }
 
-fn stage_of(db: State, date: Date) -> Stage {
-  claim is_stage_of(result, db, date)
+fn stage_of(db: State, date: Date, now: Moment) -> Stage {
+  claim is_stage_of(result, db, date, now)
 
   if db.lunches.get(date) is some(confirmed) { return :confirmed(Packing(db, date, confirmed)) }
   offer = db.offers.get(date) else return :unplanned
   :voting(Vote(offer, db.eaters(date, offer)))
 }
 
-// Once a day is confirmed it shows the saved lunch, whatever the other tables say by then.
-spec fn is_stage_of(stage: Stage, db: State, date: Date) -> Bool {
+// Once a day is confirmed it shows the saved lunch, whatever the other tables say by then. Only an
+// open day is worked out from the household as it is now.
+spec fn is_stage_of(stage: Stage, db: State, date: Date, now: Moment) -> Bool {
   match (db.lunches.row(date), db.offers.row(date)) {
     (some(saved), _) => stage is :confirmed(packing) and packing.lunch == saved
-    (none, some(offer)) =>
+    (none, some(offer)) if db.is_voting(date, now) =>
       stage is :voting(vote) and vote.is_outcome_of(offer, db.eaters(date, offer))
-    (none, none) => stage is :unplanned
+    (none, _) => stage is :unplanned
   }
 }
 

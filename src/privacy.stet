@@ -53,7 +53,7 @@ fn reply_to(asked: Query, user: User, db: State, now: Now) -> Reply {
     :me => :me(account.me(user, db))
     :day(date) => :day(days.day(user, db, now, date))
     :week => :week(days.week(user, db, now))
-    :comparison(date) => :comparison(comparison.for_day(user, db, date))
+    :comparison(date) => :comparison(comparison.for_day(user, db, now, date))
     :favourites(date) => :favourites(favourites.for_day(user, db, date))
     :history => :history(history.past_month(user, db, now))
   }
