@@ -29,7 +29,7 @@ Menus:
 - Everyone who wants a tiffin gets a tin, which holds just the menu's dishes that they ticked. So an uncovered person's tin stays empty, for now.
 - Nobody misses lunch unnoticed. When the cook reviews the tins before confirming, a line "No tin:" names everyone in the household who'll get none that day, in the order of their names. It leaves out those who have left, and isn't shown if it would name nobody.
 - A confirmation can't be taken back. A confirmed menu and its tins never change, and nor do that day's dishes, minutes or ticks.
-- Nothing about a day changes once it has passed.
+- Nothing about a day changes once it has passed. A day that passed unconfirmed never shows a menu: the server gives no eaters, suggestion, hint or comparison for it. A confirmed day has no comparison either.
 
 ## Other rules that you'd notice
 - Days follow Mumbai's clock, wherever the server or the phone is. The cook can plan today and the six days after it.

@@ -2,6 +2,7 @@
 import fields
 import time { Date }
 import server/backend { Now, User }
+import ./calendar
 import ./menus { Choice }
 import ./state { State }
 
@@ -19,6 +20,7 @@ export query for_day(_user: User, db: State, now: Now, date: Date) -> List<Compa
   // The rows come from the household as it is now, so they'd be wrong for any other day.
   claim if not db.is_voting(date, now) { succeeds and result.is_empty() }
 
+  if db.lunches.has(date) or calendar.has_passed(date, now) { return [] }
   offer = db.offers.get(date) else return []
   eaters = db.eaters(date, offer)
   menus.best_first(offer.dishes, offer.minutes, eaters)

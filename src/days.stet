@@ -48,6 +48,7 @@ fn Packing.new(db: State, date: Date, confirmed: Lunch) -> Packing {
   Packing { lunch: confirmed, packed_ids: ids.filter(id => db.packed.get((date, id)) == true) }
 }
 
+// A day that passed unconfirmed is `unplanned`, whatever was offered.
 pub type Stage = unplanned | voting(Vote) | confirmed(Packing)
 
 // Someone whom the user may answer for.
@@ -114,6 +115,7 @@ fn stage_of(db: State, date: Date, now: Moment) -> Stage {
   claim is_stage_of(result, db, date, now)
 
   if db.lunches.get(date) is some(confirmed) { return :confirmed(Packing(db, date, confirmed)) }
+  if calendar.has_passed(date, now) { return :unplanned }
   offer = db.offers.get(date) else return :unplanned
   :voting(Vote(offer, db.eaters(date, offer)))
 }

@@ -51,9 +51,9 @@ test "a menu needs one to three dishes that fit, on a day that hasn't passed" {
     cook.send(Server.offers.remove_dish(tuesday, Seen.of(dish_named(cook, "Poha"))))
     expect cook.send(with_poha) fails e
       and e.message == "One of those dishes is no longer on offer."
+    too_late = confirming(cook, ["Pulao"])
     wait(34h)
-    expect cook.send(confirming(cook, ["Pulao"])) fails e
-      and e.message == "That day has already passed."
+    expect cook.send(too_late) fails e and e.message == "That day has already passed."
   })
 }
 

@@ -30,10 +30,7 @@ view DayPage(day: Day, week: List<WeekDay>) {
     <WeekStrip week={week} shown={day.date}/>
   </header>
   match day.stage {
-    :voting(vote) if day.date >= day.today and not vote.dishes.is_empty() => <Voting
-      day={day}
-      vote={vote}
-    />
+    :voting(vote) if not vote.dishes.is_empty() => <Voting day={day} vote={vote}/>
     :confirmed(packing) => <Confirmed
       day={day}
       confirmed={packing.lunch}
