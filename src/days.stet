@@ -13,17 +13,18 @@ pub data Vote {
   minutes: Minutes,
   dishes: List<Dish>,
   eaters: List<Eater>,
+  without_tin: List<Text>,  // These are names.
   suggestion: Choice,  // This has no dishes until someone can be covered.
   with_more_time: Choice?,
 }
 
-fn Vote.new(offer: Offer, eaters: List<Eater>) -> Vote {
-  claim result.is_outcome_of(offer, eaters)
+fn Vote.new(offer: Offer, eaters: List<Eater>, without_tin: List<Text>) -> Vote {
+  claim result.is_outcome_of(offer, eaters) and result.without_tin == without_tin
 
   Offer { minutes, dishes } = offer
   suggestion = Choice(menus.suggest(dishes, minutes, eaters) else [], eaters)
   slower = menus.quickest_that_covers_more(dishes, eaters, suggestion.covered)
-  Vote { minutes, dishes, eaters, suggestion, with_more_time: slower.map(it => Choice(it, eaters)) }
+  Vote { minutes, dishes, eaters, without_tin, suggestion, with_more_time: slower.map(it => Choice(it, eaters)) }
 }
 
 // The vote shows this offer and these ticks, and its suggestion and its hint are right for them.
@@ -117,7 +118,7 @@ fn stage_of(db: State, date: Date, now: Moment) -> Stage {
   if db.lunches.get(date) is some(confirmed) { return :confirmed(Packing(db, date, confirmed)) }
   if calendar.has_passed(date, now) { return :unplanned }
   offer = db.offers.get(date) else return :unplanned
-  :voting(Vote(offer, db.eaters(date, offer)))
+  :voting(Vote(offer, db.eaters(date, offer), db.names_without_tin(date)))
 }
 
 // Once a day is confirmed it shows the saved lunch, whatever the other tables say by then. Only an
@@ -126,7 +127,7 @@ spec fn is_stage_of(stage: Stage, db: State, date: Date, now: Moment) -> Bool {
   match (db.lunches.row(date), db.offers.row(date)) {
     (some(saved), _) => stage is :confirmed(packing) and packing.lunch == saved
     (none, some(offer)) if db.is_voting(date, now) =>
-      stage is :voting(vote) and vote.is_outcome_of(offer, db.eaters(date, offer))
+      stage is :voting(vote) and vote.is_outcome_of(offer, db.eaters(date, offer)) and vote.without_tin == db.names_without_tin(date)
     (none, _) => stage is :unplanned
   }
 }

@@ -6,8 +6,8 @@ import server/scenarios { TestClient, anonymous, becomes_true, kill, start, wait
 import ./calendar { tuesday }
 import ./household { member_named, rename }
 import ./main { play }
-import ./offers { dish_named, expect_changes_refused, vote }
-import ./people
+import ./offers { dish_named, expect_changes_refused, offer_dishes, vote }
+import ./people { invited }
 import ./ticks { Family, box_for, family, family_that_ticked, tick }
 
 with scenarios
@@ -160,6 +160,44 @@ test "the cook reviews the tins and confirms, and everyone sees what goes in eac
       == ["Rohan Poha Sandwich", "Cook Poha", "Dadi", "Isha Poha Sandwich", "Kabir Sandwich"]
     expect rohan.is_visible("Not covered: Dadi ticked nothing on this menu.")
     expect rohan.is_visible("Tuesday, 2 March: menu confirmed")
+  })
+}
+
+test "the cook's review names everyone who will get no tin" with test_tabs {
+  play(() => {
+    (meera, (rohan, _), (isha, isha_id), (ramu, ramu_id)) =
+      (offer_dishes(), invited("Rohan"), invited("Isha"), invited("Ramu"))
+    meera.send(Server.people.set_role(ramu_id, :cook))
+    rename(meera, "Cook", "Meera", takes_tiffin: false)
+    tick(ramu, "Ramu", ["Poha"])
+    isha.send(Server.ticks.set_wants_tiffin(isha_id, tuesday, false))
+    rename(meera, "Rohan", "Rohan", takes_tiffin: false)
+    tab = meera.open_tab("/")
+    tab.click("Review and confirm")
+    expect tab.texts(css(".preview b")) == ["Ramu"]
+    expect tab.texts(css(".no-tin")) == ["No tin: Isha, Meera and Rohan"]
+    tick(rohan, "Rohan", ["Thepla"])
+    expect becomes_true(3s, () => tab.texts(css(".no-tin")) == ["No tin: Isha and Meera"])
+  })
+}
+
+test "the No tin line has children too, but nobody who has left, and goes if it's empty"
+    with test_tabs {
+  play(() => {
+    Family { cook, rohan, isha } = family_that_ticked()
+    rename(cook, "Kabir", "bunty")
+    rohan.send(Server.ticks.set_wants_tiffin(member_named(cook, "bunty").id, tuesday, false))
+    isha.send(Server.ticks.set_wants_tiffin(member_named(cook, "Isha").id, tuesday, false))
+    for name in ["Isha", "Rohan"] {
+      cook.send(Server.people.set_disabled(member_named(cook, name).id, true))
+    }
+
+    tab = cook.open_tab("/")
+    tab.click("Review and confirm")
+    expect tab.texts(css(".no-tin")) == ["No tin: bunty and Cook"]
+    for name in ["bunty", "Cook"] { tick(cook, name, ["Thepla"]) }
+    expect becomes_true(3s, () => tab.count(css(".preview li")) == 3)
+    expect not tab.has_text(css("dialog"), "No tin")
   })
 }
 

@@ -102,6 +102,26 @@ pub fn State.eaters(self, date: Date, offer: Offer) -> List<Eater> {
   })
 }
 
+// The names of everyone else who hasn't left, in order.
+pub fn State.names_without_tin(self, date: Date) -> List<Text> {
+  // Just those who are in the household, and aren't among the eaters, are named.
+  claim every id: Text {
+    if @people.row(id) is some(person) and not person.has_left and not @wants_tiffin(date, id) {
+      result.has(person.name)
+    }
+  }
+
+  claim every name in result {
+    any id: Text {
+      @people.row(id) is some(person) and person.name == name and not person.has_left and not @wants_tiffin(date, id)
+    }
+  }
+
+  @people_by_name()
+    .filter(((id, person)) => not person.has_left and not @ballot(date, id, person).wants_tiffin)
+    .map(((_, person)) => Text(person.name))
+}
+
 // The claims read the tables for themselves, so that they'd catch a slip in the code above.
 pub spec fn State.wants_tiffin(self, date: Date, id: Str) -> Bool {
   person = @people.row(id) else return false

@@ -29,6 +29,9 @@ pub view ConfirmMenuDialog(day: Day, vote: Vote, dish_ids: List<Text>, on.close)
           </li>
         }
       </ul>
+      if not vote.without_tin.is_empty() {
+        <p class="no-tin"><b>"No tin:"</b>" {words.list(vote.without_tin)}"</p>
+      }
       <NoteList notes={day.notes}/>
       if not @best.dishes.is_empty() and @best.dishes != @preview.menu {
         <p class="alert warning">
