@@ -70,7 +70,7 @@ pub fn dependant_to_change(db: State, user: User, id: Str) -> Person {
   person
 }
 
-fn find_person(db: State, id: Str) -> Person {
+pub fn find_person(db: State, id: Str) -> Person {
   db.people.get(id) else fail calls.not_found("That person is no longer in the household.")
 }
 

@@ -14,7 +14,7 @@ pub data Vote {
   dishes: List<Dish>,
   eaters: List<Eater>,
   without_tin: List<Text>,  // These are names.
-  suggestion: Choice,  // This has no dishes until someone can be covered.
+  suggestion: Choice,       // This has no dishes until someone can be covered.
   with_more_time: Choice?,
 }
 
@@ -24,7 +24,14 @@ fn Vote.new(offer: Offer, eaters: List<Eater>, without_tin: List<Text>) -> Vote 
   Offer { minutes, dishes } = offer
   suggestion = Choice(menus.suggest(dishes, minutes, eaters) else [], eaters)
   slower = menus.quickest_that_covers_more(dishes, eaters, suggestion.covered)
-  Vote { minutes, dishes, eaters, without_tin, suggestion, with_more_time: slower.map(it => Choice(it, eaters)) }
+  Vote {
+    minutes,
+    dishes,
+    eaters,
+    without_tin,
+    suggestion,
+    with_more_time: slower.map(it => Choice(it, eaters)),
+  }
 }
 
 // The vote shows this offer and these ticks, and its suggestion and its hint are right for them.
@@ -126,8 +133,9 @@ fn stage_of(db: State, date: Date, now: Moment) -> Stage {
 spec fn is_stage_of(stage: Stage, db: State, date: Date, now: Moment) -> Bool {
   match (db.lunches.row(date), db.offers.row(date)) {
     (some(saved), _) => stage is :confirmed(packing) and packing.lunch == saved
-    (none, some(offer)) if db.is_voting(date, now) =>
-      stage is :voting(vote) and vote.is_outcome_of(offer, db.eaters(date, offer)) and vote.without_tin == db.names_without_tin(date)
+    (none, some(offer)) if db.is_voting(date, now) => stage is :voting(vote)
+      and vote.is_outcome_of(offer, db.eaters(date, offer))
+      and vote.without_tin == db.names_without_tin(date)
     (none, _) => stage is :unplanned
   }
 }

@@ -74,17 +74,15 @@ export mutation set_disabled(
   id: Text,
   is_disabled: Bool,
 ) {
-  // Someone who left under an earlier release may still have a cook's role.
-  if is_disabled or db.people.get(id)?.has_left == true {
-    set_role(staff, edit db, edit tx, id, :family)
-  }
+  person = access.find_person(db, id)
 
+  // Someone who left under an earlier release may still have a cook's role.
+  if is_disabled or person.has_left { set_role(staff, edit db, edit tx, id, :family) }
   if is_disabled {
     members.disable(edit tx, id, access.over_accounts(staff), database)
   } else {
     members.enable(edit tx, id, access.over_accounts(staff), database)
   }
 
-  person = db.people.get(id) else panic("every account has a person")
   db.people.put(id, Person { ..person, has_left: is_disabled })
 }

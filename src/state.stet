@@ -113,7 +113,10 @@ pub fn State.names_without_tin(self, date: Date) -> List<Text> {
 
   claim every name in result {
     any id: Text {
-      @people.row(id) is some(person) and person.name == name and not person.has_left and not @wants_tiffin(date, id)
+      @people.row(id) is some(person)
+        and person.name == name
+        and not person.has_left
+        and not @wants_tiffin(date, id)
     }
   }
 
