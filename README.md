@@ -11,17 +11,18 @@ It's written in Stet, and its tests and `stet run --watch` need Node 22.15 or la
 
 Those two settings add the cook. Sign in with them at http://127.0.0.1:8081, and invite the family from Household. With no mail settings, each invitation's link is printed in the terminal. Once someone has accepted, a cook can make them a cook too, and either can then demote or remove the other.
 
-When someone stops being a cook, their invitations that haven't been accepted are withdrawn. An invitation belongs to whoever sent its latest link. One that an earlier release saved has no known sender, and is withdrawn when any cook stops being one.
+When someone stops being a cook, their invitations that haven't been accepted are withdrawn. An invitation belongs to whoever sent its latest link. One that an earlier release saved has no known sender, and is withdrawn when any cook stops being one. Whoever is welcomed back returns as family.
 
 To check a change, run `stet prove --thorough` and `stet test --thorough --scripts`. If a saved type changes, run `stet accept`.
 
 ## What's proved, and what's only tested
 **Proved of what the server replies about a day,** whatever is saved:
-- It lists everyone who wants a tiffin, once, with just their own ticks of the dishes on offer.
+- An open day lists everyone who wants a tiffin, once, with just their own ticks of the dishes on offer. Its names for the "No tin:" line are just those of the others who haven't left. Their order is only tested.
 - The suggested menu is one to three of that day's dishes, and fits its minutes. No menu that fits covers more people, or as many in less time, or ties on both with fewer dishes. There's a suggestion whenever a menu that fits would cover someone.
 - The suggestion's minutes and its count of people are right, and just those who ticked none of its dishes are named as uncovered.
 - There's a hint whenever more time would cover more people, and it has the quickest menu that would.
 - A confirmed day gives the lunch that was saved. The function with which the page names its uncovered people gives just the owners of empty tins.
+- A day that passed unconfirmed gives no eaters, suggestion or hint. Neither it nor a confirmed day has a comparison.
 
 It's also proved that the list behind the comparison has just the menus that fit, with none after a worse one. Making the table's rows from it is only tested, and so is the last tie-break, for the dishes that were offered first.
 
@@ -44,11 +45,12 @@ That the other changes are accepted and saved as asked is only tested. For notes
 - The cook's reply about a day has the note of everyone who is in the household or has a tin that day, even if they've since left or been removed.
 - The one function that can open a saved note gives it only to that person, their helper or the cook. For anyone else, adding, changing or removing it makes no difference to the replies of the six queries in src/privacy.stet, or to the reply when they write a note. The other routes are only tested for that, and nothing checks how long a reply takes.
 
-**Checked as each change is saved,** but not proved: a day offers at most eight dishes; an offered dish's id keeps standing for that dish, and a new dish inherits no ticks; only a cook gives a role; and a person is added without a helper just if they have an account, and isn't removed while they have one.
+**Checked as each change is saved,** but not proved: a day offers at most eight dishes; an offered dish's id keeps standing for that dish, and a new dish inherits no ticks; only a cook gives a role; only someone who has accepted and hasn't left is made a cook; whoever leaves or comes back does so as family; no invitation stays open once its known sender has stopped being a cook; and a person is added without a helper just if they have an account, and isn't removed while they have one.
 
 **The rest is only tested.** That includes:
 - Keeping visitors out. The compiler lets only src/account.stet, src/reset.stet and src/main.stet open a query or a mutation to them, but nothing is proved about what those send. A test tries every route, even a new one, as someone who has signed out or left. Another compares all that a visitor is sent by two servers whose people and lunches differ.
-- Signing in, invitations, which day is shown first, the favourites, the history, and all that the page shows.
+- Which invitations are withdrawn and which stay, that each is saved with its sender, and that a withdrawn link lets nobody in. Drawn sequences of what cooks do are compared with a model, and src/old_data.tests tries what an earlier release saved, such as invitations with no known sender.
+- Signing in, which day is shown first, the favourites, the history, and all that the page shows.
 - Races, stale screens, lost replies and restarts. With `--thorough`, each race is run over a hundred times in varying orders, which is still a sample.
 
 The suggestion, the hint and the order of the comparison are also tested against a search of every set of dishes. The proofs are about calls that return, and trust Stet's store, its Unicode tables, and its accounts to say who is calling.
@@ -66,4 +68,5 @@ For a hosting service, run `stet release --verify --target x86_64-linux-gnu` and
 - STET_BEHIND_PROXY=https says that a proxy in front of it handles TLS. With no proxy, as on a local network, set it to `none`. Passwords and cookies then travel unencrypted.
 - DATA is the folder that it saves in, which has to be on a disk that lasts. After the first start, set DATA_THERE=1, so that it won't start empty if that disk is missing. Back it up with `out/backup --from FOLDER --to NEW_FOLDER`, and never with cp.
 - ADMIN_EMAIL and ADMIN_PASSWORD add the cook. Use an address that's yours, since its mail can reset the password. If no cook can sign in, a new address adds another.
+- Back up DATA before you upgrade from a release that didn't save invitations' senders, since that one won't start once a sender has been saved. NOTES.md says what to check afterwards.
 - SMTP is the mail relay's HOST:PORT, and SMTP_LOGIN is user:password@HOST if it needs a login. MAIL_FROM is the sender's address, and SITE_URL is where a mail's links lead.
