@@ -18,9 +18,9 @@ To check a change, run `stet prove --thorough` and `stet test --thorough --scrip
 ## What's proved, and what's only tested
 **Proved of what the server replies about a day,** whatever is saved:
 - An open day lists everyone who wants a tiffin, once, with just their own ticks of the dishes on offer. Its names for the "No tin:" line are just those of the others who haven't left. Their order is only tested.
-- The suggested menu is one to three of that day's dishes, and fits its minutes. No menu that fits covers more people, or as many in less time, or ties on both with fewer dishes. There's a suggestion whenever a menu that fits would cover someone.
+- The suggested menu is one to three of that day's dishes, and fits its minutes. No menu that fits covers more people, or as many in less time, or ties on both with fewer dishes. An open day has a suggestion whenever a menu that fits would cover someone.
 - The suggestion's minutes and its count of people are right, and just those who ticked none of its dishes are named as uncovered.
-- There's a hint whenever more time would cover more people, and it has the quickest menu that would.
+- An open day has a hint whenever more time would cover more people, and it has the quickest menu that would.
 - A confirmed day gives the lunch that was saved. The function with which the page names its uncovered people gives just the owners of empty tins.
 - A day that passed unconfirmed gives no eaters, suggestion or hint. Neither it nor a confirmed day has a comparison.
 
