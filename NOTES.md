@@ -1,14 +1,14 @@
 # Notes
 
 ## Open questions
-- **What about the invitations of a cook who went before senders were saved?** Nothing shows which were theirs, so like any with no known sender, they work until a cook next stops being one, or their week is up. An invitee who had already been made a cook would get in as one. After upgrading, look at who is marked "Invited" in Household, and withdraw any that you don't expect. They could all be withdrawn at the upgrade instead, though the honest ones would then have to be sent again.
+There are none.
 
 ## Rules that must always hold
 One server holds one household.
 
 Who may see and do what:
 - A visitor sees nothing of the household, and gets in only by the cook's invitation.
-- Everyone in the household sees the dishes, who ticked what, the suggested menu and the tins.
+- Everyone in the household sees the dishes, who ticked what, each person's tastes, the suggested menu and the tins.
 - Only the cook offers dishes, says how much time there is, confirms a menu and marks a tin as packed.
 - There may be several cooks, and "the cook" means any of them. Each can demote or remove another, but not themselves.
 - Only the cook adds people, removes them, changes their roles and sees their email addresses.
@@ -16,19 +16,31 @@ Who may see and do what:
 - Nobody can accept an invitation whose sender has since stopped being a cook. When a cook leaves or is made family, each of their invitations that hasn't been accepted is withdrawn at once. Those who have accepted stay, with their roles.
 - Someone who stops being a cook is never one again until a cook makes them one. So whoever is welcomed back returns as family, however long ago they left, and someone who has left isn't shown as a cook.
 - Nobody ticks for someone who has an account, not even the cook. Someone without one, such as a small child, has a helper, and only that helper or the cook ticks for them.
+- Only those who may tick for a person change their tastes.
 - A note about someone's tin is written only by those who may tick for them, and read only by those and the cook. A confirmed tin's note always reaches the cook.
 - A new cook reads the earlier notes, and a new helper that person's. A past day's notes stay, and nobody can erase them.
+
+Tastes:
+- Each person has a list of up to 50 dish names, each marked "usually" or "never". A new mark replaces that name's old one. The list survives leaving and being welcomed back.
+- Marks apply at once to every open day, and to no other.
+- A "usually" dish counts as ticked, unless that person has unticked it for that day, before or after marking it.
+- A mark never asks for a tiffin. Habits and skips stand.
+- Ticking a "never" dish is refused, with the reason. An earlier tick neither counts nor shows while the mark stands, and returns afterwards.
+- No tin is confirmed holding anything that its owner has marked "never" at that moment.
 
 Menus:
 - A day offers at most eight dishes, each with its preparation minutes.
 - A menu has one to three of that day's dishes, and none twice. Their minutes add up, however many tins there are.
-- The suggested menu fits the cook's minutes, and no menu that fits covers more people. A person is covered if they ticked one of its dishes.
+- The suggested menu fits the cook's minutes, and no menu that fits covers more people. A person is covered if they have a tick that counts for one of its dishes.
 - Of the menus that cover equally many, the quicker one is suggested.
 - Everyone who wants a tiffin and isn't covered is named.
 - A confirmed menu fits the cook's minutes. The cook may confirm any menu that does, and not only the suggested one.
-- Everyone who wants a tiffin gets a tin, which holds just the menu's dishes that they ticked. So an uncovered person's tin stays empty, for now.
+- Everyone who wants a tiffin gets a tin, which holds just the menu's dishes for which their ticks count. An uncovered person's holds one stand-in, or is empty.
+- A stand-in is one of the menu's dishes, or something from the shelf, which takes no minutes and doesn't share a name with a dish on offer that day.
+- A stand-in never counts as covering anyone, and never replaces a dish that they ticked. That person is still named as not covered, and the suggestion, hint and comparison ignore stand-ins.
+- An empty tin can't be marked as packed.
 - Nobody misses lunch unnoticed. When the cook reviews the tins before confirming, a line "No tin:" names everyone in the household who'll get none that day, in the order of their names. It leaves out those who have left, and isn't shown if it would name nobody.
-- A confirmation can't be taken back. A confirmed menu and its tins never change, and nor do that day's dishes, minutes or ticks.
+- A confirmation can't be taken back. A confirmed menu and its tins never change, stand-ins included, whatever is marked later. Nor do that day's dishes, minutes or ticks.
 - Nothing about a day changes once it has passed. A day that passed unconfirmed never shows a menu: the server gives no eaters, suggestion, hint or comparison for it. A confirmed day has no comparison either.
 
 ## Other rules that you'd notice
@@ -43,12 +55,21 @@ Menus:
 - Nothing is suggested until a menu that fits would cover someone.
 - If more time would cover more people, a hint gives the least time that would, and the menu that would then be suggested.
 - Each day, a person wants a tiffin if that's their habit, unless they say otherwise. Ticking a dish asks for one. The ticks of someone who skips a day or has left don't count and aren't shown, but return if they ask for a tiffin again or are welcomed back.
-- A removed dish loses its ticks, even if a dish of that name is offered again.
+- A removed dish loses its ticks and its unticks, even if a dish of that name is offered again.
+- A name on a list of tastes, or from the shelf, has the same limits as a dish's and compares in the same way. One on a list needn't have been offered, and is spelled as it was last marked.
+- Tastes are changed from Household, or from a dish on an open day. A "usually" dish is labelled as usual wherever its tick counts.
+- Unticking a dish says nothing about wanting a tiffin, so that day still follows the person's habit. Ticking it again takes the untick back.
 - Someone who wants a tiffin and has ticked nothing counts as uncovered.
-- A confirmation is refused if the tins have changed since the cook saw them. A tick that comes after it is refused too, and each is told why.
+- The cook's review shows what each uncovered person did tick, and proposes a stand-in: the menu's dish with the most ticks that count, among those they haven't marked "never". A tie goes to the dish offered first. If none is allowed, the tin is proposed empty, with a warning. The cook may choose another of the menu's dishes, name something from the shelf or leave the tin empty.
+- A confirmation is refused if the tins have changed since the cook saw them, or if a stand-in is marked "never" by that person or is for someone who's covered. A tick that comes after it is refused too, and each is told why.
+- While the review is open, it keeps each of the cook's choices that's still allowed, and any other gives way to the proposal. Closing it forgets them.
+- A confirmed tin and the chat message say, for example, "Poha (stand-in)". A dish's count of tins includes its stand-ins, and the cooking list shows what's needed from the shelf, and for whom.
+- An empty tin is left out of both numbers in "2 of 3 packed", even if an earlier release marked it as packed.
+- A confirmed tin that holds something which its owner has since marked "never" shows a warning, until its day has passed or the mark has gone.
+- Past lunches gives each person's days covered, days with a stand-in and days with an empty tin. Whoever was uncovered most often comes first, with or without a stand-in.
 - A note has up to 200 characters. It isn't part of what's confirmed, so it can be changed until its day has passed. The page shows notes on a day that's confirmed, or is open and has dishes on offer.
 - A half-written note stays on that device until it's saved or canceled, or its writer signs out.
-- If someone with no account is removed, their confirmed tins stay, and the cook can still read the notes on those. Their other notes are no longer shown.
+- If someone with no account is removed, their confirmed tins stay, with any warnings, and the cook can still read the notes on those. Their other notes and their tastes are no longer shown.
 - The cook's favourites are the dishes of the latest 60 offers, with their latest minutes, followed by twelve Mumbai classics.
 - Someone who is invited counts as taking a tiffin from then on, even before they choose a password. Inviting them again sends a new link, and the invitation then belongs to the cook who sent that. A link that they ask for themselves leaves it with the same cook.
 - The page asks before a cook is removed or made family, and names the invitations that will end and the cooks who will remain. An invitation that's sent while that question is open ends too.

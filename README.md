@@ -68,5 +68,5 @@ For a hosting service, run `stet release --verify --target x86_64-linux-gnu` and
 - STET_BEHIND_PROXY=https says that a proxy in front of it handles TLS. With no proxy, as on a local network, set it to `none`. Passwords and cookies then travel unencrypted.
 - DATA is the folder that it saves in, which has to be on a disk that lasts. After the first start, set DATA_THERE=1, so that it won't start empty if that disk is missing. Back it up with `out/backup --from FOLDER --to NEW_FOLDER`, and never with cp.
 - ADMIN_EMAIL and ADMIN_PASSWORD add the cook. Use an address that's yours, since its mail can reset the password. If no cook can sign in, a new address adds another.
-- Back up DATA before you upgrade from a release that didn't save invitations' senders, since that one won't start once a sender has been saved. NOTES.md says what to check afterwards.
+- Back up DATA before you upgrade from a release that didn't save invitations' senders, since that one won't start once a sender has been saved. An upgrade withdraws no invitations. Those of a cook who went before it work until a cook next stops being one, or their week is up, and an invitee who had already been made a cook would get in as one. So afterwards, look at who is marked "Invited" in Household, and withdraw any that you don't expect.
 - SMTP is the mail relay's HOST:PORT, and SMTP_LOGIN is user:password@HOST if it needs a login. MAIL_FROM is the sender's address, and SITE_URL is where a mail's links lead.
