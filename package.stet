@@ -12,7 +12,7 @@ limits src/main.stet
   nobody may use saved_state.Tx.skip_proof
 
   // By itself, this takes names that look the same for different ones.
-  only src/names may use unicode.name_key
+  only share/names may use unicode.name_key
 
   // An export that says `by anyone` needs one of these, and so does the page that main serves.
   only src/account may use http.IfSignedIn.enter

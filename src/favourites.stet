@@ -2,7 +2,7 @@
 import time { Date }
 import server/backend { User }
 import ../share/lunch { DishName, Minutes }
-import ./names
+import ../share/names
 import ./state { State }
 
 pub data Favourite { key name: DishName, minutes: Minutes }

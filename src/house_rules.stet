@@ -3,9 +3,9 @@
 import time { Date }
 import server/saved_state { Tx }
 import ../share/lunch { Dish, Lunch }
+import ../share/names
 import ./access
 import ./calendar
-import ./names
 import ./roles { is_cook }
 import ./state { State }
 

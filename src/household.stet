@@ -1,9 +1,9 @@
 // Everyone who may take a tiffin, including those who have no account, such as small children.
 import calls { Edit, Seen }
 import server/backend { Tx, User }
+import ../share/names
 import ./access
 import ./access { Account }
-import ./names
 import ./roles
 import ./state { Person, PersonName, State, database }
 

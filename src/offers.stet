@@ -3,10 +3,10 @@ import calls { Edit, Seen }
 import time { Date }
 import server/backend { Tx, User }
 import ../share/lunch { Dish, DishName, Minutes, max_offered }
+import ../share/names
 import ./access
 import ./calendar
 import ./days
-import ./names
 import ./state { Offer, State }
 
 export mutation start(user: User, edit db: State, edit tx: Tx, date: Date, minutes: Minutes) {

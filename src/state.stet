@@ -6,9 +6,9 @@ import server/private_rows { Private }
 import server/saved_state
 import server/store
 import ../share/lunch { Dish, Eater, Lunch, Minutes, max_offered }
+import ../share/names
 import ./calendar
 import ./house_rules
-import ./names
 import ./roles { Role }
 
 // A form shows the message that follows each `where`.
