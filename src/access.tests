@@ -10,6 +10,7 @@ import ./main { play }
 import ./notes
 import ./offers { dish_named, offer_dishes }
 import ./people { invited }
+import ./tastes { mark }
 import ./ticks { tick }
 import ./household
 
@@ -55,6 +56,7 @@ test "a visitor can't tell who is in the household, or what it eats" with scenar
     _ = worlds.secretly(owner: cook, outsiders: [anonymous()], () => {
       _ = cook.send(Server.household.add_dependant("Kabir", ann_id))
       _ = offer_dishes(monday)
+      mark(cook, "Kabir", "Thepla", :never)
       for date in [monday, tuesday] { tick(cook, "Kabir", ["Poha"], date) }
       cook.post_call(confirming(cook, ["Poha"], monday))
     })
@@ -76,7 +78,7 @@ fn send_intricate_calls(client: TestClient, person_id: Str) {
 // What the family may use comes after `except`, so that a route that's added later is refused too.
 const only_for_the_cook = """
   /_calls/* except /_calls/session /_calls/sign_out /_calls/account/* /_calls/reset/*
-  /_calls/comparison/* /_calls/favourites/*
+  /_calls/comparison/* /_calls/favourites/* /_calls/tastes/*
   /_calls/days/* /_calls/history/* /_calls/notes/* /_calls/ticks/* /_calls/household/everyone /_calls/household/update
   """
 
@@ -94,11 +96,12 @@ fn set_up_users(name: Str) -> Customer {
   cook.send(Server.people.set_role(leaver_id, :cook))
   cook.send(Server.people.set_disabled(leaver_id, true))
 
-  // The test can't be relied on to get ticks, notes or a withdrawal to work by itself.
+  // The test can't be relied on to get ticks, marks, notes or a withdrawal to work by itself.
   date = if name == access_test.names[0] { march(3) } else { march(4) }
   _ = offer_dishes(date)
   tick(member, name, ["Poha"], date)
   member.send(Server.ticks.set_wants_tiffin(member_id, date, true))
+  mark(member, name, "Thepla", :usually)
   _ = member.send(Server.notes.write(date, member_id, Edit.of("", "Less chilli")))
   cook.send(Server.people.invite("new-{name}", "new-{name}@example.com"))
   Customer {

@@ -122,6 +122,10 @@ pub fn own_ticks(before: State, after: State, tx: Tx) -> Bool {
   })
 }
 
+pub fn own_tastes(before: State, after: State, tx: Tx) -> Bool {
+  after.tastes.all_changes(before.tastes, (person_id, _, _) => speaks_for(before, tx, person_id))
+}
+
 pub fn cook_confirms(before: State, after: State, tx: Tx) -> Bool {
   after.lunches.all_changes(before.lunches, (date, _, _) => {
     is_cook(tx.role) and is_open(before, tx, date)

@@ -2,6 +2,7 @@
 import calls { Edit, Seen }
 import server/backend { Tx, User }
 import ../share/names
+import ../share/taste { Taste }
 import ./access
 import ./access { Account }
 import ./roles
@@ -18,6 +19,8 @@ pub data Member {
   is_cook: Bool,
   is_me: Bool,
   may_edit: Bool,
+  may_tick: Bool,
+  tastes: List<Taste>,
   account: Account?,
 }
 
@@ -36,6 +39,8 @@ export query everyone(user: User) -> List<Member> {
       is_cook: access.has_cooks_role(accounts, id) and not person.has_left,
       is_me: id == user.id,
       may_edit: access.may_edit(user, id, person),
+      may_tick: access.speaks_for(user, id, person),
+      tastes: db.tastes_of(id),
       account: access.account(db, accounts, user, id),
     }
   })

@@ -14,6 +14,7 @@ import ./offers
 import ./people
 import ./reset
 import ./state { database }
+import ./tastes
 import ./ticks
 
 pub fn config() -> http.Config {
@@ -35,6 +36,7 @@ pub fn add(edit router: backend.Router) {
   offers.add_routes(edit router)
   people.add_routes(edit router)
   reset.add_routes(edit router)
+  tastes.add_routes(edit router)
   ticks.add_routes(edit router)
   backend.add_sign_out(edit router, database)
   router.background(() => account_mail.send_links(database))

@@ -7,6 +7,7 @@ import server/saved_state
 import server/store
 import ../share/lunch { Dish, Eater, Lunch, Minutes, max_offered }
 import ../share/names
+import ../share/taste { Mark, Tastes }
 import ./calendar
 import ./house_rules
 import ./roles { Role }
@@ -44,6 +45,7 @@ pub type State {
   pub lunches: store.Table<Date, Lunch> = store.Table(),  // A day is here once it's confirmed.
   pub packed: store.Table<(Date, Text), Bool> = store.Table(),
   pub notes: store.Table<(Date, Text), Private<NoteText>> = store.Table(),
+  pub tastes: store.Table<Text, Tastes> = store.Table(),
 }
 
 pub State is store.Tables
@@ -68,6 +70,8 @@ pub spec fn State.is_name_free(self, id: Str, name: Str) -> Bool {
     }
   }
 }
+
+pub fn State.tastes_of(self, id: Str) -> Tastes { @tastes.get(id) else [] }
 
 // Someone who hasn't answered keeps to their habit.
 pub fn State.ballot(self, date: Date, id: Str, person: Person) -> Ballot {
@@ -135,6 +139,13 @@ pub spec fn State.has_ticked(self, date: Date, person_id: Str, dish_id: Str) -> 
   @ballots.row((date, person_id)) is some(ballot) and ballot.likes.has(dish_id)
 }
 
+pub spec fn State.has_marked(self, person_id: Str, name: Str, mark: Mark) -> Bool {
+  @tastes.row(person_id) is some(tastes)
+    and (any taste in tastes {
+      taste.mark == mark and names.key(taste.name) == names.key(name)
+    })
+}
+
 pub spec fn State.has_note(self, date: Date, person_id: Str) -> Bool {
   @notes.row((date, person_id))?.owner == person_id
 }
@@ -170,7 +181,7 @@ pub State is saved_state.Stored {
   // saved. Each `proved require` has `stet prove` show that no mutation can break that rule.
   fn rules(before: State, after: State, edit tx: saved_state.Tx) {
     // A new table won't compile until it's listed here, as a reminder to give it a rule.
-    State { people: _, offers: _, ballots: _, lunches: _, packed: _, notes: _ } = after
+    State { people: _, offers: _, ballots: _, lunches: _, packed: _, notes: _, tastes: _ } = after
 
     kept_household = tx.keeps_rule(
       "only the cook changes who is in the household",
@@ -234,6 +245,12 @@ pub State is saved_state.Stored {
       house_rules.own_ticks(before, after, tx),
     )
     proved require kept_ticks
+
+    kept_tastes = tx.keeps_rule(
+      "people change only their own tastes",
+      house_rules.own_tastes(before, after, tx),
+    )
+    proved require kept_tastes
 
     kept_confirmer = tx.keeps_rule(
       "only the cook confirms a menu, while its day is open",

@@ -1,6 +1,7 @@
 // These tests break each rule in `State.rules` on purpose. The mutations never do, so nothing else
 // would notice if a rule were weakened or removed.
 import system
+import ../share/taste { Taste }
 import ./calendar { march, moment, monday, tuesday }
 
 // Kabir has no account, and Rohan is his helper. Monday to Wednesday offer the same five dishes,
@@ -30,6 +31,10 @@ fn offer_on_tuesday(edit db: State, offered: [(Str, Str)]) {
 
 fn tick(edit db: State, date: Date, person_id: Str) {
   db.ballots.put((date, person_id), Ballot { wants_tiffin: true, likes: ["1"] })
+}
+
+fn mark(edit db: State, person_id: Str, name: Str, kind: Mark) {
+  db.tastes.put(person_id, [Taste { name, mark: kind }])
 }
 
 fn confirm(edit db: State, date: Date, menu: [Int]) {
@@ -219,6 +224,13 @@ test "people change only their own ticks, while the day is open" {
   expect not is_allowed("isha", db => tick(edit db, tuesday, "kabir"))
   expect not is_allowed(each("meera", "rohan"), db => db.ballots.remove((tuesday, "isha")))
   expect not is_allowed("rohan", db => tick(edit db, each(monday, march(3)), "rohan"))
+}
+
+test "people change only their own tastes" {
+  expect is_allowed("rohan", db => mark(edit db, each("rohan", "kabir"), "Poha", :never))
+  expect is_allowed("meera", db => mark(edit db, "kabir", "Poha", :never))
+  expect not is_allowed("isha", db => mark(edit db, each("kabir", "nobody"), "Poha", :never))
+  expect not is_allowed(each("meera", "rohan"), db => mark(edit db, "isha", "Poha", :usually))
 }
 
 test "only the cook confirms a menu, while its day is open" {
