@@ -14,7 +14,7 @@ pub data Dish { key id: Text, name: DishName, minutes: Minutes }
 // A tiffin has this many tiers, so a menu has at most this many dishes.
 pub const tiers = 3
 
-// Someone who wants a tiffin on a day, with the ids of the dishes that they've ticked.
+// Someone who wants a tiffin on a day, with the ids of the dishes for which their ticks count.
 pub data Eater { key id: Text, name: Text, likes: List<Text> }
 
 // One cook makes one dish after another.

@@ -1,6 +1,7 @@
 // What someone lastingly thinks of a dish. It goes by name alone, and knows nothing of ingredients.
 import json { Json }
-import ./lunch { DishName }
+import ./lunch { Dish, DishName }
+import ./names
 
 pub type Mark = usually | never
 
@@ -12,3 +13,23 @@ pub Taste is Json
 pub const max_tastes = 50
 
 pub type Tastes = List<Taste> where it.size <= max_tastes
+
+// One person's tastes, ready to be looked up. These are the keys of the names.
+pub data Marks { usual_keys: List<Text> = [], never_keys: List<Text> = [] }
+
+pub fn Marks.new(tastes: [Taste]) -> Marks {
+  Marks { usual_keys: keys_marked(tastes, :usually), never_keys: keys_marked(tastes, :never) }
+}
+
+fn keys_marked(tastes: [Taste], mark: Mark) -> List<Text> {
+  tastes.filter(taste => taste.mark == mark).map(taste => names.key(taste.name))
+}
+
+pub fn Marks.has(self, name: Str, mark: Mark) -> Bool {
+  keys = if mark is :usually { @usual_keys } else { @never_keys }
+  not keys.is_empty() and keys.has(names.key(name))
+}
+
+pub fn Marks.ids_marked(self, dishes: [Dish], mark: Mark) -> List<Text> {
+  dishes.filter(dish => @has(dish.name, mark)).map(dish => dish.id)
+}

@@ -105,12 +105,14 @@ fn has_no_twins(dishes: [Dish]) -> Bool {
 }
 
 // A tick holds only an id, so that id has to stand for the same dish for as long as it's offered.
-// Ticks outlast a removed dish, so nor can a new dish take an id that someone has ticked.
+// Ticks outlast a removed dish, so nor can a new dish take an id that someone has ticked or
+// unticked.
 pub fn ticks_keep_their_meaning(before: State, after: State) -> Bool {
   after.offers.all_changes(before.offers, (date, old_offer, new_offer) => {
     (old_dishes, new_dishes) = (old_offer?.dishes else [], new_offer?.dishes else [])
     dishes = old_dishes + new_dishes
-    ticked = before.ballots.all().under(date).values().flat_map(ballot => ballot.likes)
+    ticked =
+      before.ballots.all().under(date).values().flat_map(ballot => ballot.likes + ballot.unticks)
     dishes.all(dish => dishes.all(other => other.id != dish.id or other.name == dish.name))
       and new_dishes.all(dish => not ticked.has(dish.id) or old_dishes.any(it => it.id == dish.id))
   })
@@ -155,6 +157,23 @@ pub fn tins_follow_ticks(before: State, after: State) -> Bool {
     offer = after.offers.get(date) else return false
     confirmed == Lunch(confirmed.menu, after.eaters(date, offer))
   })
+}
+
+// This looks at what's in each tin, and not at the ticks that put it there.
+pub fn tins_respect_never(before: State, after: State) -> Bool {
+  after.lunches.all_changes(before.lunches, (_, _, new_lunch) => {
+    confirmed = new_lunch else return true
+    confirmed.tins.all(
+      tin => tin.dishes.all(dish => not never_eats(after, tin.person_id, dish.name))
+    )
+  })
+}
+
+fn never_eats(db: State, person_id: Str, name: Str) -> Bool {
+  claim result == db.has_marked(person_id, name, :never)
+
+  tastes = db.tastes.get(person_id) else return false
+  tastes.any(taste => taste.mark is :never and names.key(taste.name) == names.key(name))
 }
 
 pub fn cook_packs(before: State, after: State, tx: Tx) -> Bool {

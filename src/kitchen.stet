@@ -30,14 +30,16 @@ export mutation confirm(user: User, edit db: State, edit tx: Tx, date: Date, see
     }
   }
 
-  // Nobody is given a dish that they didn't tick, or misses one on the menu that they did.
+  // A tin's dishes are just those on the menu for which its owner's ticks count.
   claim if succeeds {
-    every tin in seen.value.tins {
-      every dish: Dish {
-        tin.dishes.has(dish)
-          == (seen.value.menu.has(dish) and (old db).has_ticked(date, tin.person_id, dish.id))
-      }
-    }
+    (old db).offers.row(date) is some(offer)
+      and (every tin in seen.value.tins {
+        every dish: Dish {
+          tin.dishes.has(dish)
+            == (seen.value.menu.has(dish)
+              and (old db).tick_counts(date, offer, tin.person_id, dish.id))
+        }
+      })
   }
 
   access.permit(user, :confirm)

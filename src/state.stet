@@ -7,7 +7,7 @@ import server/saved_state
 import server/store
 import ../share/lunch { Dish, Eater, Lunch, Minutes, max_offered }
 import ../share/names
-import ../share/taste { Mark, Tastes }
+import ../share/taste { Mark, Marks, Tastes }
 import ./calendar
 import ./house_rules
 import ./roles { Role }
@@ -33,9 +33,18 @@ pub data Offer { minutes: Minutes, dishes: List<Dish> = [] } where dishes.size <
 
 pub fn Offer.has_dish(self, id: Str) -> Bool { @dishes.any(dish => dish.id == id) }
 
-// One person's answer for one day. `likes` has the ids of dishes, some of which may have been
-// removed since.
-pub data Ballot { wants_tiffin: Bool, likes: List<Text> = [] }
+// One person's answer for one day. `likes` and `unticks` have the ids of dishes, some of which may
+// have been removed since. `wants_tiffin` is none until they've said.
+pub data Ballot { wants_tiffin: Bool?, likes: List<Text> = [], unticks: List<Text> = [] }
+
+// Gives the ids of the dishes that count as ticked. Marks are never written into a ballot, so a
+// tick is still there when a "never" is cleared.
+fn Ballot.ticks_that_count(self, dishes: [Dish], marks: Marks) -> List<Text> {
+  (usual_ids, never_ids) = (marks.ids_marked(dishes, :usually), marks.ids_marked(dishes, :never))
+  dishes.map(dish => dish.id).filter(id => {
+    not never_ids.has(id) and (@likes.has(id) or (usual_ids.has(id) and not @unticks.has(id)))
+  })
+}
 
 // A person's id is their account's, if they have one. A key that's a pair has a day and such an id.
 pub type State {
@@ -73,10 +82,20 @@ pub spec fn State.is_name_free(self, id: Str, name: Str) -> Bool {
 
 pub fn State.tastes_of(self, id: Str) -> Tastes { @tastes.get(id) else [] }
 
-// Someone who hasn't answered keeps to their habit.
-pub fn State.ballot(self, date: Date, id: Str, person: Person) -> Ballot {
-  @ballots.get((date, id)) else Ballot { wants_tiffin: person.takes_tiffin }
+pub fn State.marks(self, id: Str) -> Marks {
+  claim every name: Text {
+    every mark: Mark { result.has(name, mark) == @has_marked(id, name, mark) }
+  }
+
+  Marks(@tastes_of(id))
 }
+
+pub fn State.ballot(self, date: Date, id: Str) -> Ballot {
+  @ballots.get((date, id)) else Ballot { wants_tiffin: none }
+}
+
+// Someone who hasn't said keeps to their habit.
+fn Ballot.asks_for_tin(self, person: Person) -> Bool { @wants_tiffin else person.takes_tiffin }
 
 // Everyone who wants a tiffin on this day, in the order of their names.
 pub fn State.eaters(self, date: Date, offer: Offer) -> List<Eater> {
@@ -90,19 +109,18 @@ pub fn State.eaters(self, date: Date, offer: Offer) -> List<Eater> {
   claim every eater in result { @wants_tiffin(date, eater.id) }
   claim result.all_distinct(eater => eater.id)
 
-  // Each has their own name, and just their own ticks of the dishes that are still on offer.
+  // Each has their own name, and just their own ticks that count.
   claim every eater in result { @people.row(eater.id)?.name == eater.name }
   claim every eater in result {
     every id: Text {
-      eater.likes.has(id)
-        == (@has_ticked(date, eater.id, id) and (any dish in offer.dishes { dish.id == id }))
+      eater.likes.has(id) == @tick_counts(date, offer, eater.id, id)
     }
   }
 
   @people_by_name().filter_map(((id, person)) => {
-    ballot = @ballot(date, id, person)
-    if person.has_left or not ballot.wants_tiffin { return none }
-    some(Eater { id, name: person.name, likes: ballot.likes.filter(it => offer.has_dish(it)) })
+    ballot = @ballot(date, id)
+    if person.has_left or not ballot.asks_for_tin(person) { return none }
+    some(Eater { id, name: person.name, likes: ballot.ticks_that_count(offer.dishes, @marks(id)) })
   })
 }
 
@@ -125,7 +143,7 @@ pub fn State.names_without_tin(self, date: Date) -> List<Text> {
   }
 
   @people_by_name()
-    .filter(((id, person)) => not person.has_left and not @ballot(date, id, person).wants_tiffin)
+    .filter(((id, person)) => not person.has_left and not @ballot(date, id).asks_for_tin(person))
     .map(((_, person)) => Text(person.name))
 }
 
@@ -144,6 +162,23 @@ pub spec fn State.has_marked(self, person_id: Str, name: Str, mark: Mark) -> Boo
     and (any taste in tastes {
       taste.mark == mark and names.key(taste.name) == names.key(name)
     })
+}
+
+pub spec fn State.has_unticked(self, date: Date, person_id: Str, dish_id: Str) -> Bool {
+  @ballots.row((date, person_id)) is some(ballot) and ballot.unticks.has(dish_id)
+}
+
+pub spec fn State.has_marked_dish(self, offer: Offer, person_id: Str, id: Str, mark: Mark) -> Bool {
+  any dish in offer.dishes { dish.id == id and @has_marked(person_id, dish.name, mark) }
+}
+
+// A dish on offer counts as ticked if they've ticked it, or it's a usual one that they haven't
+// unticked. One that they never eat doesn't count either way.
+pub spec fn State.tick_counts(self, date: Date, offer: Offer, person_id: Str, id: Str) -> Bool {
+  is_usual = @has_marked_dish(offer, person_id, id, :usually)
+  (any dish in offer.dishes { dish.id == id })
+    and not @has_marked_dish(offer, person_id, id, :never)
+    and (@has_ticked(date, person_id, id) or (is_usual and not @has_unticked(date, person_id, id)))
 }
 
 pub spec fn State.has_note(self, date: Date, person_id: Str) -> Bool {
@@ -271,6 +306,12 @@ pub State is saved_state.Stored {
     kept_tins =
       tx.keeps_rule("confirmed tins follow the ticks", house_rules.tins_follow_ticks(before, after))
     proved require kept_tins
+
+    kept_nevers = tx.keeps_rule(
+      "no tin is confirmed holding what its owner never eats",
+      house_rules.tins_respect_never(before, after),
+    )
+    proved require kept_nevers
 
     kept_packing = tx.keeps_rule(
       "only the cook packs a confirmed tin",

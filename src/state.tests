@@ -207,11 +207,12 @@ test "a tick always stands for the same dish" {
   expect not is_allowed("meera", db => offer_on_tuesday(edit db, [("a", "Poha"), ("a", "Upma")]))
 }
 
-test "a new dish doesn't inherit the ticks of one that was removed" {
+test "a new dish doesn't inherit the ticks or unticks of one that was removed" {
   var before = sample_state()
+  before.ballots.put((tuesday, "rohan"), Ballot { wants_tiffin: none, unticks: ["3"] })
   offer_on_tuesday(edit before, [])
   var after = copy before
-  id = each("1", "2")
+  id = each("1", "2", "3")
   offer_on_tuesday(edit after, [(id, "Karela")])
   var tx = saved_state.fake_tx("meera", moment("2027-03-02T06:00:00+05:30"), Role.cook.rank())
   saved_state.run_rules(before, after, edit tx)
@@ -277,6 +278,15 @@ test "the change that confirms a day can't go on to leave its tins behind" {
     tick(edit db, tuesday, "kabir")
     confirm(edit db, tuesday, [1])
   })
+}
+
+test "no tin is confirmed holding what its owner never eats" {
+  var db = sample_state()
+  confirm(edit db, tuesday, [1, 2])
+  (person_id, name, kind) = (each("isha", "rohan"), each("DAL  1", "Dal 2"), each(Mark.all))
+  mark(edit db, person_id, name, kind)
+  expect house_rules.tins_respect_never(sample_state(), db)
+    != (person_id == "isha" and name == "DAL  1" and kind is :never)
 }
 
 test "only the cook packs a confirmed tin" {

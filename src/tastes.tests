@@ -1,10 +1,15 @@
+import calls { Seen }
 import sim
 import tasks
+import time { Date }
 import server/scenarios { TestClient, kill, start }
 import ./account { signed_in }
-import ./household { member_named }
+import ./calendar { march, tuesday }
+import ./household { member_named, rename }
 import ./main { play }
-import ./ticks { Family, family }
+import ./menus
+import ./offers { dish_named, offer_dishes, vote }
+import ./ticks { Family, box_for, family, family_that_ticked, tick }
 import ./people
 
 with scenarios
@@ -91,5 +96,87 @@ test "a list survives leaving, a restart and being welcomed back" {
     start([])
     cook.send(Server.people.set_disabled(id, false))
     expect list_of(signed_in("Isha"), "Isha") == ["Karela: never"]
+  })
+}
+
+// ## On open days
+
+pub fn suggested(client: TestClient, date: Date) -> Text {
+  best = vote(client, date).suggestion
+  "{menus.title(best.dishes)} covers {best.covered}, not {best.uncovered.map(it => it.name).join(", ")}"
+}
+
+fn fans(client: TestClient, dish: Str, date: Date = tuesday) -> List<Text> {
+  id = dish_named(client, dish, date).id
+  vote(client, date).eaters.filter(eater => eater.likes.has(id)).map(eater => eater.name)
+}
+
+fn untick(client: TestClient, person: Str, dish: Str) {
+  client.send(Server.ticks.set(box_for(client, person, dish), false))
+}
+
+test "a usual dish counts on every open day, until it's unticked for one" {
+  play(() => {
+    Family { cook, rohan, isha } = family()
+    _ = offer_dishes(march(3))
+    mark(isha, "Isha", "POHA", :usually)
+    mark(rohan, "Kabir", "Sandwich", :usually)
+    both = "Poha + Sandwich covers 2, not Dadi, Rohan"
+    expect suggested(cook, tuesday) == both and suggested(cook, march(3)) == both
+
+    untick(isha, "Isha", "Poha")
+    expect suggested(cook, tuesday) == "Sandwich covers 1, not Dadi, Isha, Rohan"
+    expect suggested(cook, march(3)) == both
+
+    cook.send(Server.offers.remove_dish(tuesday, Seen.of(dish_named(cook, "Poha"))))
+    cook.send(Server.offers.add_dish(tuesday, "Poha", 15))
+    expect fans(cook, "Poha") == ["Isha"]
+  })
+}
+
+test "an untick from before the mark stands too, until the dish is ticked again" {
+  play(() => {
+    isha = family_that_ticked().isha
+    untick(isha, "Isha", "Poha")
+    mark(isha, "Isha", "Poha", :usually)
+    expect fans(isha, "Poha") == ["Rohan"]
+    tick(isha, "Isha", ["Poha"])
+    expect fans(isha, "Poha") == ["Isha", "Rohan"]
+  })
+}
+
+test "a mark never asks for a tiffin" {
+  play(() => {
+    cook = family().cook
+    _ = offer_dishes(march(3))
+    mark(cook, "Cook", "Thepla", :usually)
+    expect vote(cook).without_tin == ["Cook"] and fans(cook, "Thepla").is_empty()
+    cook.send(Server.ticks.set_wants_tiffin(member_named(cook, "Cook").id, tuesday, true))
+    expect fans(cook, "Thepla") == ["Cook"] and fans(cook, "Thepla", march(3)).is_empty()
+  })
+}
+
+test "someone who has only unticked a usual dish still follows their habit" {
+  play(() => {
+    isha = family().isha
+    mark(isha, "Isha", "Poha", :usually)
+    untick(isha, "Isha", "Poha")
+    rename(isha, "Isha", "Isha", takes_tiffin: false)
+    expect vote(isha).without_tin == ["Cook", "Isha"]
+  })
+}
+
+test "a never hides a tick and refuses another, until it's cleared" {
+  play(() => {
+    Family { cook, isha, .. } = family_that_ticked()
+    _ = offer_dishes(march(3))
+    mark(isha, "Isha", "Sandwich", :never)
+    expect fans(cook, "Sandwich") == ["Kabir"]
+    expect tick(isha, "Isha", ["Sandwich"], march(3)) fails e
+      and e.message == `That dish is marked "never" for Isha. Clear the mark to tick it.`
+    tick(isha, "Isha", ["Thepla"])
+    mark(isha, "Isha", "Sandwich", none)
+    expect fans(cook, "Sandwich") == ["Isha", "Kabir"]
+      and fans(cook, "Sandwich", march(3)).is_empty()
   })
 }

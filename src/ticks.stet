@@ -1,4 +1,5 @@
 // Each person says whether they want a tiffin on a day, and which dishes they'd enjoy.
+import calls
 import time { Date }
 import server/backend { Tx, User }
 import ./access
@@ -8,20 +9,25 @@ import ./state { Ballot, State }
 
 pub data TickBox { date: Date, person_id: Text, dish_id: Text }
 
-// Ticking a dish also says that the person wants a tiffin.
+// Ticking a dish also says that the person wants a tiffin. Unticking one says nothing about that.
 export mutation set(user: User, edit db: State, edit tx: Tx, box: TickBox, is_ticked: Bool) {
   claim succeeds
     == (may_answer(old db, user, box.person_id, box.date, old tx.now)
-      and (old db).offers.row(box.date)?.has_dish(box.dish_id) == true)
+      and (old db).offers.row(box.date) is some(offer)
+      and offer.has_dish(box.dish_id)
+      and not (is_ticked and (old db).has_marked_dish(offer, box.person_id, box.dish_id, :never)))
 
   // It sets that box, and leaves every other box of a dish on offer as it was.
   claim if succeeds {
     db.has_ticked(box.date, box.person_id, box.dish_id) == is_ticked
+      and db.has_unticked(box.date, box.person_id, box.dish_id) != is_ticked
   }
 
   claim every id: Text {
     if id != box.dish_id and db.offers.row(box.date)?.has_dish(id) == true {
       db.has_ticked(box.date, box.person_id, id) == (old db).has_ticked(box.date, box.person_id, id)
+        and db.has_unticked(box.date, box.person_id, id)
+          == (old db).has_unticked(box.date, box.person_id, id)
     }
   }
 
@@ -39,13 +45,23 @@ export mutation set(user: User, edit db: State, edit tx: Tx, box: TickBox, is_ti
   offer = days.open_offer(db, date, tx.now)
   if not offer.has_dish(dish_id) { fail offers.no_such_dish() }
 
-  ballot = db.ballot(date, person_id, person)
-  var likes = ballot.likes.filter(id => id != dish_id and offer.has_dish(id))
-  if is_ticked { likes.push(dish_id) }
-  db.ballots.put((date, person_id), Ballot {
-    wants_tiffin: ballot.wants_tiffin or is_ticked,
-    likes,
-  })
+  if is_ticked and db.marks(person_id).ids_marked(offer.dishes, :never).has(dish_id) {
+    fail calls.invalid(
+      "That dish is marked \"never\" for {person.name}. Clear the mark to tick it."
+    )
+  }
+
+  var ballot = db.ballot(date, person_id)
+  ballot.likes = ballot.likes.filter(id => id != dish_id and offer.has_dish(id))
+  ballot.unticks = ballot.unticks.filter(id => id != dish_id and offer.has_dish(id))
+  if is_ticked {
+    ballot.likes.push(dish_id)
+    ballot.wants_tiffin = true
+  } else {
+    ballot.unticks.push(dish_id)
+  }
+
+  db.ballots.put((date, person_id), ballot)
 }
 
 export mutation set_wants_tiffin(
@@ -65,13 +81,14 @@ export mutation set_wants_tiffin(
 
   claim every id: Text {
     db.has_ticked(date, person_id, id) == (old db).has_ticked(date, person_id, id)
+      and db.has_unticked(date, person_id, id) == (old db).has_unticked(date, person_id, id)
   }
 
   claim db.ballots.differs_only_at((old db).ballots, (date, person_id))
 
-  person = access.person_to_speak_for(db, user, person_id)
+  _ = access.person_to_speak_for(db, user, person_id)
   _ = days.open_offer(db, date, tx.now)
-  ballot = db.ballot(date, person_id, person)
+  ballot = db.ballot(date, person_id)
   db.ballots.put((date, person_id), Ballot { ..ballot, wants_tiffin })
 }
 
