@@ -3,6 +3,7 @@ import calls
 import time { Date }
 import server/backend { Now, User }
 import ../share/lunch { Dish, Eater, Lunch, Minutes }
+import ../share/taste { Marks }
 import ./access
 import ./calendar
 import ./menus { Choice }
@@ -14,11 +15,17 @@ pub data Vote {
   dishes: List<Dish>,
   eaters: List<Eater>,
   without_tin: List<Text>,  // These are names.
+  marks: Map<Text, Marks>,  // This has everyone in the household, by id.
   suggestion: Choice,       // This has no dishes until someone can be covered.
   with_more_time: Choice?,
 }
 
-fn Vote.new(offer: Offer, eaters: List<Eater>, without_tin: List<Text>) -> Vote {
+fn Vote.new(
+  offer: Offer,
+  eaters: List<Eater>,
+  without_tin: List<Text>,
+  marks: Map<Text, Marks>,
+) -> Vote {
   claim result.is_outcome_of(offer, eaters) and result.without_tin == without_tin
 
   Offer { minutes, dishes } = offer
@@ -29,6 +36,7 @@ fn Vote.new(offer: Offer, eaters: List<Eater>, without_tin: List<Text>) -> Vote 
     dishes,
     eaters,
     without_tin,
+    marks,
     suggestion,
     with_more_time: slower.map(it => Choice(it, eaters)),
   }
@@ -125,7 +133,8 @@ fn stage_of(db: State, date: Date, now: Moment) -> Stage {
   if db.lunches.get(date) is some(confirmed) { return :confirmed(Packing(db, date, confirmed)) }
   if calendar.has_passed(date, now) { return :unplanned }
   offer = db.offers.get(date) else return :unplanned
-  :voting(Vote(offer, db.eaters(date, offer), db.names_without_tin(date)))
+  marks = Map.of(db.people.all().keys(), id => (id, db.marks(id)))
+  :voting(Vote(offer, db.eaters(date, offer), db.names_without_tin(date), marks))
 }
 
 // Once a day is confirmed it shows the saved lunch, whatever the other tables say by then. Only an

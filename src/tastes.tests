@@ -1,8 +1,9 @@
 import calls { Seen }
 import sim
 import tasks
+import test_tabs { css }
 import time { Date }
-import server/scenarios { TestClient, kill, start }
+import server/scenarios { TestClient, becomes_true, kill, start }
 import ./account { signed_in }
 import ./calendar { march, tuesday }
 import ./household { member_named, rename }
@@ -178,5 +179,38 @@ test "a never hides a tick and refuses another, until it's cleared" {
     mark(isha, "Isha", "Sandwich", none)
     expect fans(cook, "Sandwich") == ["Isha", "Kabir"]
       and fans(cook, "Sandwich", march(3)).is_empty()
+  })
+}
+
+// ## Through the page
+
+test "a dish is marked from an open day, and is labelled as usual until it's unticked"
+    with test_tabs {
+  play(() => {
+    home = family_that_ticked()
+    (rohan, isha) = (home.rohan.open_tab("/"), home.isha.open_tab("/"))
+    rohan.click("For Kabir")
+    rohan.click("Remember a taste for Poha")
+    rohan.click("Usually")
+    expect rohan.is_checked("Poha") and list_of(home.isha, "Kabir") == ["Poha: usually"]
+    expect becomes_true(3s, () => isha.texts(css(".fans"))[0] == "Isha, Kabir (usual), Rohan")
+    rohan.click("Poha")
+    expect not rohan.is_checked("Poha") and rohan.texts(css(".fans"))[0] == "Isha, Rohan"
+  })
+}
+
+test "a dish that's marked never loses its tick, and says why it takes no other" with test_tabs {
+  play(() => {
+    tab = family_that_ticked().isha.open_tab("/")
+    tab.click("Remember a taste for Sandwich")
+    tab.click("Never")
+    expect tab.texts(css(".fans"))[3] == "Kabir"
+    expect tab.texts(css(".dish:has(.danger) b")) == ["Sandwich"]
+    tab.click("Sandwich")
+    expect not tab.is_checked("Sandwich")
+      and tab.has_text(css("body"), "Clear the mark to tick it.")
+    tab.click("Remember a taste for Sandwich")
+    tab.click("No mark")
+    expect tab.is_checked("Sandwich") and tab.count(css(".dish .danger")) == 0
   })
 }

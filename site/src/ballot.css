@@ -1,6 +1,6 @@
 .dishes {
   display: grid;
-  grid-template-columns: repeat(auto-fill, minmax(15rem, 1fr));
+  grid-template-columns: repeat(auto-fill, minmax(min(100%, 17rem), 1fr));
   gap: .75rem;
   margin: 0;
   padding: 0;
@@ -10,16 +10,22 @@
 
 .dish {
   display: flex;
-  gap: .8rem;
   align-items: center;
-  width: 100%;
-  height: 100%;
-  padding: .6rem .9rem;
+  margin: 0;
+  padding-inline-end: .2rem;
   border: 1px solid var(--border);
   border-radius: var(--radius);
   background: var(--card);
-  cursor: pointer;
   transition: background .15s, border-color .15s;
+}
+.dish label {
+  display: flex;
+  flex: 1;
+  gap: .8rem;
+  align-items: center;
+  align-self: stretch;
+  padding: .6rem .3rem .6rem .9rem;
+  cursor: pointer;
 }
 .dish:hover { border-color: var(--turmeric) }
 .dish.ticked { border-color: var(--turmeric); background: var(--turmeric-wash) }

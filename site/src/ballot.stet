@@ -1,10 +1,15 @@
 // The dishes that someone ticks, for themselves or for a person whom they help.
+import icons { Icon }
+import widgets/menus
 import widgets/tabs
 import ../../share/lunch { Dish }
+import ../../share/taste { Mark }
 import ../../src/days { Day, Voice, Vote }
+import ../../src/tastes
 import ../../src/ticks { TickBox }
 import ./dish_picture { DishPicture }
 import ./note_views { TinNote }
+import ./words
 
 pub view Ballots(day: Day, vote: Vote) {
   var chosen_id: Text =
@@ -77,9 +82,14 @@ view DishCard(dish: Dish, vote: Vote, box: TickBox) {
   live fans = vote.eaters.filter(eater => eater.likes.has(dish.id))
   live is_ticked =
     Server.ticks.set.pending_for(box)?.is_ticked else @fans.any(fan => fan.id == box.person_id)
+  live fan_names = @fans.map(fan => {
+    if mark_on(dish, vote, fan.id) == :usually { "{fan.name} (usual)" } else { fan.name }
+  })
 
-  <li>
-    <label class="dish" class.ticked={@is_ticked}>
+  live mark = mark_on(dish, vote, box.person_id)
+
+  <li class="dish" class.ticked={@is_ticked}>
+    <label>
       <DishPicture name={dish.name}/>
       <span class="title">
         <b>{dish.name}</b>
@@ -88,8 +98,9 @@ view DishCard(dish: Dish, vote: Vote, box: TickBox) {
           if dish.minutes > vote.minutes { ", too long to fit" }
         </small>
         <small class="fans muted">
-          if @fans.is_empty() { "No ticks yet" } else { {@fans.map(fan => fan.name).join(", ")} }
+          if @fans.is_empty() { "No ticks yet" } else { {@fan_names.join(", ")} }
         </small>
+        if @mark == :never { <small class="danger">"Marked “never”"</small> }
       </span>
       <input
         type="checkbox"
@@ -98,5 +109,31 @@ view DishCard(dish: Dish, vote: Vote, box: TickBox) {
         on.change={Server.ticks.set(box, checked)}
       />
     </label>
+    <MarkMenu dish={dish} person_id={box.person_id} mark={@mark}/>
   </li>
+}
+
+fn mark_on(dish: Dish, vote: Vote, person_id: Str) -> Mark? {
+  marks = try vote.marks.get(person_id)
+  Mark.all.first_where(mark => marks.has(dish.name, mark))
+}
+
+view MarkMenu(dish: Dish, person_id: Text, mark: Mark?) {
+  <menus.Menu class="ghost icon" aria-label="Remember a taste for {dish.name}">
+    view label() { <Icon name={icons.ellipsis_vertical}/> }
+    for choice in Mark.all {
+      <menus.RadioItem
+        checked={mark == choice}
+        on.click={await Server.tastes.set(person_id, dish.name, choice)}
+      >
+        {words.mark(choice)}
+      </menus.RadioItem>
+    }
+    <menus.RadioItem
+      checked={mark is none}
+      on.click={await Server.tastes.set(person_id, dish.name, none)}
+    >
+      "No mark"
+    </menus.RadioItem>
+  </menus.Menu>
 }

@@ -2,6 +2,7 @@
 import locale
 import time { Date }
 import ../../share/lunch { Dish, Tin }
+import ../../share/taste { Mark }
 
 pub fn weekday(date: Date, short: Bool = false) -> Text {
   locale.weekday_name(date.weekday(), short: short)
@@ -28,6 +29,11 @@ pub fn list(items: [Text]) -> Text {
 }
 
 pub fn menu(dishes: [Dish]) -> Text { list(dishes.map(dish => "{dish.name}")) }
+
+pub table mark(kind: Mark) -> Str {
+  :usually => "Usually"
+  :never   => "Never"
+}
 
 pub fn tin_contents(tin: Tin) -> Text {
   if tin.dishes.is_empty() { "Not covered" } else { menu(tin.dishes) }
