@@ -57,7 +57,7 @@ Menus:
 - Each day, a person wants a tiffin if that's their habit, unless they say otherwise. Ticking a dish asks for one. The ticks of someone who skips a day or has left don't count and aren't shown, but return if they ask for a tiffin again or are welcomed back.
 - A removed dish loses its ticks and its unticks, even if a dish of that name is offered again.
 - A name on a list of tastes, or from the shelf, has the same limits as a dish's and compares in the same way. One on a list needn't have been offered, and is spelled as it was last marked.
-- Tastes are changed from Household, or from a dish on an open day. A "usually" dish is labelled as usual wherever its tick counts.
+- Tastes are changed from Household, where a comma or a semicolon ends a name unless it's in double quotes, or from a dish on an open day. A "usually" dish is labelled as usual wherever its tick counts.
 - Unticking a dish says nothing about wanting a tiffin, so that day still follows the person's habit. Ticking it again takes the untick back.
 - Someone who wants a tiffin and has ticked nothing counts as uncovered.
 - The cook's review shows what each uncovered person did tick, and proposes a stand-in: the menu's dish with the most ticks that count, among those they haven't marked "never". A tie goes to the dish offered first. If none is allowed, the tin is proposed empty, with a warning. The cook may choose another of the menu's dishes, name something from the shelf or leave the tin empty.

@@ -1,9 +1,9 @@
 import calls { Seen }
 import sim
 import tasks
-import test_tabs { css }
+import test_tabs { BrowserTab, css }
 import time { Date }
-import server/scenarios { TestClient, becomes_true, kill, start }
+import server/scenarios { TestClient, becomes_true, kill, start, wait }
 import ./account { signed_in }
 import ./calendar { march, tuesday }
 import ./household { member_named, rename }
@@ -212,5 +212,64 @@ test "a dish that's marked never loses its tick, and says why it takes no other"
     tab.click("Remember a taste for Sandwich")
     tab.click("No mark")
     expect tab.is_checked("Sandwich") and tab.count(css(".dish .danger")) == 0
+  })
+}
+
+fn edit_tastes(client: TestClient, person: Str) -> BrowserTab {
+  tab = client.open_tab("/household")
+  tab.click("Options for {person}")
+  tab.click("Edit tastes")
+  tab
+}
+
+fn enter(tab: BrowserTab, field: Str, name: Str) {
+  tab.type(field, name)
+  tab.press_in(field, "enter")
+}
+
+test "a list is changed from Household, where everyone sees it" with test_tabs {
+  play(() => {
+    home = family()
+    (cook, isha) = (edit_tastes(home.cook, "Kabir"), home.isha.open_tab("/household"))
+    expect isha.count(css(".tastes")) == 0 and not isha.is_visible("Options for Kabir")
+    for name in ["Poha", "Upma", "Idli", "Karela"] { enter(cook, "Usually", name) }
+    enter(cook, "Never", "KARELA")
+    cook.click(css(".chip:nth-child(2) .chip-remove"))
+    lines: List<Text> = ["Usually: Poha and Idli", "Never: KARELA"]
+    expect becomes_true(3s, () => isha.texts(css(".tastes")) == lines)
+
+    cook.click("Done")
+    cook.click("Options for Isha")
+    expect cook.is_visible("Edit details") and not cook.is_visible("Edit tastes")
+  })
+}
+
+test "a screen that's behind saves all that's typed, and undoes nobody else's mark" with test_tabs {
+  play(() => {
+    home = family()
+    tab = edit_tastes(home.cook, "Kabir")
+    tab.set_network(:late_request(5s))
+    mark(home.rohan, "Kabir", "Egg roll", :never)
+    enter(tab, "Never", "Karela")
+    tab.type("Never", "Bhindi")
+    tab.click("Done")
+    wait(1m)
+    expect list_of(home.isha, "Kabir") == ["Egg roll: never", "Karela: never", "Bhindi: never"]
+  })
+}
+
+test "Household says why a name isn't added, even once its dialog has closed" with test_tabs {
+  play(() => {
+    isha = family().isha
+    fill_list(isha, "Isha", 50)
+    tab = edit_tastes(isha, "Isha")
+    enter(tab, "Never", "a".repeat(41))
+    expect tab.has_text(css("#notices"), "Name the dish in up to 40 characters.")
+    enter(tab, "Never", "Dal 7")
+    expect tab.is_visible("Never: Dal 7")
+    tab.set_network(:late_request(2s))
+    tab.type("Never", "Poha")
+    tab.click("Done")
+    expect becomes_true(10s, () => tab.has_text(css("#notices"), is_full))
   })
 }

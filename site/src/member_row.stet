@@ -9,6 +9,7 @@ import ../../src/household { Member }
 import ../../src/people
 import ./layout { Field }
 import ./step_down_dialog { StepDown, StepDownDialog }
+import ./taste_views { TasteLines, TastesDialog }
 
 pub view MemberRow(
   member: Member,
@@ -19,6 +20,7 @@ pub view MemberRow(
   live name = member.details.name
   live decision = calls.deciding_on(member.details)
   var is_editing = false
+  var is_marking = false
   var step_down: StepDown? = none
 
   <li tabindex="-1">
@@ -27,6 +29,7 @@ pub view MemberRow(
       <b>{@name}</b>
       <small>{describe(member, helpers)}</small>
       if member.account is some(account) { <small>{account.email}</small> }
+      <TasteLines member={member}/>
     </div>
     if member.is_cook { <span class="badge primary">"Cook"</span> }
     if member.account?.is_invited == true { <span class="badge warning">"Invited"</span> }
@@ -34,6 +37,9 @@ pub view MemberRow(
       <menus.Menu class="ghost icon" aria-label="Options for {@name}">
         view label() { <Icon name={icons.ellipsis}/> }
         <menus.MenuItem on.click={@is_editing = true}>"Edit details"</menus.MenuItem>
+        if member.may_tick {
+          <menus.MenuItem on.click={@is_marking = true}>"Edit tastes"</menus.MenuItem>
+        }
         if may_manage and member.helper_id is none {
           <AccountItems member={member} on.step_down={@step_down = value}/>
         }
@@ -48,6 +54,7 @@ pub view MemberRow(
     if @is_editing {
       <DetailsDialog member={member} on.close={@is_editing = false}/>
     }
+    if @is_marking { <TastesDialog member={member} on.close={@is_marking = false}/> }
     if @step_down is some(step) {
       <StepDownDialog cook={member} step={step} everyone={everyone} on.close={@step_down = none}/>
     }

@@ -1,0 +1,2 @@
+.field { display: grid; gap: .3rem }
+h2 { overflow-wrap: anywhere }
