@@ -32,8 +32,24 @@ pub fn covered_count(menu: [Dish], eaters: [Eater]) -> Int {
   eaters.count(eater => eater.is_covered(menu))
 }
 
-// One person's tiffin. It has no dishes if they're uncovered.
-pub data Tin { key person_id: Text, name: Text, dishes: List<Dish> }
+// What the cook puts in an uncovered tin: one of the menu's dishes, or something from the shelf.
+pub type StandIn = dish(Dish) | shelf(DishName)
+
+pub fn StandIn.dish_name(self) -> DishName {
+  match self {
+    :dish(dish) => dish.name
+    :shelf(name) => name
+  }
+}
+
+// One person's tiffin. `dishes` has just what they ticked, so it's empty if they're uncovered.
+pub data Tin { key person_id: Text, name: Text, dishes: List<Dish>, stand_in: StandIn? = none }
+
+pub spec fn Tin.holds(self, name: Str) -> Bool {
+  (any dish in @dishes { dish.name == name })
+    or (@stand_in is some(:dish(dish)) and dish.name == name)
+    or (@stand_in is some(:shelf(item)) and item == name)
+}
 
 // A menu, and what goes in each tin. It holds its own copy of every name and dish.
 pub data Lunch { menu: List<Dish>, tins: List<Tin> }
@@ -47,6 +63,7 @@ pub fn Lunch.new(menu: [Dish], eaters: [Eater]) -> Lunch {
   claim every i in 0..eaters.size {
     (tin, eater) = (result.tins[i], eaters[i])
     (tin.person_id, tin.name) == (eater.id, eater.name)
+      and tin.stand_in is none
       and (every dish: Dish {
         tin.dishes.has(dish) == (menu.has(dish) and eater.likes.has(dish.id))
       })
@@ -64,8 +81,16 @@ fn Eater.tin(self, menu: [Dish]) -> Tin {
   Tin { person_id: @id, name: @name, dishes: menu.filter(dish => @likes.has(dish.id)) }
 }
 
+pub fn Lunch.with_stand_ins(self, stand_in_for: fn(Tin) -> StandIn?) -> Lunch {
+  Lunch { ..self, tins: @tins.map(tin => Tin { ..tin, stand_in: stand_in_for(tin) }) }
+}
+
+pub fn Lunch.tin(self, person_id: Str) -> Tin? {
+  @tins.first_where(tin => tin.person_id == person_id)
+}
+
 pub fn Lunch.uncovered_names(self) -> List<Text> {
-  // Just the owners of empty tins are named.
+  // Just those whose tins have nothing that they ticked are named, with or without a stand-in.
   claim every name: Text {
     result.has(name) == (any tin in @tins { tin.name == name and tin.dishes.size == 0 })
   }

@@ -40,7 +40,7 @@ test "a name looks like its own disguises, and like no other name" (disguises: [
   for name in different_names {
     typed = disguised(name, disguises)
     expect different_names.filter(other => key(other) == key(typed)) == [name]
-    expect key(tidy(typed)) == key(name)
+    expect key(tidy(typed)) == key(name) and tidy(tidy(typed)) == tidy(typed)
   }
 }
 

@@ -155,7 +155,20 @@ pub fn tins_follow_ticks(before: State, after: State) -> Bool {
   after.lunches.all_changes(before.lunches, (date, _, new_lunch) => {
     confirmed = new_lunch else return true
     offer = after.offers.get(date) else return false
-    confirmed == Lunch(confirmed.menu, after.eaters(date, offer))
+    confirmed.with_stand_ins(_ => none) == Lunch(confirmed.menu, after.eaters(date, offer))
+  })
+}
+
+pub fn stand_ins_fill_gaps(before: State, after: State) -> Bool {
+  after.lunches.all_changes(before.lunches, (date, _, new_lunch) => {
+    confirmed = new_lunch else return true
+    offer = after.offers.get(date) else return false
+    confirmed.tins.all(tin => match tin.stand_in {
+      none => true
+      some(:dish(dish)) => tin.dishes.is_empty() and confirmed.menu.has(dish)
+      some(:shelf(name)) =>
+        tin.dishes.is_empty() and offer.dishes.all(dish => names.key(dish.name) != names.key(name))
+    })
   })
 }
 
@@ -165,6 +178,7 @@ pub fn tins_respect_never(before: State, after: State) -> Bool {
     confirmed = new_lunch else return true
     confirmed.tins.all(
       tin => tin.dishes.all(dish => not never_eats(after, tin.person_id, dish.name))
+        and not (tin.stand_in is some(it) and never_eats(after, tin.person_id, it.dish_name()))
     )
   })
 }

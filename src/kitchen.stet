@@ -2,16 +2,19 @@
 import calls { Seen }
 import time { Date }
 import server/backend { Tx, User }
-import ../share/lunch { Dish, Lunch, tiers, total_minutes }
+import ../share/lunch { Dish, Lunch, Tin, tiers, total_minutes }
+import ../share/names
+import ../share/stand_ins
 import ./access
 import ./days
 import ./state { Offer, State }
 
-// The browser's lunch only says which dishes were chosen. The tins are worked out again here, and
-// have to be the ones that the cook was looking at.
-// allow(mass-assignment): the Lunch that's sent is only compared, and never saved.
+// The browser's lunch only says which dishes and stand-ins were chosen. The tins are worked out
+// again here, and have to be the ones that the cook was looking at.
+// allow(mass-assignment): only the stand-ins are taken from the Lunch that's sent, and each is checked.
 export mutation confirm(user: User, edit db: State, edit tx: Tx, date: Date, seen: Seen<Lunch>) {
-  // The cook is never refused a menu that fits, if the tins that they saw are up to date.
+  // The cook is never refused a menu that fits, if the tins that they saw are up to date and
+  // their stand-ins are allowed.
   claim if access.is_cook(user)
       and (old db).is_voting(date, old tx.now)
       and is_fair(seen.value, old db, date) {
@@ -42,10 +45,29 @@ export mutation confirm(user: User, edit db: State, edit tx: Tx, date: Date, see
       })
   }
 
+  // Nobody opens their tin to find something that they never eat.
+  claim if succeeds {
+    every tin in seen.value.tins {
+      every name: Text {
+        if tin.holds(name) { not (old db).has_marked(tin.person_id, name, :never) }
+      }
+    }
+  }
+
   access.permit(user, :confirm)
   offer = days.open_offer(db, date, tx.now)
   menu = chosen_menu(offer, seen.value.menu.map(dish => dish.id))
   confirmed = Lunch(menu, db.eaters(date, offer))
+    .with_stand_ins(tin => seen.value.tin(tin.person_id)?.stand_in)
+
+  // These come first, since they say more than that the tins have changed.
+  for tin in confirmed.tins {
+    marks = db.marks(tin.person_id)
+    if stand_ins.objection(tin, marks, seen.value.menu, offer.dishes) is some(reason) {
+      fail calls.invalid(reason)
+    }
+  }
+
   seen.check_unchanged(
     confirmed,
     "The tins have changed since you looked. Check them, and confirm again.",
@@ -60,7 +82,21 @@ spec fn is_fair(shown: Lunch, db: State, date: Date) -> Bool {
   shown.menu == offer.dishes.filter(dish => ids.has(dish.id))
     and 1 <= shown.menu.size <= 3
     and shown.menu.sum(dish => dish.minutes) <= offer.minutes
-    and shown == Lunch(shown.menu, db.eaters(date, offer))
+    and shown.with_stand_ins(_ => none) == Lunch(shown.menu, db.eaters(date, offer))
+    and (every tin in shown.tins { has_fair_stand_in(tin, shown.menu, offer, db) })
+}
+
+spec fn has_fair_stand_in(tin: Tin, menu: [Dish], offer: Offer, db: State) -> Bool {
+  match tin.stand_in {
+    none => true
+    some(:dish(dish)) => tin.dishes.size == 0
+      and menu.has(dish)
+      and not db.has_marked(tin.person_id, dish.name, :never)
+    some(:shelf(name)) => tin.dishes.size == 0
+      and names.tidy(name) == name
+      and (every dish in offer.dishes { names.key(dish.name) != names.key(name) })
+      and not db.has_marked(tin.person_id, name, :never)
+  }
 }
 
 fn chosen_menu(offer: Offer, dish_ids: [Text]) -> List<Dish> {

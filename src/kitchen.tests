@@ -3,11 +3,13 @@ import sim
 import tasks
 import test_tabs { BrowserTab, css }
 import server/scenarios { TestClient, anonymous, becomes_true, kill, start, wait }
+import ../share/lunch { StandIn }
 import ./calendar { tuesday }
 import ./household { member_named, rename }
 import ./main { play }
 import ./offers { dish_named, expect_changes_refused, offer_dishes, vote }
 import ./people { invited }
+import ./tastes { mark }
 import ./ticks { Family, box_for, family, family_that_ticked, tick }
 
 with scenarios
@@ -128,6 +130,88 @@ test "only the cook packs, and only a confirmed tin whose day hasn't passed" {
     ) fails e and e.message == "They have no tin on that day."
     wait(34h)
     expect cook.send(packing) fails e and e.message == "That day has already passed."
+  })
+}
+
+// ## Stand-ins
+
+pub fn from_menu(client: TestClient, name: Str) -> StandIn { :dish(dish_named(client, name)) }
+
+// Confirms Poha and Sandwich for Tuesday, with this in Dadi's tin.
+pub fn confirming_with(cook: TestClient, stand_in: StandIn?) -> ExportCall<()> {
+  shown = preview(cook, ["Poha", "Sandwich"])
+    .with_stand_ins(tin => if tin.name == "Dadi" { stand_in } else { none })
+  Server.kitchen.confirm(tuesday, Seen.of(shown))
+}
+
+test "a stand-in is saved with the lunch, and covers nobody" {
+  play(() => {
+    cook = family_that_ticked().cook
+    stand_in = each(from_menu(cook, "Poha"), StandIn.shelf("Curd and banana"))
+    cook.send(confirming_with(cook, stand_in))
+    kill()
+    start([])
+    saved = confirmed_lunch(cook) else panic("it wasn't confirmed")
+    expect saved.tins.map(tin => tin.stand_in) == [some(stand_in), none, none, none]
+    expect saved.uncovered_names() == ["Dadi"] and total_minutes(saved.menu) == 25
+  })
+}
+
+test "a stand-in that isn't allowed is refused, with the reason" {
+  play(() => {
+    Family { cook, rohan, .. } = family_that_ticked()
+    for name in ["Poha", "Sandwich", "Egg roll"] { mark(rohan, "Dadi", name, :never) }
+    untidy = "Name what comes from the shelf, with no extra spaces or invisible characters."
+    refusals: List<(StandIn, Text)> = [
+      (from_menu(cook, "Poha"), `Poha is marked "never" for Dadi.`),
+      (from_menu(cook, "Pulao"), "Pulao isn't on this menu."),
+      (:shelf("egg  roll"), `egg  roll is marked "never" for Dadi.`),
+      (:shelf("thepla"), "Thepla is on offer that day, so it can't come from the shelf."),
+      (:shelf("\u{3164}"), untidy),
+      (:shelf("Curd\nIsha: Karela"), untidy),
+    ]
+    for (stand_in, reason) in refusals {
+      expect cook.send(confirming_with(cook, stand_in)) fails e and e.message == reason
+    }
+
+    expect confirmed_lunch(cook) is none
+  })
+}
+
+test "a stand-in is refused once its owner has marked it never, or is covered" {
+  play(() => {
+    Family { cook, rohan, .. } = family_that_ticked()
+    with_poha = confirming_with(cook, from_menu(cook, "Poha"))
+    with_curd = confirming_with(cook, :shelf("Curd"))
+    mark(rohan, "Dadi", "Poha", :never)
+    expect cook.send(with_poha) fails e and e.message == `Poha is marked "never" for Dadi.`
+
+    tick(rohan, "Dadi", ["Sandwich"])
+    for call in [with_poha, with_curd, confirming_with(cook, from_menu(cook, "Sandwich"))] {
+      expect cook.send(call) fails e
+        and e.message == "Dadi is covered by this menu, so can't have a stand-in."
+    }
+
+    sandwich = dish_named(cook, "Sandwich")
+    cook.send(confirming_with(cook, none))
+    expect confirmed_lunch(cook)?.tins.first() is some(tin)
+      and tin.dishes == [sandwich]
+      and tin.stand_in is none
+  })
+}
+
+test "a stand-in doesn't let through tins that have changed" {
+  play(() => {
+    Family { cook, rohan, isha } = family_that_ticked()
+    call = confirming_with(cook, from_menu(cook, "Poha"))
+    (poha, dadi) = (dish_named(cook, "Poha"), member_named(cook, "Dadi"))
+    match each(0..3) {
+      0 => mark(isha, "Isha", "Sandwich", :never)
+      1 => rohan.send(Server.ticks.set_wants_tiffin(dadi.id, tuesday, false))
+      else => _ = cook.send(Server.offers.set_dish_minutes(tuesday, poha.id, Edit.of(15, 20)))
+    }
+
+    expect cook.send(call) fails e and e.message.starts_with("The tins have changed since")
   })
 }
 

@@ -307,6 +307,12 @@ pub State is saved_state.Stored {
       tx.keeps_rule("confirmed tins follow the ticks", house_rules.tins_follow_ticks(before, after))
     proved require kept_tins
 
+    kept_stand_ins = tx.keeps_rule(
+      "a stand-in is for someone uncovered, and is on the menu or else isn't on offer",
+      house_rules.stand_ins_fill_gaps(before, after),
+    )
+    proved require kept_stand_ins
+
     kept_nevers = tx.keeps_rule(
       "no tin is confirmed holding what its owner never eats",
       house_rules.tins_respect_never(before, after),

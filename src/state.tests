@@ -1,6 +1,7 @@
 // These tests break each rule in `State.rules` on purpose. The mutations never do, so nothing else
 // would notice if a rule were weakened or removed.
 import system
+import ../share/lunch { StandIn }
 import ../share/taste { Taste }
 import ./calendar { march, moment, monday, tuesday }
 
@@ -41,6 +42,13 @@ fn confirm(edit db: State, date: Date, menu: [Int]) {
   offer = db.offers.get(date) else Offer { minutes: 30 }
   confirmed = Lunch(dishes(menu), db.eaters(date, offer))
   db.lunches.put(date, confirmed)
+}
+
+fn confirm_with(edit db: State, person_id: Str, stand_in: StandIn) {
+  confirm(edit db, tuesday, [1, 2])
+  _ = db.lunches.update(tuesday, saved => {
+    saved = saved.with_stand_ins(tin => if tin.person_id == person_id { stand_in } else { none })
+  })
 }
 
 fn put_person(edit db: State, id: Str, name: Text? = none, helper_id: Text? = none) {
@@ -243,6 +251,9 @@ test "only the cook confirms a menu, while its day is open" {
 test "a confirmed lunch never changes" {
   expect not is_allowed("meera", db => confirm(edit db, march(3), [2]))
   expect not is_allowed("meera", db => db.lunches.remove(march(3)))
+  expect not is_allowed("meera", db => {
+    _ = db.lunches.update(march(3), saved => { saved.tins[0].stand_in = :shelf("Curd") })
+  })
 }
 
 test "a confirmed menu is one to three offered dishes that fit the minutes" {
@@ -278,6 +289,25 @@ test "the change that confirms a day can't go on to leave its tins behind" {
     tick(edit db, tuesday, "kabir")
     confirm(edit db, tuesday, [1])
   })
+}
+
+test "a stand-in is for someone uncovered, and is on the menu or else isn't on offer" {
+  allowed = each(StandIn.dish(dishes([2])[0]), StandIn.shelf("Curd"))
+  expect is_allowed("meera", db => confirm_with(edit db, "kabir", allowed))
+  expect not is_allowed("meera", db => confirm_with(edit db, "isha", allowed))
+  expect not is_allowed("meera", db => confirm_with(edit db, "kabir", :dish(dishes([3])[0])))
+  expect not is_allowed("meera", db => confirm_with(edit db, "kabir", :shelf("DAL 3")))
+}
+
+test "no stand-in is something that its owner never eats" {
+  stand_in = each(StandIn.dish(dishes([2])[0]), StandIn.shelf("Curd"))
+  marker = each("kabir", "meera")
+  is_saved = is_allowed("meera", db => {
+    confirm_with(edit db, "kabir", stand_in)
+    mark(edit db, marker, stand_in.dish_name().upper_ascii(), :never)
+  })
+
+  expect is_saved == (marker == "meera")
 }
 
 test "no tin is confirmed holding what its owner never eats" {

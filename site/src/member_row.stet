@@ -54,7 +54,9 @@ pub view MemberRow(
     if @is_editing {
       <DetailsDialog member={member} on.close={@is_editing = false}/>
     }
-    if @is_marking { <TastesDialog member={member} on.close={@is_marking = false}/> }
+    if @is_marking {
+      <TastesDialog member={member} on.close={@is_marking = false}/>
+    }
     if @step_down is some(step) {
       <StepDownDialog cook={member} step={step} everyone={everyone} on.close={@step_down = none}/>
     }

@@ -26,9 +26,13 @@ pub view TastesDialog(member: Member, on.close) {
     <div class="stack">
       <hgroup>
         <h2>"{member.details.name}'s tastes"</h2>
-        <p>"{member.tastes.size} of {max_tastes} dishes. Type a name and press Enter to save it."</p>
+        <p>
+          "{member.tastes.size} of {max_tastes} dishes. Type a name and press Enter to save it."
+        </p>
       </hgroup>
-      <MarkField member={member} mark={:usually}>"These count as ticked whenever they're offered."</MarkField>
+      <MarkField member={member} mark={:usually}>
+        "These count as ticked whenever they're offered."
+      </MarkField>
       <MarkField member={member} mark={:never}>
         "These are kept out of their tin. That goes by name alone, and not by ingredients."
       </MarkField>
