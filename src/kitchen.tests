@@ -355,3 +355,42 @@ test "the cook copies a reminder, and later the tins, for the family's chat" wit
       """
   })
 }
+
+test "a stand-in is in its tin, its dish's count and the chat message" with test_tabs {
+  play(() => {
+    home = family_that_ticked()
+    home.cook.send(confirming_with(home.cook, from_menu(home.cook, "Poha")))
+    if each(false, true) {
+      kill()
+      start([])
+    }
+
+    tab = home.cook.open_tab("/")
+    expect drawn_tins(tab)
+      == ["Dadi Poha (stand-in)", "Isha Poha Sandwich", "Kabir Sandwich", "Rohan Poha"]
+    expect tab.count(css(".tier")) == 12
+    expect tab.texts(css(".menu small")) == ["15 min · for 3 tins", "10 min · for 2 tins"]
+    expect tab.is_visible("Not covered: Dadi ticked nothing on this menu.")
+    tab.click("Copy for the family chat")
+    expect tab.copied()?.lines()[1] == "Dadi: Poha (stand-in)"
+  })
+}
+
+test "the cooking list says what's needed from the shelf, and for whom" with test_tabs {
+  play(() => {
+    cook = family().cook
+    shown = preview(cook, ["Poha"]).with_stand_ins(tin => match tin.name {
+      "Dadi" => StandIn.shelf("Curd and banana")
+      "Isha" => StandIn.shelf("Khakhra")
+      "Kabir" => StandIn.shelf("CURD AND BANANA")
+      else => none
+    })
+
+    cook.send(Server.kitchen.confirm(tuesday, Seen.of(shown)))
+    tab = cook.open_tab("/")
+    expect tab.is_visible("15 min in all")
+    expect tab.texts(css(".menu b")) == ["Poha", "Curd and banana", "Khakhra"]
+    expect tab.texts(css(".menu small"))
+      == ["15 min · for 0 tins", "From the shelf · for Dadi and Kabir", "From the shelf · for Isha"]
+  })
+}

@@ -1,6 +1,7 @@
 // A day whose menu is confirmed: what to cook, and what goes in each tin.
 import icons { Icon }
-import ../../share/lunch { Lunch, Tin, total_minutes }
+import ../../share/lunch { Lunch, StandIn, Tin, total_minutes }
+import ../../share/names
 import ../../src/days { Day }
 import ../../src/kitchen
 import ./chat_message
@@ -71,7 +72,7 @@ view CookingList(day: Day, confirmed: Lunch) {
     </div>
     <ul>
       for dish in confirmed.menu {
-        portions = confirmed.tins.count(tin => tin.dishes.has(dish))
+        portions = confirmed.tins.count(tin => tin.dishes.has(dish) or tin.stand_in == StandIn.dish(dish))
         <li>
           <DishPicture name={dish.name}/>
           <div>
@@ -80,8 +81,31 @@ view CookingList(day: Day, confirmed: Lunch) {
           </div>
         </li>
       }
+      for _, item in shelf_items(confirmed) {
+        <li>
+          <DishPicture name={item.name}/>
+          <div>
+            <b>{item.name}</b>
+            <small>"From the shelf · for {words.list(item.owners)}"</small>
+          </div>
+        </li>
+      }
     </ul>
   </section>
+}
+
+data ShelfItem { name: Text, owners: List<Text> = [] }
+
+// Names that count as the same are listed once.
+fn shelf_items(confirmed: Lunch) -> Map<Text, ShelfItem> {
+  var items = Map<Text, ShelfItem>()
+  for tin in confirmed.tins {
+    if tin.stand_in is some(:shelf(name)) {
+      items.get_or_insert(names.key(name), ShelfItem { name }).owners.push(tin.name)
+    }
+  }
+
+  items
 }
 
 view TinCard(day: Day, tin: Tin, is_packed: Bool, is_mine: Bool) {
@@ -105,7 +129,7 @@ view TinCard(day: Day, tin: Tin, is_packed: Bool, is_mine: Bool) {
         <span class="badge success end">"Packed"</span>
       }
     </div>
-    <Tiffin dishes={tin.dishes}/>
+    <Tiffin dishes={tin.dishes} stand_in={tin.stand_in}/>
     if tin.dishes.is_empty() { <p class="warning">"Not covered by this menu"</p> }
     <TinNote day={day} person_id={tin.person_id}/>
   </li>

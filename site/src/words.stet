@@ -1,7 +1,7 @@
 // How the screens put things into words.
 import locale
 import time { Date }
-import ../../share/lunch { Dish, Tin }
+import ../../share/lunch { Dish, StandIn, Tin }
 import ../../share/taste { Mark }
 
 pub fn weekday(date: Date, short: Bool = false) -> Text {
@@ -35,6 +35,9 @@ pub table mark(kind: Mark) -> Str {
   :never   => "Never"
 }
 
+pub fn stand_in(filler: StandIn) -> Text { "{filler.dish_name()} (stand-in)" }
+
 pub fn tin_contents(tin: Tin) -> Text {
+  if tin.stand_in is some(filler) { return stand_in(filler) }
   if tin.dishes.is_empty() { "Not covered" } else { menu(tin.dishes) }
 }
