@@ -1,7 +1,33 @@
 // What may go in the tin of someone whom the menu doesn't cover.
-import ./lunch { Dish, Tin }
+import ./lunch { Dish, Eater, Tin }
 import ./names
 import ./taste { Marks }
+
+// Gives the stand-in for someone with these marks, or none if they never eat any of the menu.
+pub fn propose(menu: [Dish], eaters: [Eater], marks: Marks) -> Dish? {
+  claim (result is none) == (every dish in menu { marks.has(dish.name, :never) })
+
+  // No other dish that they'd eat has more ticks, or as many and comes earlier.
+  claim if result is some(best) {
+    not marks.has(best.name, :never)
+      and (any at in 0..menu.size {
+        menu[at] == best
+          and (every i in 0..menu.size {
+            marks.has(menu[i].name, :never)
+              or ticks_for(menu[i], eaters) < ticks_for(best, eaters)
+              or (ticks_for(menu[i], eaters) == ticks_for(best, eaters) and i >= at)
+          })
+      })
+  }
+
+  menu
+    .filter(dish => not marks.has(dish.name, :never))
+    .max_by(dish => eaters.count(eater => eater.likes.has(dish.id)))
+}
+
+spec fn ticks_for(dish: Dish, eaters: [Eater]) -> Int {
+  eaters.count(eater => eater.likes.has(dish.id))
+}
 
 // Says why a tin can't have its stand-in, or gives none if it can. `marks` are its owner's.
 pub fn objection(tin: Tin, marks: Marks, menu: [Dish], offered: [Dish]) -> Text? {

@@ -60,11 +60,12 @@ export mutation confirm(user: User, edit db: State, edit tx: Tx, date: Date, see
   confirmed = Lunch(menu, db.eaters(date, offer))
     .with_stand_ins(tin => seen.value.tin(tin.person_id)?.stand_in)
 
-  // These come first, since they say more than that the tins have changed.
+  // The page only sends stand-ins that it saw were allowed, so one that isn't means that something
+  // has changed. The code tells it so, or it would stop the cook's next press as well.
   for tin in confirmed.tins {
     marks = db.marks(tin.person_id)
     if stand_ins.objection(tin, marks, seen.value.menu, offer.dishes) is some(reason) {
-      fail calls.invalid(reason)
+      fail calls.invalid(reason).with_code("changed_elsewhere")
     }
   }
 

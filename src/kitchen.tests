@@ -240,8 +240,13 @@ test "the cook reviews the tins and confirms, and everyone sees what goes in eac
     cook.click("Confirm the menu")
 
     expect becomes_true(3s, () => rohan.is_visible("25 min in all"))
-    expect drawn_tins(rohan)
-      == ["Rohan Poha Sandwich", "Cook Poha", "Dadi", "Isha Poha Sandwich", "Kabir Sandwich"]
+    expect drawn_tins(rohan) == [
+      "Rohan Poha Sandwich",
+      "Cook Poha",
+      "Dadi Poha (stand-in)",
+      "Isha Poha Sandwich",
+      "Kabir Sandwich",
+    ]
     expect rohan.is_visible("Not covered: Dadi ticked nothing on this menu.")
     expect rohan.is_visible("Tuesday, 2 March: menu confirmed")
   })

@@ -5,16 +5,39 @@ import ../../share/lunch { Lunch, total_minutes }
 import ../../src/days { Day, Vote }
 import ../../src/kitchen
 import ./note_views { NoteList }
+import ./stand_in_picker { Gap, Pick, StandInPicker }
 import ./words
 
 // The dishes stay as they were chosen, even if new ticks change the suggestion meanwhile.
 pub view ConfirmMenuDialog(day: Day, vote: Vote, dish_ids: List<Text>, on.close) {
-  live preview = Lunch(vote.dishes.filter(dish => dish_ids.has(dish.id)), vote.eaters)
+  var picks = Map<Text, Pick>()  // by person's id
+  live ticked = Lunch(vote.dishes.filter(dish => dish_ids.has(dish.id)), vote.eaters)
+  live gaps = Map.of(
+    @ticked.tins.filter(tin => tin.dishes.is_empty()),
+    tin => (tin.person_id, Gap(tin, @ticked.menu, vote)),
+  )
+  live preview = @ticked.with_stand_ins(tin => {
+    gap = try @gaps.get(tin.person_id)
+    gap.stand_in(gap.standing(@picks.get(tin.person_id)))
+  })
+
   live decision = calls.deciding_on(@preview)
   live best = vote.suggestion
 
+  fn check_picks() {
+    for id, gap in @gaps {
+      if gap.objection(gap.standing(@picks.get(id))) is some(reason) { fail calls.invalid(reason) }
+    }
+  }
+
   <dialog.Dialog aria-label="Review the tins" on.close={on.close()}>
-    <form on.submit={await Server.kitchen.confirm(day.date, @decision.seen)}>
+    <form
+      data-never-store=""
+      on.submit={
+        check_picks()
+        await Server.kitchen.confirm(day.date, @decision.seen)
+      }
+    >
       <hgroup>
         <h2>{words.menu(@preview.menu)}</h2>
         <p>
@@ -22,10 +45,18 @@ pub view ConfirmMenuDialog(day: Day, vote: Vote, dish_ids: List<Text>, on.close)
         </p>
       </hgroup>
       <ul class="list preview">
-        for tin in @preview.tins {
+        for tin in @ticked.tins {
           <li>
             <b>{tin.name}</b>
             <span class.danger={tin.dishes.is_empty()}>{words.tin_contents(tin)}</span>
+            if @gaps.get(tin.person_id) is some(gap) {
+              <StandInPicker
+                gap={gap}
+                vote={vote}
+                chosen={@picks.get(tin.person_id)}
+                on.pick={@picks[tin.person_id] = value}
+              />
+            }
           </li>
         }
       </ul>

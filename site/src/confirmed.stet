@@ -72,7 +72,8 @@ view CookingList(day: Day, confirmed: Lunch) {
     </div>
     <ul>
       for dish in confirmed.menu {
-        portions = confirmed.tins.count(tin => tin.dishes.has(dish) or tin.stand_in == StandIn.dish(dish))
+        portions =
+          confirmed.tins.count(tin => tin.dishes.has(dish) or tin.stand_in == StandIn.dish(dish))
         <li>
           <DishPicture name={dish.name}/>
           <div>

@@ -14,7 +14,9 @@ pub view Tiffin(dishes: List<Dish>, stand_in: StandIn? = none) {
       <div class="tier"><DishPicture name={dish.name}/><b>{dish.name}</b></div>
     }
     if stand_in is some(filler) {
-      <div class="tier"><DishPicture name={filler.dish_name()}/><b>{words.stand_in(filler)}</b></div>
+      <div class="tier">
+        <DishPicture name={filler.dish_name()}/><b>{words.stand_in(filler)}</b>
+      </div>
     }
   </div>
 }

@@ -1,0 +1,153 @@
+// The stand-ins in the cook's review.
+import test_tabs { BrowserTab, css }
+import server/scenarios { TestClient, wait }
+import ./calendar { tuesday }
+import ./kitchen { confirmed_lunch }
+import ./main { play }
+import ./offers
+import ./tastes { mark }
+import ./ticks { Family, family, family_that_ticked, tick }
+
+with scenarios, test_tabs
+
+fn review(cook: TestClient, button: Str = "Review and confirm") -> BrowserTab {
+  tab = cook.open_tab("/")
+  tab.click(button)
+  tab
+}
+
+// Reads back the option that's chosen for this person.
+fn shown_for(tab: BrowserTab, name: Str) -> Text {
+  tab.texts(css("option[value='{tab.value("Stand-in for {name}")}']"))[0]
+}
+
+fn take_from_shelf(tab: BrowserTab, name: Str, item: Str) {
+  tab.type("Stand-in for {name}", "Something from the shelf")
+  tab.type("From the shelf for {name}", item)
+}
+
+fn saved_stand_ins(client: TestClient) -> List<Text>? {
+  (try confirmed_lunch(client)).tins.filter_map(tin => {
+    some("{tin.name}: {(try tin.stand_in).dish_name()}")
+  })
+}
+
+test "the review proposes the dish with the most ticks, and in a tie the first offered" {
+  play(() => {
+    cook = family_that_ticked().cook
+    is_tie = each(true, false)
+    if not is_tie { tick(cook, "Cook", ["Sandwich"]) }
+    (tab, expected) = (review(cook), if is_tie { "Poha" } else { "Sandwich" })
+    expect tab.texts(css(".picker small")) == ["Ticked only Thepla"]
+    expect shown_for(tab, "Dadi") == "{expected} (stand-in)"
+    tab.click("Confirm the menu")
+    expect saved_stand_ins(cook) == ["Dadi: {expected}"]
+  })
+}
+
+test "a dish that's marked never is left out, and with none left the tin is proposed empty" {
+  play(() => {
+    Family { cook, rohan, isha } = family_that_ticked()
+    for name in ["Poha", "Sandwich"] { mark(rohan, "Dadi", name, :never) }
+    tab = review(cook)
+    expect shown_for(tab, "Dadi") == "Leave it empty" and tab.count(css(".picker option")) == 2
+    expect tab.texts(css(".picker .warning"))
+      == ["No dish on this menu is allowed for Dadi, so this tin is empty."]
+
+    mark(isha, "Isha", "Sandwich", :never)
+    wait(2s)
+    expect tab.texts(css(".preview span")) == ["Not covered", "Poha", "Sandwich", "Poha"]
+  })
+}
+
+test "a name from the shelf is refused until it's allowed, and is then saved tidily" {
+  play(() => {
+    Family { cook, rohan, .. } = family_that_ticked()
+    for name in ["Poha", "Sandwich", "Egg roll"] { mark(rohan, "Dadi", name, :never) }
+    tab = review(cook)
+    unnamed = "Name what Dadi gets, in up to 40 characters."
+    refusals: List<(Text, Text)> = [
+      ("egg  roll", `egg roll is marked "never" for Dadi.`),
+      ("thepla", "Thepla is on offer that day, so it can't come from the shelf."),
+      ("", unnamed),
+      ("a".repeat(41), unnamed),
+    ]
+    take_from_shelf(tab, "Dadi", "Curd")
+    for (typed, reason) in refusals {
+      tab.type("From the shelf for Dadi", typed)
+      tab.click("Confirm the menu")
+      expect tab.texts(css(".form-error")) == [reason] and confirmed_lunch(cook) is none
+    }
+
+    tab.type("From the shelf for Dadi", " Curd  and banana ")
+    tab.click("Confirm the menu")
+    expect saved_stand_ins(cook) == ["Dadi: Curd and banana"] and tab.is_visible("25 min in all")
+    expect tab.texts(css(".menu small"))
+      == ["15 min · for 2 tins", "10 min · for 2 tins", "From the shelf · for Dadi"]
+  })
+}
+
+test "a never that comes during the review stops the first press, and changes the proposal" {
+  play(() => {
+    Family { cook, rohan, .. } = family_that_ticked()
+    tab = review(cook)
+    mark(rohan, "Dadi", "Poha", :never)
+    wait(each(0s, 2s))
+    tab.click("Confirm the menu")
+    wait(2s)
+    expect confirmed_lunch(cook) is none and shown_for(tab, "Dadi") == "Sandwich (stand-in)"
+    tab.click("Confirm the menu")
+    expect saved_stand_ins(cook) == ["Dadi: Sandwich"]
+  })
+}
+
+// Only Isha is covered, by both of the menu's dishes.
+fn review_with_three_gaps(home: Family) -> BrowserTab {
+  tick(home.isha, "Isha", ["Poha", "Sandwich"])
+  tab = review(home.cook, "Choose Poha + Sandwich")
+  take_from_shelf(tab, "Dadi", "Khakhra")
+  tab.type("Stand-in for Kabir", "Sandwich (stand-in)")
+  tab.type("Stand-in for Rohan", "Leave it empty")
+  tab
+}
+
+test "the cook chooses another dish, the shelf or nothing, and confirms with one press" {
+  play(() => {
+    home = family()
+    tab = review_with_three_gaps(home)
+    expect tab.count(css(".picker small", text: "Hasn't ticked anything")) == 3
+    tick(home.rohan, "Kabir", ["Pulao"])  // This changes no tin.
+    wait(2s)
+    tab.click("Confirm the menu")
+    expect saved_stand_ins(home.cook) == ["Dadi: Khakhra", "Kabir: Sandwich"]
+  })
+}
+
+table Meanwhile  | saved: Str {
+  other_tin      | "Dadi: Khakhra, Kabir: Sandwich"
+  shelf_is_never | "Dadi: Poha, Kabir: Sandwich"
+  shelf_on_offer | "Dadi: Poha, Kabir: Sandwich"
+  dish_is_never  | "Dadi: Khakhra, Kabir: Poha"
+  owner_covered  | "Kabir: Sandwich"
+}
+
+test "when the tins change, the review keeps each of the cook's choices that's still allowed" {
+  play(() => {
+    home = family()
+    (tab, change) = (review_with_three_gaps(home), each(Meanwhile.all))
+    match change {
+      :other_tin => mark(home.isha, "Isha", "Sandwich", :never)
+      :shelf_is_never => mark(home.rohan, "Dadi", "KHAKHRA", :never)
+      :shelf_on_offer => home.cook.send(Server.offers.add_dish(tuesday, "khakhra", 5))
+      :dish_is_never => mark(home.rohan, "Kabir", "Sandwich", :never)
+      :owner_covered => tick(home.rohan, "Dadi", ["Poha"])
+    }
+
+    wait(2s)
+    tab.click("Confirm the menu")
+    expect confirmed_lunch(home.cook) is none
+    wait(1s)
+    tab.click("Confirm the menu")
+    expect saved_stand_ins(home.cook)?.join(", ") == change.saved
+  })
+}
