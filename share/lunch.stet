@@ -45,6 +45,8 @@ pub fn StandIn.dish_name(self) -> DishName {
 // One person's tiffin. `dishes` has just what they ticked, so it's empty if they're uncovered.
 pub data Tin { key person_id: Text, name: Text, dishes: List<Dish>, stand_in: StandIn? = none }
 
+pub fn Tin.is_empty(self) -> Bool { @dishes.is_empty() and @stand_in is none }
+
 pub spec fn Tin.holds(self, name: Str) -> Bool {
   (any dish in @dishes { dish.name == name })
     or (@stand_in is some(:dish(dish)) and dish.name == name)

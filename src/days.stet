@@ -60,7 +60,8 @@ spec fn Vote.is_outcome_of(self, offer: Offer, eaters: [Eater]) -> Bool {
 pub data Packing { lunch: Lunch, packed_ids: List<Text> }
 
 fn Packing.new(db: State, date: Date, confirmed: Lunch) -> Packing {
-  ids = confirmed.tins.map(tin => tin.person_id)
+  // Earlier releases let an empty tin be marked as packed.
+  ids = confirmed.tins.filter(tin => not tin.is_empty()).map(tin => tin.person_id)
   Packing { lunch: confirmed, packed_ids: ids.filter(id => db.packed.get((date, id)) == true) }
 }
 

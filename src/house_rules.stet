@@ -191,11 +191,14 @@ fn never_eats(db: State, person_id: Str, name: Str) -> Bool {
 }
 
 pub fn cook_packs(before: State, after: State, tx: Tx) -> Bool {
-  after.packed.all_changes(before.packed, ((date, person_id), _, _) => {
+  after.packed.all_changes(before.packed, ((date, person_id), _, is_packed) => {
     is_cook(tx.role)
       and not calendar.has_passed(date, tx.now)
       and before.lunches.get(date) is some(confirmed)
-      and confirmed.tins.any(tin => tin.person_id == person_id)
+      and confirmed.tins.any(tin => {
+        has_food = tin.dishes.size > 0 or tin.stand_in is not none
+        tin.person_id == person_id and (has_food or is_packed != true)
+      })
   })
 }
 

@@ -126,6 +126,10 @@ export mutation set_packed(
   access.permit(user, :pack)
   days.check_has_not_passed(date, tx.now)
   confirmed = db.lunches.get(date) else fail calls.invalid("Confirm a menu first.")
-  if not confirmed.has_tin(person_id) { fail calls.invalid("They have no tin on that day.") }
+  tin = confirmed.tin(person_id) else fail calls.invalid("They have no tin on that day.")
+  if is_packed and tin.is_empty() {
+    fail calls.invalid("{tin.name}'s tin is empty, so there's nothing to pack.")
+  }
+
   db.packed.put((date, person_id), is_packed)
 }

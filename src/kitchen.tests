@@ -326,7 +326,7 @@ test "in the morning the cook ticks off the tins, and the family sees which are 
     with test_tabs {
   play(() => {
     home = family_that_ticked()
-    home.cook.send(confirming(home.cook, ["Poha"]))
+    home.cook.send(confirming_with(home.cook, from_menu(home.cook, "Poha")))
     wait(16h)
     (cook, isha) = (home.cook.open_tab("/"), home.isha.open_tab("/"))
     for name in ["Dadi", "Isha", "Rohan", "Dadi"] { cook.click("Packed for {name}") }
@@ -397,5 +397,24 @@ test "the cooking list says what's needed from the shelf, and for whom" with tes
     expect tab.texts(css(".menu b")) == ["Poha", "Curd and banana", "Khakhra"]
     expect tab.texts(css(".menu small"))
       == ["15 min · for 0 tins", "From the shelf · for Dadi and Kabir", "From the shelf · for Isha"]
+  })
+}
+
+test "an empty tin can't be packed, and isn't counted, unlike one from the shelf" with test_tabs {
+  play(() => {
+    cook = family_that_ticked().cook
+    is_empty = each(true, false)
+    cook.send(confirming_with(cook, if is_empty { none } else { StandIn.shelf("Curd and banana") }))
+    tab = cook.open_tab("/")
+    expect tab.is_visible(if is_empty { "0 of 3 packed" } else { "0 of 4 packed" })
+    expect tab.is_visible("Packed for Dadi") != is_empty
+
+    packing = Server.kitchen.set_packed(member_named(cook, "Dadi").id, tuesday, true)
+    if is_empty {
+      expect cook.send(packing) fails e
+        and e.message == "Dadi's tin is empty, so there's nothing to pack."
+    } else {
+      cook.send(packing)
+    }
   })
 }

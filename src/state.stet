@@ -320,7 +320,7 @@ pub State is saved_state.Stored {
     proved require kept_nevers
 
     kept_packing = tx.keeps_rule(
-      "only the cook packs a confirmed tin",
+      "only the cook packs a confirmed tin, and never an empty one",
       house_rules.cook_packs(before, after, tx),
     )
     proved require kept_packing

@@ -6,7 +6,7 @@ import ../share/taste { Taste }
 import ./calendar { march, moment, monday, tuesday }
 
 // Kabir has no account, and Rohan is his helper. Monday to Wednesday offer the same five dishes,
-// and Wednesday is confirmed. Isha has ticked the first dish for Tuesday.
+// and Wednesday is confirmed. Isha has ticked the first dish for Tuesday and Wednesday.
 fn sample_state() -> State {
   var db = State {}
   for id in ["meera", "rohan", "isha"] { put_person(edit db, id) }
@@ -15,7 +15,7 @@ fn sample_state() -> State {
     db.offers.put(march(day), Offer { minutes: 30, dishes: dishes([1, 2, 3, 4, 30]) })
   }
 
-  tick(edit db, tuesday, "isha")
+  for day in 2..=3 { tick(edit db, march(day), "isha") }
   confirm(edit db, march(3), [1])
   db
 }
@@ -319,10 +319,10 @@ test "no tin is confirmed holding what its owner never eats" {
     != (person_id == "isha" and name == "DAL  1" and kind is :never)
 }
 
-test "only the cook packs a confirmed tin" {
+test "only the cook packs a confirmed tin, and never an empty one" {
   expect is_allowed("meera", db => db.packed.put((march(3), "isha"), true))
   expect not is_allowed("isha", db => db.packed.put((march(3), "isha"), true))
-  expect not is_allowed("meera", db => db.packed.put((march(3), "nobody"), true))
+  expect not is_allowed("meera", db => db.packed.put((march(3), each("nobody", "rohan")), true))
   expect not is_allowed("meera", db => db.packed.put((tuesday, "isha"), true))
   expect not is_allowed("meera", today: march(4), db => db.packed.put((march(3), "isha"), true))
 }

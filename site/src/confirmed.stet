@@ -12,6 +12,7 @@ import ./words
 
 pub view Confirmed(day: Day, confirmed: Lunch, packed_ids: List<Text>) {
   live uncovered = confirmed.uncovered_names()
+  live to_pack = confirmed.tins.count(tin => not tin.is_empty())
   live my_id = day.voices.first_where(voice => voice.is_me)?.id
 
   <CookingList day={day} confirmed={confirmed}/>
@@ -22,7 +23,7 @@ pub view Confirmed(day: Day, confirmed: Lunch, packed_ids: List<Text>) {
     </p>
   }
   <h2>
-    "What goes in each tin " <small>"{packed_ids.size} of {confirmed.tins.size} packed"</small>
+    "What goes in each tin " <small>"{packed_ids.size} of {@to_pack} packed"</small>
   </h2>
   if confirmed.tins.is_empty() {
     <p class="empty">"Nobody is taking a tiffin on this day."</p>
@@ -116,7 +117,7 @@ view TinCard(day: Day, tin: Tin, is_packed: Bool, is_mine: Bool) {
     <div class="row">
       <h3>{tin.name}</h3>
       if is_mine { <span class="badge">"Yours"</span> }
-      if day.may_cook {
+      if day.may_cook and not tin.is_empty() {
         <label class="end">
           <input
             type="checkbox"
