@@ -47,6 +47,14 @@ pub data Tin { key person_id: Text, name: Text, dishes: List<Dish>, stand_in: St
 
 pub fn Tin.is_empty(self) -> Bool { @dishes.is_empty() and @stand_in is none }
 
+pub fn Tin.contents(self) -> List<Text> {
+  claim every name: Text { result.has(name) == @holds(name) }
+
+  var contents = @dishes.map(dish => Text(dish.name))
+  if @stand_in is some(stand_in) { contents.push(stand_in.dish_name()) }
+  contents
+}
+
 pub spec fn Tin.holds(self, name: Str) -> Bool {
   (any dish in @dishes { dish.name == name })
     or (@stand_in is some(:dish(dish)) and dish.name == name)

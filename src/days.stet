@@ -2,7 +2,7 @@
 import calls
 import time { Date }
 import server/backend { Now, User }
-import ../share/lunch { Dish, Eater, Lunch, Minutes }
+import ../share/lunch { Dish, Eater, Lunch, Minutes, Tin }
 import ../share/taste { Marks }
 import ./access
 import ./calendar
@@ -57,12 +57,30 @@ spec fn Vote.is_outcome_of(self, offer: Offer, eaters: [Eater]) -> Bool {
     and (if @with_more_time is some(slower) { slower.is_true_for(eaters) })
 }
 
-pub data Packing { lunch: Lunch, packed_ids: List<Text> }
+// Something in a confirmed tin that its owner has since marked "never".
+pub data Warning { person_id: Text, dish_name: Text }
 
-fn Packing.new(db: State, date: Date, confirmed: Lunch) -> Packing {
+pub data Packing { lunch: Lunch, packed_ids: List<Text>, warnings: List<Warning> }
+
+fn Packing.new(db: State, date: Date, confirmed: Lunch, now: Moment) -> Packing {
   // Earlier releases let an empty tin be marked as packed.
   ids = confirmed.tins.filter(tin => not tin.is_empty()).map(tin => tin.person_id)
-  Packing { lunch: confirmed, packed_ids: ids.filter(id => db.packed.get((date, id)) == true) }
+  Packing {
+    lunch: confirmed,
+    packed_ids: ids.filter(id => db.packed.get((date, id)) == true),
+    warnings: if calendar.has_passed(date, now) {
+      []
+    } else {
+      confirmed.tins.flat_map(tin => warnings_for(db, tin))
+    },
+  }
+}
+
+fn warnings_for(db: State, tin: Tin) -> List<Warning> {
+  marks = db.marks(tin.person_id)
+  tin.contents()
+    .filter(name => marks.has(name, :never))
+    .map(dish_name => Warning { person_id: tin.person_id, dish_name })
 }
 
 // A day that passed unconfirmed is `unplanned`, whatever was offered.
@@ -90,6 +108,18 @@ export query day(user: User, db: State, now: Now, date: Date?) -> Day {
       and calendar.has_passed(result.date, now)
       and db.lunches.row(result.date) is none {
     result.stage is :unplanned
+  }
+
+  // Until a confirmed day has passed, it warns of just what its tins hold against a "never".
+  claim if succeeds and result.stage is :confirmed(packing) {
+    every warning: Warning {
+      packing.warnings.has(warning)
+        == (not calendar.has_passed(result.date, now)
+          and db.has_marked(warning.person_id, warning.dish_name, :never)
+          and (any tin in packing.lunch.tins {
+            tin.person_id == warning.person_id and tin.holds(warning.dish_name)
+          }))
+    }
   }
 
   // The cook gets the note of everyone who is in the household, or has a tin on that day.
@@ -131,7 +161,10 @@ fn voices_of(db: State, user: User) -> List<Voice> {
 fn stage_of(db: State, date: Date, now: Moment) -> Stage {
   claim is_stage_of(result, db, date, now)
 
-  if db.lunches.get(date) is some(confirmed) { return :confirmed(Packing(db, date, confirmed)) }
+  if db.lunches.get(date) is some(confirmed) {
+    return :confirmed(Packing(db, date, confirmed, now))
+  }
+
   if calendar.has_passed(date, now) { return :unplanned }
   offer = db.offers.get(date) else return :unplanned
   marks = Map.of(db.people.all().keys(), id => (id, db.marks(id)))

@@ -4,12 +4,12 @@ import tasks
 import test_tabs { BrowserTab, css }
 import server/scenarios { TestClient, anonymous, becomes_true, kill, start, wait }
 import ../share/lunch { StandIn }
-import ./calendar { tuesday }
+import ./calendar { march, tuesday }
 import ./household { member_named, rename }
 import ./main { play }
 import ./offers { dish_named, expect_changes_refused, offer_dishes, vote }
 import ./people { invited }
-import ./tastes { mark }
+import ./tastes { mark, suggested }
 import ./ticks { Family, box_for, family, family_that_ticked, tick }
 
 with scenarios
@@ -416,5 +416,44 @@ test "an empty tin can't be packed, and isn't counted, unlike one from the shelf
     } else {
       cook.send(packing)
     }
+  })
+}
+
+test "a later mark changes no confirmed tin, and a never warns until the day has passed"
+    with test_tabs {
+  play(() => {
+    Family { cook, rohan, .. } = family_that_ticked()
+    _ = offer_dishes(march(3))
+    cook.send(confirming_with(cook, from_menu(cook, "Poha")))
+    saved = confirmed_lunch(cook)
+    mark(rohan, "Dadi", "Poha", :never)
+    mark(rohan, "Rohan", "Sandwich", :usually)
+    expect confirmed_lunch(cook) == saved
+    expect suggested(cook, march(3)) == "Sandwich covers 1, not Dadi, Isha, Kabir"
+
+    wait(33h)  // It's now 23:30 on Tuesday.
+    tab = cook.open_tab("/days/2027-03-02")
+    expect tab.texts(css(".menu small")) == ["15 min · for 3 tins", "10 min · for 2 tins"]
+    expect tab.texts(css(".tin .alert")) == ["Dadi now has Poha marked “never”."]
+    wait(1h)
+    tab.reload()
+    expect tab.count(css(".tin .alert")) == 0 and drawn_tins(tab)[0] == "Dadi Poha (stand-in)"
+  })
+}
+
+test "ticked dishes and the shelf get a warning too, for as long as the mark stands"
+    with test_tabs {
+  play(() => {
+    Family { cook, rohan, isha } = family_that_ticked()
+    cook.send(confirming_with(cook, :shelf("Curd")))
+    tab = cook.open_tab("/")
+    for name in ["sandwich", "Poha"] { mark(isha, "Isha", name, :never) }
+    mark(rohan, "Dadi", "CURD", :never)
+    mark(rohan, "Kabir", "Poha", :never)
+    wait(2s)
+    expect tab.texts(css(".tin .alert"))
+      == ["Dadi now has Curd marked “never”.", "Isha now has Poha and Sandwich marked “never”."]
+    mark(rohan, "Dadi", "Curd", none)
+    expect becomes_true(3s, () => tab.texts(css(".tin:has(.alert) h3")) == ["Isha"])
   })
 }

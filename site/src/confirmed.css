@@ -11,4 +11,5 @@ ul { padding: 0; list-style: none }
 .tin { display: flex; flex-direction: column; gap: .9rem; margin: 0 }
 .tin h3 { font-size: 1.15rem; overflow-wrap: anywhere }
 .tin > .warning { margin: 0; text-align: center }
+.tin > .alert { margin: 0 }
 .tin.packed { border-color: var(--leaf); box-shadow: inset 0 0 0 1px var(--leaf) }

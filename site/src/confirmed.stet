@@ -2,7 +2,7 @@
 import icons { Icon }
 import ../../share/lunch { Lunch, StandIn, Tin, total_minutes }
 import ../../share/names
-import ../../src/days { Day }
+import ../../src/days { Day, Warning }
 import ../../src/kitchen
 import ./chat_message
 import ./dish_picture { DishPicture }
@@ -10,7 +10,7 @@ import ./note_views { NoteList, TinNote }
 import ./tiffin { Tiffin }
 import ./words
 
-pub view Confirmed(day: Day, confirmed: Lunch, packed_ids: List<Text>) {
+pub view Confirmed(day: Day, confirmed: Lunch, packed_ids: List<Text>, warnings: List<Warning>) {
   live uncovered = confirmed.uncovered_names()
   live to_pack = confirmed.tins.count(tin => not tin.is_empty())
   live my_id = day.voices.first_where(voice => voice.is_me)?.id
@@ -34,6 +34,7 @@ pub view Confirmed(day: Day, confirmed: Lunch, packed_ids: List<Text>) {
         day={day}
         tin={tin}
         is_packed={packed_ids.has(tin.person_id)}
+        unwanted={warnings.filter(it => it.person_id == tin.person_id).map(it => it.dish_name)}
         is_mine={tin.person_id == @my_id}
       />
     }
@@ -110,7 +111,7 @@ fn shelf_items(confirmed: Lunch) -> Map<Text, ShelfItem> {
   items
 }
 
-view TinCard(day: Day, tin: Tin, is_packed: Bool, is_mine: Bool) {
+view TinCard(day: Day, tin: Tin, is_packed: Bool, unwanted: List<Text>, is_mine: Bool) {
   live shows_packed = Server.kitchen.set_packed.pending_for(tin.person_id)?.is_packed else is_packed
 
   <li class="card tin" class.packed={@shows_packed}>
@@ -133,6 +134,12 @@ view TinCard(day: Day, tin: Tin, is_packed: Bool, is_mine: Bool) {
     </div>
     <Tiffin dishes={tin.dishes} stand_in={tin.stand_in}/>
     if tin.dishes.is_empty() { <p class="warning">"Not covered by this menu"</p> }
+    if not unwanted.is_empty() {
+      <p class="alert danger">
+        <Icon name={icons.triangle_alert}/>
+        "{tin.name} now has {words.list(unwanted)} marked “never”."
+      </p>
+    }
     <TinNote day={day} person_id={tin.person_id}/>
   </li>
 }

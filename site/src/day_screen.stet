@@ -35,6 +35,7 @@ view DayPage(day: Day, week: List<WeekDay>) {
       day={day}
       confirmed={packing.lunch}
       packed_ids={packing.packed_ids}
+      warnings={packing.warnings}
     />
     else => <NothingOffered day={day}/>
   }
