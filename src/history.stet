@@ -12,8 +12,16 @@ pub data PastLunch { date: Date, dishes: Text, minutes: Int, tins: Int, uncovere
 
 pub PastLunch is fields.Fields
 
-// How many tins someone had, and how many of those held a dish that they'd ticked.
-pub data Tally { key person_id: Text, name: Text, tins: Int, covered: Int }
+// How many tins someone had, and how many of those held a dish that they'd ticked, a stand-in or
+// nothing.
+pub data Tally {
+  key person_id: Text,
+  name: Text,
+  tins: Int,
+  covered: Int,
+  stand_ins: Int,
+  empty: Int,
+}
 
 pub data History { lunches: List<PastLunch>, tallies: List<Tally> }
 
@@ -45,8 +53,14 @@ fn tallies(db: State, lunches: [Lunch]) -> List<Tally> {
     .filter_map(((person_id, person)) => {
       theirs = all_tins.filter(tin => tin.person_id == person_id)
       if person.has_left or theirs.is_empty() { return none }
-      covered = theirs.count(tin => not tin.dishes.is_empty())
-      some(Tally { person_id, name: person.name, tins: theirs.size, covered })
+      some(Tally {
+        person_id,
+        name: person.name,
+        tins: theirs.size,
+        covered: theirs.count(tin => not tin.dishes.is_empty()),
+        stand_ins: theirs.count(tin => tin.stand_in is not none),
+        empty: theirs.count(tin => tin.is_empty()),
+      })
     })
     .sorted_by(tally => tally.covered - tally.tins)
 }

@@ -2,10 +2,10 @@ import test_tabs { BrowserTab, css }
 import server/scenarios { TestClient, wait }
 import ./account { signed_in }
 import ./calendar { march }
-import ./kitchen { confirming }
+import ./kitchen { confirming, confirming_with, from_menu }
 import ./main { play }
 import ./offers { offer_dishes }
-import ./ticks { family_that_ticked, tick }
+import ./ticks { Family, family_that_ticked, tick }
 
 test "the history counts the days up to today, for thirty days" with scenarios, test_tabs {
   set_time_limit(3m)
@@ -24,7 +24,7 @@ test "the history counts the days up to today, for thirty days" with scenarios, 
     wait(48h)
     tab.show()
     expect tab.texts(css(".tallies b")) == ["Dadi", "Kabir", "Rohan", "Isha"]
-    expect tab.texts(css(".tallies small")) == [0, 1, 1, 2].map(n => "Covered on {n} of 2 days")
+    expect tab.texts(css(".tallies b + small")) == [0, 1, 1, 2].map(n => "Covered on {n} of 2 days")
     expect tab.count(css("progress[value='1'][max='2']")) == 2
     expect tab.texts(css("tbody tr > *")).chunks(5).map(row => row.join(" | ")) == [
       "Wednesday, 3 March | Pulao | 30 | 4 | Dadi, Kabir, Rohan",
@@ -38,6 +38,35 @@ test "the history counts the days up to today, for thirty days" with scenarios, 
     shown = signed_in("Isha").send(Server.history.past_month()).lunches
     expect shown.map(past => past.date) == [march(4), march(3)]
   })
+}
+
+test "a day with a stand-in is counted apart, and doesn't change the order"
+    with scenarios, test_tabs {
+  play(() => {
+    Family { cook, rohan, isha } = family_that_ticked()
+    cook.send(confirming_with(cook, from_menu(cook, "Poha")))
+    _ = offer_dishes(march(3))
+    for name in ["Dadi", "Rohan"] { tick(rohan, name, ["Pulao"], march(3)) }
+    tick(isha, "Isha", ["Pulao"], march(3))
+    cook.send(confirming(cook, ["Pulao"], march(3)))
+
+    wait(24h)
+    tab = isha.open_tab("/history")
+    expect tallies_shown(tab)[0]
+      == "Dadi | Covered on 0 of 1 day | 1 with a stand-in · 0 with an empty tin"
+    tab.close()
+    wait(24h)
+    expect tallies_shown(isha.open_tab("/history")) == [
+      "Dadi | Covered on 1 of 2 days | 1 with a stand-in · 0 with an empty tin",
+      "Kabir | Covered on 1 of 2 days | 0 with a stand-in · 1 with an empty tin",
+      "Isha | Covered on 2 of 2 days | 0 with a stand-in · 0 with an empty tin",
+      "Rohan | Covered on 2 of 2 days | 0 with a stand-in · 0 with an empty tin",
+    ]
+  })
+}
+
+pub fn tallies_shown(tab: BrowserTab) -> List<Text> {
+  tab.texts(css(".tallies b, .tallies small")).chunks(3).map(row => row.join(" | "))
 }
 
 test "the search finds a past lunch by its day" with scenarios, test_tabs {
