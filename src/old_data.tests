@@ -1,16 +1,22 @@
 // Earlier releases saved no senders, and left the cook's role with those who had left or hadn't
-// accepted. Today's rules refuse to save that, so a program with no rules stands in for them.
+// accepted. They had no tastes or stand-ins, and let an empty tin be packed. Today's rules refuse
+// to save some of that, so a program with no rules stands in for them.
 import test_tabs { css }
+import time { Date }
 import server/members
 import server/password_reset
 import server/rules
 import server/saved_state
-import server/scenarios { TestClient, checkpoint, run_command, start }
+import server/scenarios { TestClient, checkpoint, run_command, start, wait }
 import server/store
+import ../share/lunch { Dish }
 import ./account { mailed_code, signed_in }
+import ./calendar { march, tuesday }
 import ./cooks { invite, link_works, names, question }
+import ./history { tallies_shown }
 import ./household { member_named }
 import ./main { scene_settings }
+import ./offers { vote }
 import ./roles { Role }
 import ./state { store_options }
 import ./people
@@ -19,7 +25,18 @@ with scenarios
 
 data OldPerson { name: Text, has_left: Bool = false }
 
-type OldState { people: store.Table<Text, OldPerson> = store.Table() }
+data OldOffer { minutes: Int, dishes: List<Dish> }
+data OldBallot { wants_tiffin: Bool, likes: List<Text> = [] }
+data OldTin { person_id: Text, name: Text, dishes: List<Dish> }
+data OldLunch { menu: List<Dish>, tins: List<OldTin> }
+
+type OldState {
+  people: store.Table<Text, OldPerson> = store.Table(),
+  offers: store.Table<Date, OldOffer> = store.Table(),
+  ballots: store.Table<(Date, Text), OldBallot> = store.Table(),
+  lunches: store.Table<Date, OldLunch> = store.Table(),
+  packed: store.Table<(Date, Text), Bool> = store.Table(),
+}
 
 OldState is store.Tables
 
@@ -56,10 +73,35 @@ fn earlier_release() -> u8 {
         if who.has_left { members.disable(edit tx, id, permission, old_database) }
         db.people.put(id, OldPerson { name: who.name, has_left: who.has_left })
       }
+
+      add_old_days(edit db)
     })
   }
 
   0
+}
+
+// Tuesday is confirmed, and Vikram's empty tin is marked as packed. Wednesday is open: Rohan has
+// ticked Poha, and Ramu is skipping it.
+fn add_old_days(edit db: OldState) {
+  ids = Map.of(db.people.all().to_list(), ((id, person)) => (person.name, id))
+  poha = Dish { id: "poha", name: "Poha", minutes: 15 }
+  sandwich = Dish { id: "sandwich", name: "Sandwich", minutes: 10 }
+  contents: List<(Text, List<Dish>)> = [
+    ("isha", [poha, sandwich]),
+    ("ramu", [sandwich]),
+    ("rohan", [poha]),
+    ("vikram", []),
+  ]
+  tins = contents.map(((name, dishes)) => OldTin { person_id: ids[name], name, dishes })
+  for date in [tuesday, march(3)] {
+    db.offers.put(date, OldOffer { minutes: 45, dishes: [poha, sandwich] })
+  }
+
+  db.lunches.put(tuesday, OldLunch { menu: [poha, sandwich], tins })
+  db.packed.put((tuesday, ids["vikram"]), true)
+  db.ballots.put((march(3), ids["rohan"]), OldBallot { wants_tiffin: true, likes: ["poha"] })
+  db.ballots.put((march(3), ids["ramu"]), OldBallot { wants_tiffin: false })
 }
 
 data Upgraded { cook: TestClient, ishas_code: Text, vikrams_code: Text }
@@ -126,5 +168,27 @@ test "a cook who left under an earlier release isn't shown as one, and returns a
     tab.click("Options for gopal")
     tab.click("Welcome them back")
     expect not signed_in("gopal").send(Server.account.me()).is_cook
+  })
+}
+
+test "an empty tin that an earlier release packed stays empty, and isn't counted" with test_tabs {
+  play_after_upgrade(upgraded => {
+    tab = upgraded.cook.open_tab("/")
+    expect tab.texts(css(".tin h3, .tin .tier b")).join(" ")
+      == "isha Poha Sandwich ramu Sandwich rohan Poha vikram"
+    expect tab.is_visible("0 of 3 packed") and tab.count(css(".packed")) == 0
+    tab.close()
+    wait(24h)
+    expect tallies_shown(upgraded.cook.open_tab("/history"))[0]
+      == "vikram | Covered on 0 of 1 day | 0 with a stand-in · 1 with an empty tin"
+  })
+}
+
+test "earlier ticks and skips stand, and everyone starts with an empty list" {
+  play_after_upgrade((Upgraded { cook, .. }) => {
+    wednesday = vote(cook, march(3))
+    expect wednesday.eaters.map(eater => "{eater.name}:{eater.likes.join("")}")
+      == ["isha:", "rohan:poha", "vikram:"]
+    expect cook.send(Server.household.everyone()).all(member => member.tastes.is_empty())
   })
 }
