@@ -200,6 +200,25 @@ test "a stand-in is refused once its owner has marked it never, or is covered" {
   })
 }
 
+test "when a never races a confirmation, the lunch is refused or else warns" (_order: sim.Seed) {
+  play(() => {
+    Family { cook, rohan, .. } = family_that_ticked()
+    confirmation = confirming_with(cook, from_menu(cook, "Poha"))
+    marking = Server.tastes.set(member_named(cook, "Dadi").id, "Poha", :never)
+    simulate(only: [], () => {
+      statuses = tasks.map_index(2, i => {
+        (if i == 0 { cook.post_call(confirmation) } else { rohan.post_call(marking) }).status()
+      })
+
+      expect statuses[0] < 500 and statuses[1] == 200
+      match cook.send(Server.days.day(tuesday)).stage {
+        :confirmed(packing) => expect statuses[0] == 200 and packing.warnings.size == 1
+        else => expect statuses[0] != 200
+      }
+    })
+  })
+}
+
 test "a stand-in doesn't let through tins that have changed" {
   play(() => {
     Family { cook, rohan, isha } = family_that_ticked()

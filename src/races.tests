@@ -1,15 +1,18 @@
-// Generated races between ticks, changes to the offer and confirmations, in a household of one.
+// Generated races between ticks, marks, changes to the offer and confirmations, in a household of
+// one.
 import calls { ExportCall, Seen }
 import concurrency_check { Timing }
 import tasks
 import server/scenarios { TestClient }
-import ../share/lunch { Dish, Lunch, Tin }
+import ../share/lunch { Dish, Lunch, StandIn, Tin }
+import ../share/taste { Mark }
 import ./account { signed_in }
 import ./calendar { tuesday }
 import ./days
 import ./kitchen
 import ./main { play }
 import ./offers
+import ./tastes
 import ./ticks { TickBox }
 
 with scenarios
@@ -17,9 +20,9 @@ with scenarios
 type Food = poha | upma
 
 // The menu that's confirmed is always poha, and the only tin is the cook's.
-type TinState = no_tin | empty | filled
+type TinState = no_tin | empty | filled | poha_stands_in | upma_from_shelf
 
-type Step = tick(Food) | untick(Food) | skip | remove(Food) | confirm(TinState)
+type Step = tick(Food) | untick(Food) | skip | mark(Food, Mark?) | remove(Food) | confirm(TinState)
 
 data Kitchen { cook: TestClient, cook_id: Text, dishes: List<Dish> }
 
@@ -34,7 +37,14 @@ fn Kitchen.new() -> Kitchen {
 
 fn Kitchen.lunch(self, state: TinState) -> Lunch {
   menu: List<Dish> = [@dishes[0]]
-  tin = Tin { person_id: @cook_id, name: "Cook", dishes: menu.filter(_ => state is :filled) }
+  stand_in: StandIn? = match state {
+    :poha_stands_in => StandIn.dish(@dishes[0])
+    :upma_from_shelf => StandIn.shelf("Upma")
+    else => none
+  }
+
+  dishes = menu.filter(_ => state is :filled)
+  tin = Tin { person_id: @cook_id, name: "Cook", dishes, stand_in }
   Lunch { menu, tins: if state is :no_tin { [] } else { [tin] } }
 }
 
@@ -48,6 +58,7 @@ fn Kitchen.accepts(self, step: Step) -> Bool {
     :tick(food) => Server.ticks.set(@box(food), true)
     :untick(food) => Server.ticks.set(@box(food), false)
     :skip => Server.ticks.set_wants_tiffin(@cook_id, tuesday, false)
+    :mark(food, mark) => Server.tastes.set(@cook_id, food.name.upper_ascii(), mark)
     :remove(food) => Server.offers.remove_dish(tuesday, Seen.of(@dishes[Int(food)]))
     :confirm(seen) => Server.kitchen.confirm(tuesday, Seen.of(@lunch(seen)))
   }
@@ -58,7 +69,9 @@ fn Kitchen.accepts(self, step: Step) -> Bool {
 }
 
 // What the day shows in the end.
-type Ending = voting(offered: List<Food>, ticked: List<Food>?) | confirmed(TinState)
+type Ending =
+  | voting(offered: List<Food>, ticked: List<Food>?)
+  | confirmed(TinState, has_warning: Bool)
 
 fn Kitchen.ending(self) -> Ending {
   match @cook.send(Server.days.day(tuesday)).stage {
@@ -69,7 +82,8 @@ fn Kitchen.ending(self) -> Ending {
     )
     :confirmed(packing) => :confirmed(
       TinState.all.first_where(state => @lunch(state) == packing.lunch)
-        else panic("nobody confirmed that lunch")
+        else panic("nobody confirmed that lunch"),
+      not packing.warnings.is_empty(),
     )
     :unplanned => panic("the offer has gone")
   }
@@ -80,31 +94,55 @@ fn Kitchen.ending(self) -> Ending {
 data Model {
   is_offered: [Bool; 2] = [true, true],
   is_ticked: [Bool; 2] = [false, false],
+  is_unticked: [Bool; 2] = [false, false],
+  marks: [Mark?; 2] = [none, none],
   wants_tiffin: Bool = false,
   confirmed: TinState? = none,
 }
 
+table counts(mark: Mark?, is_ticked: Bool, is_unticked: Bool) -> Bool {
+  some(:never)   | _    | _     => false
+  some(:usually) | _    | false => true
+  _              | true | _     => true
+  _              | _    | _     => false
+}
+
+fn Model.likes(self, food: Food) -> Bool {
+  counts(@marks[Int(food)], @is_ticked[Int(food)], @is_unticked[Int(food)])
+}
+
+fn Model.never_eats(self, tin: TinState) -> Bool {
+  match tin {
+    :no_tin | :empty => false
+    :filled | :poha_stands_in => @marks[0] == :never
+    :upma_from_shelf => @marks[1] == :never
+  }
+}
+
 fn Model.accepts(edit self, step: Step) -> Bool {
-  if @confirmed is not none { return false }
+  if @confirmed is not none and step is not :mark(_, _) { return false }
   match step {
     :tick(food) | :untick(food) => {
       if not @is_offered[Int(food)] { return false }
+      if step is :tick(_) and @marks[Int(food)] == :never { return false }
       @is_ticked[Int(food)] = step is :tick(_)
+      @is_unticked[Int(food)] = step is :untick(_)
       if step is :tick(_) { @wants_tiffin = true }
     }
     :skip => @wants_tiffin = false
+    :mark(food, mark) => @marks[Int(food)] = mark
     :remove(food) => @is_offered[Int(food)] = false
     :confirm(seen) => {
-      tin: TinState = if not @wants_tiffin {
-        :no_tin
-      } else if @is_ticked[0] {
-        :filled
-      } else {
-        :empty
+      is_uncovered = @wants_tiffin and not @likes(:poha)
+      is_right = match seen {
+        :no_tin => not @wants_tiffin
+        :filled => @wants_tiffin and @likes(:poha)
+        :empty | :poha_stands_in => is_uncovered
+        :upma_from_shelf => is_uncovered and not @is_offered[1]
       }
 
-      if seen != tin or not @is_offered[0] { return false }
-      @confirmed = tin
+      if not is_right or @never_eats(seen) or not @is_offered[0] { return false }
+      @confirmed = seen
     }
   }
 
@@ -112,10 +150,24 @@ fn Model.accepts(edit self, step: Step) -> Bool {
 }
 
 fn Model.ending(self) -> Ending {
-  if @confirmed is some(tin) { return :confirmed(tin) }
+  if @confirmed is some(tin) { return :confirmed(tin, @never_eats(tin)) }
   offered = Food.all.filter(food => @is_offered[Int(food)])
-  ticked = offered.filter(food => @is_ticked[Int(food)])
+  ticked = offered.filter(food => @likes(food))
   :voting(offered, if @wants_tiffin { ticked } else { none })
+}
+
+// A race is too short to get far, so this takes more steps, and looks at the day after each.
+test "one phone gets the model's answers" (steps: [Step; 12], last: [Step; 4]) {
+  set_time_limit(3m)
+  play(() => {
+    home = Kitchen()
+    var model = Model {}
+    confirmations = TinState.all.reversed().map(tin => Step.confirm(tin))
+    for step in steps.filter(it => it is not :confirm(_) | :remove(:poha)) + confirmations + last {
+      expect home.accepts(step) == model.accepts(step)
+      expect home.ending() == model.ending()
+    }
+  })
 }
 
 // A request with no step looks at the day.
