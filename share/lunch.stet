@@ -95,6 +95,27 @@ pub fn Lunch.with_stand_ins(self, stand_in_for: fn(Tin) -> StandIn?) -> Lunch {
   Lunch { ..self, tins: @tins.map(tin => Tin { ..tin, stand_in: stand_in_for(tin) }) }
 }
 
+pub fn Lunch.without_stand_ins(self) -> Lunch {
+  claim result.menu == @menu and result.tins.size == @tins.size
+  claim every i in 0..@tins.size { result.tins[i] == Tin { ..@tins[i], stand_in: none } }
+
+  @with_stand_ins(_ => none)
+}
+
+// Gives each tin the stand-in that its owner has in the other lunch.
+pub fn Lunch.with_stand_ins_of(self, other: Lunch) -> Lunch {
+  claim result.menu == @menu and result.tins.size == @tins.size
+  claim every i in 0..@tins.size {
+    result.tins[i] == Tin { ..@tins[i], stand_in: result.tins[i].stand_in }
+  }
+
+  claim if other.without_stand_ins() == self and @tins.all_distinct(tin => tin.person_id) {
+    result == other
+  }
+
+  @with_stand_ins(tin => other.tin(tin.person_id)?.stand_in)
+}
+
 pub fn Lunch.tin(self, person_id: Str) -> Tin? {
   @tins.first_where(tin => tin.person_id == person_id)
 }

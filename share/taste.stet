@@ -31,5 +31,9 @@ pub fn Marks.has(self, name: Str, mark: Mark) -> Bool {
 }
 
 pub fn Marks.ids_marked(self, dishes: [Dish], mark: Mark) -> List<Text> {
+  claim every id: Text {
+    result.has(id) == (any dish in dishes { dish.id == id and @has(dish.name, mark) })
+  }
+
   dishes.filter(dish => @has(dish.name, mark)).map(dish => dish.id)
 }

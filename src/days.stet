@@ -68,19 +68,46 @@ fn Packing.new(db: State, date: Date, confirmed: Lunch, now: Moment) -> Packing 
   Packing {
     lunch: confirmed,
     packed_ids: ids.filter(id => db.packed.get((date, id)) == true),
-    warnings: if calendar.has_passed(date, now) {
-      []
-    } else {
-      confirmed.tins.flat_map(tin => warnings_for(db, tin))
-    },
+    warnings: warnings_for(db, date, confirmed, now),
   }
 }
 
-fn warnings_for(db: State, tin: Tin) -> List<Warning> {
+fn warnings_for(db: State, date: Date, confirmed: Lunch, now: Moment) -> List<Warning> {
+  claim are_warnings_for(result, db, date, confirmed, now)
+
+  if calendar.has_passed(date, now) { return [] }
+  confirmed.tins.flat_map(tin => warnings_on(db, tin))
+}
+
+fn warnings_on(db: State, tin: Tin) -> List<Warning> {
+  claim every warning: Warning {
+    result.has(warning)
+      == (warning.person_id == tin.person_id
+        and tin.holds(warning.dish_name)
+        and db.has_marked(tin.person_id, warning.dish_name, :never))
+  }
+
   marks = db.marks(tin.person_id)
   tin.contents()
     .filter(name => marks.has(name, :never))
     .map(dish_name => Warning { person_id: tin.person_id, dish_name })
+}
+
+// Until its day has passed, a lunch warns of just what its tins hold against a "never".
+spec fn are_warnings_for(
+  warnings: [Warning],
+  db: State,
+  date: Date,
+  saved: Lunch,
+  now: Moment,
+) -> Bool {
+  if calendar.has_passed(date, now) { return warnings.size == 0 }
+  every warning: Warning {
+    Warning { person_id, dish_name } = warning
+    warnings.has(warning)
+      == (db.has_marked(person_id, dish_name, :never)
+        and (any tin in saved.tins { tin.person_id == person_id and tin.holds(dish_name) }))
+  }
 }
 
 // A day that passed unconfirmed is `unplanned`, whatever was offered.
@@ -108,18 +135,6 @@ export query day(user: User, db: State, now: Now, date: Date?) -> Day {
       and calendar.has_passed(result.date, now)
       and db.lunches.row(result.date) is none {
     result.stage is :unplanned
-  }
-
-  // Until a confirmed day has passed, it warns of just what its tins hold against a "never".
-  claim if succeeds and result.stage is :confirmed(packing) {
-    every warning: Warning {
-      packing.warnings.has(warning)
-        == (not calendar.has_passed(result.date, now)
-          and db.has_marked(warning.person_id, warning.dish_name, :never)
-          and (any tin in packing.lunch.tins {
-            tin.person_id == warning.person_id and tin.holds(warning.dish_name)
-          }))
-    }
   }
 
   // The cook gets the note of everyone who is in the household, or has a tin on that day.
@@ -175,7 +190,9 @@ fn stage_of(db: State, date: Date, now: Moment) -> Stage {
 // open day is worked out from the household as it is now.
 spec fn is_stage_of(stage: Stage, db: State, date: Date, now: Moment) -> Bool {
   match (db.lunches.row(date), db.offers.row(date)) {
-    (some(saved), _) => stage is :confirmed(packing) and packing.lunch == saved
+    (some(saved), _) => stage is :confirmed(packing)
+      and packing.lunch == saved
+      and are_warnings_for(packing.warnings, db, date, saved, now)
     (none, some(offer)) if db.is_voting(date, now) => stage is :voting(vote)
       and vote.is_outcome_of(offer, db.eaters(date, offer))
       and vote.without_tin == db.names_without_tin(date)

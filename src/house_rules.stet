@@ -155,7 +155,7 @@ pub fn tins_follow_ticks(before: State, after: State) -> Bool {
   after.lunches.all_changes(before.lunches, (date, _, new_lunch) => {
     confirmed = new_lunch else return true
     offer = after.offers.get(date) else return false
-    confirmed.with_stand_ins(_ => none) == Lunch(confirmed.menu, after.eaters(date, offer))
+    confirmed.without_stand_ins() == Lunch(confirmed.menu, after.eaters(date, offer))
   })
 }
 

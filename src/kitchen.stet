@@ -57,18 +57,8 @@ export mutation confirm(user: User, edit db: State, edit tx: Tx, date: Date, see
   access.permit(user, :confirm)
   offer = days.open_offer(db, date, tx.now)
   menu = chosen_menu(offer, seen.value.menu.map(dish => dish.id))
-  confirmed = Lunch(menu, db.eaters(date, offer))
-    .with_stand_ins(tin => seen.value.tin(tin.person_id)?.stand_in)
-
-  // The page only sends stand-ins that it saw were allowed, so one that isn't means that something
-  // has changed. The code tells it so, or it would stop the cook's next press as well.
-  for tin in confirmed.tins {
-    marks = db.marks(tin.person_id)
-    if stand_ins.objection(tin, marks, seen.value.menu, offer.dishes) is some(reason) {
-      fail calls.invalid(reason).with_code("changed_elsewhere")
-    }
-  }
-
+  confirmed = fill_tins(db, date, offer, menu, seen.value)
+  check_stand_ins(db, confirmed.tins, seen.value.menu, offer)
   seen.check_unchanged(
     confirmed,
     "The tins have changed since you looked. Check them, and confirm again.",
@@ -83,7 +73,7 @@ spec fn is_fair(shown: Lunch, db: State, date: Date) -> Bool {
   shown.menu == offer.dishes.filter(dish => ids.has(dish.id))
     and 1 <= shown.menu.size <= 3
     and shown.menu.sum(dish => dish.minutes) <= offer.minutes
-    and shown.with_stand_ins(_ => none) == Lunch(shown.menu, db.eaters(date, offer))
+    and shown.without_stand_ins() == Lunch(shown.menu, db.eaters(date, offer))
     and (every tin in shown.tins { has_fair_stand_in(tin, shown.menu, offer, db) })
 }
 
@@ -113,6 +103,36 @@ fn chosen_menu(offer: Offer, dish_ids: [Text]) -> List<Dish> {
   }
 
   menu
+}
+
+// Fills the tins by the ticks that count now, and adds the stand-ins that the cook was shown.
+fn fill_tins(db: State, date: Date, offer: Offer, menu: [Dish], shown: Lunch) -> Lunch {
+  claim result.menu == menu and result.without_stand_ins() == Lunch(menu, db.eaters(date, offer))
+  claim if shown.without_stand_ins() == Lunch(menu, db.eaters(date, offer)) { result == shown }
+  claim every tin in result.tins {
+    every dish: Dish {
+      tin.dishes.has(dish)
+        == (menu.has(dish) and db.tick_counts(date, offer, tin.person_id, dish.id))
+    }
+  }
+
+  ticked = Lunch(menu, db.eaters(date, offer))
+  prove ticked.tins.all_distinct(tin => tin.person_id)
+  ticked.with_stand_ins_of(shown)
+}
+
+// The page only sends stand-ins that it saw were allowed, so one that isn't means that something
+// has changed. The code tells it so, or it would stop the cook's next press as well.
+fn check_stand_ins(db: State, tins: [Tin], menu: [Dish], offer: Offer) {
+  claim succeeds == (every tin in tins { has_fair_stand_in(tin, menu, offer, db) })
+
+  for at, tin in tins {
+    invariant every earlier in tins[..at] { has_fair_stand_in(earlier, menu, offer, db) }
+
+    if stand_ins.objection(tin, db.marks(tin.person_id), menu, offer.dishes) is some(reason) {
+      fail calls.invalid(reason).with_code("changed_elsewhere")
+    }
+  }
 }
 
 export mutation set_packed(

@@ -37,15 +37,6 @@ pub fn Offer.has_dish(self, id: Str) -> Bool { @dishes.any(dish => dish.id == id
 // have been removed since. `wants_tiffin` is none until they've said.
 pub data Ballot { wants_tiffin: Bool?, likes: List<Text> = [], unticks: List<Text> = [] }
 
-// Gives the ids of the dishes that count as ticked. Marks are never written into a ballot, so a
-// tick is still there when a "never" is cleared.
-fn Ballot.ticks_that_count(self, dishes: [Dish], marks: Marks) -> List<Text> {
-  (usual_ids, never_ids) = (marks.ids_marked(dishes, :usually), marks.ids_marked(dishes, :never))
-  dishes.map(dish => dish.id).filter(id => {
-    not never_ids.has(id) and (@likes.has(id) or (usual_ids.has(id) and not @unticks.has(id)))
-  })
-}
-
 // A person's id is their account's, if they have one. A key that's a pair has a day and such an id.
 pub type State {
   pub people: store.Table<Text, Person> = store.Table(),
@@ -97,6 +88,20 @@ pub fn State.ballot(self, date: Date, id: Str) -> Ballot {
 // Someone who hasn't said keeps to their habit.
 fn Ballot.asks_for_tin(self, person: Person) -> Bool { @wants_tiffin else person.takes_tiffin }
 
+// Gives the ids of the dishes that count as ticked. Marks are never written into a ballot, so a
+// tick is still there when a "never" is cleared.
+fn State.ticks_that_count(self, date: Date, offer: Offer, person_id: Str) -> List<Text> {
+  claim every id: Text { result.has(id) == @tick_counts(date, offer, person_id, id) }
+
+  (ballot, marks) = (@ballot(date, person_id), @marks(person_id))
+  usual_ids = marks.ids_marked(offer.dishes, :usually)
+  never_ids = marks.ids_marked(offer.dishes, :never)
+  offer.dishes.map(dish => dish.id).filter(id => {
+    is_usual = usual_ids.has(id) and not ballot.unticks.has(id)
+    (ballot.likes.has(id) or is_usual) and not never_ids.has(id)
+  })
+}
+
 // Everyone who wants a tiffin on this day, in the order of their names.
 pub fn State.eaters(self, date: Date, offer: Offer) -> List<Eater> {
   // Everyone who wants a tiffin is listed once, and nobody else is.
@@ -118,9 +123,8 @@ pub fn State.eaters(self, date: Date, offer: Offer) -> List<Eater> {
   }
 
   @people_by_name().filter_map(((id, person)) => {
-    ballot = @ballot(date, id)
-    if person.has_left or not ballot.asks_for_tin(person) { return none }
-    some(Eater { id, name: person.name, likes: ballot.ticks_that_count(offer.dishes, @marks(id)) })
+    if person.has_left or not @ballot(date, id).asks_for_tin(person) { return none }
+    some(Eater { id, name: person.name, likes: @ticks_that_count(date, offer, id) })
   })
 }
 
