@@ -2,6 +2,8 @@
 
 A household votes on tomorrow's packed lunches. The cook offers up to eight dishes and says how much time there is, and everyone ticks what they'd enjoy. The app compares every menu of up to three dishes, suggests the one that covers the most people, and names anyone left out. Once the cook confirms a menu, it shows what goes in each tin, ready to tick off in the morning.
 
+Each person has a list of tastes. A dish that's marked "usually" counts as ticked whenever it's offered, and one that's marked "never" is kept out of their tin. **"Never" goes by name alone, and knows nothing of ingredients:** marking "Egg" doesn't keep out "Egg roll", so don't rely on it for an allergy. When a menu leaves someone out, the cook can give them a stand-in, from the menu or from the shelf.
+
 A helper can tick for a child or a grandparent who has no phone. Anyone can skip a day or leave the cook a private note, and the past month shows who keeps being left out. NOTES.md has the rules.
 
 ## Starting it
@@ -17,25 +19,31 @@ To check a change, run `stet prove --thorough` and `stet test --thorough --scrip
 
 ## What's proved, and what's only tested
 **Proved of what the server replies about a day,** whatever is saved:
-- An open day lists everyone who wants a tiffin, once, with just their own ticks of the dishes on offer. Its names for the "No tin:" line are just those of the others who haven't left. Their order is only tested.
+- An open day lists everyone who wants a tiffin, once, with just their own ticks that count: the dishes on offer that they ticked, or marked "usually" and haven't unticked, less those that they marked "never". A "tick" below means one of those. Its names for the "No tin:" line are just those of the others who haven't left. Their order is only tested.
 - The suggested menu is one to three of that day's dishes, and fits its minutes. No menu that fits covers more people, or as many in less time, or ties on both with fewer dishes. An open day has a suggestion whenever a menu that fits would cover someone.
 - The suggestion's minutes and its count of people are right, and just those who ticked none of its dishes are named as uncovered.
 - An open day has a hint whenever more time would cover more people, and it has the quickest menu that would.
-- A confirmed day gives the lunch that was saved. The function with which the page names its uncovered people gives just the owners of empty tins.
+- A confirmed day gives the lunch that was saved. The function with which the page names its uncovered people gives just those whose tins have nothing that they ticked, with or without a stand-in.
+- Until a confirmed day has passed, it has a warning for just those things in its tins that their owners have marked "never". After that it has none.
 - A day that passed unconfirmed gives no eaters, suggestion or hint. Neither it nor a confirmed day has a comparison.
 
 It's also proved that the list behind the comparison has just the menus that fit, with none after a worse one. Making the table's rows from it is only tested, and so is the last tie-break, for the dishes that were offered first.
 
+The function that proposes a stand-in is proved to give the dish with the most ticks among those that aren't marked "never", or the earliest in a tie, and nothing only if all are marked. That the review gives it the right marks and menu, and keeps the cook's choices, is only tested.
+
 **Proved of every change that the server can save,** and also checked as each is saved:
 - Only the cook changes an offer, confirms a menu, marks a tin as packed, or adds or removes a person.
-- A person's ticks and notes are changed only by them, or if they have a helper, only by that helper or the cook. Nobody who was added without a helper is given one, and nobody who has one is left without.
-- A confirmed menu is one to three offered dishes, each taken once, that fit the minutes. Everyone who then wants a tiffin gets one tin, with just the menu's dishes that they ticked.
-- A confirmed lunch never changes, and nor do that day's offer and ticks. Nothing that's saved for a day changes after its midnight in Mumbai, by the server's clock.
-- No change leaves two people, or two of a day's dishes, with the same name if their names all differed before. Which names count as the same is only tested.
+- A person's ticks, tastes and notes are changed only by them, or if they have a helper, only by that helper or the cook. Nobody who was added without a helper is given one, and nobody who has one is left without.
+- A confirmed menu is one to three offered dishes, each taken once, that fit the minutes. Everyone who then wants a tiffin gets one tin, with just the menu's dishes that they ticked, or else at most one stand-in.
+- Only a tin with no ticked dish has a stand-in. That's one of the menu's dishes, or has a name that no dish on offer has.
+- No tin is confirmed holding anything that its owner has marked "never" at that moment, and no empty tin is marked as packed.
+- A confirmed lunch never changes, stand-ins included, and nor do that day's offer and saved ticks. Nothing that's saved for a day changes after its midnight in Mumbai, by the server's clock.
+- No change leaves two people, or two of a day's dishes, with the same name if their names all differed before. Which names count as the same, here and for marks, is only tested.
 
-**Proved of ticking and confirming,** so that a server that refused everything wouldn't pass:
-- While a day is open, a tick of an offered dish, or a skip, is accepted from anyone who may make it. It's saved as asked, and loses no other tick of a dish on offer.
-- While a day is open, the cook's confirmation of a menu that fits is accepted if the tins that they saw are up to date. What's saved is always what they saw.
+**Proved of ticking, marking and confirming,** so that a server that refused everything wouldn't pass:
+- While a day is open, a tick of an offered dish, or a skip, is accepted from anyone who may make it, except that a tick of a "never" dish is refused. It's saved as asked, and loses no other tick or untick of a dish on offer.
+- A mark is accepted from anyone who may tick for that person, unless it adds a name to a list of 50. It replaces just that name's mark, and changes no habit, skip or saved tick.
+- While a day is open, the cook's confirmation of a menu that fits is accepted if the tins that they saw are up to date and their stand-ins are allowed. What's saved is always what they saw.
 
 That the other changes are accepted and saved as asked is only tested. For notes, it's proved that whatever the writer is told was saved can be read back, and that no other note changes.
 
@@ -45,20 +53,20 @@ That the other changes are accepted and saved as asked is only tested. For notes
 - The cook's reply about a day has the note of everyone who is in the household or has a tin that day, even if they've since left or been removed.
 - The one function that can open a saved note gives it only to that person, their helper or the cook. For anyone else, adding, changing or removing it makes no difference to the replies of the six queries in src/privacy.stet, or to the reply when they write a note. The other routes are only tested for that, and nothing checks how long a reply takes.
 
-**Checked as each change is saved,** but not proved: a day offers at most eight dishes; an offered dish's id keeps standing for that dish, and a new dish inherits no ticks; only a cook gives a role; only someone who has accepted and hasn't left is made a cook; whoever leaves or comes back does so as family; no invitation stays open once its known sender has stopped being a cook; and a person is added without a helper just if they have an account, and isn't removed while they have one.
+**Checked as each change is saved,** but not proved: a day offers at most eight dishes; a list has at most 50 names; an offered dish's id keeps standing for that dish, and a new dish inherits no ticks or unticks; only a cook gives a role; only someone who has accepted and hasn't left is made a cook; whoever leaves or comes back does so as family; no invitation stays open once its known sender has stopped being a cook; and a person is added without a helper just if they have an account, and isn't removed while they have one.
 
 **The rest is only tested.** That includes:
 - Keeping visitors out. The compiler lets only src/account.stet, src/reset.stet and src/main.stet open a query or a mutation to them, but nothing is proved about what those send. A test tries every route, even a new one, as someone who has signed out or left. Another compares all that a visitor is sent by two servers whose people and lunches differ.
-- Which invitations are withdrawn and which stay, that each is saved with its sender, and that a withdrawn link lets nobody in. Drawn sequences of what cooks do are compared with a model, and src/old_data.tests tries what an earlier release saved, such as invitations with no known sender.
-- Signing in, which day is shown first, the favourites, the history, and all that the page shows.
+- Which invitations are withdrawn and which stay, that each is saved with its sender, and that a withdrawn link lets nobody in. Drawn sequences of what cooks do are compared with a model, and src/old_data.tests tries what an earlier release saved, such as invitations with no known sender, or an empty tin that was packed.
+- Signing in, which day is shown first, the favourites, the history, the count of packed tins, and all that the page shows.
 - Races, stale screens, lost replies and restarts. With `--thorough`, each race is run over a hundred times in varying orders, which is still a sample.
 
 The suggestion, the hint and the order of the comparison are also tested against a search of every set of dishes. The proofs are about calls that return, and trust Stet's store, its Unicode tables, and its accounts to say who is calling.
 
 ## Reading the code
-Start at src/state.stet, which has the saved data and names the rules that src/house_rules.stet spells out. src/menus.stet chooses the menu, share/lunch.stet fills the tins, and src/access.stet says who may do what. src/privacy.stet is only a proof. The screens are in site/src/, and the .tests files in src/ open them for several people at once.
+Start at src/state.stet, which has the saved data and names the rules that src/house_rules.stet spells out. src/menus.stet chooses the menu, share/lunch.stet fills the tins, share/stand_ins.stet says what may go in an uncovered one, and src/access.stet says who may do what. src/privacy.stet is only a proof. The screens are in site/src/, and the .tests files in src/ open them for several people at once.
 
-The page uses Stet's look, data table, dialogs, tabs, menus, combobox, drafts, toasts, avatars and icons. It leaves out the combobox's MultiSelect for ticks, since eight large checkboxes are quicker on a phone and have room to say who else ticked each dish.
+The page uses Stet's look, data table, dialogs, tabs, menus, combobox, drafts, toasts, avatars and icons. It uses the combobox's MultiSelect for tastes, but not for ticks, since eight large checkboxes are quicker on a phone and have room to say who else ticked each dish.
 
 ## Putting it online
 Stet's pages are experimental.
@@ -68,5 +76,6 @@ For a hosting service, run `stet release --verify --target x86_64-linux-gnu` and
 - STET_BEHIND_PROXY=https says that a proxy in front of it handles TLS. With no proxy, as on a local network, set it to `none`. Passwords and cookies then travel unencrypted.
 - DATA is the folder that it saves in, which has to be on a disk that lasts. After the first start, set DATA_THERE=1, so that it won't start empty if that disk is missing. Back it up with `out/backup --from FOLDER --to NEW_FOLDER`, and never with cp.
 - ADMIN_EMAIL and ADMIN_PASSWORD add the cook. Use an address that's yours, since its mail can reset the password. If no cook can sign in, a new address adds another.
-- Back up DATA before you upgrade from a release that didn't save invitations' senders, since that one won't start once a sender has been saved. An upgrade withdraws no invitations. Those of a cook who went before it work until a cook next stops being one, or their week is up, and an invitee who had already been made a cook would get in as one. So afterwards, look at who is marked "Invited" in Household, and withdraw any that you don't expect.
+- Back up DATA before you upgrade, since an earlier release won't start on what this one saves. Everyone starts with an empty list of tastes. Earlier releases kept no unticks, so a dish that was unticked before the upgrade counts once it's marked "usually".
+- An upgrade withdraws no invitations. If a cook went before invitations' senders were saved, theirs work until a cook next stops being one, or their week is up, and an invitee who had already been made a cook would get in as one. So afterwards, look at who is marked "Invited" in Household, and withdraw any that you don't expect.
 - SMTP is the mail relay's HOST:PORT, and SMTP_LOGIN is user:password@HOST if it needs a login. MAIL_FROM is the sender's address, and SITE_URL is where a mail's links lead.
