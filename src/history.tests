@@ -53,20 +53,20 @@ test "a day with a stand-in is counted apart, and doesn't change the order"
     wait(24h)
     tab = isha.open_tab("/history")
     expect tallies_shown(tab)[0]
-      == "Dadi | Covered on 0 of 1 day | 1 with a stand-in · 0 with an empty tin"
+      == "Dadi | Covered on 0 of 1 day | 1 with a stand-in | 0 with an empty tin"
     tab.close()
     wait(24h)
     expect tallies_shown(isha.open_tab("/history")) == [
-      "Dadi | Covered on 1 of 2 days | 1 with a stand-in · 0 with an empty tin",
-      "Kabir | Covered on 1 of 2 days | 0 with a stand-in · 1 with an empty tin",
-      "Isha | Covered on 2 of 2 days | 0 with a stand-in · 0 with an empty tin",
-      "Rohan | Covered on 2 of 2 days | 0 with a stand-in · 0 with an empty tin",
+      "Dadi | Covered on 1 of 2 days | 1 with a stand-in | 0 with an empty tin",
+      "Kabir | Covered on 1 of 2 days | 0 with a stand-in | 1 with an empty tin",
+      "Isha | Covered on 2 of 2 days | 0 with a stand-in | 0 with an empty tin",
+      "Rohan | Covered on 2 of 2 days | 0 with a stand-in | 0 with an empty tin",
     ]
   })
 }
 
 pub fn tallies_shown(tab: BrowserTab) -> List<Text> {
-  tab.texts(css(".tallies b, .tallies small")).chunks(3).map(row => row.join(" | "))
+  tab.texts(css(".tallies b, .tallies small")).chunks(4).map(row => row.join(" | "))
 }
 
 test "the search finds a past lunch by its day" with scenarios, test_tabs {

@@ -180,7 +180,7 @@ test "an empty tin that an earlier release packed stays empty, and isn't counted
     tab.close()
     wait(24h)
     expect tallies_shown(upgraded.cook.open_tab("/history"))[0]
-      == "vikram | Covered on 0 of 1 day | 0 with a stand-in · 1 with an empty tin"
+      == "vikram | Covered on 0 of 1 day | 0 with a stand-in | 1 with an empty tin"
   })
 }
 

@@ -29,7 +29,8 @@ view TallyCard(tally: Tally) {
     <div>
       <b>{tally.name}</b>
       <small>"Covered on {tally.covered} of {tally.tins.with_noun("day", "days")}"</small>
-      <small>"{tally.stand_ins} with a stand-in · {tally.empty} with an empty tin"</small>
+      <small>"{tally.stand_ins} with a stand-in"</small>
+      <small>"{tally.empty} with an empty tin"</small>
       <progress aria-label="Days covered" value={tally.covered} max={tally.tins}></progress>
     </div>
   </li>
