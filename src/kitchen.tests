@@ -476,3 +476,14 @@ test "ticked dishes and the shelf get a warning too, for as long as the mark sta
     expect becomes_true(3s, () => tab.texts(css(".tin:has(.alert) h3")) == ["Isha"])
   })
 }
+
+test "a warning stays with its tin if the owner is removed" with test_tabs {
+  play(() => {
+    Family { cook, rohan, .. } = family_that_ticked()
+    cook.send(confirming_with(cook, from_menu(cook, "Poha")))
+    mark(rohan, "Dadi", "Poha", :never)
+    dadi = member_named(cook, "Dadi")
+    cook.send(Server.household.remove_dependant(dadi.id, Seen.of(dadi.details)))
+    expect cook.open_tab("/").texts(css(".tin .alert")) == ["Dadi now has Poha marked “never”."]
+  })
+}
