@@ -1,7 +1,7 @@
 # Notes
 
 ## Open questions
-There are none.
+- What should skipping some days do when one of them is already confirmed? The ticket gives that person no tin on any of the days, but a confirmed day never changes, and that rule wins. For now, skipping and cancelling leave that day as it is, change the others, and say what's left. The other choice is to refuse the whole range.
 
 ## Rules that must always hold
 One server holds one household.
@@ -16,7 +16,7 @@ Who may see and do what:
 - Nobody can accept an invitation whose sender has since stopped being a cook. When a cook leaves or is made family, each of their invitations that hasn't been accepted is withdrawn at once. Those who have accepted stay, with their roles.
 - Someone who stops being a cook is never one again until a cook makes them one. So whoever is welcomed back returns as family, however long ago they left, and someone who has left isn't shown as a cook.
 - Nobody ticks for someone who has an account, not even the cook. Someone without one, such as a small child, has a helper, and only that helper or the cook ticks for them.
-- Only those who may tick for a person change their tastes.
+- Only those who may tick for a person change their tastes, skip days for them, or cancel their skips.
 - A note about someone's tin is written only by those who may tick for them, and read only by those and the cook. A confirmed tin's note always reaches the cook.
 - A new cook reads the earlier notes, and a new helper that person's. A past day's notes stay, and nobody can erase them.
 
@@ -27,6 +27,12 @@ Tastes:
 - A mark never asks for a tiffin. Habits and skips stand.
 - Ticking a "never" dish is refused, with the reason. An earlier tick neither counts nor shows while the mark stands, and returns afterwards.
 - No tin is confirmed holding anything that its owner has marked "never" at that moment.
+
+Skips:
+- Skipping some days gives that person no tin from the first to the last, both included, whether or not anything has been offered yet. Each day becomes an ordinary skip, and replaces any earlier request for a tiffin.
+- Cancelling has each skipped day in the range follow their habit again, however it was skipped. A day on which they've asked for a tiffin stays as it is.
+- Neither changes a day that's already confirmed.
+- Skipping and cancelling touch no other person and no day outside the range, and lose no tick, untick, mark, note or habit.
 
 Menus:
 - A day offers at most eight dishes, each with its preparation minutes.
@@ -55,9 +61,12 @@ Menus:
 - Nothing is suggested until a menu that fits would cover someone.
 - If more time would cover more people, a hint gives the least time that would, and the menu that would then be suggested.
 - Each day, a person wants a tiffin if that's their habit, unless they say otherwise. Ticking a dish asks for one. The ticks of someone who skips a day or has left don't count and aren't shown, but return if they ask for a tiffin again or are welcomed back.
+- Days are skipped, and skips cancelled, from Household. Both days have to be from today to 30 days after it, and the last can't come before the first. Otherwise it's refused, with the reason, and nothing is saved.
+- If a confirmed day keeps a tin that was to be skipped, or a skip that was to be cancelled, the form names that day and stays open.
+- Household shows everyone the skipped days, from today on, of each person who hasn't left, as in "Skipping: 2 March to 4 March, 8 March". That includes a skip made with the day's own switch, or on a day that's since been confirmed, but not a day that only follows their habit. Skips return with someone who is welcomed back.
 - A removed dish loses its ticks and its unticks, even if a dish of that name is offered again.
 - A name on a list of tastes, or from the shelf, has the same limits as a dish's and compares in the same way. One on a list needn't have been offered, and is spelled as it was last marked.
-- Tastes are changed from Household, where a comma or a semicolon ends a name unless it's in double quotes, or from a dish on an open day. A "usually" dish is labelled as usual wherever its tick counts.
+- Tastes are changed from Household, where a comma or a semicolon ends a name unless it's in double quotes, or from a dish on an open day. A "usually" dish is labelled as usual wherever its tick counts. A "never" dish's card says whose mark it is, on that person's ballot alone.
 - Unticking a dish says nothing about wanting a tiffin, so that day still follows the person's habit. Ticking it again takes the untick back.
 - Someone who wants a tiffin and has ticked nothing counts as uncovered.
 - The cook's review shows what each uncovered person did tick, and proposes a stand-in: the menu's dish with the most ticks that count, among those they haven't marked "never". A tie goes to the dish offered first. If none is allowed, the tin is proposed empty, with a warning. The cook may choose another of the menu's dishes, name something from the shelf or leave the tin empty.
