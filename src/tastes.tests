@@ -215,6 +215,20 @@ test "a dish that's marked never loses its tick, and says why it takes no other"
   })
 }
 
+test "a dish's card says whose never it is, on that person's ballot alone" with test_tabs {
+  play(() => {
+    Family { rohan, isha, .. } = family_that_ticked()
+    mark(rohan, "Dadi", "Poha", :never)
+    mark(isha, "Isha", "Pulao", :never)
+    tab = rohan.open_tab("/")
+    expect tab.count(css(".dish .danger")) == 0
+    tab.click("For Dadi")
+    expect tab.texts(css(".dish:has(.danger) small"))
+      == ["15 min", "Isha, Rohan", "Marked “never” for Dadi"]
+    expect isha.open_tab("/").texts(css(".dish .danger")) == ["Marked “never” for Isha"]
+  })
+}
+
 fn edit_tastes(client: TestClient, person: Str) -> BrowserTab {
   tab = client.open_tab("/household")
   tab.click("Options for {person}")

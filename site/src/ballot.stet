@@ -64,6 +64,7 @@ view Ballot(day: Day, vote: Vote, voice: Voice) {
           dish={dish}
           vote={vote}
           box={TickBox { date: day.date, person_id: voice.id, dish_id: dish.id }}
+          person_name={voice.name}
         />
       }
     </ul>
@@ -78,7 +79,7 @@ view Ballot(day: Day, vote: Vote, voice: Voice) {
   </div>
 }
 
-view DishCard(dish: Dish, vote: Vote, box: TickBox) {
+view DishCard(dish: Dish, vote: Vote, box: TickBox, person_name: Str) {
   live fans = vote.eaters.filter(eater => eater.likes.has(dish.id))
   live is_ticked =
     Server.ticks.set.pending_for(box)?.is_ticked else @fans.any(fan => fan.id == box.person_id)
@@ -100,7 +101,7 @@ view DishCard(dish: Dish, vote: Vote, box: TickBox) {
         <small class="fans muted">
           if @fans.is_empty() { "No ticks yet" } else { {@fan_names.join(", ")} }
         </small>
-        if @mark == :never { <small class="danger">"Marked “never”"</small> }
+        if @mark == :never { <small class="danger">"Marked “never” for {person_name}"</small> }
       </span>
       <input
         type="checkbox"
