@@ -78,7 +78,7 @@ fn send_intricate_calls(client: TestClient, person_id: Str) {
 // What the family may use comes after `except`, so that a route that's added later is refused too.
 const only_for_the_cook = """
   /_calls/* except /_calls/session /_calls/sign_out /_calls/account/* /_calls/reset/*
-  /_calls/comparison/* /_calls/favourites/* /_calls/tastes/*
+  /_calls/comparison/* /_calls/favourites/* /_calls/skips/* /_calls/tastes/*
   /_calls/days/* /_calls/history/* /_calls/notes/* /_calls/ticks/* /_calls/household/everyone /_calls/household/update
   """
 

@@ -13,6 +13,7 @@ import ./notes
 import ./offers
 import ./people
 import ./reset
+import ./skips
 import ./state { database }
 import ./tastes
 import ./ticks
@@ -36,6 +37,7 @@ pub fn add(edit router: backend.Router) {
   offers.add_routes(edit router)
   people.add_routes(edit router)
   reset.add_routes(edit router)
+  skips.add_routes(edit router)
   tastes.add_routes(edit router)
   ticks.add_routes(edit router)
   backend.add_sign_out(edit router, database)

@@ -34,8 +34,11 @@ pub data Offer { minutes: Minutes, dishes: List<Dish> = [] } where dishes.size <
 pub fn Offer.has_dish(self, id: Str) -> Bool { @dishes.any(dish => dish.id == id) }
 
 // One person's answer for one day. `likes` and `unticks` have the ids of dishes, some of which may
-// have been removed since. `wants_tiffin` is none until they've said.
+// have been removed since. `wants_tiffin` is none while they follow their habit.
 pub data Ballot { wants_tiffin: Bool?, likes: List<Text> = [], unticks: List<Text> = [] }
+
+// A day that only follows someone's habit isn't a skip.
+pub fn Ballot.is_skip(self) -> Bool { @wants_tiffin == false }
 
 // A person's id is their account's, if they have one. A key that's a pair has a day and such an id.
 pub type State {

@@ -1,0 +1,200 @@
+import calls { Edit }
+import server/scenarios { TestClient, anonymous, kill, start, wait }
+import ./calendar { march, tuesday }
+import ./days
+import ./household { member_named, rename }
+import ./kitchen { confirmed_lunch, confirming }
+import ./main { play }
+import ./notes
+import ./offers { offer_dishes, vote }
+import ./tastes { list_of, mark, suggested }
+import ./ticks { Family, box_for, family_that_ticked, tick }
+
+with scenarios
+
+const february_28 = Date { year: 2027, month: 2, day: 28 }
+const april_1 = Date { year: 2027, month: 4, day: 1 }
+
+fn meeras_family() -> Family {
+  home = family_that_ticked()
+  rename(home.cook, "Cook", "Meera", takes_tiffin: false)
+  home
+}
+
+// These two take days of March, and give those on which it was too late.
+fn skip(client: TestClient, person: Str, first: Int, last: Int) -> List<Int> {
+  id = member_named(client, person).id
+  client.send(Server.skips.add(id, march(first), march(last))).map(date => Int(date.day))
+}
+
+fn unskip(client: TestClient, person: Str, first: Int, last: Int) -> List<Int> {
+  id = member_named(client, person).id
+  client.send(Server.skips.cancel(id, march(first), march(last))).map(date => Int(date.day))
+}
+
+fn set_switch(client: TestClient, person: Str, date: Date, wants_tiffin: Bool) {
+  client.send(Server.ticks.set_wants_tiffin(member_named(client, person).id, date, wants_tiffin))
+}
+
+fn offer_poha(cook: TestClient, day: Int) {
+  cook.send(Server.offers.start(march(day), 45))
+  cook.send(Server.offers.add_dish(march(day), "Poha", 15))
+}
+
+// Returns none if they want no tiffin.
+fn ticks_of(client: TestClient, person: Str, date: Date = tuesday) -> List<Text>? {
+  day = vote(client, date)
+  eater = try day.eaters.first_where(it => it.name == person)
+  day.dishes.filter(dish => eater.likes.has(dish.id)).map(dish => Text(dish.name))
+}
+
+test "skipped days get no tin, whether they're offered before or after a restart" {
+  play(() => {
+    Family { cook, rohan, .. } = meeras_family()
+    expect skip(rohan, "Kabir", 2, 4) == []
+    best = vote(cook).suggestion
+    expect best.dishes.map(dish => Text(dish.name)) == ["Poha", "Thepla"]
+    expect (best.covered, vote(cook).eaters.size, best.minutes) == (3, 3, 40)
+    expect vote(cook).without_tin == ["Kabir", "Meera"]
+
+    kill()
+    start([])
+    for day in [4, 5] { offer_poha(cook, day) }
+    expect vote(cook, march(4)).without_tin == ["Kabir", "Meera"]
+    expect vote(cook, march(5)).without_tin == ["Meera"]
+  })
+}
+
+test "cancelling a skip brings that day's ticks back, and can be repeated" {
+  play(() => {
+    Family { cook, rohan, .. } = meeras_family()
+    _ = skip(rohan, "Kabir", 2, 4)
+    expect unskip(rohan, "Kabir", 2, 2) == []
+    expect ticks_of(cook, "Kabir") == ["Sandwich"]
+    expect suggested(cook, tuesday) == "Poha + Sandwich covers 3, not Dadi"
+    for _ in 0..2 { expect unskip(rohan, "Kabir", 1, 31) == [] }
+  })
+}
+
+test "a usual dish doesn't count on a skipped day, and a tick asks for that day alone" {
+  play(() => {
+    Family { cook, isha, .. } = meeras_family()
+    mark(isha, "Isha", "Poha", :usually)
+    _ = skip(isha, "Isha", 3, 5)
+    for day in [3, 4] {
+      offer_poha(cook, day)
+      expect vote(cook, march(day)).eaters.all(eater => eater.likes.is_empty())
+    }
+
+    tick(isha, "Isha", ["Poha"], march(4))
+    expect ticks_of(cook, "Isha", march(4)) == ["Poha"] and ticks_of(cook, "Isha", march(3)) is none
+  })
+}
+
+test "both days are from today to 30 days after it, and in order" {
+  play(() => {
+    Family { cook, isha, .. } = meeras_family()
+    id = member_named(isha, "Isha").id
+    refusals = [
+      (february_28, march(3), "The first day has already passed."),
+      (march(30), april_1, "The last day can be at most 30 days from today."),
+      (march(4), march(3), "The last day can't come before the first."),
+      (april_1, april_1, "The first day can be at most 30 days from today."),
+      (tuesday, february_28, "The last day has already passed."),
+      (tuesday, Date { ..tuesday, year: 9999 }, "The last day can be at most 30 days from today."),
+    ]
+
+    for (first, last, reason) in refusals {
+      expect isha.send(Server.skips.add(id, first, last)) fails e and e.message == reason
+    }
+
+    expect vote(cook).without_tin == ["Meera"]
+    _ = skip(isha, "Isha", 1, 31)
+    for (first, last, reason) in refusals {
+      expect isha.send(Server.skips.cancel(id, first, last)) fails e and e.message == reason
+    }
+
+    expect vote(cook).without_tin == ["Isha", "Meera"]
+    expect cook.send(Server.offers.start(march(8), 45)) fails e
+      and e.message == "You can only plan the coming week."
+  })
+}
+
+test "the days that can be skipped move on at midnight in Mumbai" {
+  play(() => {
+    isha = meeras_family().isha
+    to_april = Server.skips.add(member_named(isha, "Isha").id, tuesday, april_1)
+    wait(9h + 20m)
+    expect skip(isha, "Isha", 1, 1) succeeds
+    expect isha.send(to_april) fails e and e.kind is :invalid
+    wait(10m)
+    expect skip(isha, "Isha", 1, 1) fails e and e.kind is :invalid
+    expect isha.send(to_april) succeeds
+  })
+}
+
+test "only those who may tick for a person skip days for them, or cancel their skips" {
+  play(() => {
+    Family { cook, isha, .. } = meeras_family()
+    _ = skip(cook, "Kabir", 2, 4)
+    expect unskip(isha, "Kabir", 2, 4) fails e and e.message == "You can't answer for Kabir."
+    expect vote(cook).without_tin == ["Kabir", "Meera"]
+    _ = unskip(cook, "Kabir", 2, 4)
+    expect skip(isha, "Kabir", 2, 4) fails e and e.message == "You can't answer for Kabir."
+    expect skip(cook, "Isha", 2, 4) fails e and e.message == "You can't answer for Isha."
+    expect unskip(cook, "Isha", 2, 4) fails e and e.message == "You can't answer for Isha."
+    for member in cook.send(Server.household.everyone()) {
+      expect anonymous().send(Server.skips.add(member.id, tuesday, tuesday)) fails e
+        and e.kind is :signed_out
+      expect anonymous().send(Server.skips.cancel(member.id, tuesday, tuesday)) fails e
+        and e.kind is :signed_out
+    }
+
+    expect vote(cook).without_tin == ["Meera"]
+  })
+}
+
+test "cancelling leaves a request for a tiffin, and gives a skipped day back to the habit" {
+  play(() => {
+    cook = meeras_family().cook
+    tick(cook, "Meera", ["Thepla"])
+    _ = unskip(cook, "Meera", 2, 2)
+    expect ticks_of(cook, "Meera") == ["Thepla"]
+    _ = skip(cook, "Meera", 2, 2)
+    expect ticks_of(cook, "Meera") is none
+    _ = unskip(cook, "Meera", 2, 2)
+    expect ticks_of(cook, "Meera") is none
+    set_switch(cook, "Meera", tuesday, true)
+    expect ticks_of(cook, "Meera") == ["Thepla"]
+  })
+}
+
+test "skipping and cancelling lose no tick, untick, mark, note or habit" {
+  play(() => {
+    isha = meeras_family().isha
+    for dish in ["Thepla", "Pulao"] { mark(isha, "Isha", dish, :usually) }
+    isha.send(Server.ticks.set(box_for(isha, "Isha", "Pulao"), false))
+    id = member_named(isha, "Isha").id
+    _ = isha.send(Server.notes.write(tuesday, id, Edit.of("", "Less chilli")))
+    _ = skip(isha, "Isha", 1, 31)
+    _ = unskip(isha, "Isha", 1, 31)
+    expect ticks_of(isha, "Isha") == ["Poha", "Thepla", "Sandwich"]
+    expect list_of(isha, "Isha") == ["Thepla: usually", "Pulao: usually"]
+    expect isha.send(Server.days.day(tuesday)).notes.map(note => Text(note.text)) == ["Less chilli"]
+    expect member_named(isha, "Isha").details.takes_tiffin
+  })
+}
+
+test "a confirmed day stays as it is, and is named if that matters, while the others change" {
+  play(() => {
+    Family { cook, rohan, isha } = meeras_family()
+    _ = offer_dishes(march(3))
+    _ = skip(isha, "Isha", 2, 3)
+    cook.send(confirming(cook, ["Poha", "Sandwich"]))
+    lunch = confirmed_lunch(cook)
+    expect skip(rohan, "Kabir", 1, 3) == [2] and unskip(isha, "Isha", 1, 3) == [2]
+    expect skip(cook, "Meera", 2, 2) == [] and unskip(rohan, "Rohan", 2, 2) == []
+    expect confirmed_lunch(cook) == lunch
+    expect vote(cook, march(3)).without_tin == ["Kabir", "Meera"]
+  })
+}
