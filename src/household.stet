@@ -1,11 +1,13 @@
 // Everyone who may take a tiffin, including those who have no account, such as small children.
 import calls { Edit, Seen }
-import server/backend { Tx, User }
+import time { Date }
+import server/backend { Now, Tx, User }
 import ../share/names
 import ../share/taste { Taste }
 import ./access
 import ./access { Account }
 import ./roles
+import ./skips
 import ./state { Person, PersonName, State, database }
 
 pub data Details { name: PersonName, takes_tiffin: Bool }
@@ -21,10 +23,11 @@ pub data Member {
   may_edit: Bool,
   may_tick: Bool,
   tastes: List<Taste>,
+  skipped: List<Date>,
   account: Account?,
 }
 
-export query everyone(user: User) -> List<Member> {
+export query everyone(user: User, now: Now) -> List<Member> {
   claim if succeeds and not roles.is_cook(user.role) {
     every member in result { member.account is none }
   }
@@ -41,6 +44,7 @@ export query everyone(user: User) -> List<Member> {
       may_edit: access.may_edit(user, id, person),
       may_tick: access.speaks_for(user, id, person),
       tastes: db.tastes_of(id),
+      skipped: if person.has_left { [] } else { skips.upcoming(db, id, now) },
       account: access.account(db, accounts, user, id),
     }
   })

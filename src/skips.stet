@@ -10,6 +10,12 @@ import ./state { Ballot, State }
 // Days can be skipped from today to this many days after it.
 const days_ahead = 30
 
+// The days that they skip from today on, in order. No later one can have been skipped yet.
+pub fn upcoming(db: State, person_id: Str, now: Moment) -> List<Date> {
+  (today, last) = (calendar.today(now), calendar.today(now + 24h * days_ahead))
+  today.through(last).filter(date => db.ballot(date, person_id).is_skip())
+}
+
 // Returns the days on which they still have a tin, since it's already confirmed.
 export mutation add(
   user: User,

@@ -1,5 +1,7 @@
 import calls { Edit }
-import server/scenarios { TestClient, anonymous, kill, start, wait }
+import test_tabs { BrowserTab, css }
+import server/scenarios { TestClient, anonymous, becomes_true, kill, start, wait }
+import ./account { signed_in }
 import ./calendar { march, tuesday }
 import ./days
 import ./household { member_named, rename }
@@ -7,6 +9,7 @@ import ./kitchen { confirmed_lunch, confirming }
 import ./main { play }
 import ./notes
 import ./offers { offer_dishes, vote }
+import ./people
 import ./tastes { list_of, mark, suggested }
 import ./ticks { Family, box_for, family_that_ticked, tick }
 
@@ -30,6 +33,10 @@ fn skip(client: TestClient, person: Str, first: Int, last: Int) -> List<Int> {
 fn unskip(client: TestClient, person: Str, first: Int, last: Int) -> List<Int> {
   id = member_named(client, person).id
   client.send(Server.skips.cancel(id, march(first), march(last))).map(date => Int(date.day))
+}
+
+fn skipped(client: TestClient, person: Str) -> List<Int> {
+  member_named(client, person).skipped.map(date => Int(date.day))
 }
 
 fn set_switch(client: TestClient, person: Str, date: Date, wants_tiffin: Bool) {
@@ -72,7 +79,10 @@ test "cancelling a skip brings that day's ticks back, and can be repeated" {
     expect unskip(rohan, "Kabir", 2, 2) == []
     expect ticks_of(cook, "Kabir") == ["Sandwich"]
     expect suggested(cook, tuesday) == "Poha + Sandwich covers 3, not Dadi"
-    for _ in 0..2 { expect unskip(rohan, "Kabir", 1, 31) == [] }
+    expect skipped(cook, "Kabir") == [3, 4]
+    for _ in 0..2 {
+      expect unskip(rohan, "Kabir", 1, 31) == [] and skipped(cook, "Kabir") == []
+    }
   })
 }
 
@@ -108,13 +118,13 @@ test "both days are from today to 30 days after it, and in order" {
       expect isha.send(Server.skips.add(id, first, last)) fails e and e.message == reason
     }
 
-    expect vote(cook).without_tin == ["Meera"]
+    expect vote(cook).without_tin == ["Meera"] and skipped(cook, "Isha") == []
     _ = skip(isha, "Isha", 1, 31)
     for (first, last, reason) in refusals {
       expect isha.send(Server.skips.cancel(id, first, last)) fails e and e.message == reason
     }
 
-    expect vote(cook).without_tin == ["Isha", "Meera"]
+    expect vote(cook).without_tin == ["Isha", "Meera"] and skipped(cook, "Isha").size == 31
     expect cook.send(Server.offers.start(march(8), 45)) fails e
       and e.message == "You can only plan the coming week."
   })
@@ -196,5 +206,70 @@ test "a confirmed day stays as it is, and is named if that matters, while the ot
     expect skip(cook, "Meera", 2, 2) == [] and unskip(rohan, "Rohan", 2, 2) == []
     expect confirmed_lunch(cook) == lunch
     expect vote(cook, march(3)).without_tin == ["Kabir", "Meera"]
+    expect skipped(cook, "Kabir") == [1, 3] and skipped(cook, "Isha") == [2]
+  })
+}
+
+test "someone who has left shows no skips, until they're welcomed back" {
+  play(() => {
+    Family { cook, isha, .. } = meeras_family()
+    _ = skip(isha, "Isha", 2, 4)
+    id = member_named(cook, "Isha").id
+    cook.send(Server.people.set_disabled(id, true))
+    expect skipped(cook, "Isha") == []
+    cook.send(Server.people.set_disabled(id, false))
+    expect skipped(cook, "Isha") == [2, 3, 4]
+  })
+}
+
+// ## Through the page
+
+// Gives each line with the name that it's under.
+fn lines(tab: BrowserTab) -> Text { tab.texts(css(".about:has(.skips) b, .skips")).join(" | ") }
+
+fn shows(tab: BrowserTab, expected: Str) -> Bool { becomes_true(5s, () => lines(tab) == expected) }
+
+test "Household shows everyone the skipped days, but not those that only follow a habit"
+    with test_tabs {
+  play(() => {
+    Family { rohan, isha, .. } = meeras_family()
+    tab = isha.open_tab("/household")
+    expect lines(tab) == ""
+    _ = skip(rohan, "Kabir", 2, 4)
+    expect shows(tab, "Kabir | Skipping: 2 March to 4 March")
+    _ = unskip(rohan, "Kabir", 2, 2)
+    expect shows(tab, "Kabir | Skipping: 3 March to 4 March")
+    _ = unskip(rohan, "Kabir", 1, 31)
+    expect shows(tab, "")
+  })
+}
+
+test "the line follows a tick and the day's own switch" with test_tabs {
+  play(() => {
+    Family { cook, isha, .. } = meeras_family()
+    _ = skip(isha, "Isha", 3, 5)
+    offer_poha(cook, 4)
+    (tab, household_tab) = (isha.open_tab("/days/2027-03-04"), cook.open_tab("/household"))
+    expect not tab.is_checked("Taking a tiffin")
+    tab.click("Poha")
+    expect shows(household_tab, "Isha | Skipping: 3 March, 5 March")
+    tab.visit("/days/2027-03-02")
+    tab.click("Taking a tiffin")
+    expect shows(household_tab, "Isha | Skipping: 2 March to 3 March, 5 March")
+    _ = unskip(isha, "Isha", 2, 2)
+    expect shows(household_tab, "Isha | Skipping: 3 March, 5 March")
+  })
+}
+
+test "the line leaves out the days that have passed" with test_tabs {
+  play(() => {
+    _ = skip(meeras_family().isha, "Isha", 1, 31)
+    wait(24h * 9)
+    tab = signed_in("Isha").open_tab("/household")
+    expect lines(tab) == "Isha | Skipping: 10 March to 31 March"
+    tab.close()
+    wait(24h * 22)
+    later = signed_in("Isha").open_tab("/household")
+    expect later.is_visible("Options for Isha") and lines(later) == ""
   })
 }

@@ -10,6 +10,7 @@ import ../../src/people
 import ./layout { Field }
 import ./step_down_dialog { StepDown, StepDownDialog }
 import ./taste_views { TasteLines, TastesDialog }
+import ./words
 
 pub view MemberRow(
   member: Member,
@@ -30,6 +31,9 @@ pub view MemberRow(
       <small>{describe(member, helpers)}</small>
       if member.account is some(account) { <small>{account.email}</small> }
       <TasteLines member={member}/>
+      if not member.skipped.is_empty() {
+        <small class="skips">"Skipping: {words.dates(member.skipped)}"</small>
+      }
     </div>
     if member.is_cook { <span class="badge primary">"Cook"</span> }
     if member.account?.is_invited == true { <span class="badge warning">"Invited"</span> }
