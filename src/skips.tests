@@ -273,3 +273,87 @@ test "the line leaves out the days that have passed" with test_tabs {
     expect later.is_visible("Options for Isha") and lines(later) == ""
   })
 }
+
+fn fill_form(tab: BrowserTab, person: Str, first: Date, last: Date) {
+  tab.click("Options for {person}")
+  tab.click("Skip some days")
+  tab.type("First day", "{first}")
+  tab.type("Last day", "{last}")
+}
+
+test "one form skips days and cancels skips, and the cook's review follows it" with test_tabs {
+  play(() => {
+    Family { cook, rohan, .. } = meeras_family()
+    tab = rohan.open_tab("/household")
+    fill_form(tab, "Kabir", tuesday, march(4))
+    if each(true, false) { tab.click("Skip these days") } else { tab.press_in("Last day", "enter") }
+    expect lines(tab) == "Kabir | Skipping: 2 March to 4 March" and not tab.is_visible("First day")
+    review = cook.open_tab("/")
+    review.click("Review and confirm")
+    expect review.texts(css(".no-tin")) == ["No tin: Kabir and Meera"]
+
+    fill_form(tab, "Kabir", tuesday, tuesday)
+    tab.click("Cancel skips")
+    expect lines(tab) == "Kabir | Skipping: 3 March to 4 March" and not tab.is_visible("First day")
+    expect becomes_true(5s, () => review.texts(css(".no-tin")) == ["No tin: Meera"])
+  })
+}
+
+test "the form is only offered to those who may tick for that person" with test_tabs {
+  play(() => {
+    tab = meeras_family().cook.open_tab("/household")
+    person = each("Isha", "Kabir", "Meera")
+    tab.click("Options for {person}")
+    expect tab.is_visible("Skip some days") == (person != "Isha")
+  })
+}
+
+test "the form says why a range is refused, and keeps what was typed" with test_tabs {
+  play(() => {
+    tab = meeras_family().isha.open_tab("/household")
+    fill_form(tab, "Isha", march(4), march(3))
+    tab.click(each("Skip these days", "Cancel skips"))
+    expect tab.texts(css(".field-error")) == ["The last day can't come before the first."]
+    expect lines(tab) == "" and tab.value("First day") == "2027-03-04"
+    tab.type("Last day", "2027-03-04")
+    tab.click("Skip these days")
+    expect lines(tab) == "Isha | Skipping: 4 March"
+  })
+}
+
+test "the form names a day that was confirmed first, and stays open" with test_tabs {
+  play(() => {
+    Family { cook, rohan, .. } = meeras_family()
+    _ = skip(rohan, "Dadi", 2, 3)
+    tab = rohan.open_tab("/household")
+    fill_form(tab, "Kabir", tuesday, march(4))
+    cook.send(confirming(cook, ["Poha", "Sandwich"]))
+    tab.click("Skip these days")
+    expect tab.texts(css("dialog .alert")) == [
+      "Kabir still has a tin on 2 March, which the cook has already confirmed. Any other days are skipped.",
+    ]
+    tab.click("Close")
+
+    fill_form(tab, "Dadi", tuesday, march(4))
+    tab.click("Cancel skips")
+    expect tab.texts(css("dialog .alert")) == [
+      "Dadi still has no tin on 2 March, which the cook has already confirmed. Any other skips in the range are cancelled.",
+    ]
+    tab.click("Close")
+    expect lines(tab) == "Dadi | Skipping: 2 March | Kabir | Skipping: 3 March to 4 March"
+  })
+}
+
+test "a skip whose reply is lost isn't saved again over a later tick" with test_tabs {
+  play(() => {
+    Family { cook, rohan, .. } = meeras_family()
+    tab = rohan.open_tab("/household")
+    fill_form(tab, "Kabir", tuesday, march(4))
+    tab.set_network(:lost_reply(1))
+    tab.click("Skip these days")
+    expect skipped(cook, "Kabir") == [2, 3, 4] and tab.is_visible("First day")
+    tick(cook, "Kabir", ["Poha"])
+    wait(1m)
+    expect lines(tab) == "Kabir | Skipping: 3 March to 4 March" and not tab.is_visible("First day")
+  })
+}

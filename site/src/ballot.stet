@@ -101,7 +101,9 @@ view DishCard(dish: Dish, vote: Vote, box: TickBox, person_name: Str) {
         <small class="fans muted">
           if @fans.is_empty() { "No ticks yet" } else { {@fan_names.join(", ")} }
         </small>
-        if @mark == :never { <small class="danger">"Marked “never” for {person_name}"</small> }
+        if @mark == :never {
+          <small class="danger">"Marked “never” for {person_name}"</small>
+        }
       </span>
       <input
         type="checkbox"

@@ -8,6 +8,7 @@ import widgets/menus
 import ../../src/household { Member }
 import ../../src/people
 import ./layout { Field }
+import ./skips_dialog { SkipsDialog }
 import ./step_down_dialog { StepDown, StepDownDialog }
 import ./taste_views { TasteLines, TastesDialog }
 import ./words
@@ -22,6 +23,7 @@ pub view MemberRow(
   live decision = calls.deciding_on(member.details)
   var is_editing = false
   var is_marking = false
+  var is_skipping = false
   var step_down: StepDown? = none
 
   <li tabindex="-1">
@@ -43,6 +45,7 @@ pub view MemberRow(
         <menus.MenuItem on.click={@is_editing = true}>"Edit details"</menus.MenuItem>
         if member.may_tick {
           <menus.MenuItem on.click={@is_marking = true}>"Edit tastes"</menus.MenuItem>
+          <menus.MenuItem on.click={@is_skipping = true}>"Skip some days"</menus.MenuItem>
         }
         if may_manage and member.helper_id is none {
           <AccountItems member={member} on.step_down={@step_down = value}/>
@@ -60,6 +63,9 @@ pub view MemberRow(
     }
     if @is_marking {
       <TastesDialog member={member} on.close={@is_marking = false}/>
+    }
+    if @is_skipping {
+      <SkipsDialog member={member} on.close={@is_skipping = false}/>
     }
     if @step_down is some(step) {
       <StepDownDialog cook={member} step={step} everyone={everyone} on.close={@step_down = none}/>
