@@ -190,5 +190,6 @@ test "earlier ticks and skips stand, and everyone starts with an empty list" {
     expect wednesday.eaters.map(eater => "{eater.name}:{eater.likes.join("")}")
       == ["isha:", "rohan:poha", "vikram:"]
     expect cook.send(Server.household.everyone()).all(member => member.tastes.is_empty())
+    expect member_named(cook, "ramu").skipped == [march(3)]
   })
 }

@@ -1,5 +1,5 @@
-// Generated races between ticks, marks, changes to the offer and confirmations, in a household of
-// one.
+// Generated races between ticks, skips, marks, changes to the offer and confirmations, in a
+// household of one.
 import calls { ExportCall, Seen }
 import concurrency_check { Timing }
 import tasks
@@ -7,11 +7,13 @@ import server/scenarios { TestClient }
 import ../share/lunch { Dish, Lunch, StandIn, Tin }
 import ../share/taste { Mark }
 import ./account { signed_in }
-import ./calendar { tuesday }
+import ./calendar { march, monday, tuesday }
 import ./days
+import ./household { member_named }
 import ./kitchen
 import ./main { play }
 import ./offers
+import ./skips
 import ./tastes
 import ./ticks { TickBox }
 
@@ -22,7 +24,15 @@ type Food = poha | upma
 // The menu that's confirmed is always poha, and the only tin is the cook's.
 type TinState = no_tin | empty | filled | poha_stands_in | upma_from_shelf
 
-type Step = tick(Food) | untick(Food) | skip | mark(Food, Mark?) | remove(Food) | confirm(TinState)
+type Step =
+  | tick(Food)
+  | untick(Food)
+  | skip
+  | skip_days
+  | cancel_skips
+  | mark(Food, Mark?)
+  | remove(Food)
+  | confirm(TinState)
 
 data Kitchen { cook: TestClient, cook_id: Text, dishes: List<Dish> }
 
@@ -52,17 +62,21 @@ fn Kitchen.box(self, food: Food) -> TickBox {
   TickBox { date: tuesday, person_id: @cook_id, dish_id: @dishes[Int(food)].id }
 }
 
-// A broken rule would give a 500, which isn't a refusal.
 fn Kitchen.accepts(self, step: Step) -> Bool {
-  call: ExportCall<()> = match step {
-    :tick(food) => Server.ticks.set(@box(food), true)
-    :untick(food) => Server.ticks.set(@box(food), false)
-    :skip => Server.ticks.set_wants_tiffin(@cook_id, tuesday, false)
-    :mark(food, mark) => Server.tastes.set(@cook_id, food.name.upper_ascii(), mark)
-    :remove(food) => Server.offers.remove_dish(tuesday, Seen.of(@dishes[Int(food)]))
-    :confirm(seen) => Server.kitchen.confirm(tuesday, Seen.of(@lunch(seen)))
+  match step {
+    :tick(food) => @is_accepted(Server.ticks.set(@box(food), true))
+    :untick(food) => @is_accepted(Server.ticks.set(@box(food), false))
+    :skip => @is_accepted(Server.ticks.set_wants_tiffin(@cook_id, tuesday, false))
+    :skip_days => @is_accepted(Server.skips.add(@cook_id, monday, march(3)))
+    :cancel_skips => @is_accepted(Server.skips.cancel(@cook_id, monday, march(3)))
+    :mark(food, mark) => @is_accepted(Server.tastes.set(@cook_id, food.name.upper_ascii(), mark))
+    :remove(food) => @is_accepted(Server.offers.remove_dish(tuesday, Seen.of(@dishes[Int(food)])))
+    :confirm(seen) => @is_accepted(Server.kitchen.confirm(tuesday, Seen.of(@lunch(seen))))
   }
+}
 
+// A broken rule would give a 500, which isn't a refusal.
+fn Kitchen.is_accepted<T: Owned>(self, call: ExportCall<T>) -> Bool {
   status = @cook.post_call(call).status()
   expect status < 500
   status == 200
@@ -89,6 +103,10 @@ fn Kitchen.ending(self) -> Ending {
   }
 }
 
+fn Kitchen.skipped(self) -> List<Int> {
+  member_named(@cook, "Cook").skipped.map(date => Int(date.day))
+}
+
 // ## Against a model that takes one step at a time
 
 data Model {
@@ -96,7 +114,9 @@ data Model {
   is_ticked: [Bool; 2] = [false, false],
   is_unticked: [Bool; 2] = [false, false],
   marks: [Mark?; 2] = [none, none],
-  wants_tiffin: Bool = false,
+  wants_tiffin: Bool = false,  // The cook's habit is to take none.
+  is_skipped: Bool = false,
+  skips_other_days: Bool = false,
   confirmed: TinState? = none,
 }
 
@@ -120,16 +140,27 @@ fn Model.never_eats(self, tin: TinState) -> Bool {
 }
 
 fn Model.accepts(edit self, step: Step) -> Bool {
-  if @confirmed is not none and step is not :mark(_, _) { return false }
+  if @confirmed is not none and step is not :mark(_, _) | :skip_days | :cancel_skips {
+    return false
+  }
+
   match step {
     :tick(food) | :untick(food) => {
       if not @is_offered[Int(food)] { return false }
       if step is :tick(_) and @marks[Int(food)] == :never { return false }
       @is_ticked[Int(food)] = step is :tick(_)
       @is_unticked[Int(food)] = step is :untick(_)
-      if step is :tick(_) { @wants_tiffin = true }
+      if step is :tick(_) { (@wants_tiffin, @is_skipped) = (true, false) }
     }
-    :skip => @wants_tiffin = false
+    :skip => (@wants_tiffin, @is_skipped) = (false, true)
+    :skip_days => {
+      @skips_other_days = true
+      if @confirmed is none { (@wants_tiffin, @is_skipped) = (false, true) }
+    }
+    :cancel_skips => {
+      @skips_other_days = false
+      if @confirmed is none { @is_skipped = false }
+    }
     :mark(food, mark) => @marks[Int(food)] = mark
     :remove(food) => @is_offered[Int(food)] = false
     :confirm(seen) => {
@@ -156,6 +187,10 @@ fn Model.ending(self) -> Ending {
   :voting(offered, if @wants_tiffin { ticked } else { none })
 }
 
+fn Model.skipped(self) -> List<Int> {
+  [1, 2, 3].filter(day => if day == 2 { @is_skipped } else { @skips_other_days })
+}
+
 // A race is too short to get far, so this takes more steps, and looks at the day after each.
 test "one phone gets the model's answers" (steps: [Step; 12], last: [Step; 4]) {
   set_time_limit(3m)
@@ -165,13 +200,13 @@ test "one phone gets the model's answers" (steps: [Step; 12], last: [Step; 4]) {
     confirmations = TinState.all.reversed().map(tin => Step.confirm(tin))
     for step in steps.filter(it => it is not :confirm(_) | :remove(:poha)) + confirmations + last {
       expect home.accepts(step) == model.accepts(step)
-      expect home.ending() == model.ending()
+      expect home.ending() == model.ending() and home.skipped() == model.skipped()
     }
   })
 }
 
 // A request with no step looks at the day.
-type Answer = accepted(Bool) | saw(Ending)
+type Answer = accepted(Bool) | saw(Ending, skipped: List<Int>)
 
 test "three phones at once get the answers of some order of their steps" (phones: [[Step; 2]; 3]) {
   set_time_limit(3m)
@@ -181,7 +216,9 @@ test "three phones at once get the answers of some order of their steps" (phones
       concurrency_check.call(some(step), Timing {}, _ => Answer.accepted(home.accepts(step)))
     }))
 
-    records.push([concurrency_check.call(none, Timing {}, _ => Answer.saw(home.ending()))])
+    records.push([
+      concurrency_check.call(none, Timing {}, _ => Answer.saw(home.ending(), home.skipped())),
+    ])
     unexplained = concurrency_check.find_violation(
       Model {},
       concurrency_check.merge(records),
@@ -189,7 +226,7 @@ test "three phones at once get the answers of some order of their steps" (phones
         expected: Answer = if call.request is some(step) {
           :accepted(model.accepts(step))
         } else {
-          :saw(model.ending())
+          :saw(model.ending(), model.skipped())
         }
 
         call.result == expected

@@ -1,4 +1,6 @@
 import calls { Edit }
+import sim
+import tasks
 import test_tabs { BrowserTab, css }
 import server/scenarios { TestClient, anonymous, becomes_true, kill, start, wait }
 import ./account { signed_in }
@@ -219,6 +221,32 @@ test "someone who has left shows no skips, until they're welcomed back" {
     expect skipped(cook, "Isha") == []
     cook.send(Server.people.set_disabled(id, false))
     expect skipped(cook, "Isha") == [2, 3, 4]
+  })
+}
+
+test "a skip that races a confirmation takes the tin away, or says that it couldn't" (
+  _order: sim.Seed,
+) {
+  set_time_limit(2m)
+  play(() => {
+    Family { cook, rohan, .. } = meeras_family()
+    confirmation = confirming(cook, ["Poha", "Sandwich"])
+    skipping = Server.skips.add(member_named(cook, "Kabir").id, tuesday, march(3))
+    simulate(only: [], () => {
+      was_cook_first = tasks.map_index(2, i => {
+        if i == 0 {
+          cook.post_call(confirmation).status() == 200
+        } else {
+          rohan.send(skipping) == [tuesday]
+        }
+      })
+
+      if confirmed_lunch(cook) is none {
+        expect was_cook_first == [false, false] and skipped(cook, "Kabir") == [2, 3]
+      } else {
+        expect was_cook_first == [true, true] and skipped(cook, "Kabir") == [3]
+      }
+    })
   })
 }
 
