@@ -12,7 +12,14 @@ const days_ahead = 30
 
 // The days that they skip from today on, in order. No later one can have been skipped yet.
 pub fn upcoming(db: State, person_id: Str, now: Moment) -> List<Date> {
-  (today, last) = (calendar.today(now), calendar.today(now + 24h * days_ahead))
+  claim every date: Date {
+    result.has(date) == (is_in_reach(date, now) and answer(db, date, person_id) == false)
+  }
+
+  claim every i in 1..result.size { result[i - 1] < result[i] }
+
+  today = calendar.today(now)
+  last = today.plus_days(days_ahead) else panic("dates stop in 9999")
   today.through(last).filter(date => db.ballot(date, person_id).is_skip())
 }
 
@@ -25,9 +32,35 @@ export mutation add(
   first: Date,
   last: Date,
 ) -> List<Date> {
+  claim succeeds == may_change(old db, user, person_id, first, last, old tx.now)
+  claim changes_only_answers(old db, db, person_id, first, last)
+
+  // Each day that isn't confirmed becomes a skip, whatever they'd said before.
+  claim if succeeds {
+    every date: Date {
+      if first <= date <= last and db.lunches.row(date) is none {
+        answer(db, date, person_id) == false
+      }
+    }
+  }
+
+  // No tin is packed for someone who's away, unless they were told of it.
+  claim if succeeds {
+    every date: Date {
+      result.has(date) == (first <= date <= last and db.has_tin(date, person_id))
+        and (if first <= date <= last and db.lunches.row(date) is none {
+          not db.wants_tiffin(date, person_id)
+        })
+    }
+  }
+
   _ = access.person_to_speak_for(db, user, person_id)
   dates = checked_range(first, last, tx.now)
-  for date in dates {
+  for at, date in dates {
+    invariant every done in dates[..at] {
+      if db.lunches.row(done) is none { answer(db, done, person_id) == false }
+    }
+
     if db.lunches.has(date) { continue }
     ballot = db.ballot(date, person_id)
     db.ballots.put((date, person_id), Ballot { ..ballot, wants_tiffin: false })
@@ -45,9 +78,45 @@ export mutation cancel(
   first: Date,
   last: Date,
 ) -> List<Date> {
+  claim succeeds == may_change(old db, user, person_id, first, last, old tx.now)
+  claim changes_only_answers(old db, db, person_id, first, last)
+
+  // On each day that isn't confirmed, a request for a tiffin stands, and otherwise their habit
+  // does.
+  claim if succeeds {
+    every date: Date {
+      if first <= date <= last and db.lunches.row(date) is none {
+        if answer(old db, date, person_id) == true {
+          answer(db, date, person_id) == true
+        } else {
+          answer(db, date, person_id) is none
+        }
+      }
+    }
+  }
+
+  // Cancelling never costs anyone a lunch, and they're told of each skip that it leaves.
+  claim every date: Date {
+    if (old db).wants_tiffin(date, person_id) { db.wants_tiffin(date, person_id) }
+  }
+
+  claim if succeeds {
+    every date: Date {
+      result.has(date) == (first <= date <= last and answer(db, date, person_id) == false)
+    }
+  }
+
   _ = access.person_to_speak_for(db, user, person_id)
   dates = checked_range(first, last, tx.now)
-  for date in dates {
+  for at, date in dates {
+    invariant every done in dates[..at] {
+      if db.lunches.row(done) is none { answer(db, done, person_id) != false }
+    }
+
+    invariant every day: Date {
+      (answer(db, day, person_id) == true) == (answer(old db, day, person_id) == true)
+    }
+
     ballot = db.ballot(date, person_id)
     if db.lunches.has(date) or not ballot.is_skip() { continue }
     db.ballots.put((date, person_id), Ballot { ..ballot, wants_tiffin: none })
@@ -57,6 +126,11 @@ export mutation cancel(
 }
 
 fn checked_range(first: Date, last: Date, now: Moment) -> List<Date> {
+  claim succeeds == (is_in_reach(first, now) and is_in_reach(last, now) and first <= last)
+  claim if succeeds {
+    every date: Date { result.has(date) == (first <= date <= last) }
+  }
+
   check_in_reach(first, now, "first")
   check_in_reach(last, now, "last")
   if last < first {
@@ -74,4 +148,54 @@ fn check_in_reach(date: Date, now: Moment, field: Str) {
   if time.days_between(calendar.today(now), date) > days_ahead {
     fail calls.invalid("The {field} day can be at most {days_ahead} days from today.", field: field)
   }
+}
+
+// ## What the claims mean
+
+// Whether they've asked for a tiffin on that day or skipped it. It's none if they've done neither.
+spec fn answer(db: State, date: Date, person_id: Str) -> Bool? {
+  (try db.ballots.row((date, person_id))).wants_tiffin
+}
+
+spec fn is_in_reach(date: Date, now: Moment) -> Bool {
+  0 <= time.days_between(calendar.today(now), date) <= 30
+}
+
+spec fn may_change(
+  db: State,
+  user: User,
+  person_id: Str,
+  first: Date,
+  last: Date,
+  now: Moment,
+) -> Bool {
+  db.people.row(person_id) is some(person)
+    and access.speaks_for(user, person_id, person)
+    and is_in_reach(first, now)
+    and is_in_reach(last, now)
+    and first <= last
+}
+
+// All that differs is whether this person wants a tiffin, on days in the range that aren't
+// confirmed.
+spec fn changes_only_answers(
+  before: State,
+  after: State,
+  person_id: Str,
+  first: Date,
+  last: Date,
+) -> Bool {
+  identical(after, State { ..before, ballots: after.ballots })
+    and (every date: Date {
+      every id: Text {
+        if id == person_id and first <= date <= last and before.lunches.row(date) is none {
+          every dish_id: Text {
+            after.has_ticked(date, id, dish_id) == before.has_ticked(date, id, dish_id)
+              and after.has_unticked(date, id, dish_id) == before.has_unticked(date, id, dish_id)
+          }
+        } else {
+          identical(after.ballots.row((date, id)), before.ballots.row((date, id)))
+        }
+      }
+    })
 }
