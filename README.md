@@ -4,7 +4,7 @@ A household votes on tomorrow's packed lunches. The cook offers up to eight dish
 
 Each person has a list of tastes. A dish that's marked "usually" counts as ticked whenever it's offered, and one that's marked "never" is kept out of their tin. **"Never" goes by name alone, and knows nothing of ingredients:** marking "Egg" doesn't keep out "Egg roll", so don't rely on it for an allergy. When a menu leaves someone out, the cook can give them a stand-in, from the menu or from the shelf.
 
-A helper can tick for a child or a grandparent who has no phone. Anyone can skip a day or leave the cook a private note, and the past month shows who keeps being left out. NOTES.md has the rules.
+A helper can tick for a child or a grandparent who has no phone. Anyone can skip a day or leave the cook a private note, and the past month shows who keeps being left out. Someone who'll be away can skip several days in one go from Household, up to 30 days ahead, though a day that's already confirmed keeps its tins. NOTES.md has the rules.
 
 ## Starting it
 It's written in Stet, and its tests and `stet run --watch` need Node 22.15 or later.
@@ -33,17 +33,22 @@ The function that proposes a stand-in is proved to give the dish with the most t
 
 **Proved of every change that the server can save,** and also checked as each is saved:
 - Only the cook changes an offer, confirms a menu, marks a tin as packed, or adds or removes a person.
-- A person's ticks, tastes and notes are changed only by them, or if they have a helper, only by that helper or the cook. Nobody who was added without a helper is given one, and nobody who has one is left without.
+- A person's ticks, skips, tastes and notes are changed only by them, or if they have a helper, only by that helper or the cook. Nobody who was added without a helper is given one, and nobody who has one is left without.
 - A confirmed menu is one to three offered dishes, each taken once, that fit the minutes. Everyone who then wants a tiffin gets one tin, with just the menu's dishes that they ticked, or else at most one stand-in.
 - Only a tin with no ticked dish has a stand-in. That's one of the menu's dishes, or has a name that no dish on offer has.
 - No tin is confirmed holding anything that its owner has marked "never" at that moment, and no empty tin is marked as packed.
-- A confirmed lunch never changes, stand-ins included, and nor do that day's offer and saved ticks. Nothing that's saved for a day changes after its midnight in Mumbai, by the server's clock.
+- A confirmed lunch never changes, stand-ins included, and nor do that day's offer and saved ticks and skips. Nothing that's saved for a day changes after its midnight in Mumbai, by the server's clock.
 - No change leaves two people, or two of a day's dishes, with the same name if their names all differed before. Which names count as the same, here and for marks, is only tested.
 
-**Proved of ticking, marking and confirming,** so that a server that refused everything wouldn't pass:
+**Proved of ticking, skipping, marking and confirming,** so that a server that refused everything wouldn't pass:
 - While a day is open, a tick of an offered dish, or a skip, is accepted from anyone who may make it, except that a tick of a "never" dish is refused. It's saved as asked, and loses no other tick or untick of a dish on offer.
+- Skipping several days, or cancelling skips, is accepted just from those who may tick for that person, and just if both days are from today to 30 days after it, and in order.
+- Skipping makes a skip of each day in the range that isn't confirmed, and replies with just the days in it on which they still have a confirmed tin. Cancelling gives each such skip back to their habit, keeps each request for a tiffin, and replies with just the days in the range that are still skipped.
+- Neither changes anything else: no other person, no confirmed day, no day outside the range, and no tick, untick, mark, note or habit.
 - A mark is accepted from anyone who may tick for that person, unless it adds a name to a list of 50. It replaces just that name's mark, and changes no habit, skip or saved tick.
 - While a day is open, the cook's confirmation of a menu that fits is accepted if the tins that they saw are up to date and their stand-ins are allowed. What's saved is always what they saw.
+
+The function that lists someone's skipped days is proved to give just those from today to 30 days after it, in order. That Household shows them under the right person, leaves out those who have left and joins days in a row is only tested.
 
 That the other changes are accepted and saved as asked is only tested. For notes, it's proved that whatever the writer is told was saved can be read back, and that no other note changes.
 
@@ -66,7 +71,7 @@ The suggestion, the hint and the order of the comparison are also tested against
 ## Reading the code
 Start at src/state.stet, which has the saved data and names the rules that src/house_rules.stet spells out. src/menus.stet chooses the menu, share/lunch.stet fills the tins, share/stand_ins.stet says what may go in an uncovered one, and src/access.stet says who may do what. src/privacy.stet is only a proof. The screens are in site/src/, and the .tests files in src/ open them for several people at once.
 
-The page uses Stet's look, data table, dialogs, tabs, menus, combobox, drafts, toasts, avatars and icons. It uses the combobox's MultiSelect for tastes, but not for ticks, since eight large checkboxes are quicker on a phone and have room to say who else ticked each dish.
+The page uses Stet's look, data table, dialogs, tabs, menus, combobox, drafts, toasts, avatars and icons. It uses the combobox's MultiSelect for tastes, but not for ticks, since eight large checkboxes are quicker on a phone and have room to say who else ticked each dish. The days to skip are chosen with the browser's own date fields.
 
 ## Putting it online
 Stet's pages are experimental.
