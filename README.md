@@ -18,52 +18,62 @@ When someone stops being a cook, their invitations that haven't been accepted ar
 To check a change, run `stet prove --thorough` and `stet test --thorough --scripts`. If a saved type changes, run `stet accept`.
 
 ## What's proved, and what's only tested
-**Proved of what the server replies about a day,** whatever is saved:
-- An open day lists everyone who wants a tiffin, once, with just their own ticks that count: the dishes on offer that they ticked, or marked "usually" and haven't unticked, less those that they marked "never". A "tick" below means one of those. Its names for the "No tin:" line are just those of the others who haven't left. Their order is only tested.
-- The suggested menu is one to three of that day's dishes, and fits its minutes. No menu that fits covers more people, or as many in less time, or ties on both with fewer dishes. An open day has a suggestion whenever a menu that fits would cover someone.
-- The suggestion's minutes and its count of people are right, and just those who ticked none of its dishes are named as uncovered.
+Three gaps apply to all that follows:
+- **The proofs cover what the server is sent and what it replies.** That the page shows those replies, and sends what was typed or chosen, is only tested. So a "never" is proved to hold once it's saved under the dish's name, but not to be saved as you meant it. REVIEWS.md has two cases in which it isn't.
+- **Tidying a typed name, and deciding which names count as the same, are only tested.** Every rule on names or marks depends on those.
+- **"Accepted" means that a request passes its own checks.** It also has to pass those under "Checked as each change is saved", and it's only tested that they let a fair one through.
+
+A day is *open* from when the cook starts its offer until it's confirmed or has passed. A person's *ticks that count* are the dishes on offer that they ticked, or marked "usually" and haven't unticked, less those that they marked "never". A "ticked" dish in a tin or a count means one of those.
+
+**Proved of what the server replies about a day:**
+- An open day lists everyone who wants a tiffin, once, with just their own ticks that count. The "No tin:" line is given just the others who haven't left. The order of the names is only tested.
+- The suggested menu is one to three of that day's dishes, and fits its minutes. No menu that fits covers more people, or as many in less time, or ties on both with fewer dishes. The last tie-break, for the dishes that were offered first, is only tested.
+- An open day has a suggestion whenever a menu that fits would cover someone. Its minutes and its count of people are right, and it names just those whom it doesn't cover.
 - An open day has a hint whenever more time would cover more people, and it has the quickest menu that would.
-- A confirmed day gives the lunch that was saved. The function with which the page names its uncovered people gives just those whose tins have nothing that they ticked, with or without a stand-in.
-- Until a confirmed day has passed, it has a warning for just those things in its tins that their owners have marked "never". After that it has none.
-- A day that passed unconfirmed gives no eaters, suggestion or hint. Neither it nor a confirmed day has a comparison.
+- A confirmed day gives the lunch that was saved. Until that day has passed, it warns of just those things in its tins that their owners have marked "never". After that it has no warnings.
+- A day that passed unconfirmed has no list of people, suggestion or hint. Neither it nor a confirmed day has a comparison of menus.
 
-It's also proved that the list behind the comparison has just the menus that fit, with none after a worse one. Making the table's rows from it is only tested, and so is the last tie-break, for the dishes that were offered first.
-
-The function that proposes a stand-in is proved to give the dish with the most ticks among those that aren't marked "never", or the earliest in a tie, and nothing only if all are marked. That the review gives it the right marks and menu, and keeps the cook's choices, is only tested.
+**Proved of one step only,** so what that step is given, and what's done with its answer, are only tested:
+- The list behind the comparison has just the menus that fit, with none after a worse one.
+- The proposed stand-in is the menu's dish with the most ticks, among those that the person hasn't marked "never", or the earliest in a tie. There's none only if all are marked. That the review keeps the cook's own choices is only tested.
+- A confirmed day's "Not covered" names are just those whose tins have nothing that they ticked, with or without a stand-in.
+- The list behind "Skipping:" has just the days that someone has skipped, from today to 30 days after it, in order. Joining days in a row, and leaving out those who have left, are only tested.
 
 **Proved of every change that the server can save,** and also checked as each is saved:
 - Only the cook changes an offer, confirms a menu, marks a tin as packed, or adds or removes a person.
-- A person's ticks, skips, tastes and notes are changed only by them, or if they have a helper, only by that helper or the cook. Nobody who was added without a helper is given one, and nobody who has one is left without.
-- A confirmed menu is one to three offered dishes, each taken once, that fit the minutes. Everyone who then wants a tiffin gets one tin, with just the menu's dishes that they ticked, or else at most one stand-in.
-- Only a tin with no ticked dish has a stand-in. That's one of the menu's dishes, or has a name that no dish on offer has.
+- A person's ticks, skips, tastes and notes are changed only by them, or if they have a helper, only by that helper or the cook. The cook may still change whether anyone usually takes a tiffin.
+- Nobody who was added without a helper is given one, and nobody who has one is left to answer for themselves.
+- A confirmed menu is one to three offered dishes, each taken once, that fit the minutes. Just those who then want a tiffin get a tin, one each, which holds the menu's dishes for which their ticks count.
+- Only a tin with none of those can have a stand-in. That's one of the menu's dishes, or has a name that no dish on offer has.
 - No tin is confirmed holding anything that its owner has marked "never" at that moment, and no empty tin is marked as packed.
 - A confirmed lunch never changes, stand-ins included, and nor do that day's offer and saved ticks and skips. Nothing that's saved for a day changes after its midnight in Mumbai, by the server's clock.
-- No change leaves two people, or two of a day's dishes, with the same name if their names all differed before. Which names count as the same, here and for marks, is only tested.
+- No change makes two people, or two of a day's dishes, share a name if their names all differed before.
 
-**Proved of ticking, skipping, marking and confirming,** so that a server that refused everything wouldn't pass:
-- While a day is open, a tick of an offered dish, or a skip, is accepted from anyone who may make it, except that a tick of a "never" dish is refused. It's saved as asked, and loses no other tick or untick of a dish on offer.
+**Proved of ticking, skipping, marking and confirming:**
+- On an open day, anyone who may tick for a person can tick or untick an offered dish, or skip the day, but can't tick a "never" dish. It's saved as asked, and loses no other tick or untick of a dish on offer.
 - Skipping several days, or cancelling skips, is accepted just from those who may tick for that person, and just if both days are from today to 30 days after it, and in order.
-- Skipping makes a skip of each day in the range that isn't confirmed, and replies with just the days in it on which they still have a confirmed tin. Cancelling gives each such skip back to their habit, keeps each request for a tiffin, and replies with just the days in the range that are still skipped.
+- Skipping gives that person no tin on each day in the range that isn't confirmed. The reply names just the days in the range on which they still have a confirmed tin.
+- Cancelling has each skipped day in the range follow their habit again, unless it's confirmed, and keeps each request for a tiffin. The reply names just the days in the range that are still skipped.
 - Neither changes anything else: no other person, no confirmed day, no day outside the range, and no tick, untick, mark, note or habit.
 - A mark is accepted from anyone who may tick for that person, unless it adds a name to a list of 50. It replaces just that name's mark, and changes no habit, skip or saved tick.
-- While a day is open, the cook's confirmation of a menu that fits is accepted if the tins that they saw are up to date and their stand-ins are allowed. What's saved is always what they saw.
+- On an open day, the cook's confirmation of a menu that fits is accepted if the tins that their page sent are up to date and the stand-ins are allowed. Exactly those tins are saved.
 
-The function that lists someone's skipped days is proved to give just those from today to 30 days after it, in order. That Household shows them under the right person, leaves out those who have left and joins days in a row is only tested.
-
-That the other changes are accepted and saved as asked is only tested. For notes, it's proved that whatever the writer is told was saved can be read back, and that no other note changes.
+That the other changes are accepted and saved as asked is only tested.
 
 **Proved of accounts and notes:**
-- Only a cook gets the permission that Stet's accounts need to invite, disable or remove someone, or to change a role. The compiler rules out the library's other permissions, and its ways of signing up. ADMIN_EMAIL also adds a cook.
+- Only a cook can invite, disable or remove someone, or change a role, and the compiler rules out the ways of signing up uninvited. The setting ADMIN_EMAIL also adds a cook.
 - The household's list has no email addresses unless a cook asks for it. The compiler lets only src/access.stet and the three files that sign people in and out look up an account. That no other reply gives an address away is only tested.
+- A note that its writer was told was saved can be read back, and saving it changes no other note.
 - The cook's reply about a day has the note of everyone who is in the household or has a tin that day, even if they've since left or been removed.
-- The one function that can open a saved note gives it only to that person, their helper or the cook. For anyone else, adding, changing or removing it makes no difference to the replies of the six queries in src/privacy.stet, or to the reply when they write a note. The other routes are only tested for that, and nothing checks how long a reply takes.
+- A saved note can be opened only for that person, their helper or the cook.
+- Nobody else can tell that a note was added, changed or removed from the replies about a day, the week, the comparison, the favourites, past lunches or their own account, or by writing a note. The other replies are only tested for that, and nothing checks how long a reply takes.
 
 **Checked as each change is saved,** but not proved: a day offers at most eight dishes; a list has at most 50 names; an offered dish's id keeps standing for that dish, and a new dish inherits no ticks or unticks; only a cook gives a role; only someone who has accepted and hasn't left is made a cook; whoever leaves or comes back does so as family; no invitation stays open once its known sender has stopped being a cook; and a person is added without a helper just if they have an account, and isn't removed while they have one.
 
 **The rest is only tested.** That includes:
 - Keeping visitors out. The compiler lets only src/account.stet, src/reset.stet and src/main.stet open a query or a mutation to them, but nothing is proved about what those send. A test tries every route, even a new one, as someone who has signed out or left. Another compares all that a visitor is sent by two servers whose people and lunches differ.
 - Which invitations are withdrawn and which stay, that each is saved with its sender, and that a withdrawn link lets nobody in. Drawn sequences of what cooks do are compared with a model, and src/old_data.tests tries what an earlier release saved, such as invitations with no known sender, or an empty tin that was packed.
-- Signing in, which day is shown first, the favourites, the history, the count of packed tins, and all that the page shows.
+- Signing in, which day is shown first, the favourites, the history, and the count of packed tins.
 - Races, stale screens, lost replies and restarts. With `--thorough`, each race is run over a hundred times in varying orders, which is still a sample.
 
 The suggestion, the hint and the order of the comparison are also tested against a search of every set of dishes. The proofs are about calls that return, and trust Stet's store, its Unicode tables, and its accounts to say who is calling.
