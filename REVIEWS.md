@@ -28,6 +28,6 @@ Each of these was seen, and could hurt someone, but may be meant.
 - **After an upgrade, an invitation with no known sender still works** until a cook next stops being one, as README.md says and src/old_data.tests shows. Should the upgrade withdraw them?
 
 ### What else was tried, with nothing wrong
-- On the built server: a visitor, someone answering for another, a repeated call, twelve dishes added at once, the ends of the range of skips, a kill and a restart, and ADMIN_EMAIL set to an invitee's or a family member's address. With 42 people, 40 of them with 50 marks, and eight dishes with the longest names, a day's reply took 23 ms.
+- On the built server: a visitor, someone answering for another, a repeated call, twelve dishes added at once, the ends of the range of skips, a kill and a restart, and ADMIN_EMAIL set to an invitee's or a family member's address. With 43 people, 40 of them with 50 marks, and eight dishes with the longest names, a day's reply took 23 ms.
 - On the page: closing the skip form while it saves, reloading it and pressing it twice; changing day during a slow save; a screen left open over midnight, and a review over noon; dishes removed during a review; a helper replaced while writing a note; odd minutes and dates; an expired invitation; and six runs of 150 random steps.
 - The page and the server agreed on which names match, for Devanagari, Greek, "ß", accents, emoji and markup.
