@@ -31,3 +31,32 @@ Each of these was seen, and could hurt someone, but may be meant.
 - On the built server: a visitor, someone answering for another, a repeated call, twelve dishes added at once, the ends of the range of skips, a kill and a restart, and ADMIN_EMAIL set to an invitee's or a family member's address. With 43 people, 40 of them with 50 marks, and eight dishes with the longest names, a day's reply took 23 ms.
 - On the page: closing the skip form while it saves, reloading it and pressing it twice; changing day during a slow save; a screen left open over midnight, and a review over noon; dishes removed during a review; a helper replaced while writing a note; odd minutes and dates; an expired invitation; and six runs of 150 random steps.
 - The page and the server agreed on which names match, for Devanagari, Greek, "ß", accents, emoji and markup.
+
+## 8 January 2027, second review, of 7860df8
+Two more bugs, both seen in Chromium. The first can put a "never" dish in someone's tin, though only on a poor connection, and the second is small. The code is as the review above found it, so its two bugs are still open. These cases also start from `family()`.
+
+### Bug 3: correcting how a "never" is written can erase it
+- **Input:** Kabir has `poha` under Never, and Rohan has ticked Poha for himself. In Kabir's "Edit tastes", Rohan clicks that chip, corrects it to `Poha` and presses Enter. The reply is slow (`:late_reply(1s)`), and 200 ms later he closes the tab, or goes offline for a minute. The cook then confirms the suggestion.
+- **Right answer:** Poha is "never" for Kabir throughout, whether or not the correction is saved, and his tin is proposed empty. NOTES.md counts the two spellings as one name, and nobody asked to clear its mark.
+- **What it did:** It left Kabir with neither spelling, and his tin was confirmed with "Poha (stand-in)", with no warning to the cook. Rohan is told only that his change may not have been saved, and not that the old mark has gone.
+- A correction that does get saved also leaves the dish unmarked for a while. With `:lost_request(3)` and `only: "never"`, the cook confirmed during the retries, and Kabir's tin had Poha. Its warning came only once the tin couldn't be changed.
+
+### Bug 4: a half-written note is erased when its writer's session ends
+- **Input:** Isha types "Upset stomach" as her note for Tuesday, and doesn't save it. She changes her password on another device. Back on the first, she reloads the page or opens it again, and signs in.
+- **Right answer:** The note is still in its form. NOTES.md says that it "stays on that device until it's saved or canceled, or its writer signs out", and she did none of those.
+- **What it did:** The text was gone, and the page said only "Your last change may not have been saved before you left". If that's wanted, for the sake of shared phones, then it's NOTES.md that's wrong.
+
+### For the owner to decide
+Each of these was seen, and could hurt someone, but may be meant.
+- **A child who gets an account loses their "never" list.** Inviting Kabir is refused while his name is taken, so the cook removes him and invites him. The question doesn't mention his tastes, and his next tin was confirmed with the Poha that he'd had marked. Should they carry over, or the question say that they'll go?
+- **One long name in a pasted list loses the whole list.** Pasting `Poha, Egg, Anything with peanuts or groundnut oil in it` under Never saves nothing, and empties the field. The notice says only "Name the dish in up to 40 characters", and goes at Enter, which the dialog says to press. Should the other names be saved, or the text stay?
+- **The cook isn't told that an invitation can't be delivered.** When the mail relay refuses the address, the invitation is accepted, and that person stays "Invited" like any other. By NOTES.md they count as taking a tiffin meanwhile.
+- **A screen that's behind removes a cook without asking.** While the cook is offline for five seconds, a second cook makes Rohan one, and he invites Nani. "Mark them as having left" then removes him and ends her invitation, without the question that NOTES.md promises.
+
+### What else was tried, with nothing wrong
+- On the built server: an upgrade from data that a build of 967f3c3 saved; a journal that's cut short, damaged or missing, each of which stops it with the reason; a data folder behind a link, and a second server on the same one.
+- Mail: a relay that's down until after a kill and a restart, a refused address among good ones, fifteen invitations in a row, addresses in another case, SITE_URL with and without its last slash, withdrawing an invitation that has been accepted, and the link that `stet run --watch` prints.
+- In Chromium: a double click or tap where "Confirm the menu" appears under "Review and confirm"; signing in, copying and drafts over plain http; a phone's width with ten tins and the longest names; a person renamed under an open dialog; a session that ends during a review; a reset while signed in, and one whose reply is lost; and notes at and over 200 characters.
+- In the simulated browser: a draft that returns after someone else has saved that note, or after its day; a cook demoted during a review; ticks and marks made offline; a double press on a favourite; and addresses for days in the years 0 and 9999.
+
+Backups weren't tried, since `stet deploy docker` needs Stet's extra tools, which weren't installed.
