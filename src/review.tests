@@ -10,14 +10,14 @@ import ./ticks { Family, family, family_that_ticked, tick }
 
 with scenarios, test_tabs
 
-fn review(cook: TestClient, button: Str = "Review and confirm") -> BrowserTab {
+pub fn review(cook: TestClient, button: Str = "Review and confirm") -> BrowserTab {
   tab = cook.open_tab("/")
   tab.click(button)
   tab
 }
 
 // Reads back the option that's chosen for this person.
-fn shown_for(tab: BrowserTab, name: Str) -> Text {
+pub fn shown_for(tab: BrowserTab, name: Str) -> Text {
   tab.texts(css("option[value='{tab.value("Stand-in for {name}")}']"))[0]
 }
 

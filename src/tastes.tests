@@ -229,14 +229,14 @@ test "a dish's card says whose never it is, on that person's ballot alone" with 
   })
 }
 
-fn edit_tastes(client: TestClient, person: Str) -> BrowserTab {
+pub fn edit_tastes(client: TestClient, person: Str) -> BrowserTab {
   tab = client.open_tab("/household")
   tab.click("Options for {person}")
   tab.click("Edit tastes")
   tab
 }
 
-fn enter(tab: BrowserTab, field: Str, name: Str) {
+pub fn enter(tab: BrowserTab, field: Str, name: Str) {
   tab.type(field, name)
   tab.press_in(field, "enter")
 }

@@ -1,0 +1,56 @@
+// However marks are entered, removed or corrected on the page, no "never" is lost.
+import test_tabs { BrowserTab, css }
+import server/scenarios { TestClient, becomes_true, wait }
+import ./main { play }
+import ./review { review, shown_for }
+import ./tastes { edit_tastes, enter, list_of, mark }
+import ./ticks { Family, family, tick }
+
+with scenarios, test_tabs
+
+// ## Removing a mark
+
+test "pressing × on a usual dish keeps the never that has just been entered for it" {
+  play(() => {
+    Family { cook, rohan, isha } = family()
+    tick(rohan, "Rohan", ["Poha"])
+    mark(isha, "Isha", "Poha", :usually)
+    tab = edit_tastes(isha, "Isha")
+    tab.set_network(:late_request(1s))
+    enter(tab, "Never", "Poha")
+    tab.click("Remove: Poha")
+    wait(5s)
+    expect list_of(isha, "Isha") == ["Poha: never"] and tab.texts(css(".tastes")) == ["Never: Poha"]
+    expect shown_for(review(cook), "Isha") == "Leave it empty"
+    tab.click("Remove: Poha")
+    expect list_of(isha, "Isha").is_empty()
+  })
+}
+
+fn open_kabirs_ballot(client: TestClient) -> BrowserTab {
+  tab = client.open_tab("/")
+  tab.click("For Kabir")
+  tab
+}
+
+fn choose_no_mark(tab: BrowserTab) {
+  tab.click("Remember a taste for Poha")
+  tab.click("No mark")
+}
+
+test "a screen that's offline removes the usual dish that it showed, and not a newer never" {
+  play(() => {
+    Family { cook, rohan, .. } = family()
+    mark(rohan, "Kabir", "Poha", :usually)
+    is_on_card = each(false, true)
+    tab = if is_on_card { open_kabirs_ballot(cook) } else { edit_tastes(cook, "Kabir") }
+    tab.set_network(:offline)
+    mark(rohan, "Kabir", "Poha", :never)
+    if is_on_card { choose_no_mark(tab) } else { tab.click("Remove: Poha") }
+    wait(3s)
+    tab.set_network(:ok)
+    wait(30s)
+    expect list_of(rohan, "Kabir") == ["Poha: never"]
+    expect tab.is_visible(if is_on_card { "Marked “never” for Kabir" } else { "Never: Poha" })
+  })
+}
