@@ -1,6 +1,8 @@
 // However marks are entered, removed or corrected on the page, no "never" is lost.
 import test_tabs { BrowserTab, css }
 import server/scenarios { TestClient, becomes_true, wait }
+import ../share/taste { Mark }
+import ./household { member_named }
 import ./main { play }
 import ./review { review, shown_for }
 import ./tastes { edit_tastes, enter, list_of, mark }
@@ -52,5 +54,53 @@ test "a screen that's offline removes the usual dish that it showed, and not a n
     wait(30s)
     expect list_of(rohan, "Kabir") == ["Poha: never"]
     expect tab.is_visible(if is_on_card { "Marked “never” for Kabir" } else { "Never: Poha" })
+  })
+}
+
+const any_mark: List<Mark?> = [none, :usually, :never]
+
+type Removal = cross | erasing_its_name | no_mark_on_card
+
+fn marks_of(client: TestClient, person: Str, dishes: [Str]) -> List<Mark?> {
+  tastes = member_named(client, person).tastes
+  dishes.map(dish => tastes.first_where(taste => taste.name.equals_no_case_ascii(dish))?.mark)
+}
+
+fn start_correcting(tab: BrowserTab, name: Str) { tab.click(css(".chip *", text: name)) }
+
+fn field_for(kind: Mark) -> Str {
+  if kind is :never { "Never" } else { "Usually" }
+}
+
+test "however far behind a screen is, it removes just the mark that it showed" {
+  set_time_limit(3m)
+  play(() => {
+    Family { cook, rohan, .. } = family()
+    (shown, saved) = (each(any_mark), each(any_mark))
+    way = if shown is none { Removal.no_mark_on_card } else { each(Removal.all) }
+    mark(rohan, "Kabir", "Poha", shown)
+    mark(rohan, "Kabir", "Thepla", :usually)
+    tab = if way is :no_mark_on_card {
+      open_kabirs_ballot(cook)
+    } else {
+      edit_tastes(cook, "Kabir")
+    }
+
+    tab.set_network(:offline)
+    mark(rohan, "Kabir", "POHA", saved)
+    mark(rohan, "Kabir", "Thepla", :never)
+    match way {
+      :cross => tab.click("Remove: Poha")
+      :erasing_its_name => {
+        start_correcting(tab, "Poha")
+        enter(tab, field_for(shown else panic("it has a chip")), "")
+      }
+      :no_mark_on_card => choose_no_mark(tab)
+    }
+
+    tab.set_network(:ok)
+    wait(10s)
+    left: Mark? = if saved == shown { none } else { saved }
+    expect marks_of(rohan, "Kabir", ["Poha", "Thepla"]) == [left, :never]
   })
 }
