@@ -22,6 +22,8 @@ Who may see and do what:
 
 Tastes:
 - Each person has a list of up to 50 dish names, each marked "usually" or "never". A new mark replaces that name's old one. The list survives leaving and being welcomed back.
+- A "never" goes only when someone removes or corrects that very mark, gives that dish a new one, or removes that person.
+- Removing a mark, by × or by "No mark", removes only the mark that its screen showed. If the name has the other mark by then, that one stays.
 - Marks apply at once to every open day, and to no other.
 - A "usually" dish counts as ticked, unless that person has unticked it for that day, before or after marking it.
 - A mark never asks for a tiffin. Habits and skips stand.

@@ -30,7 +30,8 @@ type Step =
   | skip
   | skip_days
   | cancel_skips
-  | mark(Food, Mark?)
+  | mark(Food, Mark)
+  | clear(Food, shown: Mark)
   | remove(Food)
   | confirm(TinState)
 
@@ -70,6 +71,7 @@ fn Kitchen.accepts(self, step: Step) -> Bool {
     :skip_days => @is_accepted(Server.skips.add(@cook_id, monday, march(3)))
     :cancel_skips => @is_accepted(Server.skips.cancel(@cook_id, monday, march(3)))
     :mark(food, mark) => @is_accepted(Server.tastes.set(@cook_id, food.name.upper_ascii(), mark))
+    :clear(food, shown) => @is_accepted(Server.tastes.clear(@cook_id, food.name, shown))
     :remove(food) => @is_accepted(Server.offers.remove_dish(tuesday, Seen.of(@dishes[Int(food)])))
     :confirm(seen) => @is_accepted(Server.kitchen.confirm(tuesday, Seen.of(@lunch(seen))))
   }
@@ -140,7 +142,8 @@ fn Model.never_eats(self, tin: TinState) -> Bool {
 }
 
 fn Model.accepts(edit self, step: Step) -> Bool {
-  if @confirmed is not none and step is not :mark(_, _) | :skip_days | :cancel_skips {
+  if @confirmed is not none
+      and step is not :mark(_, _) | :clear(_, _) | :skip_days | :cancel_skips {
     return false
   }
 
@@ -162,6 +165,7 @@ fn Model.accepts(edit self, step: Step) -> Bool {
       if @confirmed is none { @is_skipped = false }
     }
     :mark(food, mark) => @marks[Int(food)] = mark
+    :clear(food, shown) => if @marks[Int(food)] == shown { @marks[Int(food)] = none }
     :remove(food) => @is_offered[Int(food)] = false
     :confirm(seen) => {
       is_uncovered = @wants_tiffin and not @likes(:poha)

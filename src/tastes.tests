@@ -15,8 +15,14 @@ import ./people
 
 with scenarios
 
+// With no kind, this clears whichever mark the name has.
 pub fn mark(client: TestClient, person: Str, name: DishName, kind: Mark?) {
-  client.send(Server.tastes.set(member_named(client, person).id, name, kind))
+  id = member_named(client, person).id
+  if kind is some(given) {
+    client.send(Server.tastes.set(id, name, given))
+  } else {
+    for shown in Mark.all { client.send(Server.tastes.clear(id, name, shown)) }
+  }
 }
 
 pub fn list_of(client: TestClient, person: Str) -> List<Text> {

@@ -134,7 +134,7 @@ view MarkMenu(dish: Dish, person_id: Text, mark: Mark?) {
     }
     <menus.RadioItem
       checked={mark is none}
-      on.click={await Server.tastes.set(person_id, dish.name, none)}
+      on.click={if mark is some(shown) { await Server.tastes.clear(person_id, dish.name, shown) }}
     >
       "No mark"
     </menus.RadioItem>

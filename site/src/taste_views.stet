@@ -70,7 +70,7 @@ action save(person_id: Text, mark: Mark, shown: List<DishName>, typed: List<Text
   // Only the differences are sent, so that a mark which someone else has just made isn't undone.
   // Names are cleared first, or one on a full list couldn't be corrected.
   for name in shown {
-    if not wanted.has(name) { await Server.tastes.set(person_id, name, none) }
+    if not wanted.has(name) { await Server.tastes.clear(person_id, name, mark) }
   }
 
   for name in wanted {
