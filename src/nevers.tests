@@ -2,8 +2,10 @@
 import test_tabs { BrowserTab, css }
 import server/scenarios { TestClient, becomes_true, wait }
 import ../share/taste { Mark }
+import ./calendar { tuesday }
 import ./household { member_named }
 import ./main { play }
+import ./offers
 import ./review { review, shown_for }
 import ./tastes { edit_tastes, enter, list_of, mark }
 import ./ticks { Family, family, tick }
@@ -102,5 +104,37 @@ test "however far behind a screen is, it removes just the mark that it showed" {
     wait(10s)
     left: Mark? = if saved == shown { none } else { saved }
     expect marks_of(rohan, "Kabir", ["Poha", "Thepla"]) == [left, :never]
+  })
+}
+
+// ## Commas and quotes
+
+// Clicks a chip, and changes just the first letter of its name, which has to be small, to a
+// capital.
+fn capitalise(tab: BrowserTab, name: Str) {
+  start_correcting(tab, name)
+  at = name.find_in(small_letters) else panic("that name has no small letter")
+  tab.press("home")
+  for _ in name[..at].chars { tab.press("right") }
+  tab.press("delete")
+  tab.press("{Char(name[at])}".upper_ascii())
+  tab.press("enter")
+}
+
+const small_letters = ascii_set_where(letter => letter is 'a'..='z')
+
+test "a name in double quotes marks that dish, and keeps its comma when it's corrected" {
+  play(() => {
+    Family { cook, rohan, .. } = family()
+    cook.send(Server.offers.add_dish(tuesday, "Dal, rice", 10))
+    tick(rohan, "Rohan", ["Dal, rice"])
+    tab = edit_tastes(rohan, "Kabir")
+    tab.paste("Never", `Egg, "dal, rice"; 6" sub`)
+    tab.press("enter")
+    expect list_of(rohan, "Kabir") == ["Egg: never", "dal, rice: never", `6" sub: never`]
+    capitalise(tab, "dal, rice")
+    expect list_of(rohan, "Kabir") == ["Egg: never", `6" sub: never`, "Dal, rice: never"]
+    expect shown_for(review(cook), "Kabir") == "Leave it empty"
+    expect tab.has_text(css("dialog"), "If a name has a comma, put it in double quotes")
   })
 }
