@@ -109,19 +109,25 @@ test "however far behind a screen is, it removes just the mark that it showed" {
 
 // ## Commas and quotes
 
-// Clicks a chip, and changes just the first letter of its name, which has to be small, to a
-// capital.
+// Clicks a chip, and changes just the first small letter of its name to a capital.
 fn capitalise(tab: BrowserTab, name: Str) {
   start_correcting(tab, name)
-  at = name.find_in(small_letters) else panic("that name has no small letter")
+  at = first_small_letter(name)
   tab.press("home")
   for _ in name[..at].chars { tab.press("right") }
   tab.press("delete")
-  tab.press("{Char(name[at])}".upper_ascii())
+  tab.press(name[at..at + 1].upper_ascii())
   tab.press("enter")
 }
 
-const small_letters = ascii_set_where(letter => letter is 'a'..='z')
+fn capitalised(name: Str) -> Text {
+  at = first_small_letter(name)
+  "{name[..at]}{name[at..at + 1].upper_ascii()}{name[at + 1..]}"
+}
+
+fn first_small_letter(name: Str) -> Int {
+  name.bytes.find_where(letter => letter is 'a'..='z') else panic("that name has no small letter")
+}
 
 test "a name in double quotes marks that dish, and keeps its comma when it's corrected" {
   play(() => {
@@ -136,5 +142,72 @@ test "a name in double quotes marks that dish, and keeps its comma when it's cor
     expect list_of(rohan, "Kabir") == ["Egg: never", `6" sub: never`, "Dal, rice: never"]
     expect shown_for(review(cook), "Kabir") == "Leave it empty"
     expect tab.has_text(css("dialog"), "If a name has a comma, put it in double quotes")
+  })
+}
+
+table Awkward   | dish: Str {
+  plain         | "egg"
+  comma         | "dal, rice"
+  semicolon     | "tea;toast, jam"
+  inches        | `6" sub`
+  inches_last   | `sub, 12"`
+  inches_first  | `9" sub, toasted`
+  quoted_first  | `"amul" butter`
+  quoted_last   | `poha "special"`
+  quoted_within | `upma "hot", large`
+  quoted_twice  | `"idli" and "vada"`
+  curly         | "“sev puri”"
+}
+
+table Separator | text: Str {
+  comma         | ","
+  spaced        | " , "
+  semicolon     | "; "
+  tab           | "\t"
+  new_line      | "\r\n"
+}
+
+data Entry { name: Awkward, has_needless_quotes: Bool, separator: Separator }
+
+fn Entry.written(self) -> Text {
+  dish = @name.dish
+  if dish.has(',') or @has_needless_quotes { "\"{dish}\"" } else { dish }
+}
+
+test "a list marks just the names that were meant, whether it's typed or pasted" (
+  entries: [Entry; 4],
+  kind: Mark,
+) {
+  set_time_limit(3m)
+  play(() => {
+    rohan = family().rohan
+    (tab, field) = (edit_tastes(rohan, "Kabir"), field_for(kind))
+    if each(true, false) {
+      tab.paste(field, entries.map(entry => entry.written() + entry.separator.text).join(""))
+    } else {
+      tab.type(field, entries.map(entry => entry.written()).join(", "))
+    }
+
+    tab.press("enter")
+    wait(1s)
+    meant = Awkward.all.filter(name => entries.any(entry => entry.name == name))
+    expect list_of(rohan, "Kabir").sorted()
+      == meant.map(name => "{name.dish}: {kind.name}").sorted()
+  })
+}
+
+test "correcting one letter of a name changes nothing else, whatever is saved" {
+  set_time_limit(3m)
+  play(() => {
+    rohan = family().rohan
+
+    // An earlier release saved the quotes around a name.
+    saved = Awkward.all.map(name => Text(name.dish)) + [Text(`"Dal, rice"`)]
+    for name in saved { mark(rohan, "Kabir", name, :never) }
+    tab = edit_tastes(rohan, "Kabir")
+    name = each(Awkward.all).dish
+    capitalise(tab, name)
+    expected = saved.filter(other => other != name) + [capitalised(name)]
+    expect list_of(rohan, "Kabir") == expected.map(other => "{other}: never")
   })
 }
