@@ -68,7 +68,9 @@ Menus:
 - Household shows everyone the skipped days, from today on, of each person who hasn't left, as in "Skipping: 2 March to 4 March, 8 March". That includes a skip made with the day's own switch, or on a day that's since been confirmed, but not a day that only follows their habit. Skips return with someone who is welcomed back.
 - A removed dish loses its ticks and its unticks, even if a dish of that name is offered again.
 - A name on a list of tastes, or from the shelf, has the same limits as a dish's and compares in the same way. One on a list needn't have been offered, and is spelled as it was last marked.
-- Tastes are changed from Household, where a comma or a semicolon ends a name unless it's in double quotes, or from a dish on an open day. A "usually" dish is labelled as usual wherever its tick counts. A "never" dish's card says whose mark it is, on that person's ballot alone.
+- In "Edit tastes", a comma, a semicolon, a tab or a line break ends a name, unless that name is in double quotes. Straight double quotes around a whole name aren't part of it, and any other quotes are, as in `6" sub`. The dialog says how to enter a comma.
+- A saved name that has a comma or a semicolon is corrected as one name. A mark that an earlier release saved with its quotes keeps them until it's corrected.
+- Tastes are changed from Household, or from a dish on an open day. A "usually" dish is labelled as usual wherever its tick counts. A "never" dish's card says whose mark it is, on that person's ballot alone.
 - Unticking a dish says nothing about wanting a tiffin, so that day still follows the person's habit. Ticking it again takes the untick back.
 - Someone who wants a tiffin and has ticked nothing counts as uncovered.
 - The cook's review shows what each uncovered person did tick, and proposes a stand-in: the menu's dish with the most ticks that count, among those they haven't marked "never". A tie goes to the dish offered first. If none is allowed, the tin is proposed empty, with a warning. The cook may choose another of the menu's dishes, name something from the shelf or leave the tin empty.

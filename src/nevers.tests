@@ -211,3 +211,34 @@ test "correcting one letter of a name changes nothing else, whatever is saved" {
     expect list_of(rohan, "Kabir") == expected.map(other => "{other}: never")
   })
 }
+
+test "a correction that's typed or pasted afresh keeps its commas too" {
+  play(() => {
+    rohan = family().rohan
+    mark(rohan, "Kabir", `"dal, rice"`, :never)
+    tab = edit_tastes(rohan, "Kabir")
+    start_correcting(tab, `"dal, rice"`)
+    tab.press("enter")
+    expect list_of(rohan, "Kabir") == [`"dal, rice": never`]
+
+    start_correcting(tab, `"dal, rice"`)
+    (typed, pasted) = each(("Dal, rice", ""), (`"Dal, rice"`, ""), ("", "Dal, rice"))
+    tab.type("Never", typed)
+    tab.paste("Never", pasted)
+    tab.click("Done")
+    expect list_of(rohan, "Kabir") == ["Dal, rice: never"]
+  })
+}
+
+test "a never that's entered again while its removal is on the way is saved" {
+  play(() => {
+    isha = family().isha
+    mark(isha, "Isha", "Poha", :never)
+    tab = edit_tastes(isha, "Isha")
+    tab.set_network(:late_request(1s))
+    tab.click("Remove: Poha")
+    enter(tab, "Never", "Poha")
+    wait(5s)
+    expect list_of(isha, "Isha") == ["Poha: never"]
+  })
+}

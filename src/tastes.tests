@@ -293,3 +293,34 @@ test "Household says why a name isn't added, even once its dialog has closed" wi
     expect becomes_true(10s, () => tab.has_text(css("#notices"), is_full))
   })
 }
+
+test "a name is saved at its separator, or as a list is pasted, but not within quotes"
+    with test_tabs {
+  play(() => {
+    isha = family().isha
+    tab = edit_tastes(isha, "Isha")
+    tab.paste("Never", "Egg\nUpma")
+    tab.type("Never", `Idli; "`)
+    tab.paste("Never", "Dal, rice")
+    expect list_of(isha, "Isha") == ["Egg: never", "Upma: never", "Idli: never"]
+    expect tab.value("Never") == ` "Dal, rice`
+  })
+}
+
+test "a list is corrected and cleared by keyboard" with test_tabs {
+  play(() => {
+    isha = family().isha
+    for name in ["Egg", "Upma", "Idli"] { mark(isha, "Isha", name, :usually) }
+    tab = edit_tastes(isha, "Isha")
+    expect tab.is_focused("Usually")
+    for key in ["backspace", "backspace"] { tab.press(key) }
+    expect tab.value("Usually") == "Idl" and tab.count(css(".chip")) == 2
+    tab.press("escape")
+    expect tab.value("Usually") == "" and tab.count(css(".chip")) == 3
+
+    for key in ["left", "left", "left", "left", "right", each("delete", "enter")] { tab.press(key) }
+    expect tab.is_focused("Usually") and tab.has_text(css("[role=status]"), "Removed: Upma")
+    for key in ["left", "left", "backspace", "s", "tab"] { tab.press(key) }
+    expect tab.is_focused("Never") and list_of(isha, "Isha") == ["Idli: usually", "Eggs: usually"]
+  })
+}

@@ -1,20 +1,20 @@
 // Each person's tastes, on the household's list.
 import calls
-import widgets/combobox
 import widgets/dialog
 import ../../share/lunch { DishName }
 import ../../share/taste { Mark, max_tastes }
 import ../../src/household { Member }
 import ../../src/tastes
+import ./name_field { Change, NameField }
 import ./words
 
-fn names_marked(member: Member, mark: Mark) -> List<DishName> {
-  member.tastes.filter(taste => taste.mark == mark).map(taste => taste.name)
+fn names_marked(member: Member, mark: Mark) -> List<Text> {
+  member.tastes.filter(taste => taste.mark == mark).map(taste => Text(taste.name))
 }
 
 pub view TasteLines(member: Member) {
   for mark in Mark.all {
-    marked = names_marked(member, mark).map(name => Text(name))
+    marked = names_marked(member, mark)
     if not marked.is_empty() {
       <small class="tastes">"{words.mark(mark)}: {words.list(marked)}"</small>
     }
@@ -29,6 +29,7 @@ pub view TastesDialog(member: Member, on.close) {
         <p>
           "{member.tastes.size} of {max_tastes} dishes. Type a name and press Enter to save it."
         </p>
+        <p>`If a name has a comma, put it in double quotes: "Dal, rice".`</p>
       </hgroup>
       <MarkField member={member} mark={:usually}>
         "These count as ticked whenever they're offered."
@@ -42,38 +43,30 @@ pub view TastesDialog(member: Member, on.close) {
 }
 
 view MarkField(member: Member, mark: Mark, children: view()) {
-  live marked = names_marked(member, mark)
-
   <div class="field">
     <label for="tastes-{mark.name}">{words.mark(mark)}</label>
-    <combobox.MultiSelect
+    <NameField
       id="tastes-{mark.name}"
-      allows_custom={true}
-      options={[]}
-      no_options=""
-      chosen={@marked.map(name => combobox.Option { value: name, label: name })}
-      on.change={save(member.id, mark, @marked, value.map(option => option.value))}
+      autofocus={mark is :usually}
+      names={names_marked(member, mark)}
+      on.change={save(member.id, mark, value)}
     />
     <small class="muted">children()</small>
   </div>
 }
 
+fn dish_name(text: Str) -> DishName {
+  DishName.of(text) else fail calls.invalid("Name the dish in up to 40 characters.")
+}
+
 // This isn't the view's own, so that a name is still saved, or its refusal shown, once the dialog
 // has closed.
-action save(person_id: Text, mark: Mark, shown: List<DishName>, typed: List<Text>) {
+action save(person_id: Text, mark: Mark, change: Change) {
   queue if running
 
-  wanted = typed.map(name => {
-    DishName.of(name) else fail calls.invalid("Name the dish in up to 40 characters.")
-  })
+  entered = change.entered.map(text => dish_name(text))
 
-  // Only the differences are sent, so that a mark which someone else has just made isn't undone.
-  // Names are cleared first, or one on a full list couldn't be corrected.
-  for name in shown {
-    if not wanted.has(name) { await Server.tastes.clear(person_id, name, mark) }
-  }
-
-  for name in wanted {
-    if not shown.has(name) { await Server.tastes.set(person_id, name, mark) }
-  }
+  // A name is cleared first, or one on a full list couldn't be corrected.
+  if change.replaced is some(name) { await Server.tastes.clear(person_id, dish_name(name), mark) }
+  for name in entered { await Server.tastes.set(person_id, name, mark) }
 }
