@@ -4,10 +4,11 @@ import server/scenarios { TestClient, becomes_true, wait }
 import ../share/taste { Mark }
 import ./calendar { tuesday }
 import ./household { member_named }
+import ./kitchen { confirmed_lunch }
 import ./main { play }
 import ./offers
 import ./review { review, shown_for }
-import ./tastes { edit_tastes, enter, list_of, mark }
+import ./tastes { edit_tastes, enter, fill_list, list_of, mark }
 import ./ticks { Family, family, tick }
 
 with scenarios, test_tabs
@@ -240,5 +241,51 @@ test "a never that's entered again while its removal is on the way is saved" {
     enter(tab, "Never", "Poha")
     wait(5s)
     expect list_of(isha, "Isha") == ["Poha: never"]
+  })
+}
+
+// ## Correcting a name
+
+fn correct(tab: BrowserTab, kind: Mark, from: Str, to: Str) {
+  start_correcting(tab, from)
+  enter(tab, field_for(kind), to)
+}
+
+test "a never holds throughout its correction, even if the tab is closed" {
+  play(() => {
+    Family { cook, rohan, .. } = family()
+    mark(rohan, "Kabir", "poha", :never)
+    tick(rohan, "Rohan", ["Poha"])
+    (kitchen, tab, confirms_at) = (cook.open_tab("/"), edit_tastes(rohan, "Kabir"), each(0..3))
+    tab.set_network(:late_reply(1s))
+    for moment in 0..3 {
+      if moment == 1 {
+        correct(tab, :never, "poha", "Poha")
+        wait(200ms)
+        tab.close()
+      }
+
+      if moment == 2 { wait(5s) }
+      if moment == confirms_at {
+        for button in ["Review and confirm", "Confirm the menu"] { kitchen.click(button) }
+      }
+    }
+
+    expect list_of(rohan, "Kabir").map(line => line.lower_ascii()) == ["poha: never"]
+    expect confirmed_lunch(cook)?.tin(member_named(cook, "Kabir").id)?.is_empty() == true
+  })
+}
+
+test "a name on a full list is corrected, unless the new one is too long" {
+  play(() => {
+    rohan = family().rohan
+    fill_list(rohan, "Kabir", 49)
+    mark(rohan, "Kabir", "Pohe", :never)
+    (tab, before) = (edit_tastes(rohan, "Kabir"), list_of(rohan, "Kabir"))
+    correct(tab, :never, "Pohe", "a".repeat(41))
+    expect tab.has_text(css("#notices"), "Name the dish in up to 40 characters.")
+    expect list_of(rohan, "Kabir") == before
+    correct(tab, :never, "Pohe", "Poha")
+    expect list_of(rohan, "Kabir") == before[..49] + [Text("Poha: never")]
   })
 }

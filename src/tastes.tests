@@ -31,7 +31,7 @@ pub fn list_of(client: TestClient, person: Str) -> List<Text> {
 
 const is_full = "A list can have up to 50 dishes. Clear one first."
 
-fn fill_list(client: TestClient, person: Str, size: Int) {
+pub fn fill_list(client: TestClient, person: Str, size: Int) {
   id = member_named(client, person).id
   for number in 1..=size { client.send(Server.tastes.set(id, "Dal {number}", :usually)) }
 }
