@@ -289,3 +289,74 @@ test "a name on a full list is corrected, unless the new one is too long" {
     expect list_of(rohan, "Kabir") == before[..49] + [Text("Poha: never")]
   })
 }
+
+// The list has "Pohe" under Never, "Upma" under Usually and room for `room` more. `outcome` is
+// what those two become.
+table Correction | typed: Str  | room: Int | outcome: Str {
+  respelling     | "POHE"      | 0         | "Upma: usually, POHE: never"
+  new_name       | "Poha"      | 0         | "Upma: usually, Poha: never"
+  usual_name     | "upma"      | 0         | "upma: never"
+  two_names      | "Poha, Egg" | 1         | "Upma: usually, Poha: never, Egg: never"
+  too_many       | "Poha, Egg" | 0         | "Upma: usually, Pohe: never"
+  invisible      | "\u{3164}"  | 1         | "Upma: usually, Pohe: never"
+}
+
+// A quarter of a second, in the five seconds after Enter is pressed.
+type Quarter = Int where 0 <= it < 20
+
+type Trouble = late_request | late_reply | lost_request | lost_reply
+
+test "at every moment, a correction is saved whole or not at all" (
+  trouble: Trouble,
+  closes_at: Quarter?,
+) {
+  set_time_limit(5m)
+  play(() => {
+    (Family { cook, rohan, .. }, correction) = (family(), each(Correction.all))
+    others = 48 - correction.room
+    fill_list(rohan, "Kabir", others)
+    mark(rohan, "Kabir", "Upma", :usually)
+    mark(rohan, "Kabir", "Pohe", :never)
+    (tab, before) = (edit_tastes(rohan, "Kabir"), list_of(cook, "Kabir"))
+    after = before[..others] + correction.outcome.split_text(", ").map(line => Text(line))
+    tab.set_network(match trouble {
+      :late_request => :late_request(1s)
+      :late_reply => :late_reply(1s)
+      :lost_request => :lost_request(2)
+      :lost_reply => :lost_reply(2)
+    })
+
+    start_correcting(tab, "Pohe")
+    tab.type("Never", "")
+    tab.paste("Never", correction.typed)
+    tab.press("enter")
+    for moment in 0..20 {
+      if closes_at is some(at) and moment == at { tab.close() }
+      expect [before, after].has(list_of(cook, "Kabir"))
+      wait(250ms)
+    }
+
+    if closes_at is none {
+      expect becomes_true(30s, () => list_of(cook, "Kabir") == after)
+    }
+  })
+}
+
+test "a correction leaves the other mark, if its name has that by then" {
+  set_time_limit(3m)
+  play(() => {
+    Family { cook, rohan, .. } = family()
+    (shown, since) = each((Mark.usually, Mark.never), (Mark.never, Mark.usually))
+    mark(rohan, "Kabir", "poha", shown)
+    (tab, has_heard, typed) = (edit_tastes(cook, "Kabir"), each(false, true), each("Poha", "Upma"))
+    start_correcting(tab, "poha")
+    if not has_heard { tab.set_network(:offline) }
+    mark(rohan, "Kabir", "POHA", since)
+    wait(3s)
+    enter(tab, field_for(shown), typed)
+    tab.set_network(:ok)
+    wait(10s)
+    upma: Mark? = if typed == "Upma" { shown } else { none }
+    expect marks_of(rohan, "Kabir", ["Poha", "Upma"]) == [since, upma]
+  })
+}
