@@ -24,6 +24,7 @@ Tastes:
 - Each person has a list of up to 50 dish names, each marked "usually" or "never". A new mark replaces that name's old one. The list survives leaving and being welcomed back.
 - A "never" goes only when someone removes or corrects that very mark, gives that dish a new one, or removes that person.
 - Removing a mark, by × or by "No mark", removes only the mark that its screen showed. If the name has the other mark by then, that one stays.
+- A correction is saved whole or not at all, with no moment at which neither name is marked. It works on a full list.
 - Marks apply at once to every open day, and to no other.
 - A "usually" dish counts as ticked, unless that person has unticked it for that day, before or after marking it.
 - A mark never asks for a tiffin. Habits and skips stand.
@@ -69,6 +70,7 @@ Menus:
 - A removed dish loses its ticks and its unticks, even if a dish of that name is offered again.
 - A name on a list of tastes, or from the shelf, has the same limits as a dish's and compares in the same way. One on a list needn't have been offered, and is spelled as it was last marked.
 - In "Edit tastes", a comma, a semicolon, a tab or a line break ends a name, unless that name is in double quotes. Straight double quotes around a whole name aren't part of it, and any other quotes are, as in `6" sub`. The dialog says how to enter a comma.
+- If a name has been given the other mark since it was shown, correcting it leaves that mark, and adds only the names that differ from it.
 - A saved name that has a comma or a semicolon is corrected as one name. A mark that an earlier release saved with its quotes keeps them until it's corrected.
 - Tastes are changed from Household, or from a dish on an open day. A "usually" dish is labelled as usual wherever its tick counts. A "never" dish's card says whose mark it is, on that person's ballot alone.
 - Unticking a dish says nothing about wanting a tiffin, so that day still follows the person's habit. Ticking it again takes the untick back.

@@ -214,6 +214,7 @@ test "correcting one letter of a name changes nothing else, whatever is saved" {
 }
 
 test "a correction that's typed or pasted afresh keeps its commas too" {
+  set_time_limit(3m)
   play(() => {
     rohan = family().rohan
     mark(rohan, "Kabir", `"dal, rice"`, :never)

@@ -32,6 +32,7 @@ type Step =
   | cancel_skips
   | mark(Food, Mark)
   | clear(Food, shown: Mark)
+  | correct(Food, shown: Mark, to: Food)
   | remove(Food)
   | confirm(TinState)
 
@@ -72,6 +73,8 @@ fn Kitchen.accepts(self, step: Step) -> Bool {
     :cancel_skips => @is_accepted(Server.skips.cancel(@cook_id, monday, march(3)))
     :mark(food, mark) => @is_accepted(Server.tastes.set(@cook_id, food.name.upper_ascii(), mark))
     :clear(food, shown) => @is_accepted(Server.tastes.clear(@cook_id, food.name, shown))
+    :correct(food, shown, to) =>
+      @is_accepted(Server.tastes.correct(@cook_id, food.name, shown, [to.name]))
     :remove(food) => @is_accepted(Server.offers.remove_dish(tuesday, Seen.of(@dishes[Int(food)])))
     :confirm(seen) => @is_accepted(Server.kitchen.confirm(tuesday, Seen.of(@lunch(seen))))
   }
@@ -143,7 +146,7 @@ fn Model.never_eats(self, tin: TinState) -> Bool {
 
 fn Model.accepts(edit self, step: Step) -> Bool {
   if @confirmed is not none
-      and step is not :mark(_, _) | :clear(_, _) | :skip_days | :cancel_skips {
+      and step is not :mark(_, _) | :clear(_, _) | :correct(_, _, _) | :skip_days | :cancel_skips {
     return false
   }
 
@@ -166,6 +169,10 @@ fn Model.accepts(edit self, step: Step) -> Bool {
     }
     :mark(food, mark) => @marks[Int(food)] = mark
     :clear(food, shown) => if @marks[Int(food)] == shown { @marks[Int(food)] = none }
+    :correct(food, shown, to) => {
+      if @marks[Int(food)] == shown { @marks[Int(food)] = none }
+      if to != food or @marks[Int(food)] is none { @marks[Int(to)] = shown }
+    }
     :remove(food) => @is_offered[Int(food)] = false
     :confirm(seen) => {
       is_uncovered = @wants_tiffin and not @likes(:poha)

@@ -65,8 +65,9 @@ action save(person_id: Text, mark: Mark, change: Change) {
   queue if running
 
   entered = change.entered.map(text => dish_name(text))
-
-  // A name is cleared first, or one on a full list couldn't be corrected.
-  if change.replaced is some(name) { await Server.tastes.clear(person_id, dish_name(name), mark) }
-  for name in entered { await Server.tastes.set(person_id, name, mark) }
+  match change.replaced.map(text => dish_name(text)) {
+    none => for name in entered { await Server.tastes.set(person_id, name, mark) }
+    some(name) if entered.is_empty() => await Server.tastes.clear(person_id, name, mark)
+    some(name) => await Server.tastes.correct(person_id, name, mark, entered)
+  }
 }
