@@ -151,3 +151,25 @@ test "when the tins change, the review keeps each of the cook's choices that's s
     expect saved_stand_ins(home.cook)?.join(", ") == change.saved
   })
 }
+
+// ## Only the button confirms
+
+test "Enter after a name from the shelf keeps the review open, and Enter on the button confirms" {
+  play(() => {
+    Family { cook, isha, .. } = family()
+    tick(isha, "Isha", ["Poha"])
+    tab = review(cook)
+    take_from_shelf(tab, "Dadi", "Banana")
+    tab.press("enter")
+    wait(2s)
+    expect confirmed_lunch(cook) is none and tab.value("From the shelf for Dadi") == "Banana"
+
+    tab.type("Stand-in for Kabir", "Leave it empty")
+    for _ in 0..3 { tab.press("tab") }
+    expect tab.is_focused("Confirm the menu")
+    tab.press("enter")
+    expect saved_stand_ins(cook) == ["Dadi: Banana", "Rohan: Poha"]
+    expect confirmed_lunch(cook)?.tins.map(tin => tin.is_empty()) == [false, false, true, false]
+    expect confirmed_lunch(cook)?.tins[1].dishes.map(dish => "{dish.name}") == ["Poha"]
+  })
+}
