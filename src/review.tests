@@ -173,3 +173,34 @@ test "Enter after a name from the shelf keeps the review open, and Enter on the 
     expect confirmed_lunch(cook)?.tins[1].dishes.map(dish => "{dish.name}") == ["Poha"]
   })
 }
+
+// A browser's rules for sending a form depend on how many text fields it has.
+test "no key in any of the review's fields confirms, or changes what's chosen" {
+  set_time_limit(3m)
+  play(() => {
+    home = family()
+    tick(home.isha, "Isha", ["Poha"])
+    tab = review(home.cook)
+    for name in ["Dadi", "Kabir"][..each(0..=2)] { take_from_shelf(tab, name, "Banana") }
+    fields = ["Dadi", "Kabir", "Rohan"]
+      .flat_map(name => ["Stand-in for {name}", "From the shelf for {name}"])
+      .filter(field => tab.is_visible(field))
+    expect fields.size == tab.count(css("dialog select, dialog input, dialog textarea"))
+    chosen = fields.map(field => tab.value(field))
+    for field in fields {
+      for key in ["enter", "shift+enter", "ctrl+enter", "alt+enter", "meta+enter"] {
+        tab.press_in(field, key)
+        wait(1s)
+        expect confirmed_lunch(home.cook) is none and fields.map(it => tab.value(it)) == chosen
+      }
+    }
+
+    match each(0..3) {
+      0 => tab.click("Confirm the menu")
+      1 => tab.press_in("Confirm the menu", "enter")
+      else => tab.press_in("Confirm the menu", "space")
+    }
+
+    expect confirmed_lunch(home.cook) is not none
+  })
+}
