@@ -49,6 +49,7 @@ Menus:
 - A stand-in never counts as covering anyone, and never replaces a dish that they ticked. That person is still named as not covered, and the suggestion, hint and comparison ignore stand-ins.
 - An empty tin can't be marked as packed.
 - Nobody misses lunch unnoticed. When the cook reviews the tins before confirming, a line "No tin:" names everyone in the household who'll get none that day, in the order of their names. It leaves out those who have left, and isn't shown if it would name nobody.
+- A menu is confirmed only by pressing "Confirm the menu" itself, by pointer or keyboard. Enter in a field keeps what's there.
 - A confirmation can't be taken back. A confirmed menu and its tins never change, stand-ins included, whatever is marked later. Nor do that day's dishes, minutes or ticks.
 - Nothing about a day changes once it has passed. A day that passed unconfirmed never shows a menu: the server gives no eaters, suggestion, hint or comparison for it. A confirmed day has no comparison either.
 

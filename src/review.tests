@@ -180,8 +180,8 @@ test "no key in any of the review's fields confirms, or changes what's chosen" {
   play(() => {
     home = family()
     tick(home.isha, "Isha", ["Poha"])
-    tab = review(home.cook)
-    for name in ["Dadi", "Kabir"][..each(0..=2)] { take_from_shelf(tab, name, "Banana") }
+    (tab, from_shelf) = (review(home.cook), each(0..=2))
+    for name in ["Dadi", "Kabir"][..from_shelf] { take_from_shelf(tab, name, "Banana") }
     fields = ["Dadi", "Kabir", "Rohan"]
       .flat_map(name => ["Stand-in for {name}", "From the shelf for {name}"])
       .filter(field => tab.is_visible(field))
@@ -195,12 +195,27 @@ test "no key in any of the review's fields confirms, or changes what's chosen" {
       }
     }
 
-    match each(0..3) {
+    match from_shelf {
       0 => tab.click("Confirm the menu")
       1 => tab.press_in("Confirm the menu", "enter")
       else => tab.press_in("Confirm the menu", "space")
     }
 
     expect confirmed_lunch(home.cook) is not none
+  })
+}
+
+test "while a confirmation is on its way, the review can't be changed or closed" {
+  play(() => {
+    cook = family_that_ticked().cook
+    tab = review(cook)
+    take_from_shelf(tab, "Dadi", "Banana")
+    tab.set_network(:late_request(2s))
+    tab.click("Confirm the menu")
+    tab.click("Not yet")
+    expect tab.count(css("dialog [inert] input")) == 1
+    wait(5s)
+    expect saved_stand_ins(cook) == ["Dadi: Banana"]
+    expect tab.count(css("#notices"), showing: "Banana") == 0
   })
 }

@@ -31,20 +31,14 @@ pub view ConfirmMenuDialog(day: Day, vote: Vote, dish_ids: List<Text>, on.close)
   }
 
   <dialog.Dialog aria-label="Review the tins" on.close={on.close()}>
-    <form
-      data-never-store=""
-      on.submit={
-        check_picks()
-        await Server.kitchen.confirm(day.date, @decision.seen)
-      }
-    >
+    <div class="stack" data-never-store="">
       <hgroup>
         <h2>{words.menu(@preview.menu)}</h2>
         <p>
           "{total_minutes(@preview.menu)} of your {vote.minutes} min, for {words.full_date(day.date)}"
         </p>
       </hgroup>
-      <ul class="list preview">
+      <ul class="list preview" inert={not Server.kitchen.confirm.pending.is_empty()}>
         for tin in @ticked.tins {
           <li>
             <b>{tin.name}</b>
@@ -70,10 +64,19 @@ pub view ConfirmMenuDialog(day: Day, vote: Vote, dish_ids: List<Text>, on.close)
         </p>
       }
       <p class="muted">"This is final. Ticks close, and the menu can't be changed afterwards."</p>
-      <footer>
-        <button type="button" on.click={on.close()}>"Not yet"</button>
-        <button class="primary">"Confirm the menu"</button>
-      </footer>
-    </form>
+
+      // No field may go in this form, since Enter in that would confirm the menu.
+      <form
+        on.submit={
+          check_picks()
+          await Server.kitchen.confirm(day.date, @decision.seen)
+        }
+      >
+        <footer>
+          <button type="button" on.click={on.close()}>"Not yet"</button>
+          <button class="primary">"Confirm the menu"</button>
+        </footer>
+      </form>
+    </div>
   </dialog.Dialog>
 }
