@@ -1,8 +1,9 @@
 import sim
 import tasks
-import test_tabs { css, open_tab }
+import test_tabs { BrowserTab, css, open_tab }
 import server/scenarios { TestClient, anonymous, becomes_true, checkpoint, kill, start, wait }
 import ./account { mailed_code, signed_in }
+import ./cooks { link_works }
 import ./household { member_named, rename }
 import ./main { play }
 import ./offers { offer_dishes, vote }
@@ -178,5 +179,49 @@ test "when two cooks oust each other at once, one of them is left" (_order: sim.
     expect has_won[0] != has_won[1]
     winner = if has_won[0] { first } else { ann }
     expect winner.send(Server.household.everyone()).all(member => member.is_cook == member.is_me)
+  })
+}
+
+// ## A shared address
+
+fn invite_by_form(tab: BrowserTab, name: Str, email: Str) {
+  tab.type("Their name", name)
+  tab.type("Their email", email)
+  tab.click("Invite")
+}
+
+test "a second person can't be invited at an address whose invitee hasn't accepted"
+    with scenarios, test_tabs {
+  play(() => {
+    (tab, since) = (signed_in("cook").open_tab("/household"), checkpoint())
+    invite_by_form(tab, "Nana", "both@example.com")
+    code = mailed_code("both", since)
+    invite_by_form(tab, "Nani", "BOTH@example.com")
+    wait(1m)
+    expect tab.texts(css(".members b")) == ["Cook", "Nana"]
+    expect tab.texts(css(".field-error")) == [
+      "Nana has already been invited at that address. You can add Nani as someone with no phone.",
+    ]
+    expect since.outgoing_calls("MAIL").size == 1 and link_works(code)
+  })
+}
+
+// Returns the code in their link.
+fn invite_at_shared_address(cook: TestClient, name: PersonName) -> Text {
+  since = checkpoint()
+  cook.send(Server.people.invite(name, "both@example.com"))
+  mailed_code("both", since)
+}
+
+test "an invitee is sent a new link just under the name that they have now" with scenarios {
+  play(() => {
+    cook = signed_in("cook")
+    (first, second) =
+      (invite_at_shared_address(cook, "Nana"), invite_at_shared_address(cook, "nana"))
+    expect first != second and not link_works(first)
+    rename(cook, "nana", "Nanaji")
+    expect invite_at_shared_address(cook, "Nana") fails e and e.message.starts_with("Nanaji has")
+    third = invite_at_shared_address(cook, "Nanaji")
+    expect not link_works(second) and link_works(third)
   })
 }
