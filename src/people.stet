@@ -6,6 +6,7 @@
 import server/backend { After, Staff, Tx }
 import server/members
 import server/password_reset
+import ../share/names
 import ./access
 import ./account_mail
 import ./household
@@ -40,6 +41,18 @@ data Invitation { name: PersonName, email: Text }
 
 Invitation is backend.Change {
   fn save(self, staff: Staff, edit db: State, edit tx: Tx) {
+    // An invitation never turns one person into another, and leaves nobody out.
+    claim if succeeds {
+      every id: Text {
+        if (old db).people.row(id) is some(was) {
+          db.people.row(id) is some(now)
+            and names.key(now.name) == names.key(was.name)
+            and (now.helper_id, now.takes_tiffin, now.has_left)
+              == (was.helper_id, was.takes_tiffin, was.has_left)
+        }
+      }
+    }
+
     member = password_reset.invite(edit tx, @email, access.over_accounts(staff), database)
     name = household.unused_name(db, member.id, @name)
     person = db.people.get(member.id) else Person { name }
