@@ -12,6 +12,7 @@ Who may see and do what:
 - Only the cook offers dishes, says how much time there is, confirms a menu and marks a tin as packed.
 - There may be several cooks, and "the cook" means any of them. Each can demote or remove another, but not themselves.
 - Only the cook adds people, removes them, changes their roles and sees their email addresses.
+- An invitation never turns one person into another. Inviting a different name at an address whose invitee hasn't accepted is refused, and nothing is saved or mailed. The reason names that invitee, and says that the other can be added as someone with no phone.
 - Only someone who has accepted their invitation, and hasn't left, can be made a cook.
 - Nobody can accept an invitation whose sender has since stopped being a cook. When a cook leaves or is made family, each of their invitations that hasn't been accepted is withdrawn at once. Those who have accepted stay, with their roles.
 - Someone who stops being a cook is never one again until a cook makes them one. So whoever is welcomed back returns as family, however long ago they left, and someone who has left isn't shown as a cook.
@@ -87,6 +88,6 @@ Menus:
 - A half-written note stays on that device until it's saved or canceled, or its writer signs out.
 - If someone with no account is removed, their confirmed tins stay, with any warnings, and the cook can still read the notes on those. Their other notes and their tastes are no longer shown.
 - The cook's favourites are the dishes of the latest 60 offers, with their latest minutes, followed by twelve Mumbai classics.
-- Someone who is invited counts as taking a tiffin from then on, even before they choose a password. Inviting them again sends a new link, and the invitation then belongs to the cook who sent that. A link that they ask for themselves leaves it with the same cook.
+- Someone who is invited counts as taking a tiffin from then on, even before they choose a password. Inviting them again under the same name, as names compare, sends a new link and takes that spelling, and the invitation then belongs to the cook who sent that. A link that they ask for themselves leaves it with the same cook.
 - The page asks before a cook is removed or made family, and names the invitations that will end and the cooks who will remain. An invitation that's sent while that question is open ends too.
 - If a helper leaves, only the cook ticks for that person until the cook chooses another helper, or welcomes that one back.

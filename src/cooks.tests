@@ -259,7 +259,16 @@ test "someone who has accepted stays a cook when the cook who invited them goes"
 
 // `cook` is the first cook's address.
 type Who = cook | ramu | vikram | anil
-type Act = invite | accept | withdraw | make_cook | make_family | mark_as_left | welcome_back
+
+type Act =
+  | invite
+  | invite_another
+  | accept
+  | withdraw
+  | make_cook
+  | make_family
+  | mark_as_left
+  | welcome_back
 
 // `by` chooses one of those who are cooks by then.
 data Step { by: u8, act: Act, whom: Who }
@@ -303,6 +312,7 @@ fn House.accepts(edit self, cook: TestClient, act: Act, whom: Who) -> Bool {
   (id, since) = (@ids.get(whom) else "nobody", checkpoint())
   call = match act {
     :invite => Server.people.invite(whom.name, "{whom.name}@example.com")
+    :invite_another => Server.people.invite("Nani", "{whom.name.upper_ascii()}@example.com")
     :accept => return link_works(@codes.get(whom) else "no-code")
     :withdraw => Server.people.withdraw(id)
     :make_cook => Server.people.set_role(id, :cook)
@@ -338,6 +348,8 @@ test "whatever the cooks do, roles and invitations follow the model" (steps: [St
     house.ids[:cook] = member_named(signed_in("cook"), "Cook").id
     endings = Who.all.map(whom => Step { by: 0, act: :accept, whom })
     for Step { by, act, whom } in opening + steps + endings {
+      // That address is free.
+      if act is :invite_another and not model.people.has(whom) { continue }
       cooks = model.cooks()
       cook = cooks[by % cooks.size]
       client = signed_in(cook.name)

@@ -3,6 +3,7 @@
 //
 // Nothing here sets a password or an address, since whoever can do that can sign in as anyone, and
 // read what's private to them. People choose their own passwords, by a link that's mailed to them.
+import calls
 import server/backend { After, Staff, Tx }
 import server/members
 import server/password_reset
@@ -54,6 +55,14 @@ Invitation is backend.Change {
     }
 
     member = password_reset.invite(edit tx, @email, access.over_accounts(staff), database)
+    typed = names.tidy(@name)
+    if db.people.get(member.id) is some(invitee) and names.key(invitee.name) != names.key(typed) {
+      fail calls.invalid(
+        "{invitee.name} has already been invited at that address. You can add {typed} as someone with no phone.",
+        field: "email",
+      )
+    }
+
     name = household.unused_name(db, member.id, @name)
     person = db.people.get(member.id) else Person { name }
     db.people.put(member.id, Person { ..person, name, invited_by: staff.id })

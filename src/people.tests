@@ -67,8 +67,8 @@ test "inviting someone again keeps their habit" with scenarios {
     cook = signed_in("cook")
     cook.send(Server.people.invite("Ann", "ann@example.com"))
     rename(cook, "Ann", "Ann", takes_tiffin: false)
-    cook.send(Server.people.invite("Annie", "ann@example.com"))
-    expect not member_named(cook, "Annie").details.takes_tiffin
+    cook.send(Server.people.invite("ANN", "ann@example.com"))
+    expect not member_named(cook, "ANN").details.takes_tiffin
   })
 }
 
