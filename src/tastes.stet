@@ -144,27 +144,10 @@ fn corrected(tastes: Tastes, name: Str, shown: Mark, entered: [DishName]) -> Tas
     invariant is_correction(tastes, marked, name, shown, entered[..at])
 
     if has_other_mark and names.key(names.tidy(new_name)) == names.key(name) { continue }
-    spec earlier = marked
     marked = with_mark(marked, new_name, shown)
-    prove every taste in tastes {
-      is_among(entered[..at + 1], taste.name)
-        == (is_among(entered[..at], taste.name)
-          or names.key(taste.name) == names.key(names.tidy(new_name)))
-    }
-
-    prove every taste in tastes {
-      is_replaced(taste, name, shown, entered[..at + 1])
-        or (earlier.has(taste) and names.key(taste.name) != names.key(names.tidy(new_name)))
-    }
 
     prove every taste in tastes {
       is_replaced(taste, name, shown, entered[..at + 1]) or marked.has(taste)
-    }
-
-    prove every taste in earlier {
-      names.key(taste.name) == names.key(names.tidy(new_name))
-        or (taste.mark == shown and is_among(entered[..at + 1], taste.name))
-        or (tastes.has(taste) and not is_replaced(taste, name, shown, entered[..at + 1]))
     }
 
     prove every taste in marked {
