@@ -1,7 +1,7 @@
 # Notes
 
 ## Open questions
-- What should skipping some days do when one of them is already confirmed? The ticket gives that person no tin on any of the days, but a confirmed day never changes, and that rule wins. For now, skipping and cancelling leave that day as it is, change the others, and say what's left. The other choice is to refuse the whole range.
+None.
 
 ## Rules that must always hold
 One server holds one household.
@@ -60,18 +60,18 @@ Menus:
 - Minutes are whole numbers from 1 to 1,440. A dish may take longer than the cook has: it stays on offer, marked, and is in no menu.
 - No two of a day's dishes share a name. A dish's minutes can be changed, but not its name, since people have ticked that.
 - No two people share a name. A person's name, and whether they usually take a tiffin, can be changed by them, their helper or the cook. The cook may change anyone's habit, since people go away without saying.
-- Names of people or of dishes count as the same if they differ only in case, extra spaces or invisible characters. A letter from another alphabet that looks alike still makes a new name. People who already share a name have to change it before their habit can be changed.
+- Names of people or of dishes count as the same if they differ only in case, extra spaces or invisible characters. A letter from another alphabet that looks alike still makes a new name, and straight and curly apostrophes make different names. People who already share a name have to change it before their habit can be changed.
 - The first cook is called "Cook" and takes no tiffin, until they change that. One whom a later ADMIN_EMAIL adds starts the same way, as "Cook 2" or the next free number if "Cook" is taken.
 - If menus tie on people and on minutes, the one with fewer dishes wins, and then the one whose dishes were offered first.
 - Nothing is suggested until a menu that fits would cover someone.
 - If more time would cover more people, a hint gives the least time that would, and the menu that would then be suggested.
 - Each day, a person wants a tiffin if that's their habit, unless they say otherwise. Ticking a dish asks for one. The ticks of someone who skips a day or has left don't count and aren't shown, but return if they ask for a tiffin again or are welcomed back.
 - Days are skipped, and skips cancelled, from Household. Both days have to be from today to 30 days after it, and the last can't come before the first. Otherwise it's refused, with the reason, and nothing is saved.
-- If a confirmed day keeps a tin that was to be skipped, or a skip that was to be cancelled, the form names that day and stays open.
+- If a confirmed day keeps a tin that was to be skipped, or a skip that was to be cancelled, the form names that day and stays open. Only that form says so: the range leaves that day as it is, and changes the others.
 - Household shows everyone the skipped days, from today on, of each person who hasn't left, as in "Skipping: 2 March to 4 March, 8 March". That includes a skip made with the day's own switch, or on a day that's since been confirmed, but not a day that only follows their habit. Skips return with someone who is welcomed back.
 - A removed dish loses its ticks and its unticks, even if a dish of that name is offered again.
 - A name on a list of tastes, or from the shelf, has the same limits as a dish's and compares in the same way. One on a list needn't have been offered, and is spelled as it was last marked.
-- In "Edit tastes", a comma, a semicolon, a tab or a line break ends a name, unless that name is in double quotes. Straight double quotes around a whole name aren't part of it, and any other quotes are, as in `6" sub`. The dialog says how to enter a comma.
+- In "Edit tastes", a comma, a semicolon, a tab or a line break ends a name, unless that name is in double quotes. Straight double quotes around a whole name aren't part of it, and any other quotes are, as in `6" sub`. The dialog says how to enter a comma. One overlong name refuses a whole pasted list.
 - If a name has been given the other mark since it was shown, correcting it leaves that mark, and adds only the names that differ from it.
 - A saved name that has a comma or a semicolon is corrected as one name. A mark that an earlier release saved with its quotes keeps them until it's corrected.
 - Tastes are changed from Household, or from a dish on an open day. A "usually" dish is labelled as usual wherever its tick counts. A "never" dish's card says whose mark it is, on that person's ballot alone.
@@ -82,12 +82,13 @@ Menus:
 - While the review is open, it keeps each of the cook's choices that's still allowed, and any other gives way to the proposal. Closing it forgets them.
 - A confirmed tin and the chat message say, for example, "Poha (stand-in)". A dish's count of tins includes its stand-ins, and the cooking list shows what's needed from the shelf, and for whom.
 - An empty tin is left out of both numbers in "2 of 3 packed", even if an earlier release marked it as packed.
-- A confirmed tin that holds something which its owner has since marked "never" shows a warning, until its day has passed or the mark has gone.
+- A confirmed tin that holds something which its owner has since marked "never" shows a warning, until its day has passed or the mark has gone. The chat message has no warnings.
 - Past lunches gives each person's days covered, days with a stand-in and days with an empty tin. Whoever was uncovered most often comes first, with or without a stand-in.
 - A note has up to 200 characters. It isn't part of what's confirmed, so it can be changed until its day has passed. The page shows notes on a day that's confirmed, or is open and has dishes on offer.
-- A half-written note stays on that device until it's saved or canceled, or its writer signs out.
-- If someone with no account is removed, their confirmed tins stay, with any warnings, and the cook can still read the notes on those. Their other notes and their tastes are no longer shown.
+- A half-written note stays on that device until it's saved or canceled, or its writer signs out. It may also go when their session ends, which is right for a shared phone.
+- If someone with no account is removed, their confirmed tins stay, with any warnings, and the cook can still read the notes on those. Their other notes are no longer shown, and their tastes are dropped, even if they're then invited.
 - The cook's favourites are the dishes of the latest 60 offers, with their latest minutes, followed by twelve Mumbai classics.
 - Someone who is invited counts as taking a tiffin from then on, even before they choose a password. Inviting them again under the same name, as names compare, sends a new link and takes that spelling, and the invitation then belongs to the cook who sent that. A link that they ask for themselves leaves it with the same cook.
-- The page asks before a cook is removed or made family, and names the invitations that will end and the cooks who will remain. An invitation that's sent while that question is open ends too.
+- The cook isn't told of an invitation that can't be delivered.
+- The page asks before someone whom it shows as a cook is removed or made family, so a screen that's behind may not ask. It names the invitations that will end and the cooks who will remain. An invitation that's sent while that question is open ends too.
 - If a helper leaves, only the cook ticks for that person until the cook chooses another helper, or welcomes that one back.

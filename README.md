@@ -19,7 +19,7 @@ To check a change, run `stet prove --thorough` and `stet test --thorough --scrip
 
 ## What's proved, and what's only tested
 Three gaps apply to all that follows:
-- **The proofs cover what the server is sent and what it replies.** That the page shows those replies, and sends what was typed or chosen, is only tested. So a "never" is proved to hold once it's saved under the dish's name, but not to be saved as you meant it. REVIEWS.md has two cases in which it isn't.
+- **The proofs cover what the server is sent and what it replies.** That the page shows those replies, and sends what was typed or chosen, is only tested. So a "never" is proved to hold once it's saved under the dish's name, but it's only tested that it's saved as you meant it.
 - **Tidying a typed name, and deciding which names count as the same, are only tested.** Every rule on names or marks depends on those.
 - **"Accepted" means that a request passes its own checks.** It also has to pass those under "Checked as each change is saved", and it's only tested that they let a fair one through.
 
@@ -49,13 +49,16 @@ A day is *open* from when the cook starts its offer until it's confirmed or has 
 - A confirmed lunch never changes, stand-ins included, and nor do that day's offer and saved ticks and skips. Nothing that's saved for a day changes after its midnight in Mumbai, by the server's clock.
 - No change makes two people, or two of a day's dishes, share a name if their names all differed before.
 
-**Proved of ticking, skipping, marking and confirming:**
+**Proved of ticking, skipping, marking, inviting and confirming:**
 - On an open day, anyone who may tick for a person can tick or untick an offered dish, or skip the day, but can't tick a "never" dish. It's saved as asked, and loses no other tick or untick of a dish on offer.
 - Skipping several days, or cancelling skips, is accepted just from those who may tick for that person, and just if both days are from today to 30 days after it, and in order.
 - Skipping gives that person no tin on each day in the range that isn't confirmed. The reply names just the days in the range on which they still have a confirmed tin.
 - Cancelling has each skipped day in the range follow their habit again, unless it's confirmed, and keeps each request for a tiffin. The reply names just the days in the range that are still skipped.
 - Neither changes anything else: no other person, no confirmed day, no day outside the range, and no tick, untick, mark, note or habit.
 - A mark is accepted from anyone who may tick for that person, unless it adds a name to a list of 50. It replaces just that name's mark, and changes no habit, skip or saved tick.
+- Removing a mark is accepted from the same people. It takes just the mark that the page says it showed, from just that name, and leaves the other mark if the name has that by then.
+- A correction is saved whole or not at all, and one name can always take the place of one that's still marked, even on a full list. The old mark goes, each new name is listed, and no other mark is lost, unless its dish is one of the new names. If the corrected name has the other mark by then, that stays.
+- An invitation leaves everyone in the household with the same name, as names compare, and the same helper and habit. Its refusal's wording, and that a refused one mails nothing, are only tested.
 - On an open day, the cook's confirmation of a menu that fits is accepted if the tins that their page sent are up to date and the stand-ins are allowed. Exactly those tins are saved.
 
 That the other changes are accepted and saved as asked is only tested.
@@ -73,6 +76,8 @@ That the other changes are accepted and saved as asked is only tested.
 **The rest is only tested.** That includes:
 - Keeping visitors out. The compiler lets only src/account.stet, src/reset.stet and src/main.stet open a query or a mutation to them, but nothing is proved about what those send. A test tries every route, even a new one, as someone who has signed out or left. Another compares all that a visitor is sent by two servers whose people and lunches differ.
 - Which invitations are withdrawn and which stay, that each is saved with its sender, and that a withdrawn link lets nobody in. Drawn sequences of what cooks do are compared with a model, and src/old_data.tests tries what an earlier release saved, such as invitations with no known sender, or an empty tin that was packed.
+- How "Edit tastes" reads commas and quotes, and that each control sends the mark that its screen showed. Drawn lists of awkward names are typed and pasted, and corrections are cut off at drawn moments.
+- That only "Confirm the menu" confirms. A test presses Enter in every field of the review.
 - Signing in, which day is shown first, the favourites, the history, and the count of packed tins.
 - Races, stale screens, lost replies and restarts. With `--thorough`, each race is run over a hundred times in varying orders, which is still a sample.
 

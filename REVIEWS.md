@@ -1,4 +1,5 @@
 # Reviews
+These are as they were written. Bugs 1 to 3 have since been fixed, and so have Enter confirming a menu and a second invitation replacing a person. The owner settled bug 4 and the other questions with no change, and NOTES.md and README.md say what holds.
 
 ## 8 January 2027, of a8dabe9
 Two bugs, both in Household's "Edit tastes". Each can put a "never" dish in someone's tin with no warning. Both were seen in Chromium.
