@@ -277,6 +277,20 @@ test "a never holds throughout its correction, even if the tab is closed" {
   })
 }
 
+test "a Backspace too many, while a name is retyped, doesn't remove its mark" {
+  play(() => {
+    rohan = family().rohan
+    for name in ["Egg", "Pohe"] { mark(rohan, "Kabir", name, :never) }
+    tab = edit_tastes(rohan, "Kabir")
+    start_correcting(tab, "Pohe")
+    for _ in 0..6 { tab.press("backspace") }
+    tab.press("left")
+    expect list_of(rohan, "Kabir") == ["Egg: never", "Pohe: never"] and tab.value("Never") == ""
+    enter(tab, "Never", "Poha")
+    expect list_of(rohan, "Kabir") == ["Egg: never", "Poha: never"]
+  })
+}
+
 test "a name on a full list is corrected, unless the new one is too long" {
   play(() => {
     rohan = family().rohan

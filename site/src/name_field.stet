@@ -12,6 +12,9 @@ pub view NameField(id: HtmlName, names: List<Text>, on.change: Change, ...input)
   live chips = names.filter(name => name != @corrected)
   live is_one_name = @corrected is some(name) and name_list.has_separator(name)
 
+  // A correction that's been emptied isn't idle, or one Backspace too many would remove its name.
+  live is_idle = @typed.is_empty() and @corrected is none
+
   fn report(change: Change) {
     @announcement = if change.entered.is_empty() and change.replaced is some(name) {
       "Removed: {name}"
@@ -105,8 +108,8 @@ pub view NameField(id: HtmlName, names: List<Text>, on.change: Change, ...input)
         match event.key {
           "Enter" => enter(@typed)
           "Escape" if @corrected is not none => start_over(none)
-          "ArrowLeft" if @typed.is_empty() => focus_chip(@chips.size - 1)
-          "Backspace" if @typed.is_empty() and not event.repeat =>
+          "ArrowLeft" if @is_idle => focus_chip(@chips.size - 1)
+          "Backspace" if @is_idle and not event.repeat =>
             correct(@chips.last() else return)
           else => return
         }
