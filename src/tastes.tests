@@ -324,3 +324,14 @@ test "a list is corrected and cleared by keyboard" with test_tabs {
     expect tab.is_focused("Never") and list_of(isha, "Isha") == ["Idli: usually", "Eggs: usually"]
   })
 }
+
+test "the longest name fits a phone, with its ×" with test_tabs {
+  set_time_limit(2m)
+  play(() => {
+    isha = family().isha
+    mark(isha, "Isha", "W".repeat(40), :never)
+    tab = edit_tastes(isha, "Isha")
+    tab.resize(390, 800)
+    expect not tab.overflows_horizontally(css("dialog"))
+  })
+}
