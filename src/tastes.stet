@@ -122,6 +122,10 @@ export mutation correct(
   claim identical(db.ballots, (old db).ballots) and identical(db.people, (old db).people)
 
   _ = access.person_to_speak_for(db, user, person_id)
+  if entered.size > max_tastes {
+    fail calls.invalid("A list can have up to {max_tastes} dishes.")
+  }
+
   db.tastes.put(person_id, corrected(db.tastes_of(person_id), name, shown, entered))
 }
 

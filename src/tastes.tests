@@ -75,6 +75,15 @@ test "a list of 50 takes no more names, but its marks can be changed" {
   })
 }
 
+test "a correction can't give more names than a list holds" {
+  play(() => {
+    isha = family().isha
+    (id, size) = (member_named(isha, "Isha").id, each(50, 51))
+    correcting = Server.tastes.correct(id, "Pohe", :never, List.filled(size, DishName("Poha")))
+    expect (isha.post_call(correcting).status() == 200) == (size == 50)
+  })
+}
+
 test "two people who mark for a child at once lose no marks, and stop at 50" (_order: sim.Seed) {
   set_time_limit(2m)
   play(() => {
