@@ -97,5 +97,6 @@ For a hosting service, run `stet release --verify --target x86_64-linux-gnu` and
 - DATA is the folder that it saves in, which has to be on a disk that lasts. After the first start, set DATA_THERE=1, so that it won't start empty if that disk is missing. Back it up with `out/backup --from FOLDER --to NEW_FOLDER`, and never with cp.
 - ADMIN_EMAIL and ADMIN_PASSWORD add the cook. Use an address that's yours, since its mail can reset the password. If no cook can sign in, a new address adds another.
 - Back up DATA before you upgrade, since an earlier release won't start on what this one saves. Everyone starts with an empty list of tastes. Earlier releases kept no unticks, so a dish that was unticked before the upgrade counts once it's marked "usually".
+- An upgrade changes no marks. If Household shows a name in double quotes, such as `Never: "Dal, rice"`, an earlier release saved those as part of it, and it doesn't match that dish. Click it in "Edit tastes", and delete the quotes.
 - An upgrade withdraws no invitations. If a cook went before invitations' senders were saved, theirs work until a cook next stops being one, or their week is up, and an invitee who had already been made a cook would get in as one. So afterwards, look at who is marked "Invited" in Household, and withdraw any that you don't expect.
 - SMTP is the mail relay's HOST:PORT, and SMTP_LOGIN is user:password@HOST if it needs a login. MAIL_FROM is the sender's address, and SITE_URL is where a mail's links lead.

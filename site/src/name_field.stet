@@ -109,8 +109,7 @@ pub view NameField(id: HtmlName, names: List<Text>, on.change: Change, ...input)
           "Enter" => enter(@typed)
           "Escape" if @corrected is not none => start_over(none)
           "ArrowLeft" if @is_idle => focus_chip(@chips.size - 1)
-          "Backspace" if @is_idle and not event.repeat =>
-            correct(@chips.last() else return)
+          "Backspace" if @is_idle and not event.repeat => correct(@chips.last() else return)
           else => return
         }
         event.prevent_default()
