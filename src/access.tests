@@ -2,17 +2,17 @@ import calls { Edit }
 import server/access_test { Customer }
 import server/scenarios { TestClient, anonymous }
 import server/two_worlds
-import ./account { signed_in }
-import ./calendar { march, monday, tuesday }
 import ./days
-import ./kitchen { confirming }
-import ./main { play }
-import ./notes
-import ./offers { dish_named, offer_dishes }
-import ./people { invited }
-import ./tastes { mark }
-import ./ticks { tick }
+import ./helpers {
+  confirming, dish_named, invited, march, mark, monday, offer_dishes, play, signed_in, tick,
+  tuesday,
+}
 import ./household
+import ./kitchen
+import ./notes
+import ./offers
+import ./people
+import ./ticks
 
 // The household shares its lunches, so this tests the roles. It finds each export by itself.
 test "each route refuses those who may not use it" with scenarios {

@@ -1,10 +1,4 @@
-// A scene starts on this Monday, at half past two in the afternoon in Mumbai.
-pub const monday = Date { year: 2027, month: 3, day: 1 }
-pub const tuesday = Date { year: 2027, month: 3, day: 2 }
-
-pub fn march(day: Int) -> Date { Date.of(2027, 3, day) else panic("March has no such day") }
-
-pub fn moment(text: Str) -> Moment { time.parse(text) else panic("that isn't a time") }
+import ./helpers { march, moment, monday }
 
 test "a day ends at midnight in Mumbai" {
   expect not has_passed(monday, moment("2027-03-01T23:59:59+05:30"))

@@ -1,9 +1,6 @@
 import test_tabs { css }
 import server/scenarios
-import ./calendar { tuesday }
-import ./kitchen { confirming }
-import ./main { play }
-import ./ticks { family_that_ticked }
+import ./helpers { confirming, family_that_ticked, play, tuesday }
 
 with scenarios
 

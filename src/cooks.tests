@@ -3,16 +3,16 @@ import sim
 import tasks
 import test_tabs { BrowserTab, css }
 import server/scenarios { TestClient, anonymous, becomes_true, checkpoint, kill, start, wait }
-import ./account { mailed_code, signed_in }
-import ./household { member_named, rename }
-import ./calendar { march, tuesday }
-import ./kitchen { confirmed_lunch, confirming }
-import ./offers { offer_dishes, vote }
-import ./roles { Role }
-import ./main { play }
-import ./people { invited }
+import ./account
+import ./helpers {
+  confirmed_lunch, confirming, invite, invited, link_works, mailed_code, march, member_named, names,
+  offer_dishes, play, question, rename, signed_in, tick, tuesday, vote,
+}
+import ./household
+import ./offers
+import ./people
 import ./reset
-import ./ticks { tick }
+import ./roles { Role }
 
 with scenarios
 
@@ -25,26 +25,6 @@ fn Home.new() -> Home {
   rename(meera, "Cook", "Meera", takes_tiffin: false)
   meera.send(Server.people.set_role(ramu_id, :cook))
   Home { meera, ramu, ramu_id, rohan, rohan_id }
-}
-
-// Returns the code in their link.
-pub fn invite(cook: TestClient, name: Str) -> Text {
-  since = checkpoint()
-  cook.send(Server.people.invite(name, "{name.lower_ascii()}@example.com"))
-  mailed_code(name, since)
-}
-
-pub fn link_works(code: Str) -> Bool {
-  anonymous().send(Server.reset.set_password(code, "a-password")) catch e {
-    expect e.message == "This link has been used or has expired."
-    return false
-  }
-
-  true
-}
-
-pub fn names(client: TestClient) -> List<Text> {
-  client.send(Server.household.everyone()).map(member => "{member.details.name}")
 }
 
 fn restart() {
@@ -189,8 +169,6 @@ test "a restart doesn't give the role back to the cook whom ADMIN_EMAIL names" {
 }
 
 // ## Through the page
-
-pub fn question(tab: BrowserTab) -> List<Text> { tab.texts(css(".step-down h2, .step-down p")) }
 
 table Ousting | item: Str                  | title: Str                  | accept: Str {
   removal     | "Mark them as having left" | "Mark Ramu as having left?" | "Mark as having left"

@@ -1,12 +1,11 @@
 import test_tabs { css }
 import server/scenarios { becomes_true, wait }
-import ./calendar { march, tuesday }
 import ./comparison
-import ./household { member_named }
-import ./main { play }
-import ./offers { offer_dishes }
-import ./people { invited }
-import ./ticks { family, family_that_ticked, tick }
+import ./helpers {
+  family_that_ticked, invited, march, member_named, offer_dishes, play, tick, tuesday,
+}
+import ./household
+import ./offers
 
 with scenarios
 

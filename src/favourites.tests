@@ -3,9 +3,8 @@ import test_tabs { css }
 import server/backend { fake_user }
 import server/scenarios
 import ../share/lunch { Dish }
-import ./calendar { march }
-import ./main { play }
-import ./offers { dish_named, offer_dishes }
+import ./helpers { dish_named, march, offer_dishes, play }
+import ./offers
 import ./state { Offer }
 
 test "a new offer starts from the latest one's minutes and dishes" with scenarios, test_tabs {

@@ -1,11 +1,9 @@
 import test_tabs { BrowserTab, css }
 import server/scenarios { TestClient, wait }
-import ./account { signed_in }
-import ./calendar { march }
-import ./kitchen { confirming, confirming_with, from_menu }
-import ./main { play }
-import ./offers { offer_dishes }
-import ./ticks { Family, family_that_ticked, tick }
+import ./helpers {
+  Family, confirming, confirming_with, family_that_ticked, from_menu, march, offer_dishes, play,
+  signed_in, tallies_shown, tick,
+}
 
 test "the history counts the days up to today, for thirty days" with scenarios, test_tabs {
   set_time_limit(3m)
@@ -63,10 +61,6 @@ test "a day with a stand-in is counted apart, and doesn't change the order"
       "Rohan | Covered on 2 of 2 days | 0 with a stand-in | 0 with an empty tin",
     ]
   })
-}
-
-pub fn tallies_shown(tab: BrowserTab) -> List<Text> {
-  tab.texts(css(".tallies b, .tallies small")).chunks(4).map(row => row.join(" | "))
 }
 
 test "the search finds a past lunch by its day" with scenarios, test_tabs {

@@ -1,21 +1,9 @@
 import test_tabs { css }
 import server/scenarios { TestClient }
-import ./account { signed_in }
-import ./main { play }
-import ./people { invited }
+import ./helpers { invited, member_named, play, rename, signed_in }
+import ./people
 
 with scenarios
-
-pub fn member_named(client: TestClient, name: Str) -> Member {
-  members = client.send(Server.household.everyone())
-  copy (members.first_where(member => member.details.name == name) else panic("not listed"))
-}
-
-pub fn rename(client: TestClient, from: Str, to: PersonName, takes_tiffin: Bool = true) {
-  member = member_named(client, from)
-  change = Edit.of(member.details, Details { name: to, takes_tiffin })
-  _ = client.send(Server.household.update(member.id, change))
-}
 
 test "a person's details are changed by them, their helper or the cook" {
   play(() => {

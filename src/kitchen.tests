@@ -4,28 +4,19 @@ import tasks
 import test_tabs { BrowserTab, css }
 import server/scenarios { TestClient, anonymous, becomes_true, kill, start, wait }
 import ../share/lunch { StandIn }
-import ./calendar { march, tuesday }
-import ./household { member_named, rename }
-import ./main { play }
-import ./offers { dish_named, expect_changes_refused, offer_dishes, vote }
-import ./people { invited }
-import ./tastes { mark, suggested }
-import ./ticks { Family, box_for, family, family_that_ticked, tick }
+import ./days
+import ./helpers {
+  Family, box_for, confirmed_lunch, confirming, confirming_with, dish_named, expect_changes_refused,
+  family, family_that_ticked, from_menu, invited, march, mark, member_named, offer_dishes, play,
+  preview, rename, suggested, tick, tuesday,
+}
+import ./household
+import ./offers
+import ./people
+import ./tastes
+import ./ticks
 
 with scenarios
-
-// What the cook would be shown for this menu now.
-fn preview(client: TestClient, menu: [Str], date: Date = tuesday) -> Lunch {
-  Lunch(menu.map(name => dish_named(client, name, date)), vote(client, date).eaters)
-}
-
-pub fn confirming(client: TestClient, menu: [Str], date: Date = tuesday) -> ExportCall<()> {
-  Server.kitchen.confirm(date, Seen.of(preview(client, menu, date)))
-}
-
-pub fn confirmed_lunch(client: TestClient) -> Lunch? {
-  if client.send(Server.days.day(tuesday)).stage is :confirmed(found) { found.lunch } else { none }
-}
 
 const is_final = "The cook has already confirmed that day's menu, so it can't change."
 
@@ -134,15 +125,6 @@ test "only the cook packs, and only a confirmed tin whose day hasn't passed" {
 }
 
 // ## Stand-ins
-
-pub fn from_menu(client: TestClient, name: Str) -> StandIn { :dish(dish_named(client, name)) }
-
-// Confirms Poha and Sandwich for Tuesday, with this in Dadi's tin.
-pub fn confirming_with(cook: TestClient, stand_in: StandIn?) -> ExportCall<()> {
-  shown = preview(cook, ["Poha", "Sandwich"])
-    .with_stand_ins(tin => if tin.name == "Dadi" { stand_in } else { none })
-  Server.kitchen.confirm(tuesday, Seen.of(shown))
-}
 
 test "a stand-in is saved with the lunch, and covers nobody" {
   play(() => {

@@ -2,14 +2,11 @@
 import test_tabs { BrowserTab, css }
 import server/scenarios { TestClient, becomes_true, wait }
 import ../share/taste { Mark }
-import ./calendar { tuesday }
-import ./household { member_named }
-import ./kitchen { confirmed_lunch }
-import ./main { play }
+import ./helpers {
+  Family, confirmed_lunch, edit_tastes, enter, family, fill_list, list_of, mark, member_named, play,
+  review, shown_for, tick, tuesday,
+}
 import ./offers
-import ./review { review, shown_for }
-import ./tastes { edit_tastes, enter, fill_list, list_of, mark }
-import ./ticks { Family, family, tick }
 
 with scenarios, test_tabs
 

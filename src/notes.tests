@@ -1,12 +1,13 @@
 import calls { Seen }
 import test_tabs { css }
 import server/scenarios { TestClient, becomes_true, wait }
-import ./account { sign_in_by_form }
-import ./calendar { march, tuesday }
-import ./household { member_named }
-import ./kitchen { confirming }
-import ./main { play }
-import ./ticks { Family, family, family_that_ticked, tick }
+import ./days
+import ./helpers {
+  Family, confirming, family, family_that_ticked, march, member_named, play, sign_in_by_form, tick,
+  tuesday,
+}
+import ./household
+import ./ticks
 
 with scenarios
 

@@ -2,33 +2,11 @@ import sim
 import tasks
 import test_tabs { css }
 import server/scenarios { TestClient, anonymous, wait }
-import ./account { signed_in }
-import ./calendar { march, tuesday }
-import ./days { Vote }
-import ./main { play }
-import ./people { invited }
+import ./helpers {
+  dish_named, expect_changes_refused, invited, march, offer_dishes, play, signed_in, tuesday, vote,
+}
 
 with scenarios
-
-// Offers four dishes with 45 minutes to cook, and returns the cook.
-pub fn offer_dishes(date: Date = tuesday) -> TestClient {
-  cook = signed_in("cook")
-  cook.send(Server.offers.start(date, 45))
-  for (name, minutes) in [("Poha", 15), ("Thepla", 25), ("Pulao", 30), ("Sandwich", 10)] {
-    cook.send(Server.offers.add_dish(date, name, minutes))
-  }
-
-  cook
-}
-
-pub fn vote(client: TestClient, date: Date = tuesday) -> Vote {
-  :voting(found) = client.send(Server.days.day(date)).stage else panic("that day isn't open")
-  found
-}
-
-pub fn dish_named(client: TestClient, name: Str, date: Date = tuesday) -> Dish {
-  copy (vote(client, date).dishes.first_where(dish => dish.name == name) else panic("not offered"))
-}
 
 test "only the cook starts an offer, once, for a day in the coming week" {
   play(() => {
@@ -43,16 +21,6 @@ test "only the cook starts an offer, once, for a day in the coming week" {
     expect cook.send(Server.offers.start(march(8), 45)) fails e
       and e.message == "You can only plan the coming week."
   })
-}
-
-pub fn expect_changes_refused(client: TestClient, reason: Str, poha: Dish) {
-  expect client.send(Server.offers.add_dish(tuesday, "Upma", 15)) fails e and e.message == reason
-  expect client.send(Server.offers.set_minutes(tuesday, Edit.of(45, 5))) fails e
-    and e.message == reason
-  expect client.send(Server.offers.set_dish_minutes(tuesday, poha.id, Edit.of(15, 5))) fails e
-    and e.message == reason
-  expect client.send(Server.offers.remove_dish(tuesday, Seen.of(poha))) fails e
-    and e.message == reason
 }
 
 test "the family can't change an offer, and nor can the cook once its day has passed" {

@@ -10,16 +10,16 @@ import server/saved_state
 import server/scenarios { TestClient, checkpoint, run_command, start, wait }
 import server/store
 import ../share/lunch { Dish }
-import ./account { mailed_code, signed_in }
-import ./calendar { march, tuesday }
-import ./cooks { invite, link_works, names, question }
-import ./history { tallies_shown }
-import ./household { member_named }
-import ./main { scene_settings }
-import ./offers { vote }
+import ./account
+import ./helpers {
+  invite, link_works, mailed_code, march, member_named, names, question, scene_settings, signed_in,
+  tallies_shown, tuesday, vote,
+}
+import ./household
+import ./main
+import ./people
 import ./roles { Role }
 import ./state { store_options }
-import ./people
 
 with scenarios
 

@@ -2,23 +2,13 @@ import sim
 import tasks
 import test_tabs { BrowserTab, css, open_tab }
 import server/scenarios { TestClient, anonymous, becomes_true, checkpoint, kill, start, wait }
-import ./account { mailed_code, signed_in }
-import ./cooks { link_works }
-import ./household { member_named, rename }
-import ./main { play }
-import ./offers { offer_dishes, vote }
-import ./people
-import ./reset
+import ./account
 import ./days
-import ./ticks { tick }
-
-// Returns someone whom the cook has invited, and their account's id.
-pub fn invited(name: Str) -> (TestClient, Text) {
-  (cook, since) = (signed_in("cook"), checkpoint())
-  cook.send(Server.people.invite(name, "{name.lower_ascii()}@example.com"))
-  anonymous().send(Server.reset.set_password(mailed_code(name, since), "a-password"))
-  (signed_in(name), member_named(cook, name).id)
+import ./helpers {
+  invited, link_works, mailed_code, member_named, offer_dishes, play, rename, signed_in, tick, vote,
 }
+import ./household
+import ./reset
 
 test "the cook invites someone, who cooks for a while and then leaves" with scenarios, test_tabs {
   play(() => {

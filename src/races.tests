@@ -6,12 +6,9 @@ import tasks
 import server/scenarios { TestClient }
 import ../share/lunch { Dish, Lunch, StandIn, Tin }
 import ../share/taste { Mark }
-import ./account { signed_in }
-import ./calendar { march, monday, tuesday }
 import ./days
-import ./household { member_named }
+import ./helpers { march, mark, member_named, monday, play, signed_in, tick, tuesday }
 import ./kitchen
-import ./main { play }
 import ./offers
 import ./skips
 import ./tastes

@@ -1,25 +1,12 @@
 // The stand-ins in the cook's review.
 import test_tabs { BrowserTab, css }
 import server/scenarios { TestClient, wait }
-import ./calendar { tuesday }
-import ./kitchen { confirmed_lunch }
-import ./main { play }
+import ./helpers {
+  Family, confirmed_lunch, family, family_that_ticked, mark, play, review, shown_for, tick, tuesday,
+}
 import ./offers
-import ./tastes { mark }
-import ./ticks { Family, family, family_that_ticked, tick }
 
 with scenarios, test_tabs
-
-pub fn review(cook: TestClient, button: Str = "Review and confirm") -> BrowserTab {
-  tab = cook.open_tab("/")
-  tab.click(button)
-  tab
-}
-
-// Reads back the option that's chosen for this person.
-pub fn shown_for(tab: BrowserTab, name: Str) -> Text {
-  tab.texts(css("option[value='{tab.value("Stand-in for {name}")}']"))[0]
-}
 
 fn take_from_shelf(tab: BrowserTab, name: Str, item: Str) {
   tab.type("Stand-in for {name}", "Something from the shelf")

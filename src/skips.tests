@@ -3,17 +3,16 @@ import sim
 import tasks
 import test_tabs { BrowserTab, css }
 import server/scenarios { TestClient, anonymous, becomes_true, kill, start, wait }
-import ./account { signed_in }
-import ./calendar { march, tuesday }
 import ./days
-import ./household { member_named, rename }
-import ./kitchen { confirmed_lunch, confirming }
-import ./main { play }
+import ./helpers {
+  Family, box_for, confirmed_lunch, confirming, family_that_ticked, list_of, march, mark,
+  member_named, offer_dishes, play, rename, signed_in, suggested, tick, tuesday, vote,
+}
+import ./household
 import ./notes
-import ./offers { offer_dishes, vote }
+import ./offers
 import ./people
-import ./tastes { list_of, mark, suggested }
-import ./ticks { Family, box_for, family_that_ticked, tick }
+import ./ticks
 
 with scenarios
 

@@ -3,7 +3,7 @@
 import system
 import ../share/lunch { StandIn }
 import ../share/taste { Taste }
-import ./calendar { march, moment, monday, tuesday }
+import ./helpers { march, moment, monday, tuesday }
 
 // Kabir has no account, and Rohan is his helper. Monday to Wednesday offer the same five dishes,
 // and Wednesday is confirmed. Isha has ticked the first dish for Tuesday and Wednesday.

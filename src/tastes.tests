@@ -4,37 +4,17 @@ import tasks
 import test_tabs { BrowserTab, css }
 import time { Date }
 import server/scenarios { TestClient, becomes_true, kill, start, wait }
-import ./account { signed_in }
-import ./calendar { march, tuesday }
-import ./household { member_named, rename }
-import ./main { play }
-import ./menus
-import ./offers { dish_named, offer_dishes, vote }
-import ./ticks { Family, box_for, family, family_that_ticked, tick }
+import ./helpers {
+  Family, box_for, dish_named, edit_tastes, enter, family, family_that_ticked, fill_list, list_of,
+  march, mark, member_named, offer_dishes, play, rename, signed_in, suggested, tick, tuesday, vote,
+}
+import ./offers
 import ./people
+import ./ticks
 
 with scenarios
 
-// With no kind, this clears whichever mark the name has.
-pub fn mark(client: TestClient, person: Str, name: DishName, kind: Mark?) {
-  id = member_named(client, person).id
-  if kind is some(given) {
-    client.send(Server.tastes.set(id, name, given))
-  } else {
-    for shown in Mark.all { client.send(Server.tastes.clear(id, name, shown)) }
-  }
-}
-
-pub fn list_of(client: TestClient, person: Str) -> List<Text> {
-  member_named(client, person).tastes.map(taste => "{taste.name}: {taste.mark.name}")
-}
-
 const is_full = "A list can have up to 50 dishes. Clear one first."
-
-pub fn fill_list(client: TestClient, person: Str, size: Int) {
-  id = member_named(client, person).id
-  for number in 1..=size { client.send(Server.tastes.set(id, "Dal {number}", :usually)) }
-}
 
 test "a new mark replaces that name's old one, and a mark can be cleared" {
   play(() => {
@@ -116,11 +96,6 @@ test "a list survives leaving, a restart and being welcomed back" {
 }
 
 // ## On open days
-
-pub fn suggested(client: TestClient, date: Date) -> Text {
-  best = vote(client, date).suggestion
-  "{menus.title(best.dishes)} covers {best.covered}, not {best.uncovered.map(it => it.name).join(", ")}"
-}
 
 fn fans(client: TestClient, dish: Str, date: Date = tuesday) -> List<Text> {
   id = dish_named(client, dish, date).id
@@ -242,18 +217,6 @@ test "a dish's card says whose never it is, on that person's ballot alone" with 
       == ["15 min", "Isha, Rohan", "Marked “never” for Dadi"]
     expect isha.open_tab("/").texts(css(".dish .danger")) == ["Marked “never” for Isha"]
   })
-}
-
-pub fn edit_tastes(client: TestClient, person: Str) -> BrowserTab {
-  tab = client.open_tab("/household")
-  tab.click("Options for {person}")
-  tab.click("Edit tastes")
-  tab
-}
-
-pub fn enter(tab: BrowserTab, field: Str, name: Str) {
-  tab.type(field, name)
-  tab.press_in(field, "enter")
 }
 
 test "a list is changed from Household, where everyone sees it" with test_tabs {

@@ -4,44 +4,13 @@ import tasks
 import test_tabs { css }
 import server/scenarios { TestClient, becomes_true, wait }
 import ../share/lunch { DishName }
-import ./calendar { march, tuesday }
-import ./household { member_named }
-import ./main { play }
-import ./offers { dish_named, offer_dishes, vote }
-import ./people { invited }
+import ./helpers {
+  Family, box_for, dish_named, family, march, member_named, offer_dishes, play, tick, tuesday, vote,
+}
+import ./offers
+import ./people
 
 with scenarios
-
-pub data Family { cook: TestClient, rohan: TestClient, isha: TestClient }
-
-// Tuesday's dishes are on offer. Dadi and Kabir have no accounts, and Rohan ticks for them.
-pub fn family() -> Family {
-  (cook, (rohan, rohan_id), (isha, _)) = (offer_dishes(), invited("Rohan"), invited("Isha"))
-  _ = cook.send(Server.household.add_dependant("Dadi", rohan_id))
-  _ = cook.send(Server.household.add_dependant("Kabir", rohan_id))
-  Family { cook, rohan, isha }
-}
-
-// Within 45 minutes, Poha and Sandwich cover everyone but Dadi. Adding her Thepla would take 50.
-pub fn family_that_ticked() -> Family {
-  home = family()
-  tick(home.rohan, "Dadi", ["Thepla"])
-  tick(home.isha, "Isha", ["Poha", "Sandwich"])
-  tick(home.rohan, "Kabir", ["Sandwich"])
-  tick(home.rohan, "Rohan", ["Poha", "Pulao"])
-  home
-}
-
-pub fn box_for(client: TestClient, person: Str, dish: Str, date: Date = tuesday) -> TickBox {
-  person_id = member_named(client, person).id
-  TickBox { date, person_id, dish_id: dish_named(client, dish, date).id }
-}
-
-pub fn tick(client: TestClient, person: Str, dishes: [Str], date: Date = tuesday) {
-  for dish in dishes {
-    client.send(Server.ticks.set(box_for(client, person, dish, date), true))
-  }
-}
 
 fn eater_names(client: TestClient, date: Date = tuesday) -> List<Text> {
   vote(client, date).eaters.map(eater => eater.name)
