@@ -1,5 +1,5 @@
-import test_tabs { BrowserTab, css, open_tab }
-import server/scenarios { Checkpoint, TestClient, anonymous, as_user, becomes_true, last_as_reply }
+import test_tabs { css, open_tab }
+import server/scenarios
 import ./helpers { invited, play, sign_in_by_form }
 
 test "signing in takes the right password, which its owner can change" with scenarios, test_tabs {

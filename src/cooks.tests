@@ -1,12 +1,12 @@
 // What happens when someone starts or stops being a cook.
 import sim
 import tasks
-import test_tabs { BrowserTab, css }
-import server/scenarios { TestClient, anonymous, becomes_true, checkpoint, kill, start, wait }
+import test_tabs { css }
+import server/scenarios { TestClient, anonymous, becomes_true, checkpoint, wait }
 import ./account
 import ./helpers {
-  confirmed_lunch, confirming, invite, invited, link_works, mailed_code, march, member_named, names,
-  offer_dishes, play, question, rename, signed_in, tick, tuesday, vote,
+  confirmed_lunch, confirming, eater_names, invite, invited, link_works, mailed_code, march,
+  member_named, names, offer_dishes, play, question, rename, restart, signed_in, tick, tuesday,
 }
 import ./household
 import ./offers
@@ -25,11 +25,6 @@ fn Home.new() -> Home {
   rename(meera, "Cook", "Meera", takes_tiffin: false)
   meera.send(Server.people.set_role(ramu_id, :cook))
   Home { meera, ramu, ramu_id, rohan, rohan_id }
-}
-
-fn restart() {
-  kill()
-  start([])
 }
 
 test "a removed cook's invitation lets nobody in, even by a reset or after a restart" {
@@ -85,7 +80,7 @@ test "a withdrawn invitee keeps a confirmed tin, and isn't counted on an open da
     expect before?.tins.map(tin => tin.name) == ["Ramu", "Rohan", "Vikram"]
     meera.send(Server.people.set_disabled(ramu_id, true))
     expect confirmed_lunch(meera) == before
-    expect vote(meera, march(3)).eaters.map(eater => eater.name) == ["Rohan"]
+    expect eater_names(meera, march(3)) == ["Rohan"]
   })
 }
 

@@ -5,7 +5,7 @@ import time
 import time { Date }
 import server/scenarios
 import server/scenarios {
-  Checkpoint, TestClient, anonymous, as_user, becomes_true, checkpoint, last_as_reply,
+  Checkpoint, TestClient, anonymous, as_user, becomes_true, checkpoint, kill, last_as_reply, start,
 }
 import ../share/lunch { Dish, DishName, Lunch, StandIn }
 import ../share/taste { Mark }
@@ -39,6 +39,11 @@ pub fn play(scene: fn()) {
   scenarios.run(main.main, settings: scene_settings().map(it => it[..]), scene)
 }
 
+pub fn restart() {
+  kill()
+  start([])
+}
+
 // A scene starts on this Monday, at half past two in the afternoon in Mumbai.
 pub const monday = Date { year: 2027, month: 3, day: 1 }
 pub const tuesday = Date { year: 2027, month: 3, day: 2 }
@@ -69,13 +74,14 @@ pub fn mailed_code(name: Str, since: Checkpoint) -> Text {
   Text(line.cut('#').1 else line)
 }
 
-// Returns the code in their link.
-pub fn invite(cook: TestClient, name: Str) -> Text {
-  since = checkpoint()
-  cook.send(Server.people.invite(name, "{name.lower_ascii()}@example.com"))
-  mailed_code(name, since)
+// Returns the code in their link. Their address starts with `mailbox`, or else with their name.
+pub fn invite(cook: TestClient, name: Str, mailbox: Str? = none) -> Text {
+  (to, since) = ((mailbox else name).lower_ascii(), checkpoint())
+  cook.send(Server.people.invite(name, "{to}@example.com"))
+  mailed_code(to, since)
 }
 
+// This tries the link by choosing a password, so one that works is used up.
 pub fn link_works(code: Str) -> Bool {
   anonymous().send(Server.reset.set_password(code, "a-password")) catch e {
     expect e.message == "This link has been used or has expired."
@@ -85,11 +91,10 @@ pub fn link_works(code: Str) -> Bool {
   true
 }
 
-// Returns someone whom the cook has invited, and their account's id.
+// Returns someone who has accepted the cook's invitation, and their account's id.
 pub fn invited(name: Str) -> (TestClient, Text) {
-  (cook, since) = (signed_in("cook"), checkpoint())
-  cook.send(Server.people.invite(name, "{name.lower_ascii()}@example.com"))
-  anonymous().send(Server.reset.set_password(mailed_code(name, since), "a-password"))
+  cook = signed_in("cook")
+  anonymous().send(Server.reset.set_password(invite(cook, name), "a-password"))
   (signed_in(name), member_named(cook, name).id)
 }
 
@@ -130,6 +135,12 @@ pub fn rename(client: TestClient, from: Str, to: PersonName, takes_tiffin: Bool 
   _ = client.send(Server.household.update(member.id, change))
 }
 
+// Gives the days of the month that they skip.
+pub fn skipped(client: TestClient, person: Str) -> List<Int> {
+  member_named(client, person).skipped.map(date => Int(date.day))
+}
+
+// Reads back what the page asks before a cook goes.
 pub fn question(tab: BrowserTab) -> List<Text> { tab.texts(css(".step-down h2, .step-down p")) }
 
 // ## Offers and ticks
@@ -148,6 +159,10 @@ pub fn offer_dishes(date: Date = tuesday) -> TestClient {
 pub fn vote(client: TestClient, date: Date = tuesday) -> Vote {
   :voting(found) = client.send(Server.days.day(date)).stage else panic("that day isn't open")
   found
+}
+
+pub fn eater_names(client: TestClient, date: Date = tuesday) -> List<Text> {
+  vote(client, date).eaters.map(eater => eater.name)
 }
 
 pub fn dish_named(client: TestClient, name: Str, date: Date = tuesday) -> Dish {
@@ -248,6 +263,7 @@ pub fn shown_for(tab: BrowserTab, name: Str) -> Text {
   tab.texts(css("option[value='{tab.value("Stand-in for {name}")}']"))[0]
 }
 
+// Reads back each person's row in Past lunches.
 pub fn tallies_shown(tab: BrowserTab) -> List<Text> {
   tab.texts(css(".tallies b, .tallies small")).chunks(4).map(row => row.join(" | "))
 }

@@ -1,6 +1,6 @@
 import test_tabs { css }
-import server/scenarios { TestClient }
-import ./helpers { invited, member_named, play, rename, signed_in }
+import server/scenarios
+import ./helpers { invited, member_named, names, play, rename, signed_in }
 import ./people
 
 with scenarios
@@ -15,8 +15,7 @@ test "a person's details are changed by them, their helper or the cook" {
     expect rename(isha, "Kabir", "Monkey") fails e
       and e.message == "You can't change Kabir's details."
     expect rename(isha, "Ro", "Monkey") fails e and e.kind is :forbidden
-    names = isha.send(Server.household.everyone()).map(member => "{member.details.name}")
-    expect names == ["Cook", "Isha", "Kabir", "Ro"]
+    expect names(isha) == ["Cook", "Isha", "Kabir", "Ro"]
   })
 }
 

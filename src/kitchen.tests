@@ -1,14 +1,14 @@
-import calls { Edit, ExportCall }
+import calls { Edit }
 import sim
 import tasks
 import test_tabs { BrowserTab, css }
-import server/scenarios { TestClient, anonymous, becomes_true, kill, start, wait }
+import server/scenarios { anonymous, becomes_true, wait }
 import ../share/lunch { StandIn }
 import ./days
 import ./helpers {
   Family, box_for, confirmed_lunch, confirming, confirming_with, dish_named, expect_changes_refused,
   family, family_that_ticked, from_menu, invited, march, mark, member_named, offer_dishes, play,
-  preview, rename, suggested, tick, tuesday,
+  preview, rename, restart, suggested, tick, tuesday,
 }
 import ./household
 import ./offers
@@ -74,8 +74,7 @@ test "nothing that happens later changes a confirmed lunch, not even a restart" 
     expect_changes_refused(cook, is_final, poha)
     rename(cook, "Kabir", "Kabu", takes_tiffin: false)
     cook.send(Server.people.set_disabled(member_named(cook, "Isha").id, true))
-    kill()
-    start([])
+    restart()
     expect confirmed_lunch(rohan) == expected
   })
 }
@@ -131,8 +130,7 @@ test "a stand-in is saved with the lunch, and covers nobody" {
     cook = family_that_ticked().cook
     stand_in = each(from_menu(cook, "Poha"), StandIn.shelf("Curd and banana"))
     cook.send(confirming_with(cook, stand_in))
-    kill()
-    start([])
+    restart()
     saved = confirmed_lunch(cook) else panic("it wasn't confirmed")
     expect saved.tins.map(tin => tin.stand_in) == [some(stand_in), none, none, none]
     expect saved.uncovered_names() == ["Dadi"] and total_minutes(saved.menu) == 25
@@ -366,11 +364,7 @@ test "a stand-in is in its tin, its dish's count and the chat message" with test
   play(() => {
     home = family_that_ticked()
     home.cook.send(confirming_with(home.cook, from_menu(home.cook, "Poha")))
-    if each(false, true) {
-      kill()
-      start([])
-    }
-
+    if each(false, true) { restart() }
     tab = home.cook.open_tab("/")
     expect drawn_tins(tab)
       == ["Dadi Poha (stand-in)", "Isha Poha Sandwich", "Kabir Sandwich", "Rohan Poha"]

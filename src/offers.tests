@@ -1,7 +1,7 @@
 import sim
 import tasks
 import test_tabs { css }
-import server/scenarios { TestClient, anonymous, wait }
+import server/scenarios { anonymous, wait }
 import ./helpers {
   dish_named, expect_changes_refused, invited, march, offer_dishes, play, signed_in, tuesday, vote,
 }

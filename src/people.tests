@@ -1,11 +1,12 @@
 import sim
 import tasks
-import test_tabs { BrowserTab, css, open_tab }
-import server/scenarios { TestClient, anonymous, becomes_true, checkpoint, kill, start, wait }
+import test_tabs { BrowserTab, css }
+import server/scenarios { anonymous, becomes_true, checkpoint, kill, start, wait }
 import ./account
 import ./days
 import ./helpers {
-  invited, link_works, mailed_code, member_named, offer_dishes, play, rename, signed_in, tick, vote,
+  eater_names, invite, invited, link_works, mailed_code, member_named, offer_dishes, play, rename,
+  signed_in, tick, vote,
 }
 import ./household
 import ./reset
@@ -40,13 +41,8 @@ test "inviting someone again replaces their link, and they want one tiffin meanw
     with scenarios {
   play(() => {
     cook = offer_dishes()
-    codes = List.filled_by(2, _ => {
-      since = checkpoint()
-      cook.send(Server.people.invite("Ann", "ann@example.com"))
-      mailed_code("ann", since)
-    })
-
-    expect vote(cook).eaters.map(eater => eater.name) == ["Ann"]
+    codes = List.filled_by(2, _ => invite(cook, "Ann"))
+    expect eater_names(cook) == ["Ann"]
     expect anonymous().send(Server.reset.set_password(codes[0], "a-password")) fails _
     anonymous().send(Server.reset.set_password(codes[1], "a-password"))
   })
@@ -89,15 +85,14 @@ test "someone who leaves loses the screen that they had open, and can be welcome
     kitchen = cook.open_tab("/household")
     kitchen.click("Options for Ann")
     kitchen.click("Welcome them back")
-    expect vote(signed_in("Ann")).eaters.map(eater => eater.name) == ["Ann"]
+    expect eater_names(signed_in("Ann")) == ["Ann"]
   })
 }
 
 test "a withdrawn invitation lets nobody in" with scenarios, test_tabs {
   play(() => {
-    (cook, since) = (signed_in("cook"), checkpoint())
-    cook.send(Server.people.invite("Ann", "ann@example.com"))
-    (code, kitchen) = (mailed_code("ann", since), cook.open_tab("/household"))
+    cook = signed_in("cook")
+    (code, kitchen) = (invite(cook, "Ann"), cook.open_tab("/household"))
     kitchen.click("Options for Ann")
     kitchen.click("Withdraw the invitation")
     expect kitchen.texts(css(".members b")) == ["Cook"]
@@ -196,22 +191,14 @@ test "a second person can't be invited at an address whose invitee hasn't accept
   })
 }
 
-// Returns the code in their link.
-fn invite_at_shared_address(cook: TestClient, name: PersonName) -> Text {
-  since = checkpoint()
-  cook.send(Server.people.invite(name, "both@example.com"))
-  mailed_code("both", since)
-}
-
 test "an invitee is sent a new link just under the name that they have now" with scenarios {
   play(() => {
     cook = signed_in("cook")
-    (first, second) =
-      (invite_at_shared_address(cook, "Nana"), invite_at_shared_address(cook, "nana"))
+    (first, second) = (invite(cook, "Nana", mailbox: "both"), invite(cook, "nana", mailbox: "both"))
     expect first != second and not link_works(first)
     rename(cook, "nana", "Nanaji")
-    expect invite_at_shared_address(cook, "Nana") fails e and e.message.starts_with("Nanaji has")
-    third = invite_at_shared_address(cook, "Nanaji")
+    expect invite(cook, "Nana", mailbox: "both") fails e and e.message.starts_with("Nanaji has")
+    third = invite(cook, "Nanaji", mailbox: "both")
     expect not link_works(second) and link_works(third)
   })
 }

@@ -7,7 +7,7 @@ import server/scenarios { TestClient }
 import ../share/lunch { Dish, Lunch, StandIn, Tin }
 import ../share/taste { Mark }
 import ./days
-import ./helpers { march, mark, member_named, monday, play, signed_in, tick, tuesday }
+import ./helpers { march, mark, monday, play, signed_in, skipped, tuesday }
 import ./kitchen
 import ./offers
 import ./skips
@@ -103,10 +103,6 @@ fn Kitchen.ending(self) -> Ending {
     )
     :unplanned => panic("the offer has gone")
   }
-}
-
-fn Kitchen.skipped(self) -> List<Int> {
-  member_named(@cook, "Cook").skipped.map(date => Int(date.day))
 }
 
 // ## Against a model that takes one step at a time
@@ -208,7 +204,7 @@ test "one phone gets the model's answers" (steps: [Step; 12], last: [Step; 4]) {
     confirmations = TinState.all.reversed().map(tin => Step.confirm(tin))
     for step in steps.filter(it => it is not :confirm(_) | :remove(:poha)) + confirmations + last {
       expect home.accepts(step) == model.accepts(step)
-      expect home.ending() == model.ending() and home.skipped() == model.skipped()
+      expect home.ending() == model.ending() and skipped(home.cook, "Cook") == model.skipped()
     }
   })
 }
@@ -225,7 +221,11 @@ test "three phones at once get the answers of some order of their steps" (phones
     }))
 
     records.push([
-      concurrency_check.call(none, Timing {}, _ => Answer.saw(home.ending(), home.skipped())),
+      concurrency_check.call(
+        none,
+        Timing {},
+        _ => Answer.saw(home.ending(), skipped(home.cook, "Cook")),
+      ),
     ])
     unexplained = concurrency_check.find_violation(
       Model {},

@@ -2,11 +2,12 @@ import calls { Edit }
 import sim
 import tasks
 import test_tabs { BrowserTab, css }
-import server/scenarios { TestClient, anonymous, becomes_true, kill, start, wait }
+import server/scenarios { TestClient, anonymous, becomes_true, wait }
 import ./days
 import ./helpers {
   Family, box_for, confirmed_lunch, confirming, family_that_ticked, list_of, march, mark,
-  member_named, offer_dishes, play, rename, signed_in, suggested, tick, tuesday, vote,
+  member_named, offer_dishes, play, rename, restart, signed_in, skipped, suggested, tick, tuesday,
+  vote,
 }
 import ./household
 import ./notes
@@ -36,10 +37,6 @@ fn unskip(client: TestClient, person: Str, first: Int, last: Int) -> List<Int> {
   client.send(Server.skips.cancel(id, march(first), march(last))).map(date => Int(date.day))
 }
 
-fn skipped(client: TestClient, person: Str) -> List<Int> {
-  member_named(client, person).skipped.map(date => Int(date.day))
-}
-
 fn set_switch(client: TestClient, person: Str, date: Date, wants_tiffin: Bool) {
   client.send(Server.ticks.set_wants_tiffin(member_named(client, person).id, date, wants_tiffin))
 }
@@ -65,8 +62,7 @@ test "skipped days get no tin, whether they're offered before or after a restart
     expect (best.covered, vote(cook).eaters.size, best.minutes) == (3, 3, 40)
     expect vote(cook).without_tin == ["Kabir", "Meera"]
 
-    kill()
-    start([])
+    restart()
     for day in [4, 5] { offer_poha(cook, day) }
     expect vote(cook, march(4)).without_tin == ["Kabir", "Meera"]
     expect vote(cook, march(5)).without_tin == ["Meera"]

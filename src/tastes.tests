@@ -1,12 +1,13 @@
 import calls { Seen }
 import sim
 import tasks
-import test_tabs { BrowserTab, css }
+import test_tabs { css }
 import time { Date }
-import server/scenarios { TestClient, becomes_true, kill, start, wait }
+import server/scenarios { TestClient, becomes_true, wait }
 import ./helpers {
   Family, box_for, dish_named, edit_tastes, enter, family, family_that_ticked, fill_list, list_of,
-  march, mark, member_named, offer_dishes, play, rename, signed_in, suggested, tick, tuesday, vote,
+  march, mark, member_named, offer_dishes, play, rename, restart, signed_in, suggested, tick,
+  tuesday, vote,
 }
 import ./offers
 import ./people
@@ -88,8 +89,7 @@ test "a list survives leaving, a restart and being welcomed back" {
     mark(isha, "Isha", "Karela", :never)
     id = member_named(cook, "Isha").id
     cook.send(Server.people.set_disabled(id, true))
-    kill()
-    start([])
+    restart()
     cook.send(Server.people.set_disabled(id, false))
     expect list_of(signed_in("Isha"), "Isha") == ["Karela: never"]
   })

@@ -2,19 +2,16 @@ import calls { Seen }
 import sim
 import tasks
 import test_tabs { css }
-import server/scenarios { TestClient, becomes_true, wait }
+import server/scenarios { becomes_true, wait }
 import ../share/lunch { DishName }
 import ./helpers {
-  Family, box_for, dish_named, family, march, member_named, offer_dishes, play, tick, tuesday, vote,
+  Family, box_for, dish_named, eater_names, family, march, member_named, offer_dishes, play, tick,
+  tuesday, vote,
 }
 import ./offers
 import ./people
 
 with scenarios
-
-fn eater_names(client: TestClient, date: Date = tuesday) -> List<Text> {
-  vote(client, date).eaters.map(eater => eater.name)
-}
 
 test "nobody answers for someone else, but a helper and the cook do for a child" {
   play(() => {
