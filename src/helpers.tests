@@ -211,6 +211,13 @@ pub fn list_of(client: TestClient, person: Str) -> List<Text> {
   member_named(client, person).tastes.map(taste => "{taste.name}: {taste.mark.name}")
 }
 
+pub fn marks_of(client: TestClient, person: Str, dishes: [Str]) -> List<Mark?> {
+  tastes = member_named(client, person).tastes
+  dishes.map(dish => tastes.first_where(taste => taste.name.equals_no_case_ascii(dish))?.mark)
+}
+
+pub const list_is_full = "A list can have up to 50 dishes. Clear one first."
+
 pub fn fill_list(client: TestClient, person: Str, size: Int) {
   id = member_named(client, person).id
   for number in 1..=size { client.send(Server.tastes.set(id, "Dal {number}", :usually)) }
@@ -223,10 +230,16 @@ pub fn edit_tastes(client: TestClient, person: Str) -> BrowserTab {
   tab
 }
 
+pub fn field_for(kind: Mark) -> Str {
+  if kind is :never { "Never" } else { "Usually" }
+}
+
 pub fn enter(tab: BrowserTab, field: Str, name: Str) {
   tab.type(field, name)
   tab.press_in(field, "enter")
 }
+
+pub fn start_correcting(tab: BrowserTab, name: Str) { tab.click(css(".chip *", text: name)) }
 
 // ## Confirming
 

@@ -1,21 +1,20 @@
+// A list of tastes, and what its marks do to open days. "Edit tastes" is in tastes_*.tests.
 import calls { Seen }
 import sim
 import tasks
 import test_tabs { css }
 import time { Date }
-import server/scenarios { TestClient, becomes_true, wait }
+import server/scenarios { TestClient, becomes_true }
 import ./helpers {
-  Family, box_for, dish_named, edit_tastes, enter, family, family_that_ticked, fill_list, list_of,
-  march, mark, member_named, offer_dishes, play, rename, restart, signed_in, suggested, tick,
-  tuesday, vote,
+  Family, box_for, dish_named, family, family_that_ticked, fill_list, list_is_full, list_of, march,
+  mark, member_named, offer_dishes, play, rename, restart, signed_in, suggested, tick, tuesday,
+  vote,
 }
 import ./offers
 import ./people
 import ./ticks
 
 with scenarios
-
-const is_full = "A list can have up to 50 dishes. Clear one first."
 
 test "a new mark replaces that name's old one, and a mark can be cleared" {
   play(() => {
@@ -48,7 +47,7 @@ test "a list of 50 takes no more names, but its marks can be changed" {
   play(() => {
     isha = family().isha
     fill_list(isha, "Isha", 50)
-    expect mark(isha, "Isha", "Poha", :never) fails e and e.message == is_full
+    expect mark(isha, "Isha", "Poha", :never) fails e and e.message == list_is_full
     mark(isha, "Isha", "dal 7", :never)
     expect list_of(isha, "Isha").size == 50 and list_of(isha, "Isha").has("dal 7: never")
     mark(isha, "Isha", "Dal 8", none)
@@ -172,7 +171,7 @@ test "a never hides a tick and refuses another, until it's cleared" {
   })
 }
 
-// ## Through the page
+// ## On a dish's card
 
 test "a dish is marked from an open day, and is labelled as usual until it's unticked"
     with test_tabs {
@@ -216,94 +215,5 @@ test "a dish's card says whose never it is, on that person's ballot alone" with 
     expect tab.texts(css(".dish:has(.danger) small"))
       == ["15 min", "Isha, Rohan", "Marked “never” for Dadi"]
     expect isha.open_tab("/").texts(css(".dish .danger")) == ["Marked “never” for Isha"]
-  })
-}
-
-test "a list is changed from Household, where everyone sees it" with test_tabs {
-  play(() => {
-    home = family()
-    (cook, isha) = (edit_tastes(home.cook, "Kabir"), home.isha.open_tab("/household"))
-    expect isha.count(css(".tastes")) == 0 and not isha.is_visible("Options for Kabir")
-    for name in ["Poha", "Upma", "Idli", "Karela"] { enter(cook, "Usually", name) }
-    enter(cook, "Never", "KARELA")
-    cook.click(css(".chip:nth-child(2) .chip-remove"))
-    lines: List<Text> = ["Usually: Poha and Idli", "Never: KARELA"]
-    expect becomes_true(3s, () => isha.texts(css(".tastes")) == lines)
-
-    cook.click("Done")
-    cook.click("Options for Isha")
-    expect cook.is_visible("Edit details") and not cook.is_visible("Edit tastes")
-  })
-}
-
-test "a screen that's behind saves all that's typed, and undoes nobody else's mark" with test_tabs {
-  play(() => {
-    home = family()
-    tab = edit_tastes(home.cook, "Kabir")
-    tab.set_network(:late_request(5s))
-    mark(home.rohan, "Kabir", "Egg roll", :never)
-    enter(tab, "Never", "Karela")
-    tab.type("Never", "Bhindi")
-    tab.click("Done")
-    wait(1m)
-    expect list_of(home.isha, "Kabir") == ["Egg roll: never", "Karela: never", "Bhindi: never"]
-  })
-}
-
-test "Household says why a name isn't added, even once its dialog has closed" with test_tabs {
-  play(() => {
-    isha = family().isha
-    fill_list(isha, "Isha", 50)
-    tab = edit_tastes(isha, "Isha")
-    enter(tab, "Never", "a".repeat(41))
-    expect tab.has_text(css("#notices"), "Name the dish in up to 40 characters.")
-    enter(tab, "Never", "Dal 7")
-    expect tab.is_visible("Never: Dal 7")
-    tab.set_network(:late_request(2s))
-    tab.type("Never", "Poha")
-    tab.click("Done")
-    expect becomes_true(10s, () => tab.has_text(css("#notices"), is_full))
-  })
-}
-
-test "a name is saved at its separator, or as a list is pasted, but not within quotes"
-    with test_tabs {
-  play(() => {
-    isha = family().isha
-    tab = edit_tastes(isha, "Isha")
-    tab.paste("Never", "Egg\nUpma")
-    tab.type("Never", `Idli; "`)
-    tab.paste("Never", "Dal, rice")
-    expect list_of(isha, "Isha") == ["Egg: never", "Upma: never", "Idli: never"]
-    expect tab.value("Never") == ` "Dal, rice`
-  })
-}
-
-test "a list is corrected and cleared by keyboard" with test_tabs {
-  play(() => {
-    isha = family().isha
-    for name in ["Egg", "Upma", "Idli"] { mark(isha, "Isha", name, :usually) }
-    tab = edit_tastes(isha, "Isha")
-    expect tab.is_focused("Usually")
-    for key in ["backspace", "backspace"] { tab.press(key) }
-    expect tab.value("Usually") == "Idl" and tab.count(css(".chip")) == 2
-    tab.press("escape")
-    expect tab.value("Usually") == "" and tab.count(css(".chip")) == 3
-
-    for key in ["left", "left", "left", "left", "right", each("delete", "enter")] { tab.press(key) }
-    expect tab.is_focused("Usually") and tab.has_text(css("[role=status]"), "Removed: Upma")
-    for key in ["left", "left", "backspace", "s", "tab"] { tab.press(key) }
-    expect tab.is_focused("Never") and list_of(isha, "Isha") == ["Idli: usually", "Eggs: usually"]
-  })
-}
-
-test "the longest name fits a phone, with its ×" with test_tabs {
-  set_time_limit(2m)
-  play(() => {
-    isha = family().isha
-    mark(isha, "Isha", "W".repeat(40), :never)
-    tab = edit_tastes(isha, "Isha")
-    tab.resize(390, 800)
-    expect not tab.overflows_horizontally(css("dialog"))
   })
 }
