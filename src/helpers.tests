@@ -265,6 +265,8 @@ pub fn confirmed_lunch(client: TestClient) -> Lunch? {
   if client.send(Server.days.day(tuesday)).stage is :confirmed(found) { found.lunch } else { none }
 }
 
+pub const is_final = "The cook has already confirmed that day's menu, so it can't change."
+
 pub fn review(cook: TestClient, button: Str = "Review and confirm") -> BrowserTab {
   tab = cook.open_tab("/")
   tab.click(button)
@@ -274,6 +276,13 @@ pub fn review(cook: TestClient, button: Str = "Review and confirm") -> BrowserTa
 // Reads back the option that's chosen for this person.
 pub fn shown_for(tab: BrowserTab, name: Str) -> Text {
   tab.texts(css("option[value='{tab.value("Stand-in for {name}")}']"))[0]
+}
+
+// Reads back each drawn tin, as its owner's name and then its tiers.
+pub fn drawn_tins(tab: BrowserTab) -> List<Text> {
+  List.filled_by(tab.count(css(".tin")), i => {
+    tab.texts(css(".tin:nth-child({i + 1}) h3, .tin:nth-child({i + 1}) .tier b")).join(" ")
+  })
 }
 
 // Reads back each person's row in Past lunches.

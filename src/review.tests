@@ -1,12 +1,101 @@
-// The stand-ins in the cook's review.
+// The cook's review, which shows the tins before a menu is confirmed.
 import test_tabs { BrowserTab, css }
-import server/scenarios { TestClient, wait }
+import server/scenarios { TestClient, becomes_true, wait }
 import ./helpers {
-  Family, confirmed_lunch, family, family_that_ticked, mark, play, review, shown_for, tick, tuesday,
+  Family, confirmed_lunch, drawn_tins, family, family_that_ticked, invited, mark, member_named,
+  offer_dishes, play, rename, review, shown_for, tick, tuesday,
 }
 import ./offers
+import ./people
+import ./ticks
 
 with scenarios, test_tabs
+
+test "the cook reviews the tins and confirms, and everyone sees what goes in each" {
+  play(() => {
+    home = family_that_ticked()
+    tick(home.rohan, "Rohan", ["Sandwich"])
+    tick(home.cook, "Cook", ["Poha"])
+    tick(home.rohan, "Kabir", ["Pulao"])
+    (cook, rohan) = (home.cook.open_tab("/"), home.rohan.open_tab("/"))
+    expect not rohan.is_visible("Review and confirm")
+    cook.click("Review and confirm")
+    expect cook.is_visible("25 of your 45 min, for Tuesday, 2 March")
+    expect cook.texts(css(".preview b")) == ["Cook", "Dadi", "Isha", "Kabir", "Rohan"]
+    expect cook.texts(css(".preview span"))
+      == ["Poha", "Not covered", "Poha and Sandwich", "Sandwich", "Poha and Sandwich"]
+    cook.click("Confirm the menu")
+
+    expect becomes_true(3s, () => rohan.is_visible("25 min in all"))
+    expect drawn_tins(rohan) == [
+      "Rohan Poha Sandwich",
+      "Cook Poha",
+      "Dadi Poha (stand-in)",
+      "Isha Poha Sandwich",
+      "Kabir Sandwich",
+    ]
+    expect rohan.is_visible("Not covered: Dadi ticked nothing on this menu.")
+    expect rohan.is_visible("Tuesday, 2 March: menu confirmed")
+  })
+}
+
+test "the cook's review names everyone who will get no tin" {
+  play(() => {
+    (meera, (rohan, _), (isha, isha_id), (ramu, ramu_id)) =
+      (offer_dishes(), invited("Rohan"), invited("Isha"), invited("Ramu"))
+    meera.send(Server.people.set_role(ramu_id, :cook))
+    rename(meera, "Cook", "Meera", takes_tiffin: false)
+    tick(ramu, "Ramu", ["Poha"])
+    isha.send(Server.ticks.set_wants_tiffin(isha_id, tuesday, false))
+    rename(meera, "Rohan", "Rohan", takes_tiffin: false)
+    tab = meera.open_tab("/")
+    tab.click("Review and confirm")
+    expect tab.texts(css(".preview b")) == ["Ramu"]
+    expect tab.texts(css(".no-tin")) == ["No tin: Isha, Meera and Rohan"]
+    tick(rohan, "Rohan", ["Thepla"])
+    expect becomes_true(3s, () => tab.texts(css(".no-tin")) == ["No tin: Isha and Meera"])
+  })
+}
+
+test "the No tin line has children too, but nobody who has left, and goes if it's empty" {
+  play(() => {
+    Family { cook, rohan, isha } = family_that_ticked()
+    rename(cook, "Kabir", "bunty")
+    rohan.send(Server.ticks.set_wants_tiffin(member_named(cook, "bunty").id, tuesday, false))
+    isha.send(Server.ticks.set_wants_tiffin(member_named(cook, "Isha").id, tuesday, false))
+    for name in ["Isha", "Rohan"] {
+      cook.send(Server.people.set_disabled(member_named(cook, name).id, true))
+    }
+
+    tab = cook.open_tab("/")
+    tab.click("Review and confirm")
+    expect tab.texts(css(".no-tin")) == ["No tin: bunty and Cook"]
+    for name in ["bunty", "Cook"] { tick(cook, name, ["Thepla"]) }
+    expect becomes_true(3s, () => tab.count(css(".preview li")) == 3)
+    expect not tab.has_text(css("dialog"), "No tin")
+  })
+}
+
+test "a tick that comes during the cook's review stops the first press" {
+  play(() => {
+    home = family_that_ticked()
+    cook = home.cook.open_tab("/")
+    cook.click("Review and confirm")
+    tick(home.rohan, "Dadi", ["Poha"])
+    wait(2s)
+    cook.click("Confirm the menu")
+    expect confirmed_lunch(home.cook) is none and cook.has_text(css("body"), "changed since")
+    wait(1s)
+    cook.set_network(each(:ok, :lost_reply(1)))
+    cook.click("Confirm the menu")
+    wait(45s)
+    expect drawn_tins(cook) == ["Dadi Poha", "Isha Poha Sandwich", "Kabir Sandwich", "Rohan Poha"]
+    expect cook.texts(css(".menu small")) == ["15 min · for 3 tins", "10 min · for 2 tins"]
+    expect not cook.has_text(css("body"), each("Not covered", "already confirmed"))
+  })
+}
+
+// ## Stand-ins
 
 fn take_from_shelf(tab: BrowserTab, name: Str, item: Str) {
   tab.type("Stand-in for {name}", "Something from the shelf")
