@@ -2,11 +2,12 @@
 import sim
 import tasks
 import test_tabs { css }
-import server/scenarios { TestClient, anonymous, becomes_true, checkpoint, wait }
+import server/scenarios { TestClient, anonymous, becomes_true, checkpoint, kill, start, wait }
 import ./account
 import ./helpers {
   confirmed_lunch, confirming, eater_names, invite, invited, link_works, mailed_code, march,
   member_named, names, offer_dishes, play, question, rename, restart, signed_in, tick, tuesday,
+  vote,
 }
 import ./household
 import ./offers
@@ -26,6 +27,8 @@ fn Home.new() -> Home {
   meera.send(Server.people.set_role(ramu_id, :cook))
   Home { meera, ramu, ramu_id, rohan, rohan_id }
 }
+
+// ## The invitations of a cook who goes
 
 test "a removed cook's invitation lets nobody in, even by a reset or after a restart" {
   play(() => {
@@ -105,6 +108,41 @@ test "when a cook's removal races their invitations, none is left open" (_order:
   })
 }
 
+// ## Gaining and losing the role
+
+test "a cook can disable another, even the first, but not themselves" {
+  play(() => {
+    ((ann, ann_id), first) = (invited("ann"), signed_in("cook"))
+    first.send(Server.people.set_role(ann_id, :cook))
+    ann.send(Server.people.set_disabled(member_named(ann, "Cook").id, true))
+    expect first.send(Server.account.me()) fails e and e.kind is :signed_out
+    expect ann.send(Server.people.set_disabled(ann_id, true)) fails e and e.kind is :forbidden
+  })
+}
+
+test "when two cooks oust each other at once, one of them is left" (_order: sim.Seed) {
+  play(() => {
+    ((ann, ann_id), first) = (invited("ann"), signed_in("cook"))
+    first_id = member_named(first, "Cook").id
+    first.send(Server.people.set_role(ann_id, :cook))
+    rivals = [
+      (copy first, Server.people.set_role(ann_id, :family)),
+      (
+        copy ann,
+        each(Server.people.set_role(first_id, :family), Server.people.set_disabled(first_id, true)),
+      ),
+    ]
+
+    has_won = simulate(
+      only: [],
+      () => tasks.map(rivals, ((rival, call)) => rival.post_call(call).status() == 200),
+    )
+    expect has_won[0] != has_won[1]
+    winner = if has_won[0] { first } else { ann }
+    expect winner.send(Server.household.everyone()).all(member => member.is_cook == member.is_me)
+  })
+}
+
 test "someone who hasn't accepted, or has left, can't be made a cook" {
   play(() => {
     Home { meera, ramu, rohan_id, .. } = Home()
@@ -140,12 +178,37 @@ test "a cook who is welcomed back is family, until a cook makes them one again" 
   })
 }
 
+test "a cook who is welcomed back keeps their name, habit, ticks and those they help" {
+  play(() => {
+    (cook, (ann, ann_id)) = (offer_dishes(), invited("Ann"))
+    _ = cook.send(Server.household.add_dependant("Kabir", ann_id))
+    rename(ann, "Ann", "Annie", takes_tiffin: false)
+    tick(ann, "Annie", ["Poha"])
+    (as_family, eaters) = (cook.send(Server.household.everyone()), vote(cook).eaters)
+    cook.send(Server.people.set_role(ann_id, :cook))
+    for has_left in [true, false] { cook.send(Server.people.set_disabled(ann_id, has_left)) }
+    expect cook.send(Server.household.everyone()) == as_family and vote(cook).eaters == eaters
+  })
+}
+
 test "a late welcome back doesn't demote someone who is a cook by then" {
   play(() => {
     Home { meera, ramu, ramu_id, .. } = Home()
     code = invite(ramu, "Vikram")
     meera.send(Server.people.set_disabled(ramu_id, false))
     expect ramu.send(Server.account.me()).is_cook and link_works(code)
+  })
+}
+
+test "each cook whom a new ADMIN_EMAIL adds gets a name of their own" {
+  play(() => {
+    for name in ["second", "third"] {
+      kill()
+      start(["ADMIN_EMAIL={name}@example.com"])
+    }
+
+    cooks = signed_in("third").send(Server.household.everyone()).filter(member => member.is_cook)
+    expect cooks.map(cook => "{cook.details.name}") == ["Cook", "Cook 2", "Cook 3"]
   })
 }
 
@@ -164,6 +227,32 @@ test "a restart doesn't give the role back to the cook whom ADMIN_EMAIL names" {
 }
 
 // ## Through the page
+
+test "the cook invites someone, who cooks for a while and then leaves" with test_tabs {
+  play(() => {
+    (kitchen, since) = (signed_in("cook").open_tab("/household"), checkpoint())
+    kitchen.type("Their name", "Ann")
+    kitchen.type("Their email", "ann@example.com")
+    kitchen.click("Invite")
+    expect kitchen.is_visible("Invited")
+    anonymous().send(Server.reset.set_password(mailed_code("ann", since), "a-password"))
+    wait(5s)
+
+    kitchen.click("Options for Ann")
+    kitchen.click("Make them a cook too")
+    kitchen.click("Make a cook")
+    ann = signed_in("ann")
+    expect ann.send(Server.account.me()).is_cook
+    kitchen.click("Options for Ann")
+    kitchen.click("Stop them being a cook")
+    kitchen.click("Make them family")
+    expect not ann.send(Server.account.me()).is_cook
+    kitchen.click("Options for Ann")
+    kitchen.click("Mark them as having left")
+    expect ann.send(Server.account.me()) fails e and e.kind is :signed_out
+    expect kitchen.is_visible("Has left")
+  })
+}
 
 table Ousting | item: Str                  | title: Str                  | accept: Str {
   removal     | "Mark them as having left" | "Mark Ramu as having left?" | "Mark as having left"
