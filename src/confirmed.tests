@@ -5,7 +5,8 @@ import server/scenarios { becomes_true, wait }
 import ../share/lunch { StandIn }
 import ./helpers {
   Family, confirmed_lunch, confirming_with, drawn_tins, family, family_that_ticked, from_menu,
-  march, mark, member_named, offer_dishes, play, preview, restart, suggested, tuesday,
+  march, mark, member_named, offer_dishes, play, preview, restart, review, suggested,
+  take_from_shelf, tick, tuesday,
 }
 import ./household
 import ./kitchen
@@ -83,6 +84,32 @@ test "ticked dishes and the shelf get a warning too, for as long as the mark sta
       == ["Dadi now has Curd marked “never”.", "Isha now has Poha and Sandwich marked “never”."]
     mark(rohan, "Dadi", "Curd", none)
     expect becomes_true(3s, () => tab.texts(css(".tin:has(.alert) h3")) == ["Isha"])
+  })
+}
+
+test "a later never warns on its owner's tin alone, and isn't in the chat message" {
+  play(() => {
+    Family { cook, isha, .. } = family()
+    tick(isha, "Isha", ["Poha"])
+    tab = review(cook)
+    tab.type("Stand-in for Dadi", "Leave it empty")
+    take_from_shelf(tab, "Kabir", "Banana")
+    tab.click("Confirm the menu")
+    mark(isha, "Isha", "Poha", :never)
+    wait(3s)
+    expect tab.is_visible("0 of 3 packed")
+    expect tab.is_visible("Not covered: Dadi, Kabir and Rohan ticked nothing on this menu.")
+    expect tab.texts(css(".tin:has(.alert) h3, .tin .alert"))
+      == ["Isha", "Isha now has Poha marked “never”."]
+    expect tab.texts(css(".tin:has(p.warning) h3")) == ["Dadi", "Kabir", "Rohan"]
+    tab.click("Copy for the family chat")
+    expect tab.copied() == """
+      Tiffins for Tuesday, 2 March
+      Dadi: Not covered
+      Isha: Poha
+      Kabir: Banana (stand-in)
+      Rohan: Poha (stand-in)
+      """
   })
 }
 

@@ -278,6 +278,11 @@ pub fn shown_for(tab: BrowserTab, name: Str) -> Text {
   tab.texts(css("option[value='{tab.value("Stand-in for {name}")}']"))[0]
 }
 
+pub fn take_from_shelf(tab: BrowserTab, name: Str, item: Str) {
+  tab.type("Stand-in for {name}", "Something from the shelf")
+  tab.type("From the shelf for {name}", item)
+}
+
 // Reads back each drawn tin, as its owner's name and then its tiers.
 pub fn drawn_tins(tab: BrowserTab) -> List<Text> {
   List.filled_by(tab.count(css(".tin")), i => {

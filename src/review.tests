@@ -3,7 +3,7 @@ import test_tabs { BrowserTab, css }
 import server/scenarios { TestClient, becomes_true, wait }
 import ./helpers {
   Family, confirmed_lunch, drawn_tins, family, family_that_ticked, invited, mark, member_named,
-  offer_dishes, play, rename, review, shown_for, tick, tuesday,
+  offer_dishes, play, rename, review, shown_for, take_from_shelf, tick, tuesday,
 }
 import ./offers
 import ./people
@@ -96,11 +96,6 @@ test "a tick that comes during the cook's review stops the first press" {
 }
 
 // ## Stand-ins
-
-fn take_from_shelf(tab: BrowserTab, name: Str, item: Str) {
-  tab.type("Stand-in for {name}", "Something from the shelf")
-  tab.type("From the shelf for {name}", item)
-}
 
 fn saved_stand_ins(client: TestClient) -> List<Text>? {
   (try confirmed_lunch(client)).tins.filter_map(tin => {

@@ -1,7 +1,7 @@
 // How the page shows the suggested menu and the hint. Choosing them is in menus.tests.
 import test_tabs { css }
 import server/scenarios { becomes_true }
-import ./helpers { family_that_ticked, offer_dishes, play, tick, tuesday }
+import ./helpers { Family, family, family_that_ticked, offer_dishes, play, tick, tuesday }
 import ./offers
 
 with scenarios, test_tabs
@@ -22,6 +22,18 @@ test "the suggestion names whom it leaves out, until the cook allows more time" 
     expect isha.texts(css(".tier b")) == ["Poha", "Thepla", "Sandwich"]
     expect isha.texts(css(".gauge p")) == ["4 of 4 covered", "50 of 50 minutes"]
     expect isha.count(css(".uncovered, .hint")) == 0
+  })
+}
+
+test "a hint for more minutes than a day can have has no button to allow them" {
+  play(() => {
+    Family { cook, rohan, isha } = family()
+    cook.send(Server.offers.add_dish(tuesday, "Idli", 1_440))
+    tick(isha, "Isha", ["Poha"])
+    tick(rohan, "Rohan", ["Idli"])
+    tab = cook.open_tab("/")
+    expect tab.texts(css(".hint p")) == ["With 1410 min more, Poha and Idli would cover 2 of 4."]
+    expect tab.count(css(".hint button")) == 0 and tab.is_visible("Review and confirm")
   })
 }
 

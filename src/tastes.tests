@@ -6,10 +6,11 @@ import test_tabs { css }
 import time { Date }
 import server/scenarios { TestClient, becomes_true }
 import ./helpers {
-  Family, box_for, dish_named, family, family_that_ticked, fill_list, list_is_full, list_of, march,
-  mark, member_named, offer_dishes, play, rename, restart, signed_in, suggested, tick, tuesday,
-  vote,
+  Family, box_for, dish_named, family, family_that_ticked, fill_list, invite, list_is_full, list_of,
+  march, mark, member_named, offer_dishes, play, rename, restart, signed_in, suggested, tick,
+  tuesday, vote,
 }
+import ./household
 import ./offers
 import ./people
 import ./ticks
@@ -94,6 +95,17 @@ test "a list survives leaving, a restart and being welcomed back" {
   })
 }
 
+test "someone who is removed and then invited starts with an empty list" {
+  play(() => {
+    Family { cook, rohan, .. } = family()
+    mark(rohan, "Kabir", "Poha", :never)
+    kabir = member_named(cook, "Kabir")
+    cook.send(Server.household.remove_dependant(kabir.id, Seen.of(kabir.details)))
+    _ = invite(cook, "Kabir")
+    expect list_of(cook, "Kabir").is_empty()
+  })
+}
+
 // ## On open days
 
 fn fans(client: TestClient, dish: Str, date: Date = tuesday) -> List<Text> {
@@ -168,6 +180,18 @@ test "a never hides a tick and refuses another, until it's cleared" {
     mark(isha, "Isha", "Sandwich", none)
     expect fans(cook, "Sandwich") == ["Isha", "Kabir"]
       and fans(cook, "Sandwich", march(3)).is_empty()
+  })
+}
+
+test "a never with a curly apostrophe doesn't match a dish with a straight one" {
+  play(() => {
+    Family { cook, rohan, .. } = family()
+    cook.send(Server.offers.add_dish(tuesday, "Nani's dal", 10))
+    mark(rohan, "Kabir", "Nani’s dal", :never)
+    tick(rohan, "Kabir", ["Nani's dal"])
+    expect suggested(cook, tuesday) == "Nani's dal covers 1, not Dadi, Isha, Rohan"
+    cook.send(Server.offers.add_dish(tuesday, "Nani’s dal", 10))
+    expect vote(cook).dishes[4..].map(dish => Text(dish.name)) == ["Nani's dal", "Nani’s dal"]
   })
 }
 

@@ -57,6 +57,29 @@ test "Household says why a name isn't added, even once its dialog has closed" {
   })
 }
 
+test "one overlong name refuses a whole pasted list" {
+  play(() => {
+    rohan = family().rohan
+    tab = edit_tastes(rohan, "Kabir")
+    tab.paste("Never", "Egg, {"a".repeat(41)}, Poha")
+    wait(5s)
+    expect tab.has_text(css("#notices"), "Name the dish in up to 40 characters.")
+    expect list_of(rohan, "Kabir").is_empty()
+  })
+}
+
+test "a pasted list is saved one name at a time, until the list is full" {
+  play(() => {
+    rohan = family().rohan
+    fill_list(rohan, "Kabir", 49)
+    (tab, before) = (edit_tastes(rohan, "Kabir"), list_of(rohan, "Kabir"))
+    tab.paste("Never", "Egg, Poha")
+    wait(5s)
+    expect list_of(rohan, "Kabir") == before + [Text("Egg: never")] and before.size == 49
+    expect tab.has_text(css("#notices"), list_is_full)
+  })
+}
+
 test "a list is corrected and cleared by keyboard" {
   play(() => {
     isha = family().isha
