@@ -84,7 +84,7 @@ That the other changes are accepted and saved as asked is only tested.
 The suggestion, the hint and the order of the comparison are also tested against a search of every set of dishes. The proofs are about calls that return, and trust Stet's store, its Unicode tables, and its accounts to say who is calling.
 
 ## Reading the code
-Start at src/state.stet, which has the saved data and names the rules that src/house_rules.stet spells out. src/menus.stet chooses the menu, share/lunch.stet fills the tins, share/stand_ins.stet says what may go in an uncovered one, and src/access.stet says who may do what. src/privacy.stet is only a proof. The screens are in site/src/, and the .tests files in src/ open them for several people at once.
+Start at src/state.stet, which has the saved data. src/state/rules.stet names the rules that src/house_rules.stet spells out. src/menus.stet chooses the menu, share/lunch.stet fills the tins, share/stand_ins.stet says what may go in an uncovered one, and src/access.stet says who may do what. src/privacy.stet is only a proof. The screens are in site/src/, and the .tests files in src/ open them for several people at once.
 
 The page uses Stet's look, data table, dialogs, tabs, menus, drafts, toasts, avatars and icons. It leaves the combobox's MultiSelect. For tastes, that takes every double quote for the start or the end of a quoted name, and splits a saved name at its commas as it's corrected, so site/src/name_field.stet has a field with the same look and keys. For ticks, eight large checkboxes are quicker on a phone and have room to say who else ticked each dish. The days to skip are chosen with the browser's own date fields.
 

@@ -1,9 +1,9 @@
 // These tests break each rule in `State.rules` on purpose. The mutations never do, so nothing else
 // would notice if a rule were weakened or removed.
 import system
-import ../share/lunch { StandIn }
-import ../share/taste { Taste }
-import ./helpers { march, moment, monday, tuesday }
+import ../../share/lunch { StandIn }
+import ../../share/taste { Taste }
+import ../helpers { march, moment, monday, tuesday }
 
 // Kabir has no account, and Rohan is his helper. Monday to Wednesday offer the same five dishes,
 // and Wednesday is confirmed. Isha has ticked the first dish for Tuesday and Wednesday.
