@@ -1,5 +1,4 @@
-// What the household sees of a day, and whether that day can still be changed.
-import calls
+// What the household sees of a day, and of the coming week.
 import time { Date }
 import server/backend { Now, User }
 import ../share/lunch { Dish, Eater, Lunch, Minutes, Tin }
@@ -211,25 +210,4 @@ fn progress_of(db: State, date: Date) -> Progress {
   if db.lunches.has(date) { return :confirmed }
   has_dishes = db.offers.get(date) is some(offer) and not offer.dishes.is_empty()
   if has_dishes { :voting } else { :unplanned }
-}
-
-pub fn check_has_not_passed(date: Date, now: Moment) {
-  if calendar.has_passed(date, now) { fail calls.invalid("That day has already passed.") }
-}
-
-pub fn check_is_open(db: State, date: Date, now: Moment) {
-  check_has_not_passed(date, now)
-  if db.lunches.has(date) {
-    fail calls.invalid("The cook has already confirmed that day's menu, so it can't change.")
-  }
-}
-
-// Returns the day's offer if it's still being voted on. Otherwise the page shows why it isn't.
-pub fn open_offer(db: State, date: Date, now: Moment) -> Offer {
-  check_is_open(db, date, now)
-  offer_for(db, date)
-}
-
-pub fn offer_for(db: State, date: Date) -> Offer {
-  db.offers.get(date) else fail calls.invalid("The cook hasn't offered anything for that day.")
 }

@@ -1,5 +1,5 @@
 // What each rule in `State.rules` means. Each compares the State before a change with the one after
-// it. They don't ask access.stet or days.stet what's allowed, so that they can catch a slip there.
+// it. They don't ask access.stet or day_checks.stet what's allowed, so they can catch a slip there.
 import time { Date }
 import server/saved_state { Tx }
 import ../share/lunch { Dish, Lunch }

@@ -6,7 +6,7 @@ import ../share/lunch { Dish, Lunch, Tin, tiers, total_minutes }
 import ../share/names
 import ../share/stand_ins
 import ./access
-import ./days
+import ./day_checks
 import ./state { Offer, State }
 
 // The browser's lunch only says which dishes and stand-ins were chosen. The tins are worked out
@@ -55,7 +55,7 @@ export mutation confirm(user: User, edit db: State, edit tx: Tx, date: Date, see
   }
 
   access.permit(user, :confirm)
-  offer = days.open_offer(db, date, tx.now)
+  offer = day_checks.open_offer(db, date, tx.now)
   menu = chosen_menu(offer, seen.value.menu.map(dish => dish.id))
   confirmed = fill_tins(db, date, offer, menu, seen.value)
   check_stand_ins(db, confirmed.tins, seen.value.menu, offer)
@@ -144,7 +144,7 @@ export mutation set_packed(
   is_packed: Bool,
 ) {
   access.permit(user, :pack)
-  days.check_has_not_passed(date, tx.now)
+  day_checks.check_has_not_passed(date, tx.now)
   confirmed = db.lunches.get(date) else fail calls.invalid("Confirm a menu first.")
   tin = confirmed.tin(person_id) else fail calls.invalid("They have no tin on that day.")
   if is_packed and tin.is_empty() {

@@ -5,7 +5,7 @@ import unicode
 import server/backend { Tx, User }
 import server/private_rows { Private }
 import ./access
-import ./days
+import ./day_checks
 import ./state { State }
 
 pub type NoteText = state.NoteText
@@ -49,8 +49,8 @@ export mutation write(
   claim db.notes.differs_only_at((old db).notes, (date, person_id))
 
   _ = access.person_to_speak_for(db, user, person_id)
-  days.check_has_not_passed(date, tx.now)
-  _ = days.offer_for(db, date)
+  day_checks.check_has_not_passed(date, tx.now)
+  _ = day_checks.offer_for(db, date)
   typed = text.over(access.note(db, user, date, person_id) else "")
   if unicode.trim(typed).is_empty() {
     db.notes.remove((date, person_id))

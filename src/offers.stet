@@ -6,12 +6,12 @@ import ../share/lunch { Dish, DishName, Minutes, max_offered }
 import ../share/names
 import ./access
 import ./calendar
-import ./days
+import ./day_checks
 import ./state { Offer, State }
 
 export mutation start(user: User, edit db: State, edit tx: Tx, date: Date, minutes: Minutes) {
   access.permit(user, :offer)
-  days.check_is_open(db, date, tx.now)
+  day_checks.check_is_open(db, date, tx.now)
   if calendar.is_too_far_ahead(date, tx.now) {
     fail calls.invalid("You can only plan the coming week.")
   }
@@ -88,5 +88,5 @@ fn is_same_name(a: Str, b: Str) -> Bool { names.key(a) == names.key(b) }
 
 fn offer_to_change(db: State, user: User, date: Date, now: Moment) -> Offer {
   access.permit(user, :offer)
-  days.open_offer(db, date, now)
+  day_checks.open_offer(db, date, now)
 }

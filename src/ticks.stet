@@ -3,7 +3,7 @@ import calls
 import time { Date }
 import server/backend { Tx, User }
 import ./access
-import ./days
+import ./day_checks
 import ./offers
 import ./state { Ballot, State }
 
@@ -42,7 +42,7 @@ export mutation set(user: User, edit db: State, edit tx: Tx, box: TickBox, is_ti
 
   TickBox { date, person_id, dish_id } = box
   person = access.person_to_speak_for(db, user, person_id)
-  offer = days.open_offer(db, date, tx.now)
+  offer = day_checks.open_offer(db, date, tx.now)
   if not offer.has_dish(dish_id) { fail offers.no_such_dish() }
 
   if is_ticked and db.marks(person_id).ids_marked(offer.dishes, :never).has(dish_id) {
@@ -87,7 +87,7 @@ export mutation set_wants_tiffin(
   claim db.ballots.differs_only_at((old db).ballots, (date, person_id))
 
   _ = access.person_to_speak_for(db, user, person_id)
-  _ = days.open_offer(db, date, tx.now)
+  _ = day_checks.open_offer(db, date, tx.now)
   ballot = db.ballot(date, person_id)
   db.ballots.put((date, person_id), Ballot { ..ballot, wants_tiffin })
 }
