@@ -45,6 +45,10 @@ pub fn StandIn.dish_name(self) -> DishName {
 // One person's tiffin. `dishes` has just what they ticked, so it's empty if they're uncovered.
 pub data Tin { key person_id: Text, name: Text, dishes: List<Dish>, stand_in: StandIn? = none }
 
+// The menu has nothing that its owner ticked, though the tin may still hold a stand-in.
+pub fn Tin.is_uncovered(self) -> Bool { @dishes.is_empty() }
+
+// There's nothing in it at all, not even a stand-in.
 pub fn Tin.is_empty(self) -> Bool { @dishes.is_empty() and @stand_in is none }
 
 pub fn Tin.contents(self) -> List<Text> {
@@ -126,7 +130,7 @@ pub fn Lunch.uncovered_names(self) -> List<Text> {
     result.has(name) == (any tin in @tins { tin.name == name and tin.dishes.size == 0 })
   }
 
-  @tins.filter(tin => tin.dishes.is_empty()).map(tin => tin.name)
+  @tins.filter(tin => tin.is_uncovered()).map(tin => tin.name)
 }
 
 pub fn Lunch.has_tin(self, person_id: Str) -> Bool { @tins.any(tin => tin.person_id == person_id) }

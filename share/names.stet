@@ -6,6 +6,8 @@ pub fn key(name: Str) -> Text {
   unicode.name_key(on_one_line(without(name, unicode.is_default_ignorable)))
 }
 
+pub fn are_same(a: Str, b: Str) -> Bool { key(a) == key(b) }
+
 // Gives a typed name as it's saved, or "" if none of it can be seen. The invisible joiners stay,
 // since Marathi spells some letters with them.
 pub fn tidy(name: Str) -> Text {

@@ -32,7 +32,7 @@ spec fn ticks_for(dish: Dish, eaters: [Eater]) -> Int {
 // Says why a tin can't have its stand-in, or gives none if it can. `marks` are its owner's.
 pub fn objection(tin: Tin, marks: Marks, menu: [Dish], offered: [Dish]) -> Text? {
   stand_in = try tin.stand_in
-  if not tin.dishes.is_empty() {
+  if not tin.is_uncovered() {
     return "{tin.name} is covered by this menu, so can't have a stand-in."
   }
 
@@ -43,7 +43,7 @@ pub fn objection(tin: Tin, marks: Marks, menu: [Dish], offered: [Dish]) -> Text?
   match stand_in {
     :dish(dish) => if not menu.has(dish) { return "{dish.name} isn't on this menu." }
     :shelf(name) => {
-      if offered.first_where(dish => names.key(dish.name) == names.key(name)) is some(twin) {
+      if offered.first_where(dish => names.are_same(dish.name, name)) is some(twin) {
         return "{twin.name} is on offer that day, so it can't come from the shelf."
       }
 

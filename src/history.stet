@@ -57,7 +57,7 @@ fn tallies(db: State, lunches: [Lunch]) -> List<Tally> {
         person_id,
         name: person.name,
         tins: theirs.size,
-        covered: theirs.count(tin => not tin.dishes.is_empty()),
+        covered: theirs.count(tin => not tin.is_uncovered()),
         stand_ins: theirs.count(tin => tin.stand_in is not none),
         empty: theirs.count(tin => tin.is_empty()),
       })

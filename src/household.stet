@@ -90,7 +90,7 @@ fn namesake(db: State, id: Str, name: Str) -> Person? {
   claim if result is none { db.is_name_free(id, name) }
 
   for (other_id, other) in db.people.all().to_list() {
-    if other_id != id and names.key(other.name) == names.key(name) { return other }
+    if other_id != id and names.are_same(other.name, name) { return other }
   }
 
   none

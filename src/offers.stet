@@ -46,7 +46,7 @@ export mutation add_dish(
 ) {
   offer = offer_to_change(db, user, date, tx.now)
   tidy = DishName.of(names.tidy(name)) else fail calls.invalid("Name the dish.", field: "name")
-  if offer.dishes.first_where(dish => is_same_name(dish.name, tidy)) is some(twin) {
+  if offer.dishes.first_where(dish => names.are_same(dish.name, tidy)) is some(twin) {
     fail calls.invalid("{twin.name} is already on offer.", field: "name")
   }
 
@@ -83,8 +83,6 @@ export mutation remove_dish(user: User, edit db: State, edit tx: Tx, date: Date,
 }
 
 pub fn no_such_dish() -> calls.CallError { calls.invalid("That dish is no longer on offer.") }
-
-fn is_same_name(a: Str, b: Str) -> Bool { names.key(a) == names.key(b) }
 
 fn offer_to_change(db: State, user: User, date: Date, now: Moment) -> Offer {
   access.permit(user, :offer)

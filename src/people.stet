@@ -56,7 +56,7 @@ Invitation is backend.Change {
 
     member = password_reset.invite(edit tx, @email, access.over_accounts(staff), database)
     typed = names.tidy(@name)
-    if db.people.get(member.id) is some(invitee) and names.key(invitee.name) != names.key(typed) {
+    if db.people.get(member.id) is some(invitee) and not names.are_same(invitee.name, typed) {
       fail calls.invalid(
         "{invitee.name} has already been invited at that address. You can add {typed} as someone with no phone.",
         field: "email",

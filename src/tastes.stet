@@ -59,7 +59,7 @@ fn with_mark(tastes: [Taste], name: Str, mark: Mark) -> Tastes {
   claim if succeeds { lists(result, names.tidy(name), mark) }
 
   tidy = DishName.of(names.tidy(name)) else fail calls.invalid("Name the dish.")
-  var others = tastes.filter(taste => names.key(taste.name) != names.key(tidy))
+  var others = tastes.filter(taste => not names.are_same(taste.name, tidy))
   if others.size >= max_tastes {
     fail calls.invalid("A list can have up to {max_tastes} dishes. Clear one first.")
   }
@@ -91,7 +91,7 @@ export mutation clear(user: User, edit db: State, person_id: Text, name: DishNam
 }
 
 fn without_mark(tastes: Tastes, name: Str, mark: Mark) -> Tastes {
-  tastes.filter(taste => taste.mark != mark or names.key(taste.name) != names.key(name))
+  tastes.filter(taste => taste.mark != mark or not names.are_same(taste.name, name))
 }
 
 // Puts `entered` in the place of a name that the caller's screen showed with this mark. It's one
@@ -142,12 +142,12 @@ fn corrected(tastes: Tastes, name: Str, shown: Mark, entered: [DishName]) -> Tas
   }
 
   var marked = without_mark(tastes, name, shown)
-  has_other_mark = marked.any(taste => names.key(taste.name) == names.key(name))
+  has_other_mark = marked.any(taste => names.are_same(taste.name, name))
   for at, new_name in entered {
     invariant if at == 0 and lists(tastes, name, shown) { marked.size < 50 }
     invariant is_correction(tastes, marked, name, shown, entered[..at])
 
-    if has_other_mark and names.key(names.tidy(new_name)) == names.key(name) { continue }
+    if has_other_mark and names.are_same(names.tidy(new_name), name) { continue }
     marked = with_mark(marked, new_name, shown)
 
     prove every taste in tastes {

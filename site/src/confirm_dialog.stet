@@ -13,7 +13,7 @@ pub view ConfirmMenuDialog(day: Day, vote: Vote, dish_ids: List<Text>, on.close)
   var picks = Map<Text, Pick>()  // by person's id
   live ticked = Lunch(vote.dishes.filter(dish => dish_ids.has(dish.id)), vote.eaters)
   live gaps = Map.of(
-    @ticked.tins.filter(tin => tin.dishes.is_empty()),
+    @ticked.tins.filter(tin => tin.is_uncovered()),
     tin => (tin.person_id, Gap(tin, @ticked.menu, vote)),
   )
   live preview = @ticked.with_stand_ins(tin => {
@@ -42,7 +42,7 @@ pub view ConfirmMenuDialog(day: Day, vote: Vote, dish_ids: List<Text>, on.close)
         for tin in @ticked.tins {
           <li>
             <b>{tin.name}</b>
-            <span class.danger={tin.dishes.is_empty()}>{words.tin_contents(tin)}</span>
+            <span class.danger={tin.is_uncovered()}>{words.tin_contents(tin)}</span>
             if @gaps.get(tin.person_id) is some(gap) {
               <StandInPicker
                 gap={gap}

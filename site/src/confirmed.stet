@@ -133,7 +133,7 @@ view TinCard(day: Day, tin: Tin, is_packed: Bool, unwanted: List<Text>, is_mine:
       }
     </div>
     <Tiffin dishes={tin.dishes} stand_in={tin.stand_in}/>
-    if tin.dishes.is_empty() { <p class="warning">"Not covered by this menu"</p> }
+    if tin.is_uncovered() { <p class="warning">"Not covered by this menu"</p> }
     if not unwanted.is_empty() {
       <p class="alert danger">
         <Icon name={icons.triangle_alert}/>

@@ -58,5 +58,5 @@ pub fn stand_in(filler: StandIn) -> Text { "{filler.dish_name()} (stand-in)" }
 
 pub fn tin_contents(tin: Tin) -> Text {
   if tin.stand_in is some(filler) { return stand_in(filler) }
-  if tin.dishes.is_empty() { "Not covered" } else { menu(tin.dishes) }
+  if tin.is_uncovered() { "Not covered" } else { menu(tin.dishes) }
 }
