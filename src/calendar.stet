@@ -6,7 +6,7 @@ import time { Date }
 const ahead_of_utc = 330m
 
 // The cook can plan today and this many days after it.
-pub const days_ahead = 6
+pub const days_ahead_to_plan = 6
 
 pub fn today(now: Moment) -> Date { time.date(now + ahead_of_utc) }
 
@@ -17,12 +17,14 @@ pub fn has_passed(date: Date, now: Moment) -> Bool {
   date < today(now)
 }
 
-pub fn is_too_far_ahead(date: Date, now: Moment) -> Bool {
-  time.days_between(today(now), date) > days_ahead
+pub fn is_too_far_to_plan(date: Date, now: Moment) -> Bool {
+  time.days_between(today(now), date) > days_ahead_to_plan
 }
 
 pub fn tomorrow(now: Moment) -> Date { today(now + 24h) }
 
 pub fn is_morning(now: Moment) -> Bool { time.time_of_day(now + ahead_of_utc).hour < 12 }
 
-pub fn coming_week(now: Moment) -> List<Date> { today(now).through(today(now + 24h * days_ahead)) }
+pub fn coming_week(now: Moment) -> List<Date> {
+  today(now).through(today(now + 24h * days_ahead_to_plan))
+}

@@ -7,6 +7,6 @@ test "a day ends at midnight in Mumbai" {
 
 test "the cook can plan up to six days ahead" {
   now = moment("2027-03-01T00:10:00+05:30")
-  expect not is_too_far_ahead(march(7), now)
-  expect is_too_far_ahead(each(march(8), Date { year: 9999, month: 12, day: 31 }), now)
+  expect not is_too_far_to_plan(march(7), now)
+  expect is_too_far_to_plan(each(march(8), Date { year: 9999, month: 12, day: 31 }), now)
 }

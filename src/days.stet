@@ -149,14 +149,15 @@ export query day(user: User, db: State, now: Now, date: Date?) -> Day {
   }
 
   shown = date else current_date(db, now)
-  is_in_reach = not calendar.has_passed(shown, now) and not calendar.is_too_far_ahead(shown, now)
+  can_be_planned =
+    not calendar.has_passed(shown, now) and not calendar.is_too_far_to_plan(shown, now)
   Day {
     date: shown,
     today: calendar.today(now),
     stage: stage_of(db, shown, now),
     voices: voices_of(db, user),
     notes: notes.readable_by(user, db, shown),
-    may_cook: access.is_cook(user) and is_in_reach,
+    may_cook: access.is_cook(user) and can_be_planned,
   }
 }
 

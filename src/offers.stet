@@ -12,7 +12,7 @@ import ./state { Offer, State }
 export mutation start(user: User, edit db: State, edit tx: Tx, date: Date, minutes: Minutes) {
   access.permit(user, :offer)
   day_checks.check_is_open(db, date, tx.now)
-  if calendar.is_too_far_ahead(date, tx.now) {
+  if calendar.is_too_far_to_plan(date, tx.now) {
     fail calls.invalid("You can only plan the coming week.")
   }
 

@@ -8,18 +8,18 @@ import ./calendar
 import ./state { Ballot, State }
 
 // Days can be skipped from today to this many days after it.
-const days_ahead = 30
+const days_ahead_to_skip = 30
 
 // The days that they skip from today on, in order. No later one can have been skipped yet.
 pub fn upcoming(db: State, person_id: Str, now: Moment) -> List<Date> {
   claim every date: Date {
-    result.has(date) == (is_in_reach(date, now) and answer(db, date, person_id) == false)
+    result.has(date) == (can_be_skipped(date, now) and answer(db, date, person_id) == false)
   }
 
   claim every i in 1..result.size { result[i - 1] < result[i] }
 
   today = calendar.today(now)
-  last = today.plus_days(days_ahead) else panic("dates stop in 9999")
+  last = today.plus_days(days_ahead_to_skip) else panic("dates stop in 9999")
   today.through(last).filter(date => db.ballot(date, person_id).is_skip())
 }
 
@@ -126,13 +126,13 @@ export mutation cancel(
 }
 
 fn checked_range(first: Date, last: Date, now: Moment) -> List<Date> {
-  claim succeeds == (is_in_reach(first, now) and is_in_reach(last, now) and first <= last)
+  claim succeeds == (can_be_skipped(first, now) and can_be_skipped(last, now) and first <= last)
   claim if succeeds {
     every date: Date { result.has(date) == (first <= date <= last) }
   }
 
-  check_in_reach(first, now, "first")
-  check_in_reach(last, now, "last")
+  check_can_be_skipped(first, now, "first")
+  check_can_be_skipped(last, now, "last")
   if last < first {
     fail calls.invalid("The last day can't come before the first.", field: "last")
   }
@@ -140,13 +140,16 @@ fn checked_range(first: Date, last: Date, now: Moment) -> List<Date> {
   first.through(last)
 }
 
-fn check_in_reach(date: Date, now: Moment, field: Str) {
+fn check_can_be_skipped(date: Date, now: Moment, field: Str) {
   if calendar.has_passed(date, now) {
     fail calls.invalid("The {field} day has already passed.", field: field)
   }
 
-  if time.days_between(calendar.today(now), date) > days_ahead {
-    fail calls.invalid("The {field} day can be at most {days_ahead} days from today.", field: field)
+  if time.days_between(calendar.today(now), date) > days_ahead_to_skip {
+    fail calls.invalid(
+      "The {field} day can be at most {days_ahead_to_skip} days from today.",
+      field: field,
+    )
   }
 }
 
@@ -157,7 +160,7 @@ spec fn answer(db: State, date: Date, person_id: Str) -> Bool? {
   (try db.ballots.row((date, person_id))).wants_tiffin
 }
 
-spec fn is_in_reach(date: Date, now: Moment) -> Bool {
+spec fn can_be_skipped(date: Date, now: Moment) -> Bool {
   0 <= time.days_between(calendar.today(now), date) <= 30
 }
 
@@ -171,8 +174,8 @@ spec fn may_change(
 ) -> Bool {
   db.people.row(person_id) is some(person)
     and access.speaks_for(user, person_id, person)
-    and is_in_reach(first, now)
-    and is_in_reach(last, now)
+    and can_be_skipped(first, now)
+    and can_be_skipped(last, now)
     and first <= last
 }
 
