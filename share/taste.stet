@@ -12,9 +12,11 @@ pub Taste is Json
 
 pub const max_tastes = 50
 
+// One person's list as it's saved, with each name as it was spelled. Use this to show or change it.
 pub type Tastes = List<Taste> where it.size <= max_tastes
 
-// One person's tastes, ready to be looked up. These are the keys of the names.
+// The same list, for asking whether a dish is marked. Working out a name's key is slow, and a day
+// asks about every dish for every person, so this has the keys ready. It's never saved.
 pub data Marks { usual_keys: List<Text> = [], never_keys: List<Text> = [] }
 
 pub fn Marks.new(tastes: [Taste]) -> Marks {
