@@ -43,24 +43,34 @@ fn read_list(text: Str) -> Reading {
 // How the first name in a list is written.
 type Quoting = unquoted | unclosed | closed(name: Str, after: Str)
 
-// Quotes within the name may pair up, as in "Upma "hot", large". If its first quote has been
-// closed and another opens, as in "Idli" and "vada", the first wasn't around the whole name.
+// Quotes within the name may pair up, as in "Upma "hot", large", so this counts those that are
+// open. An inch mark, as in "6" sub", looks like a closing quote, so the count can go below zero.
 fn quoting(list: Str) -> Quoting {
   inside = list.strip_prefix(`"`) else return :unquoted
-  var depth = 1
+  var open_quotes = 1
   for at, byte in inside.bytes {
     if byte != '"' { continue }
     (before, after) = (inside[..at], inside[at + 1..])
-    if unicode.trim(after.cut_in(separators).0).is_empty() {
-      depth -= 1
-      if depth <= 0 { return :closed(unicode.trim(before), unicode.trim(after)) }
-    } else if before.is_empty() or before.ends_with(" ") or has_separator(before.last_bytes(1)) {
-      if depth <= 0 { return :unquoted }
-      depth += 1
-    } else {
-      depth -= 1
+    match role_of_quote(before, after) {
+      // The first quote is closed, as in "Idli" and "vada", so it wasn't around the whole name.
+      :opens if open_quotes <= 0 => return :unquoted
+      :opens => open_quotes += 1
+      :may_end_name if open_quotes <= 1 => return :closed(unicode.trim(before), unicode.trim(after))
+      :may_end_name | :closes => open_quotes -= 1
     }
   }
 
   :unclosed
+}
+
+type QuoteRole =
+  | may_end_name  // Only spaces come between it and a separator, or the end of the list.
+  | opens         // It starts a word, and the name goes on.
+  | closes        // It's within a word or ends one, and the name goes on.
+
+// A straight quote looks the same whatever it does, so this goes by the text on each side of it.
+fn role_of_quote(before: Str, after: Str) -> QuoteRole {
+  if unicode.trim(after.cut_in(separators).0).is_empty() { return :may_end_name }
+  starts_word = before.is_empty() or before.ends_with(" ") or has_separator(before.last_bytes(1))
+  if starts_word { :opens } else { :closes }
 }
