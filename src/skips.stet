@@ -54,18 +54,7 @@ export mutation add(
     }
   }
 
-  _ = access.person_to_speak_for(db, user, person_id)
-  dates = checked_range(first, last, tx.now)
-  for at, date in dates {
-    invariant every done in dates[..at] {
-      if db.lunches.row(done) is none { answer(db, done, person_id) == false }
-    }
-
-    if db.lunches.has(date) { continue }
-    ballot = db.ballot(date, person_id)
-    db.ballots.put((date, person_id), Ballot { ..ballot, wants_tiffin: false })
-  }
-
+  dates = change_days(edit db, user, person_id, first, last, tx.now, :skip)
   dates.filter(date => db.lunches.get(date)?.tin(person_id) is not none)
 }
 
@@ -106,23 +95,47 @@ export mutation cancel(
     }
   }
 
+  dates = change_days(edit db, user, person_id, first, last, tx.now, :cancel)
+  dates.filter(date => db.ballot(date, person_id).is_skip())
+}
+
+type Change = skip | cancel
+
+// Gives a day's `wants_tiffin` after the change, from what it was. With none, their habit decides.
+table new_answer(change: Change, was: Bool?) -> Bool? {
+  :skip   | _          => false
+  :cancel | some(true) => true
+  :cancel | _          => none
+}
+
+// Makes the change on each day of the range that isn't confirmed, and returns the whole range.
+fn change_days(
+  edit db: State,
+  user: User,
+  person_id: Str,
+  first: Date,
+  last: Date,
+  now: Moment,
+  change: Change,
+) -> List<Date> {
   _ = access.person_to_speak_for(db, user, person_id)
-  dates = checked_range(first, last, tx.now)
+  dates = checked_range(first, last, now)
   for at, date in dates {
-    invariant every done in dates[..at] {
-      if db.lunches.row(done) is none { answer(db, done, person_id) != false }
-    }
-
     invariant every day: Date {
-      (answer(db, day, person_id) == true) == (answer(old db, day, person_id) == true)
+      was = answer(old db, day, person_id)
+      is_done = dates[..at].has(day) and db.lunches.row(day) is none
+      answer(db, day, person_id) == if is_done { new_answer(change, was) } else { was }
     }
 
+    if db.lunches.has(date) { continue }
     ballot = db.ballot(date, person_id)
-    if db.lunches.has(date) or not ballot.is_skip() { continue }
-    db.ballots.put((date, person_id), Ballot { ..ballot, wants_tiffin: none })
+    wants_tiffin = new_answer(change, ballot.wants_tiffin)
+    if wants_tiffin != ballot.wants_tiffin {
+      db.ballots.put((date, person_id), Ballot { ..ballot, wants_tiffin })
+    }
   }
 
-  dates.filter(date => db.ballot(date, person_id).is_skip())
+  dates
 }
 
 fn checked_range(first: Date, last: Date, now: Moment) -> List<Date> {
