@@ -265,8 +265,6 @@ pub fn confirmed_lunch(client: TestClient) -> Lunch? {
   if client.send(Server.days.day(tuesday)).stage is :confirmed(found) { found.lunch } else { none }
 }
 
-pub const is_final = "The cook has already confirmed that day's menu, so it can't change."
-
 pub fn review(cook: TestClient, button: Str = "Review and confirm") -> BrowserTab {
   tab = cook.open_tab("/")
   tab.click(button)

@@ -9,8 +9,8 @@ import ../share/lunch { StandIn }
 import ./days
 import ./helpers {
   Family, box_for, confirmed_lunch, confirming, confirming_with, dish_named, drawn_tins,
-  expect_changes_refused, family_that_ticked, from_menu, is_final, mark, member_named, play,
-  preview, rename, restart, tick, tuesday,
+  expect_changes_refused, family_that_ticked, from_menu, mark, member_named, play, preview, rename,
+  restart, tick, tuesday,
 }
 import ./offers
 import ./people
@@ -18,6 +18,8 @@ import ./tastes
 import ./ticks
 
 with scenarios
+
+const is_final = "The cook has already confirmed that day's menu, so it can't change."
 
 test "only the cook confirms a menu" {
   play(() => {
