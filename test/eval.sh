@@ -27,4 +27,16 @@ expect_answer src/helpers.tests \
   'suggested(family_that_ticked().cook, tuesday)' \
   '"Poha + Sandwich covers 3, not Dadi"'
 
+# eval has to start the very scene that the tests do. Inviting someone uses all of its settings, and
+# eval prints the mail and the rows that were saved. Every step is simulated, so two runs match.
+inviting='since = checkpoint(); invite(signed_in("cook"), "Ann"); since.outgoing_calls("MAIL")'
+by_default=$(stet eval src/main.stet "$inviting")
+as_in_tests=$(stet eval src/main.stet --scene play "$inviting")
+case $as_in_tests in
+  *'MAIL ann@example.com'*) ;;
+  *) fail "In the tests' scene, no invitation was mailed:" "$as_in_tests" ;;
+esac
+[ "$by_default" = "$as_in_tests" ] ||
+  fail "eval's own scene gave:" "$by_default" "But the tests' scene gave:" "$as_in_tests"
+
 exit $status
